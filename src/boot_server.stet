@@ -1,0 +1,43 @@
+// Serves machines over UDP. A request is answered only once its effects are on disk.
+import net
+import tasks
+import server/rules
+import ./catalog { Catalog }
+import ./protocol { Reply }
+import ./state { database }
+
+data Datagram { sender: net.Peer, bytes: List<u8> }
+
+pub data SocketFailed {}
+
+// Gives each datagram a task of its own, so that many can share one write to the disk. At a
+// shutdown, it returns once those that it has received are answered.
+pub fn serve(socket: net.Socket, catalog: Catalog) {
+  tasks.workers<Datagram>(
+    limits: tasks.request_limits,
+    () => tasks.cancel_when(() => next_datagram(socket), () => { _ = Signal.wait_for_term() }),
+    datagram => {
+      reply = respond(catalog, datagram.bytes) else return
+      _ = Udp.reply(socket, datagram.sender, reply.line())  // If it's lost, the machine asks again.
+    },
+  )
+}
+
+fn next_datagram(socket: net.Socket) -> tasks.Next<Datagram> {
+  var bytes = List<u8>()
+  match Udp.receive(socket, edit bytes, protocol.max_datagram_size) {
+    :ok(_, sender) => :ok(Datagram { sender, bytes })
+    :refused | :timed_out => :not_yet
+    :canceled => :done
+    :closed | :malformed => fail SocketFailed {}
+  }
+}
+
+fn respond(catalog: Catalog, datagram: [u8]) -> Reply? {
+  request = try (protocol.parse(datagram) catch field { return :invalid(field) })
+
+  // The store logs why a change failed. The machine can safely repeat it, even if it was saved.
+  database.change(rules.no_caller(), (state, _) => state.boot(catalog, request)) catch _ {
+    :try_later
+  }
+}

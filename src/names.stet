@@ -1,0 +1,15 @@
+// The words that requests and the catalog share. Each is checked once, where it's read.
+
+// A machine's id, such as its MAC address.
+pub type MachineId = Text where is_name(it)
+
+// A hardware identifier, such as "pci:8086:2a42" or "cpu:x86-64".
+pub type Component = Text where is_name(it)
+
+pub type ImageName = Text
+  where is_name(it), "must be 1 to 64 lower-case letters, digits or any of . : _ -"
+
+// Names have no capitals, so that nothing has two spellings.
+pub fn is_name(text: Str) -> Bool {
+  1 <= text.size <= 64 and text.bytes.all(c => c is 'a'..='z' | '0'..='9' | '.' | ':' | '_' | '-')
+}
