@@ -1,19 +1,34 @@
 // The operator's compatibility rules, as they're written in the catalog file.
 import json { Json }
 import ./hardware { Hardware, Pattern }
-import ./names { ImageName }
+import ./names { BootOption, ImageName }
+
+// An offer has to fit in one datagram, even for a machine that needs every workaround.
+pub const max_options_size = 8_000
 
 pub data Image {
   name: ImageName,
   min_memory_mb: u32,
   requires: List<Pattern> = [],      // A machine needs every one of these,
   incompatible: List<Pattern> = [],  // and none of these.
+  options: List<BootOption> = [],
+}
+
+// Startup options for every machine that has a component.
+pub data Workaround {
+  component: Pattern,
+  options: List<BootOption>,
+  images: List<ImageName>?,  // If this is left out, it applies to every image.
 }
 
 // The most wanted image comes first, and the safest last.
-pub data Catalog { images: List<Image> }
+pub data Catalog { images: List<Image>, workarounds: List<Workaround> = [] }
   where not images.is_empty(), "needs at least one image",
-    has_distinct_names(images), "has two images with the same name"
+    has_distinct_names(images), "has two images with the same name",
+    names_only_listed_images(workarounds, images),
+    "has a workaround for an image that it doesn't list",
+    options_fit(workarounds, images),
+    "has an image whose options and workarounds are over 8,000 bytes"
 
 pub Catalog is Json
 
@@ -21,8 +36,33 @@ fn has_distinct_names(images: [Image]) -> Bool {
   images.all(image => images.count(other => other.name == image.name) == 1)
 }
 
+fn names_only_listed_images(workarounds: [Workaround], images: [Image]) -> Bool {
+  workarounds.all(workaround => {
+    (workaround.images else []).all(name => images.any(image => image.name == name))
+  })
+}
+
+fn options_fit(workarounds: [Workaround], images: [Image]) -> Bool {
+  images.all(image => image.options_with(workarounds).join(" ").size <= max_options_size)
+}
+
 pub fn Image.runs_on(self, hardware: Hardware) -> Bool {
   hardware.memory_mb >= @min_memory_mb
     and @requires.all(pattern => hardware.has(pattern))
     and not @incompatible.any(pattern => hardware.has(pattern))
+}
+
+// The image's own options come first, and then the workarounds' in the catalog's order. An option
+// that's repeated keeps only its last place, since that's the one that a kernel goes by.
+fn Image.options_with(self, workarounds: [Workaround]) -> List<BootOption> {
+  var options = copy @options
+  for workaround in workarounds {
+    if workaround.images?.has(@name) else true { options.extend(workaround.options) }
+  }
+
+  Set.of(options.reversed()).keys().reversed()
+}
+
+pub fn Catalog.options_for(self, image: Image, hardware: Hardware) -> List<BootOption> {
+  image.options_with(@workarounds.filter(workaround => hardware.has(workaround.component)))
 }

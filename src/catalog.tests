@@ -32,3 +32,45 @@ test "a catalog with a mistake is refused" {
     )
   )
 }
+
+fn accepts_workaround(fields: Str) -> Bool {
+  images = `"images":[{"name":"a","min_memory_mb":1}]`
+  is_accepted("\{{images},\"workarounds\":[\{\"component\":\"gpu\",{fields}}]}")
+}
+
+test "a workaround with a mistake is refused" {
+  expect accepts_workaround(`"options":["x=1"],"images":["a"]`)
+  expect not accepts_workaround(`"options":["x=1"],"images":["b"]`)
+  expect not accepts_workaround(`"options":["x 1"]`)
+  expect accepts_workaround(`"options":` + json.encode(["x".repeat(8_000)]))
+  expect not accepts_workaround(`"options":` + json.encode(["x".repeat(7_999), "y"]))
+}
+
+fn options_of(name: ImageName, components: List<names.Component>) -> List<BootOption> {
+  catalog = Catalog {
+    images: [
+      Image { name: "new", min_memory_mb: 0, options: ["quiet"] },
+      Image { name: "old", min_memory_mb: 0 },
+    ],
+    workarounds: [
+      Workaround { component: "gpu:*", options: ["nomodeset", "acpi=off"], images: none },
+      Workaround { component: "wifi", options: ["acpi=force"], images: ["new"] },
+      Workaround { component: "bios", options: ["acpi=off"], images: none },
+    ],
+  }
+
+  image = catalog.images.first_where(image => image.name == name) else panic("it's listed")
+  catalog.options_for(image, Hardware { memory_mb: 0, components })
+}
+
+test "a machine gets the workarounds for its components and its image" {
+  expect options_of("new", []) == ["quiet"]
+  expect options_of("new", ["wifi"]) == ["quiet", "acpi=force"]
+  expect options_of("old", ["wifi"]) == []
+  expect options_of("old", ["gpu:1", "gpu:2"]) == ["nomodeset", "acpi=off"]
+}
+
+test "a later workaround overrides an earlier one" {
+  expect options_of("new", ["bios", "wifi", "gpu:1"])
+    == ["quiet", "nomodeset", "acpi=force", "acpi=off"]
+}

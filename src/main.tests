@@ -7,7 +7,7 @@ const catalog_file = `
   {"images": [
     {"name": "new", "min_memory_mb": 2048, "requires": ["cpu:x86-64"]},
     {"name": "safe", "min_memory_mb": 512}
-  ]}
+  ], "workarounds": [{"component": "wifi:*", "options": ["noapic", "irqpoll"]}]}
   `
 
 fn with_server(scenario: fn()) {
@@ -31,6 +31,12 @@ test "a machine is offered the best image that it can run" {
     expect send("BOOT b 2047 cpu:x86-64") == "OFFER safe"
     expect send("BOOT c 4096 cpu:i686") == "OFFER safe"
     expect send("BOOT d 256 cpu:x86-64") == "NONE"
+  })
+}
+
+test "an offer has the options that the machine's hardware needs" {
+  with_server(() => {
+    expect send("BOOT a 512 wifi:b43") == "OFFER safe noapic irqpoll"
   })
 }
 

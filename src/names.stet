@@ -9,6 +9,10 @@ pub type Component = Text where is_name(it)
 pub type ImageName = Text
   where is_name(it), "must be 1 to 64 lower-case letters, digits or any of . : _ -"
 
+// One word of a kernel's command line, such as "acpi=off".
+pub type BootOption = Text
+  where not it.is_empty() and it.bytes.all(c => c is '!'..='~'), "must be ASCII, with no spaces"
+
 // Names have no capitals, so that nothing has two spellings.
 pub fn is_name(text: Str) -> Bool {
   1 <= text.size <= 64 and text.bytes.all(c => c is 'a'..='z' | '0'..='9' | '.' | ':' | '_' | '-')

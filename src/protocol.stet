@@ -1,13 +1,13 @@
 // The datagrams that machines and the server exchange. Each is one line of words.
 import ./hardware { Hardware }
-import ./names { Component, ImageName, MachineId }
+import ./names { BootOption, Component, ImageName, MachineId }
 
 pub const max_datagram_size = 9_000
 pub const max_components = 128
 
 pub data Boot { machine: MachineId, hardware: Hardware }
 
-pub type Reply = offer(ImageName) | nothing_fits | try_later | invalid(Field)
+pub type Reply = offer(ImageName, List<BootOption>) | nothing_fits | try_later | invalid(Field)
 
 // The part of a request that couldn't be read.
 pub type Field = syntax | machine | memory | components
@@ -44,7 +44,7 @@ fn parse_hardware(memory: Str, words: [Str]) -> Hardware fails Field {
 
 pub fn Reply.line(self) -> Text {
   match self {
-    :offer(image) => "OFFER {image}\n"
+    :offer(image, options) => "OFFER {image}{options.map(option => " {option}").join("")}\n"
     :nothing_fits => "NONE\n"
     :try_later => "LATER\n"
     :invalid(field) => "ERROR {field.name}\n"

@@ -22,5 +22,5 @@ pub fn State.boot(edit self, catalog: Catalog, boot: Boot) -> Reply {
   @machines.put(boot.machine, boot.hardware)
   image =
     catalog.images.first_where(image => image.runs_on(boot.hardware)) else return :nothing_fits
-  :offer(image.name)
+  :offer(image.name, catalog.options_for(image, boot.hardware))
 }
