@@ -18,7 +18,7 @@ pub fn serve(socket: net.Socket, catalog: Catalog) {
     () => tasks.cancel_when(() => next_datagram(socket), () => { _ = Signal.wait_for_term() }),
     datagram => {
       reply = respond(catalog, datagram.bytes) else return
-      _ = Udp.reply(socket, datagram.sender, reply.line())  // If it's lost, the machine asks again.
+      _ = Udp.reply(socket, datagram.sender, reply)  // If it's lost, the machine asks again.
     },
   )
 }
@@ -33,11 +33,16 @@ fn next_datagram(socket: net.Socket) -> tasks.Next<Datagram> {
   }
 }
 
-fn respond(catalog: Catalog, datagram: [u8]) -> Reply? {
-  request = try (protocol.parse(datagram) catch field { return :invalid(field) })
+fn respond(catalog: Catalog, datagram: [u8]) -> Text? {
+  request = try (protocol.parse(datagram) catch field { return protocol.error_line(field) })
 
   // The store logs why a change failed. The machine can safely repeat it, even if it was saved.
-  database.change(rules.no_caller(), (state, _) => state.boot(catalog, request)) catch _ {
-    :try_later
+  reply = database.change(
+    rules.no_caller(),
+    (state, tx) => state.boot(catalog, request, tx.now),
+  ) catch _ {
+    Reply.try_later
   }
+
+  reply.line(request.startup)
 }

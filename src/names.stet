@@ -3,6 +3,9 @@
 // A machine's id, such as its MAC address.
 pub type MachineId = Text where is_name(it)
 
+// A machine makes up a new one of these at each startup, and keeps it for its retransmissions.
+pub type StartupId = Text where is_name(it)
+
 // A hardware identifier, such as "pci:8086:2a42" or "cpu:x86-64".
 pub type Component = Text where is_name(it)
 
