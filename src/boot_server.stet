@@ -39,10 +39,10 @@ fn respond(catalog: Catalog, datagram: [u8]) -> Text? {
   // The store logs why a change failed. The machine can safely repeat it, even if it was saved.
   reply = database.change(
     rules.no_caller(),
-    (state, tx) => state.boot(catalog, request, tx.now),
+    (state, tx) => state.handle(catalog, request, tx.now),
   ) catch _ {
     Reply.try_later
   }
 
-  reply.line(request.startup)
+  reply.line(request.startup())
 }

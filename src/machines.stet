@@ -6,10 +6,20 @@ import ./names { ImageName, StartupId }
 // A datagram would have to be delayed through this many startups to be mistaken for a new one.
 const remembered_attempts = 16
 
+pub type Outcome =
+  | pending
+  | succeeded
+  | failed
+  | silent  // The machine started up again without saying how it went.
+
+// What a machine says about one of its startups.
+pub data Report { startup: StartupId, is_success: Bool }
+
 pub data Attempt {
   startup: StartupId,
   began: Moment,
   image: ImageName?,  // This is none if the machine met no image's requirements.
+  outcome: Outcome = :pending,
 }
 
 pub type Machine {
@@ -31,4 +41,17 @@ pub fn Machine.begin(edit self, take attempt: Attempt, hardware: Hardware) {
   if @attempts.size >= remembered_attempts { _ = @attempts.remove(0) }
   @attempts.push(attempt)
   @hardware = hardware
+}
+
+// The first report of an attempt stands, so a repeat changes nothing.
+pub fn Machine.report(edit self, report: Report) {
+  edit attempt = @attempts.first_where(attempt => attempt.startup == report.startup) else return
+  if attempt.outcome is :succeeded | :failed { return }
+  attempt.outcome = if report.is_success { :succeeded } else { :failed }
+}
+
+// Ends the latest attempt, if the machine hasn't reported on it.
+pub fn Machine.stop_waiting(edit self) {
+  edit attempt = @attempts.last_where(attempt => attempt.outcome is :pending) else return
+  attempt.outcome = :silent
 }

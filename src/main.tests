@@ -27,16 +27,16 @@ fn send(request: Str, socket: Str = "machine") -> Text {
 
 test "a machine is offered the best image that it can run" {
   with_server(() => {
-    expect send("BOOT a s1 2048 cpu:x86-64") == "OFFER s1 new"
-    expect send("BOOT b s1 2047 cpu:x86-64") == "OFFER s1 safe"
-    expect send("BOOT c s1 4096 cpu:i686") == "OFFER s1 safe"
-    expect send("BOOT d s1 256 cpu:x86-64") == "NONE s1"
+    expect send("BOOT a s1 unknown 2048 cpu:x86-64") == "OFFER s1 new"
+    expect send("BOOT b s1 unknown 2047 cpu:x86-64") == "OFFER s1 safe"
+    expect send("BOOT c s1 unknown 4096 cpu:i686") == "OFFER s1 safe"
+    expect send("BOOT d s1 unknown 256 cpu:x86-64") == "NONE s1"
   })
 }
 
 test "an offer has the options that the machine's hardware needs" {
   with_server(() => {
-    expect send("BOOT a s1 512 wifi:b43") == "OFFER s1 safe noapic irqpoll"
+    expect send("BOOT a s1 unknown 512 wifi:b43") == "OFFER s1 safe noapic irqpoll"
   })
 }
 

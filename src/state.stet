@@ -3,9 +3,9 @@ import server/saved_state
 import server/store
 import ./catalog { Catalog }
 import ./hardware { Hardware }
-import ./machines { Attempt, Machine }
-import ./names { MachineId }
-import ./protocol { Boot, Reply }
+import ./machines { Attempt, Machine, Report }
+import ./names { MachineId, StartupId }
+import ./protocol { Boot, Reply, Request }
 
 const max_machines = 100_000
 
@@ -19,17 +19,35 @@ pub State is saved_state.Stored {
   fn rules(_before: State, _after: State, edit _tx: saved_state.Tx) {}
 }
 
-pub fn State.boot(edit self, catalog: Catalog, boot: Boot, now: Moment) -> Reply {
+pub fn State.handle(edit self, catalog: Catalog, request: Request, now: Moment) -> Reply {
+  match request {
+    :boot(boot) => @boot(catalog, boot, now)
+    :up(id, startup) => @confirm(id, startup)
+  }
+}
+
+fn State.boot(edit self, catalog: Catalog, boot: Boot, now: Moment) -> Reply {
   var machine = @machines.get(boot.machine) else Machine(boot.hardware)
   if machine.attempt(boot.startup) is some(earlier) {
     return reply_for(earlier, catalog, boot.hardware)
   }
+
+  if boot.previous is some(report) { machine.report(report) }
+  machine.stop_waiting()
 
   chosen = catalog.images.first_where(image => image.runs_on(boot.hardware))
   attempt = Attempt { startup: boot.startup, began: now, image: chosen?.name }
   machine.begin(attempt, boot.hardware)
   @machines.put(boot.machine, machine)
   reply_for(attempt, catalog, boot.hardware)
+}
+
+fn State.confirm(edit self, id: MachineId, startup: StartupId) -> Reply {
+  var machine = @machines.get(id) else return :unknown_startup
+  if machine.attempt(startup) is none { return :unknown_startup }
+  machine.report(Report { startup, is_success: true })
+  @machines.put(id, machine)
+  :noted
 }
 
 // One startup is never offered two images, or its result could be put down to the wrong one. The

@@ -13,7 +13,7 @@ type School {
 
 fn School.send(edit self, line: Str) -> Text {
   request = protocol.parse(line) else panic("it's a request")
-  @state.boot(@catalog, request, @now).line(request.startup).trim_end()
+  @state.handle(@catalog, request, @now).line(request.startup()).trim_end()
 }
 
 fn School.attempts(self, machine: MachineId) -> List<Attempt> {
@@ -23,7 +23,7 @@ fn School.attempts(self, machine: MachineId) -> List<Attempt> {
 test "retransmissions are one attempt, even if they arrive during a later startup" {
   var school = School {}
   for startup in ["s1", "s1", "s2", "s1", "s2"] {
-    expect school.send("BOOT a {startup} 4096") == "OFFER {startup} new"
+    expect school.send("BOOT a {startup} unknown 4096") == "OFFER {startup} new"
   }
 
   expect school.attempts("a").map(attempt => attempt.startup) == ["s1", "s2"]
@@ -31,24 +31,44 @@ test "retransmissions are one attempt, even if they arrive during a later startu
 
 test "two machines can use the same startup id" {
   var school = School {}
-  expect school.send("BOOT a s1 4096") == "OFFER s1 new"
-  expect school.send("BOOT b s1 512") == "OFFER s1 safe"
+  expect school.send("BOOT a s1 unknown 4096") == "OFFER s1 new"
+  expect school.send("BOOT b s1 unknown 512") == "OFFER s1 safe"
 }
 
 test "a retransmission never gets another image, or one that no longer fits" {
   var school = School {}
-  expect school.send("BOOT a s1 1024") == "OFFER s1 stable"
-  expect school.send("BOOT a s1 4096") == "OFFER s1 stable"
-  expect school.send("BOOT a s1 512") == "STALE s1"
+  expect school.send("BOOT a s1 unknown 1024") == "OFFER s1 stable"
+  expect school.send("BOOT a s1 unknown 4096") == "OFFER s1 stable"
+  expect school.send("BOOT a s1 unknown 512") == "STALE s1"
 
   school.catalog = Catalog { images: [Image { ..stable, requires: ["cpu:pae"] }, safe] }
-  expect school.send("BOOT a s1 1024") == "STALE s1"
-  expect school.send("BOOT a s2 1024") == "OFFER s2 safe"
+  expect school.send("BOOT a s1 unknown 1024") == "STALE s1"
+  expect school.send("BOOT a s2 unknown 1024") == "OFFER s2 safe"
 }
 
 test "a machine's latest 16 attempts are kept" {
   var school = School {}
-  for n in 1..=20 { _ = school.send("BOOT a s{n} 4096") }
+  for n in 1..=20 { _ = school.send("BOOT a s{n} unknown 4096") }
 
   expect school.attempts("a").size == 16 and school.attempts("a")[0].startup == "s5"
+}
+
+test "an attempt ends by an UP, by the next startup's report, or in silence" {
+  var school = School {}
+  _ = school.send("BOOT a s1 unknown 4096")
+  expect school.send("UP a s1") == "NOTED s1"
+  _ = school.send("BOOT a s2 failed:s1 4096")  // The first report stands.
+  _ = school.send("BOOT a s3 ok:s2 4096")
+  _ = school.send("BOOT a s4 ok:s2 4096")  // This isn't about s3.
+  _ = school.send("BOOT a s5 failed:s4 4096")
+  expect school.attempts("a").map(attempt => attempt.outcome)
+    == [:succeeded, :succeeded, :silent, :failed, :pending]
+}
+
+test "a machine can only confirm a startup of its own" {
+  var school = School {}
+  _ = school.send("BOOT a s1 unknown 4096")
+  expect school.send("UP a s2") == "UNKNOWN s2"
+  expect school.send("UP b s1") == "UNKNOWN s1"
+  expect school.attempts("a")[0].outcome is :pending
 }
