@@ -8,11 +8,17 @@ pub const max_options_size = 8_000
 
 pub data Image {
   name: ImageName,
+  revision: u32 = 1,
   min_memory_mb: u32,
   requires: List<Pattern> = [],      // A machine needs every one of these,
   incompatible: List<Pattern> = [],  // and none of these.
   options: List<BootOption> = [],
 }
+
+// Failures count against one revision of an image, so a mended image gets a fresh start.
+pub data Build { image: ImageName, revision: u32 }
+
+pub Build is Ordered
 
 // Startup options for every machine that has a component.
 pub data Workaround {
@@ -46,10 +52,16 @@ fn options_fit(workarounds: [Workaround], images: [Image]) -> Bool {
   images.all(image => image.options_with(workarounds).join(" ").size <= max_options_size)
 }
 
-pub fn Image.runs_on(self, hardware: Hardware) -> Bool {
+pub fn Image.build(self) -> Build { Build { image: @name, revision: @revision } }
+
+fn Image.runs_on(self, hardware: Hardware) -> Bool {
   hardware.memory_mb >= @min_memory_mb
     and @requires.all(pattern => hardware.has(pattern))
     and not @incompatible.any(pattern => hardware.has(pattern))
+}
+
+pub fn Catalog.images_for(self, hardware: Hardware) -> List<Image> {
+  @images.filter(image => image.runs_on(hardware))
 }
 
 // The image's own options come first, and then the workarounds' in the catalog's order. An option

@@ -1,7 +1,9 @@
 // One machine's recent startups.
 import server/store
+import ./catalog { Build }
+import ./evidence { Finding }
 import ./hardware { Hardware }
-import ./names { ImageName, StartupId }
+import ./names { StartupId }
 
 // A datagram would have to be delayed through this many startups to be mistaken for a new one.
 const remembered_attempts = 16
@@ -18,7 +20,7 @@ pub data Report { startup: StartupId, is_success: Bool }
 pub data Attempt {
   startup: StartupId,
   began: Moment,
-  image: ImageName?,  // This is none if the machine met no image's requirements.
+  build: Build?,  // This is none if the machine met no image's requirements.
   outcome: Outcome = :pending,
 }
 
@@ -43,15 +45,24 @@ pub fn Machine.begin(edit self, take attempt: Attempt, hardware: Hardware) {
   @hardware = hardware
 }
 
-// The first report of an attempt stands, so a repeat changes nothing.
-pub fn Machine.report(edit self, report: Report) {
-  edit attempt = @attempts.first_where(attempt => attempt.startup == report.startup) else return
-  if attempt.outcome is :succeeded | :failed { return }
+// Returns what the report shows that wasn't known. The first report of an attempt stands, and a
+// failure isn't news if the attempt has already been counted as one for its silence.
+pub fn Machine.report(edit self, report: Report) -> Finding? {
+  edit attempt =
+    @attempts.first_where(attempt => attempt.startup == report.startup) else return none
+  if attempt.outcome is :succeeded | :failed { return none }
+  is_news = report.is_success or attempt.outcome is :pending
   attempt.outcome = if report.is_success { :succeeded } else { :failed }
+  if is_news {
+    Finding { build: try attempt.build, is_success: report.is_success }
+  } else {
+    none
+  }
 }
 
-// Ends the latest attempt, if the machine hasn't reported on it.
-pub fn Machine.stop_waiting(edit self) {
-  edit attempt = @attempts.last_where(attempt => attempt.outcome is :pending) else return
+// Counts the latest attempt as a failure, if the machine hasn't reported on it.
+pub fn Machine.stop_waiting(edit self) -> Finding? {
+  edit attempt = @attempts.last_where(attempt => attempt.outcome is :pending) else return none
   attempt.outcome = :silent
+  Finding { build: try attempt.build, is_success: false }
 }

@@ -2,6 +2,8 @@
 import server/saved_state
 import server/store
 import ./catalog { Catalog }
+import ./choice { Candidate }
+import ./evidence { Evidence, Finding }
 import ./hardware { Hardware }
 import ./machines { Attempt, Machine, Report }
 import ./names { MachineId, StartupId }
@@ -9,7 +11,10 @@ import ./protocol { Boot, Reply, Request }
 
 const max_machines = 100_000
 
-pub type State { machines: store.Table<MachineId, Machine> = store.Table(max_rows: max_machines) }
+pub type State {
+  machines: store.Table<MachineId, Machine> = store.Table(max_rows: max_machines),
+  evidence: Evidence = Evidence(),
+}
 
 pub State is store.Tables
 
@@ -32,11 +37,11 @@ fn State.boot(edit self, catalog: Catalog, boot: Boot, now: Moment) -> Reply {
     return reply_for(earlier, catalog, boot.hardware)
   }
 
-  if boot.previous is some(report) { machine.report(report) }
-  machine.stop_waiting()
+  if boot.previous is some(report) { @learn(boot.machine, machine.report(report)) }
+  @learn(boot.machine, machine.stop_waiting())
 
-  chosen = catalog.images.first_where(image => image.runs_on(boot.hardware))
-  attempt = Attempt { startup: boot.startup, began: now, image: chosen?.name }
+  chosen = choice.choose(@candidates(catalog, boot))
+  attempt = Attempt { startup: boot.startup, began: now, build: chosen?.build }
   machine.begin(attempt, boot.hardware)
   @machines.put(boot.machine, machine)
   reply_for(attempt, catalog, boot.hardware)
@@ -45,16 +50,27 @@ fn State.boot(edit self, catalog: Catalog, boot: Boot, now: Moment) -> Reply {
 fn State.confirm(edit self, id: MachineId, startup: StartupId) -> Reply {
   var machine = @machines.get(id) else return :unknown_startup
   if machine.attempt(startup) is none { return :unknown_startup }
-  machine.report(Report { startup, is_success: true })
+  @learn(id, machine.report(Report { startup, is_success: true }))
   @machines.put(id, machine)
   :noted
+}
+
+fn State.learn(edit self, id: MachineId, finding: Finding?) {
+  @evidence.learn(id, finding else return)
+}
+
+fn State.candidates(self, catalog: Catalog, boot: Boot) -> List<Candidate> {
+  catalog.images_for(boot.hardware).map(image => {
+    build = image.build()
+    Candidate { build, failures: @evidence.failures(boot.machine, build) }
+  })
 }
 
 // One startup is never offered two images, or its result could be put down to the wrong one. The
 // requirements are checked again, since the catalog or the request may differ in a retransmission.
 fn reply_for(attempt: Attempt, catalog: Catalog, hardware: Hardware) -> Reply {
-  runnable = catalog.images.filter(image => image.runs_on(hardware))
+  runnable = catalog.images_for(hardware)
   if runnable.is_empty() { return :nothing_fits }
-  offered = runnable.first_where(image => image.name == attempt.image) else return :stale
+  offered = runnable.first_where(image => image.build() == attempt.build) else return :stale
   :offer(offered.name, catalog.options_for(offered, hardware))
 }

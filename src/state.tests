@@ -9,6 +9,7 @@ type School {
   state: State = State {},
   catalog: Catalog = Catalog { images: [new, stable, safe] },
   now: Moment = Moment.epoch(),
+  startups: Int = 0,
 }
 
 fn School.send(edit self, line: Str) -> Text {
@@ -16,9 +17,32 @@ fn School.send(edit self, line: Str) -> Text {
   @state.handle(@catalog, request, @now).line(request.startup()).trim_end()
 }
 
+// Starts a machine that never reports back, and returns the image that it was offered.
+fn School.start(edit self, machine: Str, components: Str = "") -> Text {
+  @startups += 1
+  reply = @send("BOOT {machine} n{@startups} unknown 4096 {components}")
+  reply.words().get(2) else panic("it's an offer")
+}
+
+// The same, for a machine that reaches the desktop.
+fn School.succeed(edit self, machine: Str, components: Str = "") -> Text {
+  image = @start(machine, components)
+  expect @send("UP {machine} n{@startups}") == "NOTED n{@startups}"
+  image
+}
+
+fn School.start_repeatedly(edit self, times: Size, machine: Str, components: Str = "") -> Text {
+  var images = List<Text>()
+  for _ in 0..times { images.push(@start(machine, components)) }
+
+  images.join(" ")
+}
+
 fn School.attempts(self, machine: MachineId) -> List<Attempt> {
   @state.machines.get(machine)?.attempts else []
 }
+
+// ## Attempts
 
 test "retransmissions are one attempt, even if they arrive during a later startup" {
   var school = School {}
@@ -71,4 +95,67 @@ test "a machine can only confirm a startup of its own" {
   expect school.send("UP a s2") == "UNKNOWN s2"
   expect school.send("UP b s1") == "UNKNOWN s1"
   expect school.attempts("a")[0].outcome is :pending
+}
+
+// ## Falling back
+
+test "a machine falls back after two failures, and at the end takes the images in turn" {
+  var school = School {}
+  expect school.start_repeatedly(6, "a") == "new new stable stable safe safe"
+  expect school.start_repeatedly(4, "a") == "safe stable new safe"
+  expect school.succeed("a") == "stable"
+  expect school.start("a") == "stable"
+}
+
+test "a fallback skips an image whose requirements the machine lacks" {
+  var school = School {
+    catalog: Catalog { images: [new, Image { ..stable, requires: ["bios"] }, safe] },
+  }
+
+  expect school.start_repeatedly(7, "a") == "new new safe safe safe new safe"
+}
+
+test "failures only add up while they're in a row" {
+  var school = School {}
+  for _ in 0..3 {
+    expect school.start("a") == "new" and school.succeed("a") == "new"
+  }
+}
+
+test "a failure counts once, however often it's reported" {
+  var school = School {}
+  _ = school.send("BOOT a s1 unknown 4096")
+  for _ in 0..5 {
+    expect school.send("BOOT a s2 failed:s1 4096") == "OFFER s2 new"
+  }
+}
+
+test "a silent attempt doesn't count again when its failure is reported late" {
+  var school = School {}
+  _ = school.start("a")
+  _ = school.succeed("a")
+  _ = school.start("a")
+  expect school.send("BOOT a s4 failed:n1 4096") == "OFFER s4 new"
+}
+
+test "a success that's reported late still counts" {
+  var school = School {}
+  expect school.start_repeatedly(3, "a") == "new new stable"
+  expect school.send("UP a n2") == "NOTED n2"
+  expect school.start("a") == "new"
+}
+
+test "a copy of an old success doesn't hide later failures" {
+  var school = School {}
+  _ = school.succeed("a")
+  _ = school.start_repeatedly(2, "a")
+  expect school.send("UP a n1") == "NOTED n1"
+  expect school.send("BOOT a s4 ok:n1 4096") == "OFFER s4 stable"
+}
+
+test "a new revision of an image gets a fresh start" {
+  var school = School {}
+  expect school.start_repeatedly(3, "a") == "new new stable"
+  school.catalog = Catalog { images: [Image { ..new, revision: 2 }, stable] }
+  expect school.start("a") == "new"
 }
