@@ -1,30 +1,99 @@
-// What the server has learned about how each build does on each machine.
+// What the server has learned about each build, and the withdrawals that follow from it.
 import server/store
 import ./catalog { Build }
-import ./names { MachineId }
+import ./names { Component, MachineId }
+import ./track_record { TrackRecord }
 
-// A machine gives up on a build after this many failures in a row. One could be a power cut.
-pub const max_failures = 2
+// It takes this many different machines to get a build withdrawn.
+const min_witnesses = 3
+const max_named_witnesses = 10
 
 // The end of one attempt.
-pub data Finding { build: Build, is_success: Bool }
+pub data Finding { build: Build, is_success: Bool, components: List<Component> }
 
-// How one build has done on one machine.
-data TrackRecord {
-  failures: Size = 0,  // since the last success
+// Why machines with a component are steered away from a build. The facts are as of `since`.
+pub data Withdrawal {
+  since: Moment,
+  witnesses: Set<MachineId>,  // some or all of the failing machines
+  failing: Int,
+  working: Int,
+  lifted: Moment? = none,
 }
 
-pub type Evidence { records: store.Table<(MachineId, Build), TrackRecord> = store.Table() }
+type RecordKey = (MachineId, Build)
+pub type Pairing = (Build, Component)
+
+// A machine has one record for a build, so it counts once here however often it fails.
+data RecordIndexes { failing: store.Index<Pairing>, working: store.Index<Pairing> }
+
+RecordIndexes is store.Indexes<RecordKey, TrackRecord> {
+  fn add_keys(edit self, key: RecordKey, record: TrackRecord) {
+    (_, build) = key
+    for component in record.components {
+      match record.verdict {
+        :failing => @failing.add((build, component))
+        :working => @working.add((build, component))
+        :undecided => {}
+      }
+    }
+  }
+}
+
+pub type Evidence {
+  records: store.Table<RecordKey, TrackRecord, store.InMemory, RecordIndexes> = store.Table(),
+  pub readonly withdrawals: store.Table<Pairing, Withdrawal> = store.Table(),
+}
 
 pub Evidence is store.Tables
 
 pub fn Evidence.new() -> Evidence { Evidence {} }
 
-pub fn Evidence.failures(self, machine: MachineId, build: Build) -> Size {
-  @records.get((machine, build))?.failures else 0
+pub fn Evidence.record(self, machine: MachineId, build: Build) -> TrackRecord {
+  @records.get((machine, build)) else TrackRecord()
 }
 
-pub fn Evidence.learn(edit self, machine: MachineId, finding: Finding) {
-  failures = if finding.is_success { 0 } else { @failures(machine, finding.build) + 1 }
-  @records.put((machine, finding.build), TrackRecord { failures })
+fn Evidence.is_withdrawn(self, pairing: Pairing) -> Bool {
+  @withdrawals.get(pairing) is some(withdrawal) and withdrawal.lifted is none
+}
+
+// Returns the component for which this machine should avoid the build, if there is one. A machine's
+// own success with a component outweighs other machines' failures.
+pub fn Evidence.suspect(
+  self,
+  machine: MachineId,
+  build: Build,
+  components: [Component],
+) -> Component? {
+  record = @record(machine, build)
+  components.first_where(
+    component => @is_withdrawn((build, component)) and not record.works_with(component)
+  )
+}
+
+pub fn Evidence.learn(edit self, machine: MachineId, finding: Finding, now: Moment) {
+  before = @record(machine, finding.build)
+  after = before.after(finding.is_success, finding.components)
+  if after == before { return }
+
+  @records.put((machine, finding.build), after)
+  for component in Set.of(before.components + after.components) {
+    @review((finding.build, component), now)
+  }
+}
+
+// Withdraws or restores a build for one component. The failing machines have to outnumber the
+// working ones, or a part that nearly every machine has would be blamed for any three failures.
+fn Evidence.review(edit self, pairing: Pairing, now: Moment) {
+  failing = @records.count_by(it => it.failing, pairing)
+  working = @records.count_by(it => it.working, pairing)
+  is_suspect = failing >= min_witnesses and failing > working
+  if is_suspect == @is_withdrawn(pairing) { return }
+
+  if is_suspect {
+    keys = @records.all_with_key(it => it.failing, pairing).limit(max_named_witnesses).keys()
+    witnesses = Set.of(keys.map(((machine, _)) => machine))
+    @withdrawals.put(pairing, Withdrawal { since: now, witnesses, failing, working })
+  } else {
+    _ = @withdrawals.update(pairing, withdrawal => { withdrawal.lifted = now })
+  }
 }

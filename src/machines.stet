@@ -53,10 +53,11 @@ pub fn Machine.report(edit self, report: Report) -> Finding? {
   if attempt.outcome is :succeeded | :failed { return none }
   is_news = report.is_success or attempt.outcome is :pending
   attempt.outcome = if report.is_success { :succeeded } else { :failed }
-  if is_news {
-    Finding { build: try attempt.build, is_success: report.is_success }
-  } else {
-    none
+  if not is_news { return none }
+  Finding {
+    build: try attempt.build,
+    is_success: report.is_success,
+    components: @hardware.components,
   }
 }
 
@@ -64,5 +65,5 @@ pub fn Machine.report(edit self, report: Report) -> Finding? {
 pub fn Machine.stop_waiting(edit self) -> Finding? {
   edit attempt = @attempts.last_where(attempt => attempt.outcome is :pending) else return none
   attempt.outcome = :silent
-  Finding { build: try attempt.build, is_success: false }
+  Finding { build: try attempt.build, is_success: false, components: @hardware.components }
 }

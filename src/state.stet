@@ -27,7 +27,7 @@ pub State is saved_state.Stored {
 pub fn State.handle(edit self, catalog: Catalog, request: Request, now: Moment) -> Reply {
   match request {
     :boot(boot) => @boot(catalog, boot, now)
-    :up(id, startup) => @confirm(id, startup)
+    :up(id, startup) => @confirm(id, startup, now)
   }
 }
 
@@ -37,8 +37,8 @@ fn State.boot(edit self, catalog: Catalog, boot: Boot, now: Moment) -> Reply {
     return reply_for(earlier, catalog, boot.hardware)
   }
 
-  if boot.previous is some(report) { @learn(boot.machine, machine.report(report)) }
-  @learn(boot.machine, machine.stop_waiting())
+  if boot.previous is some(report) { @learn(boot.machine, machine.report(report), now) }
+  @learn(boot.machine, machine.stop_waiting(), now)
 
   chosen = choice.choose(@candidates(catalog, boot))
   attempt = Attempt { startup: boot.startup, began: now, build: chosen?.build }
@@ -47,22 +47,26 @@ fn State.boot(edit self, catalog: Catalog, boot: Boot, now: Moment) -> Reply {
   reply_for(attempt, catalog, boot.hardware)
 }
 
-fn State.confirm(edit self, id: MachineId, startup: StartupId) -> Reply {
+fn State.confirm(edit self, id: MachineId, startup: StartupId, now: Moment) -> Reply {
   var machine = @machines.get(id) else return :unknown_startup
   if machine.attempt(startup) is none { return :unknown_startup }
-  @learn(id, machine.report(Report { startup, is_success: true }))
+  @learn(id, machine.report(Report { startup, is_success: true }), now)
   @machines.put(id, machine)
   :noted
 }
 
-fn State.learn(edit self, id: MachineId, finding: Finding?) {
-  @evidence.learn(id, finding else return)
+fn State.learn(edit self, id: MachineId, finding: Finding?, now: Moment) {
+  if finding is some(news) { @evidence.learn(id, news, now) }
 }
 
 fn State.candidates(self, catalog: Catalog, boot: Boot) -> List<Candidate> {
   catalog.images_for(boot.hardware).map(image => {
     build = image.build()
-    Candidate { build, failures: @evidence.failures(boot.machine, build) }
+    Candidate {
+      build,
+      failures: @evidence.record(boot.machine, build).failures,
+      suspect: @evidence.suspect(boot.machine, build, boot.hardware.components),
+    }
   })
 }
 

@@ -159,3 +159,86 @@ test "a new revision of an image gets a fresh start" {
   school.catalog = Catalog { images: [Image { ..new, revision: 2 }, stable] }
   expect school.start("a") == "new"
 }
+
+// ## Steering
+
+// Each machine tries the newest image until it gives up, all before the others' failures count.
+fn School.fail_together(edit self, ids: [Str], components: Str) {
+  for id in ids { expect @start_repeatedly(2, id, components) == "new new" }
+  for id in ids { expect @succeed(id, components) == "stable" }
+}
+
+fn School.withdrawal(self, component: names.Component) -> evidence.Withdrawal? {
+  @state.evidence.withdrawals.get((new.build(), component))
+}
+
+test "three failing machines steer the others that share their component" {
+  var school = School {}
+  school.fail_together(["a"], "gpu nic:1")
+  school.fail_together(["b"], "gpu nic:2")
+  expect school.start("early", "gpu") == "new"
+
+  school.fail_together(["c"], "nic:2 gpu")
+  expect school.start("similar", "gpu nic:9") == "stable"
+  expect school.start("different", "nic:2") == "new"
+  expect school.withdrawal("gpu")?.witnesses.keys() == ["a", "b", "c"]
+}
+
+test "one machine gets nothing withdrawn, however often it fails and whatever it claims to have" {
+  var school = School {}
+  for n in 0..100 {
+    _ = school.start(if n % 2 == 0 { "bad" } else { "BAD" }, "gpu gpu GPU usb:{n}")
+  }
+
+  expect school.state.evidence.withdrawals.size() == 0
+  expect school.start("good", "gpu") == "new"
+}
+
+test "nor does one whose id changes at every startup" {
+  var school = School {}
+  for n in 1..20 {
+    expect school.send("BOOT id{n} s{n} failed:s{n - 1} 4096 gpu") == "OFFER s{n} new"
+  }
+}
+
+test "one power cut in a whole lab gets nothing withdrawn" {
+  var school = School {}
+  for _ in 0..2 {
+    for n in 0..30 { expect school.start("pc{n}", "gpu") == "new" }
+  }
+}
+
+test "a component isn't blamed while the image works on as many machines that have it" {
+  var school = School {}
+  for id in ["x", "y", "z"] { _ = school.succeed(id, "nic") }
+  school.fail_together(["a", "b", "c"], "gpu nic")
+  expect school.start("other", "nic") == "new"
+  expect school.start("similar", "gpu") == "stable"
+}
+
+test "a machine keeps a withdrawn image that works for it, unless the component is new to it" {
+  var school = School {}
+  _ = school.succeed("lucky", "gpu")
+  _ = school.succeed("upgraded", "nic")
+  school.fail_together(["a", "b", "c"], "gpu")
+  expect school.start_repeatedly(3, "lucky", "gpu") == "new new stable"
+  expect school.start("upgraded", "nic gpu") == "stable"
+}
+
+test "a withdrawn image is still offered to a machine that can run nothing else" {
+  var school = School {
+    catalog: Catalog { images: [new, Image { ..stable, incompatible: ["uefi"] }] },
+  }
+
+  school.fail_together(["a", "b", "c"], "gpu")
+  expect school.start("modern", "gpu uefi") == "new"
+}
+
+test "a withdrawal is lifted when its evidence no longer stands, and its record is kept" {
+  var school = School {}
+  school.fail_together(["a", "b", "c"], "gpu")
+  school.now += 1m
+  expect school.send("UP a n2") == "NOTED n2"
+  expect school.start("similar", "gpu") == "new"
+  expect school.withdrawal("gpu")?.lifted == school.now
+}

@@ -1,0 +1,32 @@
+// How one build has done on one machine.
+import server/store
+import ./names { Component }
+
+// A machine gives up on a build after this many failures in a row. One could be a power cut.
+pub const max_failures = 2
+
+pub type Verdict = undecided | working | failing
+
+pub type TrackRecord {
+  pub readonly failures: Size = 0,  // since the last success
+  pub readonly verdict: Verdict = :undecided,
+  pub readonly components: List<Component> = [],  // what the machine had when it earned the verdict
+}
+
+pub TrackRecord is store.Row
+
+pub fn TrackRecord.new() -> TrackRecord { TrackRecord {} }
+
+pub fn TrackRecord.after(self, is_success: Bool, components: List<Component>) -> TrackRecord {
+  if is_success {
+    return TrackRecord { failures: 0, verdict: :working, components }
+  }
+
+  failures = @failures + 1
+  if failures < max_failures { return TrackRecord { ..self, failures } }
+  TrackRecord { failures, verdict: :failing, components }
+}
+
+pub fn TrackRecord.works_with(self, component: Component) -> Bool {
+  @verdict is :working and @components.has(component)
+}
