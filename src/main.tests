@@ -1,5 +1,8 @@
 // These tests run the real main on a simulated network, disk and clock.
-import server/scenarios { checkpoint, send_sigterm, udp_connect_to, write_bytes }
+import tasks
+import server/scenarios {
+  checkpoint, power_loss, send_sigterm, set_disk_fault, start, udp_connect_to, wait, write_bytes,
+}
 
 with scenarios
 
@@ -25,6 +28,19 @@ fn send(request: Str, socket: Str = "machine") -> Text {
   write_bytes(socket, request, 5s).bytes().utf8_lossy().trim_end()
 }
 
+// Starts a machine that has the component "gpu", and could run either image.
+fn boot(machine: Str, startup: Str) -> Text {
+  send("BOOT {machine} {startup} unknown 4096 gpu cpu:x86-64", socket: machine)
+}
+
+// Three such machines hang twice on the new image, all at the same time.
+fn fail_three_machines() {
+  for (startup, image) in [("s1", "new"), ("s2", "new"), ("s3", "safe")] {
+    replies = tasks.map(["a", "b", "c"], machine => boot(machine, startup))
+    expect replies.all(reply => reply == "OFFER {startup} {image}")
+  }
+}
+
 test "a machine is offered the best image that it can run" {
   with_server(() => {
     expect send("BOOT a s1 unknown 2048 cpu:x86-64") == "OFFER s1 new"
@@ -44,6 +60,74 @@ test "a bad request gets an error, and any other datagram gets nothing" {
   with_server(() => {
     expect send("BOOT a") == "ERROR syntax"
     expect send("ERROR syntax") == ""
+  })
+}
+
+// ## Races and failures
+
+test "copies of a request that arrive together are one attempt" {
+  with_server(() => {
+    replies = simulate(only: [], () => {
+      tasks.map_index(4, i => send("BOOT a s1 unknown 4096 cpu:x86-64", socket: "copy-{i}"))
+    })
+
+    expect replies.all(reply => reply == "OFFER s1 new")
+    expect boot("a", "s2") == "OFFER s2 new"
+    expect boot("a", "s3") == "OFFER s3 safe"
+  })
+}
+
+test "machines that fail at the same time are all counted" {
+  with_server(() => {
+    simulate(only: [], fail_three_machines)
+    expect boot("d", "s1") == "OFFER s1 safe"
+  })
+}
+
+test "attempts, successes and withdrawals survive a power failure" {
+  with_server(() => {
+    expect boot("lucky", "s1") == "OFFER s1 new"
+    fail_three_machines()
+    expect send("UP lucky s1") == "NOTED s1"
+
+    power_loss()
+    start([])
+    expect boot("a", "s2") == "OFFER s2 new"
+    expect boot("lucky", "s2") == "OFFER s2 new"
+    expect boot("d", "s1") == "OFFER s1 safe"
+  })
+}
+
+test "whatever fails in the server, a retransmitted startup is exactly one attempt" {
+  with_server(() => {
+    reply = simulate(() => boot("a", "s1"))
+    expect reply is "OFFER s1 new" | "LATER s1" | ""
+    expect boot("a", "s1") == "OFFER s1 new"
+    expect boot("a", "s2") == "OFFER s2 new"
+    expect boot("a", "s3") == "OFFER s3 safe"
+  })
+}
+
+test "a machine is told to try later while the disk is full" {
+  with_server(() => {
+    set_disk_fault(:full)
+    expect boot("a", "s1") == "LATER s1"
+    set_disk_fault(:ok)
+    expect boot("a", "s1") == "OFFER s1 new"
+  })
+}
+
+test "a shutdown answers a request that's being saved" {
+  with_server(() => {
+    set_disk_fault(:slow(1s))
+    (reply, _) = tasks.all(
+      () => boot("a", "s1"),
+      () => {
+        wait(100ms)
+        send_sigterm()
+      },
+    )
+    expect reply == "OFFER s1 new"
   })
 }
 
