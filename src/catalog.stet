@@ -1,4 +1,5 @@
 // The operator's compatibility rules, as they're written in the catalog file.
+import bytes { Bytes }
 import json { Json }
 import ./hardware { Hardware, Pattern }
 import ./names { BootOption, ImageName }
@@ -18,7 +19,11 @@ pub data Image {
 // Failures count against one revision of an image, so a mended image gets a fresh start.
 pub data Build { image: ImageName, revision: u32 }
 
-pub Build is Ordered
+pub Build is Ordered, Bytes
+
+pub Build is Shown {
+  fn text(self) -> Text { "{@image}/{@revision}" }
+}
 
 // Startup options for every machine that has a component.
 pub data Workaround {

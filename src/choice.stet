@@ -9,11 +9,21 @@ pub data Candidate {
   suspect: Component?,  // a component of this machine for which it has been withdrawn
 }
 
-fn Candidate.is_trusted(self) -> Bool { @failures < max_failures and @suspect is none }
+// Why a machine didn't get a build that it could run, and that's wanted more than the one it got.
+pub type Doubt = failed_here(Build) | withdrawn(Build, Component)
 
-// The candidates go from the most wanted to the safest. If none is trusted, the machine takes them
+fn Candidate.doubt(self) -> Doubt? {
+  if @failures >= max_failures { :failed_here(@build) } else { :withdrawn(@build, try @suspect) }
+}
+
+// The candidates go from the most wanted to the safest. If all are in doubt, the machine takes them
 // in turn, beginning with the safest, since a doubtful image is better than none.
 pub fn choose(candidates: [Candidate]) -> Candidate? {
-  if candidates.first_where(candidate => candidate.is_trusted()) is some(best) { return best }
+  if candidates.first_where(candidate => candidate.doubt() is none) is some(best) { return best }
   candidates.reversed().min_by(candidate => candidate.failures)
+}
+
+pub fn explain(candidates: [Candidate], chosen: Candidate?) -> List<Doubt> {
+  position = candidates.find_where(candidate => candidate == chosen) else return []
+  candidates[..position].filter_map(candidate => candidate.doubt())
 }

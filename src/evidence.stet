@@ -23,6 +23,16 @@ pub data Withdrawal {
 type RecordKey = (MachineId, Build)
 pub type Pairing = (Build, Component)
 
+pub fn Withdrawal.describe(self, pairing: Pairing) -> LogLine {
+  (build, component) = pairing
+  var line: LogLine = "withdrawal image={build} component={component} since={@since}"
+  if @lifted is some(lifted) { line.add(" lifted={lifted}") }
+  line.add(" failing={@failing} working={@working}")
+  for machine in @witnesses { line.add(" machine={machine}") }
+
+  line
+}
+
 // A machine has one record for a build, so it counts once here however often it fails.
 data RecordIndexes { failing: store.Index<Pairing>, working: store.Index<Pairing> }
 
@@ -96,4 +106,14 @@ fn Evidence.review(edit self, pairing: Pairing, now: Moment) {
   } else {
     _ = @withdrawals.update(pairing, withdrawal => { withdrawal.lifted = now })
   }
+}
+
+// Checks each new withdrawal against its machines' own records, without relying on the indexes.
+pub fn Evidence.are_withdrawals_witnessed(self, before: Evidence) -> Bool {
+  @withdrawals.all_changes(before.withdrawals, ((build, component), _, row) => {
+    withdrawal = row else return false  // The reason is never erased.
+    if withdrawal.lifted is not none { return true }
+    withdrawal.witnesses.size >= min_witnesses
+      and withdrawal.witnesses.all(machine => @record(machine, build).fails_with(component))
+  })
 }

@@ -1,6 +1,7 @@
 // One machine's recent startups.
 import server/store
 import ./catalog { Build }
+import ./choice { Doubt }
 import ./evidence { Finding }
 import ./hardware { Hardware }
 import ./names { StartupId }
@@ -21,6 +22,7 @@ pub data Attempt {
   startup: StartupId,
   began: Moment,
   build: Build?,  // This is none if the machine met no image's requirements.
+  passed_over: List<Doubt>,
   outcome: Outcome = :pending,
 }
 

@@ -63,6 +63,15 @@ test "a bad request gets an error, and any other datagram gets nothing" {
   })
 }
 
+test "a withdrawal is logged with its reason" {
+  with_server(() => {
+    since = checkpoint()
+    fail_three_machines()
+    expect since.was_logged("withdrawal image=new/1 component=gpu since=")
+    expect since.was_logged("failing=3 working=0 machine=a machine=b machine=c")
+  })
+}
+
 // ## Races and failures
 
 test "copies of a request that arrive together are one attempt" {

@@ -23,7 +23,18 @@ pub const database = saved_state.Database<State>.new()
 pub fn State.new() -> State { State {} }
 
 pub State is saved_state.Stored {
-  fn rules(_before: State, _after: State, edit _tx: saved_state.Tx) {}
+  fn add_to_change(before: State, edit after: State, edit tx: saved_state.Tx) {
+    _ = after.evidence.withdrawals.all_changes(before.evidence.withdrawals, (pairing, _, row) => {
+      if row is some(withdrawal) { tx.log_after_commit(withdrawal.describe(pairing)) }
+      true
+    })
+  }
+
+  // This runs after every change, and nothing is saved if a rule is broken.
+  fn rules(before: State, after: State, edit tx: saved_state.Tx) {
+    is_witnessed = after.evidence.are_withdrawals_witnessed(before.evidence)
+    tx.guard_rule("a withdrawal names several machines that fail with its component", is_witnessed)
+  }
 }
 
 pub fn State.handle(edit self, catalog: Catalog, request: Request, now: Moment) -> Reply {
@@ -42,8 +53,15 @@ fn State.boot(edit self, catalog: Catalog, boot: Boot, now: Moment) -> Reply {
   if boot.previous is some(report) { @learn(boot.machine, machine.report(report), now) }
   @learn(boot.machine, machine.stop_waiting(), now)
 
-  chosen = choice.choose(@candidates(catalog, boot))
-  attempt = Attempt { startup: boot.startup, began: now, build: chosen?.build }
+  candidates = @candidates(catalog, boot)
+  chosen = choice.choose(candidates)
+  attempt = Attempt {
+    startup: boot.startup,
+    began: now,
+    build: chosen?.build,
+    passed_over: choice.explain(candidates, chosen),
+  }
+
   machine.begin(attempt, boot.hardware)
   @machines.put(boot.machine, machine)
   reply_for(attempt, catalog, boot.hardware)

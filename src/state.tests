@@ -242,3 +242,12 @@ test "a withdrawal is lifted when its evidence no longer stands, and its record 
   expect school.start("similar", "gpu") == "new"
   expect school.withdrawal("gpu")?.lifted == school.now
 }
+
+test "an attempt records why it wasn't given a better image" {
+  var school = School {}
+  school.fail_together(["a", "b", "c"], "gpu")
+  expect school.start_repeatedly(3, "d", "gpu") == "stable stable safe"
+  expect school.attempts("a")[0].passed_over == []
+  expect school.attempts("d")[2].passed_over
+    == [:withdrawn(new.build(), "gpu"), :failed_here(stable.build())]
+}

@@ -30,3 +30,7 @@ pub fn TrackRecord.after(self, is_success: Bool, components: List<Component>) ->
 pub fn TrackRecord.works_with(self, component: Component) -> Bool {
   @verdict is :working and @components.has(component)
 }
+
+pub fn TrackRecord.fails_with(self, component: Component) -> Bool {
+  @verdict is :failing and @components.has(component)
+}

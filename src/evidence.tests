@@ -1,0 +1,34 @@
+// Returns whether the store would accept a withdrawal for "gpu" that names these machines.
+fn is_accepted(witnesses: [MachineId]) -> Bool {
+  build = Build { image: "new", revision: 1 }
+  since = Moment.epoch()
+  var before = Evidence()
+  for (machine, component, failures) in [
+    ("a", "gpu", 2),
+    ("b", "gpu", 2),
+    ("c", "gpu", 2),
+    ("once", "gpu", 1),
+    ("other", "nic", 2),
+  ] {
+    var record = TrackRecord()
+    for _ in 0..failures { record = record.after(false, [component]) }
+    before.records.put((machine, build), record)
+  }
+
+  var after = copy before
+  after.withdrawals.put((build, "gpu"), Withdrawal {
+    since,
+    witnesses: Set.of(witnesses),
+    failing: 3,
+    working: 0,
+  })
+
+  after.are_withdrawals_witnessed(before)
+}
+
+test "a withdrawal can't be saved without three machines that really fail with its component" {
+  expect is_accepted(["a", "b", "c"])
+  expect not is_accepted(["a", "a", "a"])
+  expect not is_accepted(["a", "b", "once"])
+  expect not is_accepted(["a", "b", "other"])
+}
