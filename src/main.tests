@@ -1,7 +1,8 @@
 // These tests run the real main on a simulated network, disk and clock.
 import tasks
 import server/scenarios {
-  checkpoint, power_loss, send_sigterm, set_disk_fault, start, udp_connect_to, wait, write_bytes,
+  checkpoint, close, connect_to, power_loss, send_sigterm, set_disk_fault, start, udp_connect_to,
+  wait, write_bytes,
 }
 
 with scenarios
@@ -13,10 +14,22 @@ const catalog_file = `
   ], "workarounds": [{"component": "wifi:*", "options": ["noapic", "irqpoll"]}]}
   `
 
+const token = "a-token-for-these-tests"
+
 fn with_server(scenario: fn()) {
   scenarios.run(
     main,
-    settings: ["--listen", "127.0.0.1:8090", "--catalog", "catalog.json", "--data", "data"],
+    settings: [
+      "--listen",
+      "127.0.0.1:8090",
+      "--catalog",
+      "catalog.json",
+      "--data",
+      "data",
+      "--admin-port",
+      "9000",
+      "ADMIN_TOKENS=ann:{token}",
+    ],
     files: [("catalog.json", catalog_file)],
     scenario,
   )
@@ -69,6 +82,54 @@ test "a withdrawal is logged with its reason" {
     fail_three_machines()
     expect since.was_logged("withdrawal image=new/1 component=gpu since=")
     expect since.was_logged("failing=3 working=0 machine=a machine=b machine=c")
+  })
+}
+
+// ## The operator's port
+
+// Sends text on a new connection, and returns the lines that come back, without their times.
+fn talk(text: Str) -> List<Text> {
+  connect_to("operator", 9000)
+  reply = write_bytes("operator", text, 5s).bytes().utf8_lossy()
+  close("operator")
+  reply.lines().map(line => line.words().filter(word => not word.ends_with("Z")).join(" "))
+}
+
+fn operate(command: Str) -> List<Text> {
+  var lines = talk("AUTH {token}\n{command}\n")
+  expect lines.remove(0) == "OK"
+  lines
+}
+
+test "the operator has to sign in" {
+  with_server(() => {
+    expect talk("WITHDRAWALS\nWITHDRAWALS\n") == ["ERROR token"]
+    expect talk("AUTH guess\nWITHDRAWALS\n") == ["ERROR token"]
+    expect operate("HELLO\nWITHDRAWALS") == ["ERROR syntax"]
+  })
+}
+
+test "the operator can see why a machine got its image" {
+  with_server(() => {
+    expect operate("WITHDRAWALS") == ["OK"]
+    expect operate("MACHINE d") == ["ERROR machine"]
+
+    fail_three_machines()
+    expect send("BOOT d s1 unknown 256") == "NONE s1"
+    expect boot("d", "s2") == "OFFER s2 safe"
+    expect operate("WITHDRAWALS") == [
+      "withdrawal image=new/1 component=cpu:x86-64 failing=3 working=0 machine=a machine=b machine=c",
+      "withdrawal image=new/1 component=gpu failing=3 working=0 machine=a machine=b machine=c",
+      "OK",
+    ]
+    expect operate("MACHINE D") == [
+      "hardware memory_mb=4096 component=gpu component=cpu:x86-64",
+      "attempt startup=s1 outcome=nothing_fits",
+      "attempt startup=s2 image=safe/1 outcome=pending withdrawn=new/1,gpu",
+      "OK",
+    ]
+    expect operate("MACHINE a")[3]
+      == "attempt startup=s3 image=safe/1 outcome=pending failed_here=new/1"
   })
 }
 

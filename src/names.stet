@@ -3,6 +3,9 @@
 // A machine's id, such as its MAC address.
 pub type MachineId = Text where is_name(it)
 
+// A boot loader and a desktop may spell one MAC address in different cases.
+pub fn machine_id(word: Str) -> MachineId? { MachineId.of(word.lower_ascii()) }
+
 // A machine makes up a new one of these at each startup, and keeps it for its retransmissions.
 pub type StartupId = Text where is_name(it)
 

@@ -40,9 +40,7 @@ pub fn parse(datagram: [u8]) -> Request? fails Field {
   }
 }
 
-fn parse_machine(word: Str) -> MachineId fails Field {
-  MachineId.of(word.lower_ascii()) else fail :machine
-}
+fn parse_machine(word: Str) -> MachineId fails Field { names.machine_id(word) else fail :machine }
 
 fn parse_startup(word: Str) -> StartupId fails Field { StartupId.of(word) else fail :startup }
 

@@ -12,8 +12,8 @@ import ./protocol { Boot, Reply, Request }
 const max_machines = 100_000
 
 pub type State {
-  machines: store.Table<MachineId, Machine> = store.Table(max_rows: max_machines),
-  evidence: Evidence = Evidence(),
+  pub readonly machines: store.Table<MachineId, Machine> = store.Table(max_rows: max_machines),
+  pub readonly evidence: Evidence = Evidence(),
 }
 
 pub State is store.Tables

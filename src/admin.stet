@@ -1,0 +1,69 @@
+// The operator's port. It's TCP, since its replies are long and its callers have to sign in.
+import net
+import server/auth_throttle
+import server/config
+import server/listener
+import ./names
+import ./reports
+import ./state { database }
+
+const max_line_size = 1_024
+
+pub data CannotListen {}
+
+pub fn serve(port: net.Port, tokens: config.Tokens) {
+  has_listened = listener.serve(
+    "127.0.0.1",
+    port,
+    listener.Options { idle_timeout: 10m },
+    number => Console.line("operator's port is {number}"),
+    connection => handle_connection(edit connection, tokens),
+    (_, _) => {},
+  )
+  if not has_listened { fail CannotListen {} }
+}
+
+// A refused line closes the connection, since the client may be speaking some other protocol.
+fn handle_connection(edit connection: listener.Connection, tokens: config.Tokens) {
+  if not sign_in(edit connection, tokens) { return connection.send("ERROR token\n") }
+
+  loop {
+    line = read_line(edit connection)
+    match line.words().list() {
+      ["WITHDRAWALS"] => send_withdrawals(edit connection)
+      ["MACHINE", id] => connection.send(show_machine(id))
+      else => return connection.send("ERROR syntax\n")
+    }
+  }
+}
+
+fn read_line(edit connection: listener.Connection) -> Text {
+  connection.mark_idle()  // A shutdown doesn't wait for a connection that is between requests.
+  connection.read_line(max_line_size).utf8_lossy()
+}
+
+fn sign_in(edit connection: listener.Connection, tokens: config.Tokens) -> Bool {
+  line = read_line(edit connection)
+  token = line.strip_prefix("AUTH ") else return false
+  if auth_throttle.verify_token_text(connection.socket, token, tokens) is not :valid(_) {
+    return false
+  }
+
+  connection.send("OK\n")
+  true
+}
+
+fn send_withdrawals(edit connection: listener.Connection) {
+  saved = database.state()
+  for row in saved.evidence.withdrawals.all() {
+    connection.send("{row.value().describe(row.key()).unquoted()}\n")
+  }
+
+  connection.send("OK\n")
+}
+
+fn show_machine(word: Str) -> Text {
+  id = names.machine_id(word) else return "ERROR machine\n"
+  machine = database.state().machines.get(id) else return "ERROR machine\n"
+  "{reports.describe_machine(machine)}OK\n"
+}
