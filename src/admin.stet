@@ -3,6 +3,7 @@ import net
 import server/auth_throttle
 import server/config
 import server/listener
+import server/rules
 import ./names
 import ./reports
 import ./state { database }
@@ -32,6 +33,7 @@ fn handle_connection(edit connection: listener.Connection, tokens: config.Tokens
     match line.words().list() {
       ["WITHDRAWALS"] => send_withdrawals(edit connection)
       ["MACHINE", id] => connection.send(show_machine(id))
+      ["FORGET", id] => connection.send(forget_machine(id))
       else => return connection.send("ERROR syntax\n")
     }
   }
@@ -66,4 +68,18 @@ fn show_machine(word: Str) -> Text {
   id = names.machine_id(word) else return "ERROR machine\n"
   machine = database.state().machines.get(id) else return "ERROR machine\n"
   "{reports.describe_machine(machine)}OK\n"
+}
+
+fn forget_machine(word: Str) -> Str {
+  id = names.machine_id(word) else return "ERROR machine\n"
+  was_known = database.change(rules.no_caller(), (state, tx) => {
+    tx.allow_when_full()
+    if not state.forget(id, tx.now) { return false }
+    tx.log_after_commit("forgot machine={id}")
+    true
+  }) catch _ {
+    return "ERROR later\n"
+  }
+
+  if was_known { "OK\n" } else { "ERROR machine\n" }
 }

@@ -65,6 +65,8 @@ fn Image.runs_on(self, hardware: Hardware) -> Bool {
     and not @incompatible.any(pattern => hardware.has(pattern))
 }
 
+pub fn Catalog.has(self, build: Build) -> Bool { @images.any(image => image.build() == build) }
+
 pub fn Catalog.images_for(self, hardware: Hardware) -> List<Image> {
   @images.filter(image => image.runs_on(hardware))
 }

@@ -91,6 +91,15 @@ pub fn Evidence.learn(edit self, machine: MachineId, finding: Finding, now: Mome
   }
 }
 
+// Removes a machine's records for the builds that `is_wanted` rejects.
+pub fn Evidence.retain(edit self, machine: MachineId, now: Moment, is_wanted: fn(Build) -> Bool) {
+  for ((_, build), record) in @records.all().under(machine).to_list() {
+    if is_wanted(build) { continue }
+    @records.remove((machine, build))
+    for component in record.components { @review((build, component), now) }
+  }
+}
+
 // Withdraws or restores a build for one component. The failing machines have to outnumber the
 // working ones, or a part that nearly every machine has would be blamed for any three failures.
 fn Evidence.review(edit self, pairing: Pairing, now: Moment) {

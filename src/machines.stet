@@ -39,6 +39,10 @@ pub fn Machine.attempt(self, startup: StartupId) -> Attempt? {
   @attempts.first_where(attempt => attempt.startup == startup)
 }
 
+pub fn Machine.has_recently_tried(self, build: Build) -> Bool {
+  @attempts.any(attempt => attempt.build == build)
+}
+
 pub fn Machine.begin(edit self, take attempt: Attempt, hardware: Hardware) {
   require @attempt(attempt.startup) is none
 

@@ -133,6 +133,16 @@ test "the operator can see why a machine got its image" {
   })
 }
 
+test "a machine that's forgotten starts afresh, and no longer counts against an image" {
+  with_server(() => {
+    fail_three_machines()
+    expect operate("FORGET a\nFORGET a") == ["OK", "ERROR machine"]
+    expect boot("a", "s4") == "OFFER s4 new"
+    expect boot("b", "s4") == "OFFER s4 safe"
+    expect boot("d", "s1") == "OFFER s1 new"
+  })
+}
+
 // ## Races and failures
 
 test "copies of a request that arrive together are one attempt" {

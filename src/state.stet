@@ -63,6 +63,13 @@ fn State.boot(edit self, catalog: Catalog, boot: Boot, now: Moment) -> Reply {
   }
 
   machine.begin(attempt, boot.hardware)
+
+  // A record outlasts its image for a while, in case the operator puts that back in the catalog.
+  @evidence.retain(
+    boot.machine,
+    now,
+    build => catalog.has(build) or machine.has_recently_tried(build),
+  )
   @machines.put(boot.machine, machine)
   reply_for(attempt, catalog, boot.hardware)
 }
@@ -73,6 +80,14 @@ fn State.confirm(edit self, id: MachineId, startup: StartupId, now: Moment) -> R
   @learn(id, machine.report(Report { startup, is_success: true }), now)
   @machines.put(id, machine)
   :noted
+}
+
+// For a machine that has been repaired or retired. Returns false if there's no such machine.
+pub fn State.forget(edit self, id: MachineId, now: Moment) -> Bool {
+  if not @machines.has(id) { return false }
+  @machines.remove(id)
+  @evidence.retain(id, now, _ => false)
+  true
 }
 
 fn State.learn(edit self, id: MachineId, finding: Finding?, now: Moment) {

@@ -251,3 +251,26 @@ test "an attempt records why it wasn't given a better image" {
   expect school.attempts("d")[2].passed_over
     == [:withdrawn(new.build(), "gpu"), :failed_here(stable.build())]
 }
+
+// ## Forgetting
+
+test "failures are remembered while an image is briefly out of the catalog" {
+  var school = School {}
+  school.fail_together(["a", "b", "c"], "gpu")
+  school.catalog = Catalog { images: [stable] }
+  _ = school.succeed("a", "gpu")
+  school.catalog = Catalog { images: [new, stable] }
+  for _ in 0..20 { expect school.succeed("a", "gpu") == "stable" }
+
+  expect school.start("similar", "gpu") == "stable"
+}
+
+test "a retired image's records go once the machine has started 16 times without it" {
+  var school = School {}
+  school.fail_together(["a", "b", "c"], "gpu")
+  school.catalog = Catalog { images: [stable] }
+  for _ in 1..16 { _ = school.succeed("a", "gpu") }
+
+  expect school.state.evidence.record("a", new.build()).failures == 0
+  expect school.withdrawal("gpu")?.lifted is not none
+}
