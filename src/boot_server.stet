@@ -2,7 +2,7 @@
 import net
 import tasks
 import server/rules
-import ./catalog { Catalog }
+import ./live_catalog { LiveCatalog }
 import ./protocol { Reply }
 import ./state { database }
 
@@ -12,12 +12,12 @@ pub data SocketFailed {}
 
 // Gives each datagram a task of its own, so that many can share one write to the disk. At a
 // shutdown, it returns once those that it has received are answered.
-pub fn serve(socket: net.Socket, catalog: Catalog) {
+pub fn serve(socket: net.Socket) {
   tasks.workers<Datagram>(
     limits: tasks.request_limits,
     () => tasks.cancel_when(() => next_datagram(socket), () => { _ = Signal.wait_for_term() }),
     datagram => {
-      reply = respond(catalog, datagram.bytes) else return
+      reply = respond(datagram.bytes) else return
       _ = Udp.reply(socket, datagram.sender, reply)  // If it's lost, the machine asks again.
     },
   )
@@ -33,8 +33,9 @@ fn next_datagram(socket: net.Socket) -> tasks.Next<Datagram> {
   }
 }
 
-fn respond(catalog: Catalog, datagram: [u8]) -> Text? {
+fn respond(datagram: [u8]) -> Text? {
   request = try (protocol.parse(datagram) catch field { return protocol.error_line(field) })
+  catalog = LiveCatalog.get()
 
   // The store logs why a change failed. The machine can safely repeat it, even if it was saved.
   reply = database.change(

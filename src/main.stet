@@ -2,14 +2,13 @@
 import cli
 import net
 import serving
-import settings
 import system
 import tasks
 import server/config
 import server/saved_state
 import ./admin
 import ./boot_server
-import ./catalog { Catalog }
+import ./live_catalog { LiveCatalog }
 import ./state { database }
 
 // Tells each school computer which image to boot, and with which options.
@@ -20,25 +19,31 @@ data Options is cli.Cli {
   admin_port: net.Port?,  // the operator's TCP port on this machine, which needs ADMIN_TOKENS
 }
 
+// Returns at a shutdown.
+fn serve(options: Options, tokens: config.Tokens) {
+  _serving = serving.begin()
+  socket = net.listen_udp(options.listen.host, options.listen.port)
+  Console.line("listening on {options.listen}")
+  _ = tasks.all(
+    () => boot_server.serve(socket),
+    () => if options.admin_port is some(port) { admin.serve(port, tokens) },
+  )
+}
+
 fn main() {
   system.private_file_modes()  // so that this machine's other users can't read what it saves
   options = cli.read<Options>("whatboot")
-  catalog = settings.json_file<Catalog>(options.catalog.path())
   tokens = if options.admin_port is none {
     config.empty_tokens()
   } else {
     config.tokens_from_env("ADMIN_TOKENS")
   }
 
-  with saved_state.Store = database.open_in(options.data.path()) {
+  catalog_file = options.catalog.path()
+  with LiveCatalog = live_catalog.load(catalog_file),
+      saved_state.Store = database.open_in(options.data.path()) {
     database.upkeep().run(() => {
-      _serving = serving.begin()
-      socket = net.listen_udp(options.listen.host, options.listen.port)
-      Console.line("listening on {options.listen}")
-      _ = tasks.all(
-        () => boot_server.serve(socket, catalog),
-        () => if options.admin_port is some(port) { admin.serve(port, tokens) },
-      )
+      tasks.cancel_when(() => serve(options, tokens), () => live_catalog.follow(catalog_file))
     })
   }
 }

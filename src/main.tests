@@ -1,8 +1,8 @@
 // These tests run the real main on a simulated network, disk and clock.
 import tasks
 import server/scenarios {
-  checkpoint, close, connect_to, power_loss, send_sigterm, set_disk_fault, start, udp_connect_to,
-  wait, write_bytes,
+  checkpoint, close, connect_to, power_loss, reload_config, send_sigterm, set_disk_fault, start,
+  udp_connect_to, wait, write_bytes,
 }
 
 with scenarios
@@ -82,6 +82,18 @@ test "a withdrawal is logged with its reason" {
     fail_three_machines()
     expect since.was_logged("withdrawal image=new/1 component=gpu since=")
     expect since.was_logged("failing=3 working=0 machine=a machine=b machine=c")
+  })
+}
+
+test "a changed catalog is used without a restart, unless it has a mistake" {
+  with_server(() => {
+    expect boot("a", "s1") == "OFFER s1 new"
+    reload_config([("catalog.json", catalog_file.replace("2048", "8192"))])
+    expect boot("a", "s1") == "STALE s1"
+    expect boot("a", "s2") == "OFFER s2 safe"
+
+    reload_config([("catalog.json", catalog_file.replace("requires", "require"))])
+    expect boot("b", "s1") == "OFFER s1 safe"
   })
 }
 
