@@ -1,3 +1,5 @@
+const sample: [u8] = embed "../catalog.json"
+
 const desktop = Image {
   name: "desktop",
   min_memory_mb: 2048,
@@ -74,3 +76,5 @@ test "a later workaround overrides an earlier one" {
   expect options_of("new", ["bios", "wifi", "gpu:1"])
     == ["quiet", "nomodeset", "acpi=force", "acpi=off"]
 }
+
+test "the sample catalog is valid" { _ = json.decode_strict<Catalog>(sample) }

@@ -44,7 +44,7 @@ pub fn Machine.has_recently_tried(self, build: Build) -> Bool {
 }
 
 pub fn Machine.begin(edit self, take attempt: Attempt, hardware: Hardware) {
-  require @attempt(attempt.startup) is none
+  proved require @attempt(attempt.startup) is none
 
   if @attempts.size >= remembered_attempts { _ = @attempts.remove(0) }
   @attempts.push(attempt)
