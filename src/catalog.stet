@@ -59,7 +59,15 @@ fn options_fit(workarounds: [Workaround], images: [Image]) -> Bool {
 
 pub fn Image.build(self) -> Build { Build { image: @name, revision: @revision } }
 
+pub spec fn meets_requirements(hardware: Hardware, image: Image) -> Bool {
+  image.min_memory_mb <= hardware.memory_mb
+    and (every pattern in image.requires { hardware.includes(pattern) })
+    and (every pattern in image.incompatible { not hardware.includes(pattern) })
+}
+
 fn Image.runs_on(self, hardware: Hardware) -> Bool {
+  claim result == meets_requirements(hardware, self)
+
   hardware.memory_mb >= @min_memory_mb
     and @requires.all(pattern => hardware.has(pattern))
     and not @incompatible.any(pattern => hardware.has(pattern))

@@ -80,7 +80,20 @@ pub fn Evidence.suspect(
   )
 }
 
+spec fn Evidence.justifies_withdrawal(self, pairing: Pairing) -> Bool {
+  failing = min(@records.rows_with(it => it.failing, pairing).size(), 1 << 50)
+  failing >= 3 and failing > @records.rows_with(it => it.working, pairing).size()
+}
+
 pub fn Evidence.learn(edit self, machine: MachineId, finding: Finding, now: Moment) {
+  // **One faulty machine** only ever changes its own record, and a withdrawal takes three.
+  claim @records.differs_only_at(old @records, (machine, finding.build))
+  claim every pairing: Pairing {
+    if @is_withdrawn(pairing) and not (old self).is_withdrawn(pairing) {
+      @justifies_withdrawal(pairing)
+    }
+  }
+
   before = @record(machine, finding.build)
   after = before.after(finding.is_success, finding.components)
   if after == before { return }
@@ -103,6 +116,9 @@ pub fn Evidence.retain(edit self, machine: MachineId, now: Moment, is_wanted: fn
 // Withdraws or restores a build for one component. The failing machines have to outnumber the
 // working ones, or a part that nearly every machine has would be blamed for any three failures.
 fn Evidence.review(edit self, pairing: Pairing, now: Moment) {
+  claim @is_withdrawn(pairing) == @justifies_withdrawal(pairing)
+  claim @withdrawals.differs_only_at(old @withdrawals, pairing)
+
   failing = @records.count_by(it => it.failing, pairing)
   working = @records.count_by(it => it.working, pairing)
   is_suspect = failing >= min_witnesses and failing > working

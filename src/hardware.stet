@@ -18,5 +18,16 @@ expect matches("pci:10de:*", "pci:10de:0a65") and not matches("pci:10de:*", "pci
 expect matches("cpu:sse", "cpu:sse") and not matches("cpu:sse", "cpu:sse2")
 
 pub fn Hardware.has(self, pattern: Pattern) -> Bool {
+  claim result == @includes(pattern)
+
   @components.any(component => matches(pattern, component))
+}
+
+// What `has` means, written separately for the claims.
+pub spec fn Hardware.includes(self, pattern: Pattern) -> Bool {
+  if pattern.strip_suffix("*") is some(prefix) {
+    any component in @components { component.starts_with(prefix) }
+  } else {
+    any component in @components { component == pattern }
+  }
 }

@@ -1,7 +1,7 @@
 // The saved data, and what each request does to it. Nothing here waits.
 import server/saved_state
 import server/store
-import ./catalog { Catalog }
+import ./catalog { Catalog, meets_requirements }
 import ./choice { Candidate }
 import ./evidence { Evidence, Finding }
 import ./hardware { Hardware }
@@ -44,7 +44,27 @@ pub fn State.handle(edit self, catalog: Catalog, request: Request, now: Moment) 
   }
 }
 
+spec fn State.remembers(self, boot: Boot) -> Bool {
+  @machines.row(boot.machine) is some(machine)
+    and any attempt in machine.attempts { attempt.startup == boot.startup }
+}
+
 fn State.boot(edit self, catalog: Catalog, boot: Boot, now: Moment) -> Reply {
+  // **Requirements.** A machine is never offered an image whose stated requirements it lacks.
+  claim if result is :offer(name, _) {
+    any image in catalog.images {
+      image.name == name and meets_requirements(boot.hardware, image)
+    }
+  }
+
+  // **No machine is stranded,** whatever has failed or been withdrawn.
+  spec can_boot = any image in catalog.images { meets_requirements(boot.hardware, image) }
+  claim if can_boot and not (old self).remembers(boot) { result is :offer(_, _) }
+
+  // **Retransmissions.** A startup is remembered, and one that's remembered changes nothing.
+  claim @remembers(boot)
+  claim if (old self).remembers(boot) { identical(self, old self) }
+
   var machine = @machines.get(boot.machine) else Machine(boot.hardware)
   if machine.attempt(boot.startup) is some(earlier) {
     return reply_for(earlier, catalog, boot.hardware)
