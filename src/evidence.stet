@@ -38,6 +38,11 @@ data RecordIndexes { failing: store.Index<Pairing>, working: store.Index<Pairing
 
 RecordIndexes is store.Indexes<RecordKey, TrackRecord> {
   fn add_keys(edit self, key: RecordKey, record: TrackRecord) {
+    claim every pairing: Pairing {
+      @failing.has(pairing)
+        == ((old @failing).has(pairing) or (pairing.0 == key.1 and record.fails_with(pairing.1)))
+    }
+
     (_, build) = key
     for component in record.components {
       match record.verdict {
@@ -85,8 +90,28 @@ spec fn Evidence.justifies_withdrawal(self, pairing: Pairing) -> Bool {
   failing >= 3 and failing > @records.rows_with(it => it.working, pairing).size()
 }
 
+// **One faulty machine,** or two, can't justify a withdrawal, however often they fail.
+pub proof fn two_machines_are_too_few(
+  evidence: Evidence,
+  pairing: Pairing,
+  one: MachineId,
+  other: MachineId,
+) {
+  require every machine: MachineId {
+    if evidence.records.row((machine, pairing.0)) is some(record) and record.fails_with(pairing.1) {
+      machine == one or machine == other
+    }
+  }
+
+  claim not evidence.justifies_withdrawal(pairing)
+
+  keys = evidence.records.rows_with(it => it.failing, pairing).keys()
+  prove every key in keys { key == (one, pairing.0) or key == (other, pairing.0) }
+  pigeonhole_in_range(keys, key => if key.0 == one { 0 } else { 1 }, 0, 2)
+}
+
 pub fn Evidence.learn(edit self, machine: MachineId, finding: Finding, now: Moment) {
-  // **One faulty machine** only ever changes its own record, and a withdrawal takes three.
+  // A machine only changes its own record, and only a justified withdrawal can follow.
   claim @records.differs_only_at(old @records, (machine, finding.build))
   claim every pairing: Pairing {
     if @is_withdrawn(pairing) and not (old self).is_withdrawn(pairing) {

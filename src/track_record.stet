@@ -18,6 +18,10 @@ pub TrackRecord is store.Row
 pub fn TrackRecord.new() -> TrackRecord { TrackRecord {} }
 
 pub fn TrackRecord.after(self, is_success: Bool, components: List<Component>) -> TrackRecord {
+  // A single failure never makes a machine a witness.
+  claim (result.verdict is :failing)
+    == (not is_success and (@failures >= 1 or @verdict is :failing))
+
   if is_success {
     return TrackRecord { failures: 0, verdict: :working, components }
   }
