@@ -2,13 +2,29 @@
 
 ## Open questions
 - **How many machines are "several"?** Three, and they have to outnumber the machines with the same component on which the image works. Otherwise three broken computers could take an image from thousands that have the same network card.
-- **Is the network trusted?** The spec has no sign-in, so a computer is whoever it says it is. Someone who invents three computers can get an image withdrawn.
+- **Which shared component is to blame?** Every one that meets that test. So if the first machines to try an image all fail, it's withdrawn even for their commonest parts, which halts the rollout until the operator raises its revision.
+- **Should a failed image be tried again in time?** It isn't, while a safer one works, since each try costs a pupil a failed startup. So after an outage that stops machines from booting or reporting twice in a row, the operator has to raise the revision.
+- **Is the network trusted?** The spec has no sign-in, so a computer is whoever it says it is. Someone who invents three computers can get an image withdrawn, and a forged sender can aim replies at another host.
 
 ## Rules that must always hold
 1. My computer is never offered an image whose stated requirements it lacks.
 2. My computer is always offered something, if it meets any image's requirements.
 3. However often my computer repeats itself in one startup, that's one attempt.
-4. If an image keeps failing on my computer, it gets another.
+4. If an image keeps failing on my computer, it gets another that it can run.
 5. One faulty computer can't get an image withdrawn from mine, however often it fails.
 6. When several computers that share a component fail on an image, similar ones get a safer image, and I can find out why.
 7. A crash of the server loses nothing that it has answered.
+
+## Other rules
+- A machine is *working* on an image from a success until it has failed twice in a row, and *failing* from then until its next success.
+- A machine that's working on an image keeps it despite a withdrawal, unless it got the component after its last success.
+- A withdrawal is lifted as soon as the machines no longer justify it. Its record stays, until the same image is withdrawn for the same component again.
+- If every image that a machine can run is failing or withdrawn, it gets the one with the fewest failures in a row. A tie goes to the safest.
+- The first report of an attempt stands. An attempt that was counted as a failure for its silence can still be reported as a success, which clears that image's failures on the machine.
+- An offer that goes `STALE` counts as a silent attempt.
+- A machine's failures follow its id, even if its hardware changes. A late report is taken to be about the hardware that it has now.
+- A machine's record of an image that has left the catalog is dropped after 16 startups without it.
+- Capitals in a request's machine id and components are read as lower case. Anywhere else, a name with capitals is refused.
+- A datagram that's too long, isn't UTF-8, or doesn't begin with `BOOT` or `UP` gets no reply.
+- An option that's repeated keeps its last place. An image's options and all its workarounds may total 8,000 bytes.
+- The server keeps up to 100,000 machines. A new one after that gets `LATER`, until the operator forgets some.
