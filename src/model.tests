@@ -1,119 +1,285 @@
-// Compares the server with a slow model, which works everything out again from the whole history.
-import random
-import ./catalog { Catalog, Image }
-import ./protocol
-import ./state { State }
+// A slow model of the server, written from README.md and NOTES.md. It shares no code with the
+// server, and works out each machine's standing again from its whole history.
 
-// A small school, so that random steps often involve the same parts.
-table Pc | memory_mb: Int | parts: Str {
-  a      | 4096           | "gpu nic"
-  b      | 4096           | "gpu nic"
-  c      | 4096           | "gpu"
-  d      | 4096           | "gpu nic uefi"
-  e      | 4096           | "nic"
-  f      | 1024           | "gpu nic"
+pub data Parts { memory_mb: Int, components: List<Text> }
+
+pub data Release { name: Text, revision: Int }
+
+// An image in the catalog. A component that ends with a star matches all that begin that way.
+pub data Listing {
+  name: Text,
+  revision: Int = 1,
+  min_memory_mb: Int,
+  requires: List<Text> = [],
+  incompatible: List<Text> = [],
+  options: List<Text> = [],
 }
 
-type System = new | stable | safe
+pub data Fix { component: Text, images: List<Text>?, options: List<Text> }
 
-const images = Catalog {
-  images: [
-    Image { name: "new", min_memory_mb: 2048 },
-    Image { name: "stable", min_memory_mb: 1024, requires: ["nic"] },
-    Image { name: "safe", min_memory_mb: 512, incompatible: ["uefi"] },
-  ],
+// What a machine says about one of its startups.
+pub data Report { startup: Text, worked: Bool }
+
+type Ending = pending | succeeded | failed | silent
+
+data Startup {
+  pc: Text,
+  id: Text,
+  began: Moment,
+  parts: Parts,
+  release: Release?,
+  reasons: List<Text>,
+  ending: Ending = :pending,
 }
 
-fn can_run(pc: Pc, system: System) -> Bool {
-  match system {
-    :new => pc is not :f
-    :stable => pc is not :c
-    :safe => pc is not :d
+data Known { pc: Text, release: Release, worked: Bool, components: List<Text> }
+
+data Reason { since: Moment, lifted: Moment?, failing: List<Text>, working: Int }
+
+// The cases that a history has to reach for the comparison to mean much.
+pub type Event =
+  | withdrawn
+  | withdrawn_again
+  | lifted
+  | steered
+  | kept_despite_withdrawal
+  | all_in_doubt
+  | late_success
+  | late_failure
+  | record_dropped
+  | stale
+  | nothing_fits
+
+pub data Model {
+  images: List<Listing>,
+  workarounds: List<Fix> = [],
+  now: Moment = Moment.epoch(),
+  startups: List<Startup> = [],
+  known: List<Known> = [],
+  reasons: Map<(Release, Text), Reason> = Map(),
+  events: Set<Event> = Set(),
+}
+
+fn Listing.release(self) -> Release { Release { name: @name, revision: @revision } }
+
+fn Release.label(self) -> Text { "{@name}/{@revision}" }
+
+fn Parts.has(self, pattern: Str) -> Bool {
+  (start, rest) = pattern.cut('*')
+  @components.any(part => if rest is none { part == start } else { part.starts_with(start) })
+}
+
+fn Parts.can_run(self, image: Listing) -> Bool {
+  @memory_mb >= image.min_memory_mb
+    and image.requires.all(pattern => @has(pattern))
+    and image.incompatible.all(pattern => not @has(pattern))
+}
+
+// ## What's known
+
+// The latest comes first.
+fn Model.results(self, pc: Str, release: Release) -> List<Known> {
+  @known.filter(entry => entry.pc == pc and entry.release == release).reversed()
+}
+
+fn Model.failures(self, pc: Str, release: Release) -> Int {
+  results = @results(pc, release)
+  results.find_where(entry => entry.worked) else results.size
+}
+
+fn Model.fails_with(self, pc: Str, release: Release, part: Text) -> Bool {
+  @failures(pc, release) >= 2 and @results(pc, release)[0].components.has(part)
+}
+
+fn Model.works_with(self, pc: Str, release: Release, part: Text) -> Bool {
+  success = @results(pc, release).first_items(2).first_where(entry => entry.worked)
+  success?.components.has(part) else false
+}
+
+// Returns the reason to withdraw a release for a component now, if there is one.
+fn Model.case_against(self, release: Release, part: Text) -> Reason? {
+  pcs = Set.of(@known.filter(entry => entry.release == release).map(entry => entry.pc)).keys()
+  failing = pcs.filter(pc => @fails_with(pc, release, part)).sorted()
+  working = pcs.count(pc => @works_with(pc, release, part))
+  if failing.size < 3 or failing.size <= working { return none }
+  Reason { since: @now, lifted: none, failing, working }
+}
+
+// Brings the operator's record up to date, after any change to what's known about a release.
+fn Model.record_reasons(edit self, release: Release) {
+  var parts = Set.of(@known.flat_map(entry => entry.components))
+  for (_, part), _ in @reasons { parts.add(part) }
+
+  for part in parts {
+    earlier = copy @reasons.get((release, part))
+    match (@case_against(release, part), earlier) {
+      (some(reason), none) => {
+        @reasons[(release, part)] = reason
+        @events.add(:withdrawn)
+      }
+      (some(reason), some(last)) if last.lifted is not none => {
+        @reasons[(release, part)] = reason
+        @events.add(:withdrawn_again)
+      }
+      (none, some(last)) if last.lifted is none => {
+        @reasons[(release, part)] = Reason { ..last, lifted: @now }
+        @events.add(:lifted)
+      }
+      else => {}
+    }
   }
 }
 
-// How a startup goes, and what the machine says about it.
-type Ending = hangs | fails_and_says_so_later | works_and_says_so | works_and_says_so_later
+// ## Startups
 
-data Startup { id: Int, system: System, ending: Ending, request: Text }
-data Known { pc: Pc, system: System, worked: Bool }
-type Model { known: List<Known> = [] }
-
-// Whether each attempt worked, the latest first.
-fn Model.results(self, pc: Pc, system: System) -> List<Bool> {
-  @known
-    .filter(entry => entry.pc == pc and entry.system == system)
-    .map(entry => entry.worked)
-    .reversed()
+// The positions of a machine's latest 16 startups, the oldest first.
+fn Model.remembered(self, pc: Str) -> List<Int> {
+  positions = List.filled_by(@startups.size, at => Int(at))
+  copy positions.filter(at => @startups[at].pc == pc).last_items(16)
 }
 
-fn Model.failures(self, pc: Pc, system: System) -> Int {
-  results = @results(pc, system)
-  results.find(true) else results.size
+fn Model.find(self, pc: Str, id: Str) -> Int? {
+  @remembered(pc).first_where(at => @startups[at].id == id)
 }
 
-fn Model.works(self, pc: Pc, system: System) -> Bool {
-  @results(pc, system).first_items(2).has(true)
+fn Model.end(edit self, at: Int, ending: Ending) {
+  startup = copy @startups[at]
+  if startup.ending is :succeeded | :failed or startup.ending == ending { return }
+  @startups[at].ending = ending
+
+  if startup.ending is :silent {
+    @events.add(if ending is :succeeded { :late_success } else { :late_failure })
+    if ending is :failed { return }  // Its silence has been counted already.
+  }
+
+  release = startup.release else return
+  latest = @startups.last_where(other => other.pc == startup.pc) else panic("it has started")
+  components = copy latest.parts.components
+  @known.push(Known { pc: startup.pc, release, worked: ending is :succeeded, components })
+  @record_reasons(release)
 }
 
-fn Model.is_steered(self, pc: Pc, system: System) -> Bool {
-  not @works(pc, system) and pc.parts.words().any(part => {
-    similar = Pc.all.filter(other => other.parts.contains(part))
-    failing = similar.count(other => @failures(other, system) >= 2)
-    failing >= 3 and failing > similar.count(other => @works(other, system))
+// Returns why a machine should avoid a release, in the operator's words.
+fn Model.doubt(edit self, pc: Str, parts: Parts, release: Release) -> Text? {
+  if @failures(pc, release) >= 2 { return "failed_here={release.label()}" }
+  for part in parts.components {
+    if @case_against(release, part) is none { continue }
+    if not @works_with(pc, release, part) {
+      @events.add(:steered)
+      return "withdrawn={release.label()},{part}"
+    }
+
+    @events.add(:kept_despite_withdrawal)
+  }
+
+  none
+}
+
+// Returns a release, and why the better ones were passed over.
+fn Model.choose(edit self, pc: Str, parts: Parts) -> (Release?, List<Text>) {
+  possible = @images.filter(image => parts.can_run(image)).map(image => image.release())
+  var reasons = List<Text>()
+  for release in possible {
+    reasons.push(@doubt(pc, parts, release) else return (release, reasons))
+  }
+
+  fewest = possible.map(release => @failures(pc, release)).min() else return (none, [])
+  at = possible.find_last_where(release => @failures(pc, release) == fewest) else panic("it's one")
+  @events.add(:all_in_doubt)
+  (possible[at], copy reasons[..at])
+}
+
+// Drops what's known of a machine on each release that's neither listed nor recently tried.
+fn Model.drop_results(edit self, pc: Str, kept: [Release]) {
+  tried = Set.of(@known.filter(entry => entry.pc == pc).map(entry => entry.release)).keys()
+  for release in tried.filter(release => not kept.has(release)) {
+    @known.retain(entry => entry.pc != pc or entry.release != release)
+    @record_reasons(release)
+    if not kept.is_empty() { @events.add(:record_dropped) }
+  }
+}
+
+fn Model.options(self, image: Listing, parts: Parts) -> List<Text> {
+  fixes = @workarounds.filter(fix => {
+    parts.has(fix.component) and (fix.images?.has(image.name) else true)
   })
-}
 
-fn Model.choose(self, pc: Pc) -> System {
-  possible = System.all.filter(system => can_run(pc, system))
-  for system in possible {
-    if @failures(pc, system) < 2 and not @is_steered(pc, system) { return system }
+  var options = List<Text>()
+  for option in image.options + fixes.flat_map(fix => fix.options) {
+    options.retain(earlier => earlier != option)
+    options.push(option)
   }
 
-  possible.sorted_by(system => (@failures(pc, system), -Int(system)))[0]
+  options
 }
 
-fn send(edit server: State, line: Str) -> Text {
-  request = protocol.parse(line) else panic("it's a request")
-  server.handle(images, request, Moment.epoch()).line(request.startup()).trim_end()
-}
-
-fn Startup.expect_offer(self, edit server: State) {
-  expect send(edit server, @request) == "OFFER {@id} {@system.name}"
-}
-
-fn Startup.report(self) -> Text {
-  match @ending {
-    :hangs => "unknown"
-    :fails_and_says_so_later => "failed:{@id}"
-    :works_and_says_so | :works_and_says_so_later => "ok:{@id}"
+fn Model.offer(edit self, id: Str, parts: Parts, release: Release?) -> Text {
+  possible = @images.filter(image => parts.can_run(image))
+  if possible.first_where(image => image.release() == release) is some(image) {
+    return "OFFER {id} {image.name} {@options(image, parts).join(" ")}".trim_end()
   }
+
+  @events.add(if possible.is_empty() { :nothing_fits } else { :stale })
+  if possible.is_empty() { "NONE {id}" } else { "STALE {id}" }
 }
 
-// The steps come from a seed, since generated lists are seldom long enough for a withdrawal.
-test "the server agrees with the model" (seed: Int) {
-  var rng = random.new(seed), server = State.new(), model = Model {}, latest = Map<Pc, Startup>()
-  for id in 0..60 {
-    pc = Pc.all[rng.below(Pc.all.size)]
-    ending = Ending.all[rng.below(Ending.all.size)]
-    previous = latest.get(pc)
-    if previous is some(last) and last.ending is not :works_and_says_so {
-      worked = last.ending is :works_and_says_so_later
-      model.known.push(Known { pc, system: last.system, worked })
-    }
+// ## Requests and their replies
 
-    request = "BOOT {pc.name} {id} {previous?.report() else "unknown"} {pc.memory_mb} {pc.parts}"
-    startup = Startup { id, system: model.choose(pc), ending, request }
-    for _ in 0..=rng.below(3) {
-      startup.expect_offer(edit server)
-      if previous is some(delayed) { delayed.expect_offer(edit server) }
-      if ending is :works_and_says_so { _ = send(edit server, "UP {pc.name} {id}") }
-    }
+pub fn Model.boot(edit self, pc: Text, id: Text, previous: Report?, parts: Parts) -> Text {
+  if @find(pc, id) is some(at) { return @offer(id, parts, @startups[at].release) }
 
-    if ending is :works_and_says_so {
-      model.known.push(Known { pc, system: startup.system, worked: true })
-    }
-
-    latest[pc] = startup
+  if previous is some(report) and @find(pc, report.startup) is some(at) {
+    @end(at, if report.worked { :succeeded } else { :failed })
   }
+
+  if @remembered(pc).last() is some(at) { @end(at, :silent) }
+
+  (release, reasons) = @choose(pc, parts)
+  @startups.push(Startup { pc, id, began: @now, parts, release, reasons })
+  recent = @remembered(pc).filter_map(at => @startups[at].release)
+  @drop_results(pc, @images.map(image => image.release()) + recent)
+  @offer(id, parts, release)
+}
+
+pub fn Model.up(edit self, pc: Str, id: Str) -> Text {
+  @end(@find(pc, id) else return "UNKNOWN {id}", :succeeded)
+  "NOTED {id}"
+}
+
+pub fn Model.forget(edit self, pc: Str) -> Bool {
+  was_known = @startups.any(startup => startup.pc == pc)
+  @startups.retain(startup => startup.pc != pc)
+  @drop_results(pc, [])
+  was_known
+}
+
+// The lines of MACHINE, of which there are none if it's unknown.
+pub fn Model.describe_machine(self, pc: Str) -> List<Text> {
+  startups = @remembered(pc).map(at => @startups[at])
+  parts = startups.last()?.parts else return []
+  components = parts.components.map(part => " component={part}").join("")
+  var lines: List<Text> = ["hardware memory_mb={parts.memory_mb}{components}"]
+  for startup in startups {
+    rest = match startup.release {
+      some(release) =>
+        "image={release.label()} outcome={startup.ending.name} {startup.reasons.join(" ")}"
+      none => "outcome=nothing_fits"
+    }
+
+    lines.push("attempt startup={startup.id} began={startup.began} {rest}".trim_end())
+  }
+
+  lines
+}
+
+// The lines of WITHDRAWALS, sorted.
+pub fn Model.describe_withdrawals(self) -> List<Text> {
+  lines = @reasons.map(((release, part), reason) => {
+    lifted = reason.lifted.map(time => " lifted={time}") else ""
+    "withdrawal image={release.label()} component={part} since={reason.since}{lifted}"
+      + " failing={reason.failing.size} working={reason.working}"
+      + reason.failing.map(pc => " machine={pc}").join("")
+  })
+
+  lines.sorted()
 }
