@@ -5,6 +5,7 @@ import io
 import net
 import settings
 import tasks
+import ./client { ask, connect, start_server }
 
 const machine_count = 5_000
 const longest_option = "x".repeat(8_000)
@@ -13,43 +14,6 @@ const catalog = `
   {"images": [{"name": "new", "min_memory_mb": 2048}, {"name": "safe", "min_memory_mb": 512}],
    "workarounds": [{"component": "odd:*", "options": ["LONGEST"]}]}
   `
-
-fn start_server(port: net.Port) -> exec.Child {
-  program = Env.get("PROGRAM") else panic("PROGRAM isn't set")
-  command = exec.any_program(program, [
-    "--listen",
-    "127.0.0.1:{port}",
-    "--catalog",
-    "catalog.json",
-    "--data",
-    "data",
-  ])
-  :started(server) = exec.start(command, exec.Start { output: :pipe, error: :inherit })
-    else panic("the server didn't start")
-  if Exec.stream(server, :output)?.next() is none { panic("the server didn't start") }
-  server
-}
-
-fn connect(port: net.Port) -> net.Socket {
-  :ok(socket) = Udp.connect("127.0.0.1", port) else panic("there's no socket")
-  socket
-}
-
-// Sends two copies at a time, as a poor network might, until there's an answer. Each copy is
-// answered, so the reply to the previous request may come again.
-fn ask(socket: net.Socket, request: Str, previous_reply: Str = "") -> Text {
-  startup = request.words().get(2)
-  for _ in 0..30 {
-    for _ in 0..2 { _ = Udp.write(socket, request) }
-
-    var bytes = List<u8>()
-    _ = tasks.limit_waits(1s, () => Udp.receive(socket, edit bytes, 9_000))
-    reply = copy bytes.utf8_lossy().trim_end()
-    if reply.words().get(1) == startup and reply != previous_reply { return reply }
-  }
-
-  panic("no answer to {request}")
-}
 
 // Every tenth machine has a graphics chip that hangs the new image. Returns the startups it took.
 fn boot_until_up(port: net.Port, n: Int, day: Str) -> Int {

@@ -1,0 +1,103 @@
+// Fills the built server with as many machines as it keeps. A new one then has to wait, and the
+// known ones still have to be served.
+import exec
+import io
+import net
+import settings
+import streams
+import tasks
+import ./client { ask, connect, start_server }
+
+const max_machines = 100_000
+const socket_count = 100
+const last_places = 10
+
+const catalog = `
+  {"images": [{"name": "new", "min_memory_mb": 2048}, {"name": "safe", "min_memory_mb": 512}]}
+  `
+
+// A machine's one component is the same as its nine neighbors'.
+fn request(n: Int, startup: Str) -> Text { "BOOT pc{n} {startup} unknown 4096 gpu:{n / 10}" }
+
+fn expect_reply(port: net.Port, line: Str, expected: Str) {
+  reply = ask(connect(port), line)
+  if reply != expected { panic("{line} got {reply}, and not {expected}") }
+}
+
+fn fill(port: net.Port, count: Int) {
+  _ = tasks.map_index(socket_count, first => {
+    socket = connect(port)
+    for n in Int(first)..count by socket_count {
+      reply = ask(socket, request(n, "first-{n}"), copies: 1)
+      if reply != "OFFER first-{n} new" { panic("pc{n} got {reply}") }
+    }
+  })
+}
+
+// Forty new machines ask at once, and so do forty known ones, whose changes are saved beside them.
+fn race_for_last_places(port: net.Port) {
+  replies = tasks.map_index(80, i => {
+    n = if i % 2 == 0 { max_machines + i } else { 1_000 + i }
+    ask(connect(port), request(n, "race"))
+  })
+
+  offers = replies.count(reply => reply == "OFFER race new")
+  refusals = replies.count(reply => reply == "LATER race")
+  if offers != 40 + last_places or refusals != 40 - last_places {
+    panic("the race ended with {offers} offers and {refusals} refusals")
+  }
+
+  for i in 1..80 by 2 {
+    if replies[i] != "OFFER race new" { panic("a known machine got {replies[i]}") }
+  }
+}
+
+// Three known machines fall back, which steers a fourth, and a fifth reports a success.
+fn serve_known_machines(port: net.Port) {
+  for (startup, image) in [("second", "new"), ("third", "safe")] {
+    for n in 0..3 {
+      expect_reply(port, request(n, startup), "OFFER {startup} {image}")
+    }
+  }
+
+  expect_reply(port, request(3, "first-3"), "OFFER first-3 new")
+  expect_reply(port, request(3, "second"), "OFFER second safe")
+  expect_reply(port, "UP pc4 first-4", "NOTED first-4")
+}
+
+fn forget(admin_port: net.Port, machine: Str) {
+  connection = net.connect("127.0.0.1", admin_port)
+  connection.add("AUTH {client.token}\nFORGET {machine}\n")
+  var lines = streams.LineReader.new(100)
+  for _ in 0..2 {
+    has_reply = tasks.limit_waits(30s, () => connection.next_line(edit lines))
+    if not has_reply or lines.line() != "OK".bytes { panic("{machine} wasn't forgotten") }
+  }
+}
+
+fn main() {
+  port = settings.port("PORT") else panic("PORT isn't set")
+  admin_port = net.Port.of(port.number() + 1) else panic("there's no next port")
+  io.save("catalog.json", catalog)
+
+  first_server = start_server(port)
+  fill(port, max_machines - last_places)
+  race_for_last_places(port)
+  expect_reply(port, "BOOT extra s1 unknown 4096", "LATER s1")
+  expect_reply(port, "UP extra s1", "UNKNOWN s1")
+  serve_known_machines(port)
+  _ = exec.stop(first_server, :kill, 10s)
+
+  second_server = start_server(port, admin_port)
+  expect_reply(port, "BOOT extra s1 unknown 4096", "LATER s1")
+  expect_reply(port, request(4, "second"), "OFFER second new")
+  expect_reply(port, request(5, "second"), "OFFER second safe")
+
+  // Forgetting one machine makes room for just one.
+  forget(admin_port, "pc99")
+  expect_reply(port, "BOOT extra s1 unknown 4096", "OFFER s1 new")
+  expect_reply(port, request(99, "second"), "LATER second")
+  if exec.stop(second_server, :term, 10s) is not :exited(0) {
+    panic("the server didn't stop cleanly")
+  }
+}
