@@ -1,9 +1,11 @@
 // These tests run the real main on a simulated network, disk and clock.
+import random
 import tasks
 import server/scenarios {
   checkpoint, close, connect_to, power_loss, reload_config, send_sigterm, set_disk_fault, start,
   udp_connect_to, wait, write_bytes,
 }
+import ./histories
 
 with scenarios
 
@@ -76,12 +78,25 @@ test "a bad request gets an error, and any other datagram gets nothing" {
   })
 }
 
+// If it were cut short, the machine could be offered an image that its last component rules out.
+test "a datagram that's too long gets no reply" {
+  with_server(() => {
+    request = "BOOT a s1 unknown 512".pad_end(9_000)
+    expect send("{request}x") == ""
+    expect send(request) == "OFFER s1 safe"
+  })
+}
+
 test "a withdrawal is logged with its reason" {
   with_server(() => {
     since = checkpoint()
     fail_three_machines()
     expect since.was_logged("withdrawal image=new/1 component=gpu since=")
     expect since.was_logged("failing=3 working=0 machine=a machine=b machine=c")
+    expect not since.was_logged("lifted=")
+
+    expect send("UP a s2") == "NOTED s2"
+    expect since.was_logged("lifted=")
   })
 }
 
@@ -99,12 +114,18 @@ test "a changed catalog is used without a restart, unless it has a mistake" {
 
 // ## The operator's port
 
+// A withdrawal that has been lifted still says so.
+fn without_times(line: Str) -> Text {
+  words = line.words().map(word => if word.starts_with("lifted=") { "lifted" } else { word })
+  words.filter(word => not word.ends_with("Z")).join(" ")
+}
+
 // Sends text on a new connection, and returns the lines that come back, without their times.
 fn talk(text: Str) -> List<Text> {
   connect_to("operator", 9000)
   reply = write_bytes("operator", text, 5s).bytes().utf8_lossy()
   close("operator")
-  reply.lines().map(line => line.words().filter(word => not word.ends_with("Z")).join(" "))
+  reply.lines().map(line => without_times(line))
 }
 
 fn operate(command: Str) -> List<Text> {
@@ -117,6 +138,7 @@ test "the operator has to sign in" {
   with_server(() => {
     expect talk("WITHDRAWALS\nWITHDRAWALS\n") == ["ERROR token"]
     expect talk("AUTH guess\nWITHDRAWALS\n") == ["ERROR token"]
+    expect talk("FORGET a\n") == ["ERROR token"]
     expect operate("HELLO\nWITHDRAWALS") == ["ERROR syntax"]
   })
 }
@@ -176,6 +198,27 @@ test "machines that fail at the same time are all counted" {
   })
 }
 
+test "a machine is forgotten either wholly before its request or wholly after it" {
+  with_server(() => {
+    fail_three_machines()
+    delay = each(0ms, 1ms, 200ms)
+    (reply, lines) = simulate(only: [], () => {
+      tasks.all(
+        () => {
+          wait(delay)
+          boot("a", "s4")
+        },
+        () => operate("FORGET a"),
+      )
+    })
+
+    expect lines == ["OK"]
+    was_boot_first = operate("MACHINE a") == ["ERROR machine"]
+    expect reply == if was_boot_first { "OFFER s4 safe" } else { "OFFER s4 new" }
+    expect boot("d", "s1") == "OFFER s1 new"
+  })
+}
+
 test "attempts, successes and withdrawals survive a power failure" {
   with_server(() => {
     expect boot("lucky", "s1") == "OFFER s1 new"
@@ -198,6 +241,48 @@ test "whatever fails in the server, a retransmitted startup is exactly one attem
     expect boot("a", "s2") == "OFFER s2 new"
     expect boot("a", "s3") == "OFFER s3 safe"
   })
+}
+
+test "whatever fails in the server, an UP that was answered is kept" {
+  with_server(() => {
+    for startup in ["s1", "s2"] { expect boot("a", startup) == "OFFER {startup} new" }
+    reply = simulate(() => send("UP a s2"))
+    expect reply is "NOTED s2" | "LATER s2" | ""
+    if reply != "NOTED s2" { expect send("UP a s2") == "NOTED s2" }
+
+    power_loss()
+    start([])
+    expect boot("a", "s3") == "OFFER s3 new"
+  })
+}
+
+// This also shows that the check before each save refuses none of these fair changes.
+test "the server agrees with the model, however often its power fails" (seed: Int) {
+  set_time_limit(120s)
+  with_server(() => {
+    var rng = random.new(seed)
+    for (_, step) in histories.history(seed, 120).steps {
+      replay(step)
+      if rng.below(30) == 0 {
+        power_loss()
+        start([])
+      }
+    }
+  })
+}
+
+fn replay(step: histories.Step) {
+  match step {
+    :catalog(text) => reload_config([("catalog.json", text)])
+    :datagram(request, expected) => expect send(request) == expected
+    :forget(id, was_known) =>
+      expect operate("FORGET {id}") == [if was_known { "OK" } else { "ERROR machine" }]
+    :machine(id, []) => expect operate("MACHINE {id}") == ["ERROR machine"]
+    :machine(id, expected) =>
+      expect operate("MACHINE {id}") == expected.map(line => without_times(line)) + ["OK"]
+    :withdrawals(expected) =>
+      expect operate("WITHDRAWALS").sorted() == ["OK"] + expected.map(line => without_times(line))
+  }
 }
 
 test "a machine is told to try later while the disk is full" {
