@@ -26,10 +26,27 @@ pub data Attempt {
   outcome: Outcome = :pending,
 }
 
+pub fn Attempt.is_reported(self) -> Bool { @outcome is :succeeded | :failed }
+
+// Whether this is the same attempt, of which more may have become known. The first report stands.
+pub spec fn Attempt.continues(self, earlier: Attempt) -> Bool {
+  @startup == earlier.startup
+    and @build == earlier.build
+    and (if earlier.outcome is :succeeded | :failed { @outcome == earlier.outcome })
+}
+
 pub type Machine {
   pub readonly hardware: Hardware,            // as of the latest attempt
   pub readonly attempts: List<Attempt> = [],  // the oldest first
 }
+  claim @attempts.size <= 16
+  // A startup has one attempt.
+  // allow(slow-guard): There are at most 16.
+  claim every j in 0..@attempts.size {
+    every i in 0..j { @attempts[i].startup != @attempts[j].startup }
+  }
+  // Only the latest attempt can still be waiting for its result.
+  claim every i in 1..@attempts.size { @attempts[i - 1].outcome is not :pending }
 
 pub Machine is store.Row
 
@@ -39,12 +56,21 @@ pub fn Machine.attempt(self, startup: StartupId) -> Attempt? {
   @attempts.first_where(attempt => attempt.startup == startup)
 }
 
+spec fn Machine.has_same_offers(self, earlier: Machine) -> Bool {
+  @attempts.size == earlier.attempts.size
+    and every i, attempt in @attempts { attempt.continues(earlier.attempts[i]) }
+}
+
 pub fn Machine.has_recently_tried(self, build: Build) -> Bool {
   @attempts.any(attempt => attempt.build == build)
 }
 
 pub fn Machine.begin(edit self, take attempt: Attempt, hardware: Hardware) {
   proved require @attempt(attempt.startup) is none
+  proved require every earlier in @attempts { earlier.outcome is not :pending }
+
+  // The latest 16 are kept.
+  claim @attempts == (old @attempts)[if old @attempts.size >= 16 { 1 } else { 0 }..] + [attempt]
 
   if @attempts.size >= remembered_attempts { _ = @attempts.remove(0) }
   @attempts.push(attempt)
@@ -54,6 +80,17 @@ pub fn Machine.begin(edit self, take attempt: Attempt, hardware: Hardware) {
 // Returns what the report shows that wasn't known. The first report of an attempt stands, and a
 // failure isn't news if the attempt has already been counted as one for its silence.
 pub fn Machine.report(edit self, report: Report) -> Finding? {
+  claim @has_same_offers(old self)
+  claim every attempt in @attempts {
+    if attempt.startup == report.startup { attempt.is_reported() }
+  }
+
+  claim if every attempt in old @attempts {
+    attempt.startup != report.startup or attempt.is_reported()
+  } {
+    result is none and identical(self, old self)
+  }
+
   edit attempt =
     @attempts.first_where(attempt => attempt.startup == report.startup) else return none
   if attempt.outcome is :succeeded | :failed { return none }
@@ -69,6 +106,9 @@ pub fn Machine.report(edit self, report: Report) -> Finding? {
 
 // Counts the latest attempt as a failure, if the machine hasn't reported on it.
 pub fn Machine.stop_waiting(edit self) -> Finding? {
+  claim @has_same_offers(old self)
+  claim every attempt in @attempts { attempt.outcome is not :pending }
+
   edit attempt = @attempts.last_where(attempt => attempt.outcome is :pending) else return none
   attempt.outcome = :silent
   Finding { build: try attempt.build, is_success: false, components: @hardware.components }

@@ -1,4 +1,6 @@
 // The saved data, and what each request does to it. Nothing here waits.
+part guarantees
+
 import server/saved_state
 import server/store
 import ./catalog { Catalog, meets_requirements }
@@ -44,9 +46,19 @@ pub fn State.handle(edit self, catalog: Catalog, request: Request, now: Moment) 
   }
 }
 
-spec fn State.remembers(self, boot: Boot) -> Bool {
-  @machines.row(boot.machine) is some(machine)
-    and any attempt in machine.attempts { attempt.startup == boot.startup }
+// The oldest comes first.
+spec fn State.attempts_of(self, id: MachineId) -> [Attempt] {
+  if @machines.row(id) is some(machine) { machine.attempts } else { [] }
+}
+
+spec fn State.remembers(self, id: MachineId, startup: StartupId) -> Bool {
+  any attempt in @attempts_of(id) { attempt.startup == startup }
+}
+
+spec fn State.awaits_no_report(self, id: MachineId, startup: StartupId) -> Bool {
+  every attempt in @attempts_of(id) {
+    if attempt.startup == startup { attempt.outcome is :succeeded | :failed }
+  }
 }
 
 fn State.boot(edit self, catalog: Catalog, boot: Boot, now: Moment) -> Reply {
@@ -59,11 +71,32 @@ fn State.boot(edit self, catalog: Catalog, boot: Boot, now: Moment) -> Reply {
 
   // **No machine is stranded,** whatever has failed or been withdrawn.
   spec can_boot = any image in catalog.images { meets_requirements(boot.hardware, image) }
-  claim if can_boot and not (old self).remembers(boot) { result is :offer(_, _) }
+  claim if can_boot and not (old self).remembers(boot.machine, boot.startup) {
+    result is :offer(_, _)
+  }
 
   // **Retransmissions.** A startup is remembered, and one that's remembered changes nothing.
-  claim @remembers(boot)
-  claim if (old self).remembers(boot) { identical(self, old self) }
+  claim @remembers(boot.machine, boot.startup)
+  claim if (old self).remembers(boot.machine, boot.startup) { identical(self, old self) }
+
+  // An offer is of the image in that startup's attempt, so a repeat never gets a different one.
+  claim if result is :offer(name, _) {
+    every attempt in @attempts_of(boot.machine) {
+      if attempt.startup == boot.startup { attempt.build?.image == name }
+    }
+  }
+
+  // A new startup is one more attempt, which only pushes out the oldest of 16.
+  spec earlier = (old self).attempts_of(boot.machine)
+  spec dropped = if earlier.size >= 16 { 1 } else { 0 }
+  claim if not (old self).remembers(boot.machine, boot.startup) {
+    @attempts_of(boot.machine).size == earlier.size - dropped + 1
+      and every i in dropped..earlier.size {
+        @attempts_of(boot.machine)[i - dropped].continues(earlier[i])
+      }
+  }
+
+  claim @machines.differs_only_at(old @machines, boot.machine)
 
   var machine = @machines.get(boot.machine) else Machine(boot.hardware)
   if machine.attempt(boot.startup) is some(earlier) {
@@ -95,8 +128,21 @@ fn State.boot(edit self, catalog: Catalog, boot: Boot, now: Moment) -> Reply {
 }
 
 fn State.confirm(edit self, id: MachineId, startup: StartupId, now: Moment) -> Reply {
+  claim result == if (old self).remembers(id, startup) { :noted } else { :unknown_startup }
+
+  // **A repeated UP** changes nothing, since the first one leaves its attempt reported.
+  claim @awaits_no_report(id, startup)
+  claim if (old self).awaits_no_report(id, startup) { identical(self, old self) }
+
+  spec earlier = (old self).attempts_of(id)
+  claim @attempts_of(id).size == earlier.size
+  claim every i, attempt in @attempts_of(id) { attempt.continues(earlier[i]) }
+  claim @machines.differs_only_at(old @machines, id)
+
   var machine = @machines.get(id) else return :unknown_startup
-  if machine.attempt(startup) is none { return :unknown_startup }
+  attempt = machine.attempt(startup) else return :unknown_startup
+  if attempt.is_reported() { return :noted }
+
   @learn(id, machine.report(Report { startup, is_success: true }), now)
   @machines.put(id, machine)
   :noted

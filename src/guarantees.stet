@@ -1,0 +1,95 @@
+// Claims about histories of any length. The server never calls these functions. Each plays out a
+// history with the server's own code, so that a claim can say how it ends.
+part of state
+
+// A request may meet any catalog, and the clock may do anything.
+pub type Event = request(Catalog, Request, Moment) | forget(MachineId, Moment)
+
+fn State.apply(edit self, event: Event) {
+  match event {
+    :request(catalog, request, now) => _ = @handle(catalog, request, now)
+    :forget(id, now) => _ = @forget(id, now)
+  }
+}
+
+// ## Retransmissions
+
+// Whether the event leaves this BOOT's machine known, and begins no startup of it but these.
+spec fn Event.stays_within(self, boot: Boot, later_startups: [StartupId]) -> Bool {
+  match self {
+    :request(_, :boot(other), _) => other.machine != boot.machine
+      or other.startup == boot.startup
+      or later_startups.has(other.startup)
+    :request(_, :up(_, _), _) => true
+    :forget(id, _) => id != boot.machine
+  }
+}
+
+spec fn Event.confirms(self, boot: Boot) -> Bool {
+  self is :request(_, :up(id, startup), _) and id == boot.machine and startup == boot.startup
+}
+
+pub data Repeat { catalog: Catalog, hardware: Hardware, previous: Report?, now: Moment }
+
+// **A startup is remembered** through 15 later ones. A copy of its BOOT then changes nothing and
+// never gets a different image, even if the catalog or the copy differs. Nor does a second UP
+// change anything.
+pub fn repeat_startup(
+  edit state: State,
+  catalog: Catalog,
+  boot: Boot,
+  now: Moment,
+  events: [Event],
+  later_startups: [StartupId],
+  repeat: Repeat,
+) -> ProofOnly<Bool> {
+  proved require not state.remembers(boot.machine, boot.startup)
+  proved require later_startups.size <= 15
+  proved require every event in events { event.stays_within(boot, later_startups) }
+  claim result
+
+  first_reply = state.handle(catalog, :boot(boot), now)
+
+  spec var position = state.attempts_of(boot.machine).size - 1
+  spec attempt = state.attempts_of(boot.machine)[position]
+  for done, event in events {
+    spec attempts = state.attempts_of(boot.machine)
+
+    invariant 0 <= position < attempts.size and attempts[position].continues(attempt)
+    invariant every i in position + 1..attempts.size { later_startups.has(attempts[i].startup) }
+    invariant if any i in 0..done { events[i].confirms(boot) } { attempts[position].is_reported() }
+
+    // To push it out, there would have to be 16 different later startups.
+    if event is :request(_, :boot(other), _) {
+      spec drops_oldest = other.machine == boot.machine
+        and attempts.size == 16
+        and not state.remembers(other.machine, other.startup)
+      prove if drops_oldest { position > 0 } by {
+        if position == 0 {
+          pigeonhole(
+            attempts[1..].map(it => it.startup) + [other.startup],
+            it => it,
+            later_startups,
+          )
+        }
+      }
+
+      spec position -= if drops_oldest { 1 } else { 0 }
+    }
+
+    state.apply(event)
+  }
+
+  spec before = state
+  again = Boot { ..boot, hardware: repeat.hardware, previous: repeat.previous }
+  reply = state.handle(repeat.catalog, :boot(again), repeat.now)
+  spec after_boot = state
+  up_reply = state.handle(repeat.catalog, :up(boot.machine, boot.startup), repeat.now)
+
+  proof_only(
+    identical(after_boot, before)
+      and (if reply is :offer(image, _) { first_reply is :offer(first, _) and image == first })
+      and up_reply is :noted
+      and (if any event in events { event.confirms(boot) } { identical(state, before) })
+  )
+}
