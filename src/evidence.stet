@@ -43,6 +43,11 @@ RecordIndexes is store.Indexes<RecordKey, TrackRecord> {
         == ((old @failing).has(pairing) or (pairing.0 == key.1 and record.fails_with(pairing.1)))
     }
 
+    claim every pairing: Pairing {
+      @working.has(pairing)
+        == ((old @working).has(pairing) or (pairing.0 == key.1 and record.works_with(pairing.1)))
+    }
+
     (_, build) = key
     for component in record.components {
       match record.verdict {
@@ -90,6 +95,37 @@ spec fn Evidence.justifies_withdrawal(self, pairing: Pairing) -> Bool {
   failing >= 3 and failing > @records.rows_with(it => it.working, pairing).size()
 }
 
+// A build is withdrawn for a component exactly while the records justify that.
+pub spec fn Evidence.is_up_to_date(self) -> Bool {
+  every pairing: Pairing { @is_withdrawn(pairing) == @justifies_withdrawal(pairing) }
+}
+
+// Whether no machine with the component is failing on the build, except perhaps these two.
+pub spec fn Evidence.fails_only_on(
+  self,
+  pairing: Pairing,
+  one: MachineId,
+  other: MachineId,
+) -> Bool {
+  every machine: MachineId {
+    if @records.row((machine, pairing.0)) is some(record) and record.fails_with(pairing.1) {
+      machine == one or machine == other
+    }
+  }
+}
+
+// No withdrawal that's in force rests on just one or two machines. This reads the records
+// themselves, and not their indexes.
+pub spec fn Evidence.is_fair(self) -> Bool {
+  every pairing: Pairing {
+    every one: MachineId {
+      every other: MachineId {
+        if @fails_only_on(pairing, one, other) { not @is_withdrawn(pairing) }
+      }
+    }
+  }
+}
+
 // **One faulty machine,** or two, can't justify a withdrawal, however often they fail.
 pub proof fn two_machines_are_too_few(
   evidence: Evidence,
@@ -97,12 +133,7 @@ pub proof fn two_machines_are_too_few(
   one: MachineId,
   other: MachineId,
 ) {
-  require every machine: MachineId {
-    if evidence.records.row((machine, pairing.0)) is some(record) and record.fails_with(pairing.1) {
-      machine == one or machine == other
-    }
-  }
-
+  require evidence.fails_only_on(pairing, one, other)
   claim not evidence.justifies_withdrawal(pairing)
 
   keys = evidence.records.rows_with(it => it.failing, pairing).keys()
@@ -119,22 +150,86 @@ pub fn Evidence.learn(edit self, machine: MachineId, finding: Finding, now: Mome
     }
   }
 
+  claim if (old self).is_up_to_date() { @is_up_to_date() }
+  claim if (old self).is_fair() { @is_fair() }
+
   before = @record(machine, finding.build)
   after = before.after(finding.is_success, finding.components)
-  if after == before { return }
-
-  @records.put((machine, finding.build), after)
-  for component in Set.of(before.components + after.components) {
-    @review((finding.build, component), now)
-  }
+  if after != before { @set_record((machine, finding.build), after, now) }
 }
 
 // Removes a machine's records for the builds that `is_wanted` rejects.
 pub fn Evidence.retain(edit self, machine: MachineId, now: Moment, is_wanted: fn(Build) -> Bool) {
-  for ((_, build), record) in @records.all().under(machine).to_list() {
-    if is_wanted(build) { continue }
-    @records.remove((machine, build))
-    for component in record.components { @review((build, component), now) }
+  claim if (old self).is_up_to_date() { @is_up_to_date() }
+  claim if (old self).is_fair() { @is_fair() }
+
+  for key in @records.all().under(machine).keys() {
+    invariant if (old self).is_up_to_date() { @is_up_to_date() }
+    invariant if (old self).is_fair() { @is_fair() }
+
+    if not is_wanted(key.1) { @set_record(key, none, now) }
+  }
+}
+
+// Every change to a record goes through here, so that the withdrawals follow it.
+fn Evidence.set_record(edit self, key: RecordKey, record: TrackRecord?, now: Moment) {
+  claim @records.row(key) == record
+  claim @records.differs_only_at(old @records, key)
+  claim every pairing: Pairing {
+    if pairing.0 != key.1 { @is_withdrawn(pairing) == (old self).is_withdrawn(pairing) }
+  }
+
+  claim every pairing: Pairing {
+    @is_withdrawn(pairing) == @justifies_withdrawal(pairing)
+      or (@is_withdrawn(pairing) == (old self).is_withdrawn(pairing)
+        and @justifies_withdrawal(pairing) == (old self).justifies_withdrawal(pairing))
+  }
+
+  claim if (old self).is_up_to_date() { @is_up_to_date() }
+  claim if (old self).is_fair() { @is_fair() }
+
+  (machine, build) = key
+  affected = Set.of(@record(machine, build).components + (record?.components else [])).keys()
+  match record {
+    some(row) => @records.put(key, row)
+    none => @records.remove(key)
+  }
+
+  prove every pairing: Pairing {
+    if pairing.0 != build or not affected.has(pairing.1) {
+      @justifies_withdrawal(pairing) == (old self).justifies_withdrawal(pairing)
+    }
+  }
+
+  spec edited = self
+  for done, component in affected {
+    invariant identical(@records, edited.records)
+    invariant every pairing: Pairing {
+      if pairing.0 == build and affected[..done].has(pairing.1) {
+        @is_withdrawn(pairing) == edited.justifies_withdrawal(pairing)
+      } else {
+        @is_withdrawn(pairing) == (old self).is_withdrawn(pairing)
+      }
+    }
+
+    @review((build, component), now)
+  }
+
+  prove every pairing: Pairing {
+    every one: MachineId {
+      every other: MachineId {
+        if (old self).is_fair() and @fails_only_on(pairing, one, other) {
+          not @is_withdrawn(pairing)
+        }
+      }
+    }
+  } by {
+    if (old self).is_fair() and @fails_only_on(pairing, one, other) {
+      two_machines_are_too_few(self, pairing, one, other)
+      prove if pairing.0 != build or not affected.has(pairing.1) {
+        (old self).fails_only_on(pairing, one, other)
+      }
+    }
   }
 }
 

@@ -22,7 +22,11 @@ pub State is store.Tables
 
 pub const database = saved_state.Database<State>.new()
 
-pub fn State.new() -> State { State {} }
+pub fn State.new() -> State {
+  claim result.evidence.is_up_to_date() and result.evidence.is_fair()
+
+  State {}
+}
 
 pub State is saved_state.Stored {
   fn add_to_change(before: State, edit after: State, edit tx: saved_state.Tx) {
@@ -36,10 +40,17 @@ pub State is saved_state.Stored {
   fn rules(before: State, after: State, edit tx: saved_state.Tx) {
     is_witnessed = after.evidence.are_withdrawals_witnessed(before.evidence)
     tx.guard_rule("a withdrawal names several machines that fail with its component", is_witnessed)
+
+    // **One faulty machine,** or two, can't get a build withdrawn or keep it so. This is proved for
+    // every change, including any that's added later.
+    proved require if before.evidence.is_fair() { after.evidence.is_fair() }
   }
 }
 
 pub fn State.handle(edit self, catalog: Catalog, request: Request, now: Moment) -> Reply {
+  claim if (old @evidence).is_up_to_date() { @evidence.is_up_to_date() }
+  claim if (old @evidence).is_fair() { @evidence.is_fair() }
+
   match request {
     :boot(boot) => @boot(catalog, boot, now)
     :up(id, startup) => @confirm(id, startup, now)
@@ -97,6 +108,8 @@ fn State.boot(edit self, catalog: Catalog, boot: Boot, now: Moment) -> Reply {
   }
 
   claim @machines.differs_only_at(old @machines, boot.machine)
+  claim if (old @evidence).is_up_to_date() { @evidence.is_up_to_date() }
+  claim if (old @evidence).is_fair() { @evidence.is_fair() }
 
   var machine = @machines.get(boot.machine) else Machine(boot.hardware)
   if machine.attempt(boot.startup) is some(earlier) {
@@ -138,6 +151,8 @@ fn State.confirm(edit self, id: MachineId, startup: StartupId, now: Moment) -> R
   claim @attempts_of(id).size == earlier.size
   claim every i, attempt in @attempts_of(id) { attempt.continues(earlier[i]) }
   claim @machines.differs_only_at(old @machines, id)
+  claim if (old @evidence).is_up_to_date() { @evidence.is_up_to_date() }
+  claim if (old @evidence).is_fair() { @evidence.is_fair() }
 
   var machine = @machines.get(id) else return :unknown_startup
   attempt = machine.attempt(startup) else return :unknown_startup
@@ -150,6 +165,9 @@ fn State.confirm(edit self, id: MachineId, startup: StartupId, now: Moment) -> R
 
 // For a machine that has been repaired or retired. Returns false if there's no such machine.
 pub fn State.forget(edit self, id: MachineId, now: Moment) -> Bool {
+  claim if (old @evidence).is_up_to_date() { @evidence.is_up_to_date() }
+  claim if (old @evidence).is_fair() { @evidence.is_fair() }
+
   if not @machines.has(id) { return false }
   @machines.remove(id)
   @evidence.retain(id, now, _ => false)
