@@ -72,6 +72,17 @@ pub fn Evidence.record(self, machine: MachineId, build: Build) -> TrackRecord {
   @records.get((machine, build)) else TrackRecord()
 }
 
+// How many times in a row the build has failed on the machine.
+pub spec fn Evidence.failures(self, machine: MachineId, build: Build) -> Int {
+  @records.row((machine, build))?.failures else 0
+}
+
+pub spec fn Evidence.differs_only_for(self, earlier: Evidence, machine: MachineId) -> Bool {
+  every key: RecordKey {
+    key.0 == machine or @records.row(key) == earlier.records.row(key)
+  }
+}
+
 fn Evidence.is_withdrawn(self, pairing: Pairing) -> Bool {
   @withdrawals.get(pairing) is some(withdrawal) and withdrawal.lifted is none
 }
@@ -152,6 +163,8 @@ pub fn Evidence.learn(edit self, machine: MachineId, finding: Finding, now: Mome
 
   claim if (old self).is_up_to_date() { @is_up_to_date() }
   claim if (old self).is_fair() { @is_fair() }
+  claim @failures(machine, finding.build)
+    == if finding.is_success { 0 } else { (old self).failures(machine, finding.build) + 1 }
 
   before = @record(machine, finding.build)
   after = before.after(finding.is_success, finding.components)
@@ -162,8 +175,22 @@ pub fn Evidence.learn(edit self, machine: MachineId, finding: Finding, now: Mome
 pub fn Evidence.retain(edit self, machine: MachineId, now: Moment, is_wanted: fn(Build) -> Bool) {
   claim if (old self).is_up_to_date() { @is_up_to_date() }
   claim if (old self).is_fair() { @is_fair() }
+  claim every key: RecordKey {
+    @records.row(key)
+      == if key.0 == machine and not is_wanted(key.1) { none } else { (old @records).row(key) }
+  }
 
-  for key in @records.all().under(machine).keys() {
+  keys = @records.all().under(machine).keys()
+  for done, key in keys {
+    invariant every other: RecordKey {
+      @records.row(other)
+        == if keys[..done].has(other) and not is_wanted(other.1) {
+          none
+        } else {
+          (old @records).row(other)
+        }
+    }
+
     invariant if (old self).is_up_to_date() { @is_up_to_date() }
     invariant if (old self).is_fair() { @is_fair() }
 

@@ -3,7 +3,7 @@ part guarantees
 
 import server/saved_state
 import server/store
-import ./catalog { Catalog, meets_requirements }
+import ./catalog { Build, Catalog, meets_requirements }
 import ./choice { Candidate }
 import ./evidence { Evidence, Finding }
 import ./hardware { Hardware }
@@ -107,7 +107,26 @@ fn State.boot(edit self, catalog: Catalog, boot: Boot, now: Moment) -> Reply {
       }
   }
 
+  // **Counting failures.** A startup adds at most one, for the attempt that was waiting for its
+  // result. That one is always added, unless the request reports a success.
+  spec waiting = earlier.last_where(attempt => attempt.outcome is :pending)
+  claim every build: Build {
+    @evidence.failures(boot.machine, build)
+      <= (old @evidence).failures(boot.machine, build) + if waiting?.build == build { 1 } else { 0 }
+  }
+
+  claim if not (old self).remembers(boot.machine, boot.startup)
+      and waiting is some(attempt)
+      and attempt.build is some(build) {
+    if boot.previous is some(report) and report.is_success {
+      if report.startup == attempt.startup { @evidence.failures(boot.machine, build) == 0 }
+    } else {
+      @evidence.failures(boot.machine, build) == (old @evidence).failures(boot.machine, build) + 1
+    }
+  }
+
   claim @machines.differs_only_at(old @machines, boot.machine)
+  claim @evidence.differs_only_for(old @evidence, boot.machine)
   claim if (old @evidence).is_up_to_date() { @evidence.is_up_to_date() }
   claim if (old @evidence).is_fair() { @evidence.is_fair() }
 
@@ -150,7 +169,20 @@ fn State.confirm(edit self, id: MachineId, startup: StartupId, now: Moment) -> R
   spec earlier = (old self).attempts_of(id)
   claim @attempts_of(id).size == earlier.size
   claim every i, attempt in @attempts_of(id) { attempt.continues(earlier[i]) }
+
+  // An UP that's the first report of its attempt clears that build's failures. It never adds any.
+  claim every attempt in earlier {
+    if attempt.startup == startup and not attempt.is_reported() and attempt.build is some(build) {
+      @evidence.failures(id, build) == 0
+    }
+  }
+
+  claim every build: Build {
+    @evidence.failures(id, build) <= (old @evidence).failures(id, build)
+  }
+
   claim @machines.differs_only_at(old @machines, id)
+  claim @evidence.differs_only_for(old @evidence, id)
   claim if (old @evidence).is_up_to_date() { @evidence.is_up_to_date() }
   claim if (old @evidence).is_fair() { @evidence.is_fair() }
 
@@ -165,6 +197,13 @@ fn State.confirm(edit self, id: MachineId, startup: StartupId, now: Moment) -> R
 
 // For a machine that has been repaired or retired. Returns false if there's no such machine.
 pub fn State.forget(edit self, id: MachineId, now: Moment) -> Bool {
+  claim result == ((old @machines).row(id) is not none) and @machines.row(id) is none
+  claim if result {
+    every build: Build { @evidence.failures(id, build) == 0 }
+  }
+
+  claim @machines.differs_only_at(old @machines, id)
+  claim @evidence.differs_only_for(old @evidence, id)
   claim if (old @evidence).is_up_to_date() { @evidence.is_up_to_date() }
   claim if (old @evidence).is_fair() { @evidence.is_fair() }
 

@@ -12,6 +12,7 @@ pub type TrackRecord {
   pub readonly verdict: Verdict = :undecided,
   pub readonly components: List<Component> = [],  // what the machine had when it earned the verdict
 }
+  claim (@verdict is :failing) == (@failures >= 2)
 
 pub TrackRecord is store.Row
 
@@ -21,6 +22,7 @@ pub fn TrackRecord.after(self, is_success: Bool, components: List<Component>) ->
   // A single failure never makes a machine a witness.
   claim (result.verdict is :failing)
     == (not is_success and (@failures >= 1 or @verdict is :failing))
+  claim result.failures == if is_success { 0 } else { @failures + 1 }
 
   if is_success {
     return TrackRecord { failures: 0, verdict: :working, components }
