@@ -75,7 +75,14 @@ fn Image.runs_on(self, hardware: Hardware) -> Bool {
 
 pub fn Catalog.has(self, build: Build) -> Bool { @images.any(image => image.build() == build) }
 
+// The most wanted comes first.
+pub spec fn Catalog.runnable(self, hardware: Hardware) -> [Image] {
+  @images.filter(image => meets_requirements(hardware, image))
+}
+
 pub fn Catalog.images_for(self, hardware: Hardware) -> List<Image> {
+  claim result == @runnable(hardware)
+
   @images.filter(image => image.runs_on(hardware))
 }
 

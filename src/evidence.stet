@@ -87,6 +87,25 @@ fn Evidence.is_withdrawn(self, pairing: Pairing) -> Bool {
   @withdrawals.get(pairing) is some(withdrawal) and withdrawal.lifted is none
 }
 
+// Whether the build is withdrawn for this component, and the machine hasn't shown that it works.
+pub spec fn Evidence.warns(self, machine: MachineId, pairing: Pairing) -> Bool {
+  has_worked = @records.row((machine, pairing.0)) is some(record)
+    and record.verdict is :working
+    and record.components.has(pairing.1)
+  @withdrawals.row(pairing) is some(withdrawal) and withdrawal.lifted is none and not has_worked
+}
+
+// Whether the build hasn't failed twice in a row on the machine, and isn't withdrawn from it.
+pub spec fn Evidence.trusts(
+  self,
+  machine: MachineId,
+  build: Build,
+  components: [Component],
+) -> Bool {
+  @failures(machine, build) < 2
+    and every component in components { not @warns(machine, (build, component)) }
+}
+
 // Returns the component for which this machine should avoid the build, if there is one. A machine's
 // own success with a component outweighs other machines' failures.
 pub fn Evidence.suspect(
@@ -95,6 +114,11 @@ pub fn Evidence.suspect(
   build: Build,
   components: [Component],
 ) -> Component? {
+  claim match result {
+    some(component) => components.has(component) and @warns(machine, (build, component))
+    none => every component in components { not @warns(machine, (build, component)) }
+  }
+
   record = @record(machine, build)
   components.first_where(
     component => @is_withdrawn((build, component)) and not record.works_with(component)
@@ -180,8 +204,16 @@ pub fn Evidence.retain(edit self, machine: MachineId, now: Moment, is_wanted: fn
       == if key.0 == machine and not is_wanted(key.1) { none } else { (old @records).row(key) }
   }
 
+  claim every pairing: Pairing {
+    if is_wanted(pairing.0) { @is_withdrawn(pairing) == (old self).is_withdrawn(pairing) }
+  }
+
   keys = @records.all().under(machine).keys()
   for done, key in keys {
+    invariant every pairing: Pairing {
+      if is_wanted(pairing.0) { @is_withdrawn(pairing) == (old self).is_withdrawn(pairing) }
+    }
+
     invariant every other: RecordKey {
       @records.row(other)
         == if keys[..done].has(other) and not is_wanted(other.1) {

@@ -3,7 +3,7 @@ part guarantees
 
 import server/saved_state
 import server/store
-import ./catalog { Build, Catalog, meets_requirements }
+import ./catalog { Build, Catalog, Image, meets_requirements }
 import ./choice { Candidate }
 import ./evidence { Evidence, Finding }
 import ./hardware { Hardware }
@@ -72,6 +72,18 @@ spec fn State.awaits_no_report(self, id: MachineId, startup: StartupId) -> Bool 
   }
 }
 
+// Of the images that the machine can run, this is the first that the evidence trusts. If it trusts
+// none, this is one that has failed least.
+spec fn is_right_choice(evidence: Evidence, images: [Image], boot: Boot, build: Build) -> Bool {
+  best = images.find_where(
+    image => evidence.trusts(boot.machine, image.build(), boot.hardware.components)
+  )
+  if best is some(at) { return build == images[at].build() }
+  every image in images {
+    evidence.failures(boot.machine, build) <= evidence.failures(boot.machine, image.build())
+  }
+}
+
 fn State.boot(edit self, catalog: Catalog, boot: Boot, now: Moment) -> Reply {
   // **Requirements.** A machine is never offered an image whose stated requirements it lacks.
   claim if result is :offer(name, _) {
@@ -84,6 +96,14 @@ fn State.boot(edit self, catalog: Catalog, boot: Boot, now: Moment) -> Reply {
   spec can_boot = any image in catalog.images { meets_requirements(boot.hardware, image) }
   claim if can_boot and not (old self).remembers(boot.machine, boot.startup) {
     result is :offer(_, _)
+  }
+
+  // **Falling back and steering** go by the failures and withdrawals that this request saves.
+  claim if result is :offer(name, _) and not (old self).remembers(boot.machine, boot.startup) {
+    @attempts_of(boot.machine).last()?.build is some(build)
+      and build.image == name
+      and catalog.has(build)
+      and is_right_choice(@evidence, catalog.runnable(boot.hardware), boot, build)
   }
 
   // **Retransmissions.** A startup is remembered, and one that's remembered changes nothing.
@@ -138,16 +158,9 @@ fn State.boot(edit self, catalog: Catalog, boot: Boot, now: Moment) -> Reply {
   if boot.previous is some(report) { @learn(boot.machine, machine.report(report), now) }
   @learn(boot.machine, machine.stop_waiting(), now)
 
-  candidates = @candidates(catalog, boot)
-  chosen = choice.choose(candidates)
-  attempt = Attempt {
-    startup: boot.startup,
-    began: now,
-    build: chosen?.build,
-    passed_over: choice.explain(candidates, chosen),
-  }
-
+  attempt = @next_attempt(catalog, boot, now)
   machine.begin(attempt, boot.hardware)
+  spec consulted = @evidence
 
   // A record outlasts its image for a while, in case the operator puts that back in the catalog.
   @evidence.retain(
@@ -155,6 +168,17 @@ fn State.boot(edit self, catalog: Catalog, boot: Boot, now: Moment) -> Reply {
     now,
     build => catalog.has(build) or machine.has_recently_tried(build),
   )
+  prove every image in catalog.runnable(boot.hardware) {
+    @evidence.failures(boot.machine, image.build())
+        == consulted.failures(boot.machine, image.build())
+      and @evidence.trusts(boot.machine, image.build(), boot.hardware.components)
+        == consulted.trusts(boot.machine, image.build(), boot.hardware.components)
+  }
+
+  prove if attempt.build is some(build) {
+    is_right_choice(@evidence, catalog.runnable(boot.hardware), boot, build)
+  }
+
   @machines.put(boot.machine, machine)
   reply_for(attempt, catalog, boot.hardware)
 }
@@ -217,7 +241,35 @@ fn State.learn(edit self, id: MachineId, finding: Finding?, now: Moment) {
   if finding is some(news) { @evidence.learn(id, news, now) }
 }
 
+fn State.next_attempt(self, catalog: Catalog, boot: Boot, now: Moment) -> Attempt {
+  claim result.startup == boot.startup and result.outcome is :pending
+  spec images = catalog.runnable(boot.hardware)
+  claim match result.build {
+    some(build) => (any image in images { image.build() == build })
+      and is_right_choice(@evidence, images, boot, build)
+    none => images.is_empty()
+  }
+
+  candidates = @candidates(catalog, boot)
+  chosen = choice.choose(candidates)
+  Attempt {
+    startup: boot.startup,
+    began: now,
+    build: chosen?.build,
+    passed_over: choice.explain(candidates, chosen),
+  }
+}
+
 fn State.candidates(self, catalog: Catalog, boot: Boot) -> List<Candidate> {
+  spec images = catalog.runnable(boot.hardware)
+  claim result.size == images.size
+  claim every i, candidate in result {
+    candidate.build == images[i].build()
+      and candidate.failures == @evidence.failures(boot.machine, candidate.build)
+      and (candidate.failures < 2 and candidate.suspect is none)
+        == @evidence.trusts(boot.machine, candidate.build, boot.hardware.components)
+  }
+
   catalog.images_for(boot.hardware).map(image => {
     build = image.build()
     Candidate {
@@ -231,6 +283,10 @@ fn State.candidates(self, catalog: Catalog, boot: Boot) -> List<Candidate> {
 // One startup is never offered two images, or its result could be put down to the wrong one. The
 // requirements are checked again, since the catalog or the request may differ in a retransmission.
 fn reply_for(attempt: Attempt, catalog: Catalog, hardware: Hardware) -> Reply {
+  spec images = catalog.runnable(hardware)
+  claim (result is :offer(_, _)) == any image in images { image.build() == attempt.build }
+  claim if result is :offer(name, _) { attempt.build?.image == name }
+
   runnable = catalog.images_for(hardware)
   if runnable.is_empty() { return :nothing_fits }
   offered = runnable.first_where(image => image.build() == attempt.build) else return :stale
