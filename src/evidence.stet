@@ -125,7 +125,7 @@ pub fn Evidence.suspect(
   )
 }
 
-spec fn Evidence.justifies_withdrawal(self, pairing: Pairing) -> Bool {
+pub spec fn Evidence.justifies_withdrawal(self, pairing: Pairing) -> Bool {
   failing = min(@records.rows_with(it => it.failing, pairing).size(), 1 << 50)
   failing >= 3 and failing > @records.rows_with(it => it.working, pairing).size()
 }

@@ -93,3 +93,108 @@ pub fn repeat_startup(
       and (if any event in events { event.confirms(boot) } { identical(state, before) })
   )
 }
+
+// ## Falling back and steering
+
+// Whether the reply offers this image or one that's wanted more.
+spec fn offers_at_least(reply: Reply, images: [Image], wanted: Int) -> Bool {
+  reply is :offer(name, _) and any i, image in images { i <= wanted and image.name == name }
+}
+
+spec fn Event.machine(self) -> MachineId {
+  match self {
+    :request(_, :boot(boot), _) => boot.machine
+    :request(_, :up(id, _), _) | :forget(id, _) => id
+  }
+}
+
+// **One faulty machine** can't take an image from mine, whatever it sends and however often, and
+// nor can forgetting it. That's so even if a second is already failing on that image.
+pub fn boot_after_faulty_machine(
+  edit state: State,
+  faulty: MachineId,
+  second: MachineId,
+  events: [Event],
+  catalog: Catalog,
+  boot: Boot,
+  now: Moment,
+  wanted: Size,
+) -> Reply {
+  spec images = catalog.runnable(boot.hardware)
+  proved require state.evidence.is_fair()
+  proved require every event in events { event.machine() == faulty }
+  proved require boot.machine != faulty and not state.remembers(boot.machine, boot.startup)
+  proved require wanted < images.size
+  proved require state.evidence.failures(boot.machine, images[wanted].build()) == 0
+  proved require every component in boot.hardware.components {
+    state.evidence.fails_only_on((images[wanted].build(), component), faulty, second)
+  }
+
+  claim offers_at_least(result, images, wanted)
+
+  for event in events {
+    invariant state.evidence.is_fair()
+    invariant state.evidence.differs_only_for(old state.evidence, faulty)
+    invariant not state.remembers(boot.machine, boot.startup)
+
+    state.apply(event)
+  }
+
+  reply = state.handle(catalog, :boot(boot), now)
+  spec build = images[wanted].build()
+  prove state.evidence.failures(boot.machine, build) < 2
+  prove every component in boot.hardware.components {
+    state.evidence.fails_only_on((build, component), faulty, second)
+  }
+
+  prove state.evidence.trusts(boot.machine, build, boot.hardware.components)
+  reply
+}
+
+// After any history at all, a build is withdrawn for a component exactly if the records justify it.
+pub fn state_after(events: [Event]) -> State {
+  claim result.evidence.is_fair() and result.evidence.is_up_to_date()
+
+  var state = State()
+  for event in events {
+    invariant state.evidence.is_fair() and state.evidence.is_up_to_date()
+
+    state.apply(event)
+  }
+
+  state
+}
+
+// The harms that a new startup is spared, in any state that `state_after` could return.
+pub fn start_up(take state: State, catalog: Catalog, boot: Boot, now: Moment) -> (State, Reply) {
+  proved require state.evidence.is_up_to_date()
+  proved require not state.remembers(boot.machine, boot.startup)
+  spec images = catalog.runnable(boot.hardware)
+  spec evidence = result.0.evidence
+  spec offered = result.0.attempts_of(boot.machine).last()?.build
+  claim if result.1 is :offer(name, _) { offered?.image == name } else { images.is_empty() }
+
+  // **No machine is kept on an image that keeps failing** while another has failed less.
+  claim if result.1 is :offer(_, _)
+      and offered is some(build)
+      and evidence.failures(boot.machine, build) >= 2 {
+    every image in images {
+      evidence.failures(boot.machine, image.build()) >= evidence.failures(boot.machine, build)
+    }
+  }
+
+  // **Similar machines are steered away.** If an image is failing on several machines with one of
+  // this one's components, it's only offered if it has worked here or no other is trusted.
+  claim every component in boot.hardware.components {
+    if result.1 is :offer(_, _)
+        and offered is some(build)
+        and evidence.justifies_withdrawal((build, component)) {
+      evidence.record(boot.machine, build).works_with(component) or every image in images {
+        not evidence.trusts(boot.machine, image.build(), boot.hardware.components)
+      }
+    }
+  }
+
+  reply = state.handle(catalog, :boot(boot), now)
+  (state, reply)
+}
