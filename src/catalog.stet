@@ -86,17 +86,48 @@ pub fn Catalog.images_for(self, hardware: Hardware) -> List<Image> {
   @images.filter(image => image.runs_on(hardware))
 }
 
+spec fn Workaround.adds(self, option: BootOption, image: ImageName) -> Bool {
+  @options.has(option) and if @images is some(named) { named.has(image) }
+}
+
 // The image's own options come first, and then the workarounds' in the catalog's order. An option
 // that's repeated keeps only its last place, since that's the one that a kernel goes by.
 fn Image.options_with(self, workarounds: [Workaround]) -> List<BootOption> {
+  claim every option: BootOption {
+    result.has(option)
+      == (@options.has(option) or any workaround in workarounds { workaround.adds(option, @name) })
+  }
+
   var options = copy @options
-  for workaround in workarounds {
+  for done, workaround in workarounds {
+    invariant every option: BootOption {
+      options.has(option)
+        == (@options.has(option) or any i in 0..done { workarounds[i].adds(option, @name) })
+    }
+
     if workaround.images?.has(@name) else true { options.extend(workaround.options) }
   }
 
   Set.of(options.reversed()).keys().reversed()
 }
 
+// Whether these are the image's own options and its workarounds for this hardware, and no others.
+pub spec fn Catalog.prescribes(
+  self,
+  options: [BootOption],
+  image: Image,
+  hardware: Hardware,
+) -> Bool {
+  every option: BootOption {
+    options.has(option)
+      == (image.options.has(option) or any workaround in @workarounds {
+        hardware.includes(workaround.component) and workaround.adds(option, image.name)
+      })
+  }
+}
+
 pub fn Catalog.options_for(self, image: Image, hardware: Hardware) -> List<BootOption> {
+  claim @prescribes(result, image, hardware)
+
   image.options_with(@workarounds.filter(workaround => hardware.has(workaround.component)))
 }

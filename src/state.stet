@@ -48,6 +48,15 @@ pub State is saved_state.Stored {
 }
 
 pub fn State.handle(edit self, catalog: Catalog, request: Request, now: Moment) -> Reply {
+  // **Workarounds.** An offer has the options that the machine's hardware needs, and no others.
+  claim if result is :offer(name, options) {
+    request is :boot(boot) and any image in catalog.images {
+      image.name == name
+        and meets_requirements(boot.hardware, image)
+        and catalog.prescribes(options, image, boot.hardware)
+    }
+  }
+
   claim if (old @evidence).is_up_to_date() { @evidence.is_up_to_date() }
   claim if (old @evidence).is_fair() { @evidence.is_fair() }
 
@@ -89,6 +98,12 @@ fn State.boot(edit self, catalog: Catalog, boot: Boot, now: Moment) -> Reply {
   claim if result is :offer(name, _) {
     any image in catalog.images {
       image.name == name and meets_requirements(boot.hardware, image)
+    }
+  }
+
+  claim if result is :offer(name, options) {
+    any image in catalog.runnable(boot.hardware) {
+      image.name == name and catalog.prescribes(options, image, boot.hardware)
     }
   }
 
@@ -286,6 +301,11 @@ fn reply_for(attempt: Attempt, catalog: Catalog, hardware: Hardware) -> Reply {
   spec images = catalog.runnable(hardware)
   claim (result is :offer(_, _)) == any image in images { image.build() == attempt.build }
   claim if result is :offer(name, _) { attempt.build?.image == name }
+  claim if result is :offer(name, options) {
+    any image in images {
+      image.name == name and catalog.prescribes(options, image, hardware)
+    }
+  }
 
   runnable = catalog.images_for(hardware)
   if runnable.is_empty() { return :nothing_fits }
