@@ -31,6 +31,7 @@ test "a catalog with a mistake is refused" {
       `{"images":[{"name":"a","min_memory_mb":1},{"name":"a","min_memory_mb":2}]}`,
       `{"images":[{"name":"a","min_memory_mb":1,"incompatible":["pci:10DE:*"]}]}`,
       `{"images":[{"name":"a","min_memory_mb":1,"incompatible":["pci:*:0a65"]}]}`,
+      `{"images":[{"name":"a","min_memory_mb":1,"incompatible":["pci:**"]}]}`,
     )
   )
 }

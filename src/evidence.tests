@@ -32,3 +32,18 @@ test "a withdrawal can't be saved without three machines that really fail with i
   expect not is_accepted(["a", "b", "once"])
   expect not is_accepted(["a", "b", "other"])
 }
+
+test "a withdrawal's reason can't be erased" {
+  pairing: Pairing = (Build { image: "new", revision: 1 }, "gpu")
+  var before = Evidence()
+  for machine in [MachineId("a"), "b", "c"] {
+    for _ in 0..2 {
+      finding = Finding { build: pairing.0, is_success: false, components: ["gpu"] }
+      before.learn(machine, finding, Moment.epoch())
+    }
+  }
+
+  var after = copy before
+  after.withdrawals.remove(pairing)
+  expect not after.are_withdrawals_witnessed(before)
+}

@@ -294,6 +294,17 @@ test "a machine is told to try later while the disk is full" {
   })
 }
 
+test "the operator is told to try later if a FORGET can't be saved" {
+  with_server(() => {
+    fail_three_machines()
+    set_disk_fault(:full)
+    expect operate("FORGET a") == ["ERROR later"]
+    set_disk_fault(:ok)
+    expect boot("d", "s1") == "OFFER s1 safe"
+    expect operate("FORGET a") == ["OK"]
+  })
+}
+
 test "a shutdown answers a request that's being saved" {
   with_server(() => {
     set_disk_fault(:slow(1s))

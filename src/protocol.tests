@@ -25,3 +25,23 @@ test "no datagram makes the parser panic" (bytes: List<u8>, words: List<Text>) {
   _ = parse(bytes) catch _ {}
   _ = parse("BOOT {words.join(" ")}") catch _ {}
 }
+
+// A component that was lost here could be the one that rules an image out.
+test "a BOOT is read with all that it says" (memory_mb: u32, ids: List<u8>, worked: Bool?) {
+  listed = ids.first_items(max_components).map(id => "pci:{id}")
+  previous =
+    worked.map(is_success => if is_success { "ok:s:0" } else { "failed:s:0" }) else "unknown"
+  some(:boot(boot)) =
+    parse("BOOT pc s:1 {previous} {memory_mb} {listed.join(" ")}") else panic("it's a BOOT")
+
+  expect boot.machine == "pc" and boot.startup == "s:1"
+  expect boot.previous == worked.map(is_success => Report { startup: "s:0", is_success })
+  expect boot.hardware.memory_mb == memory_mb
+  expect boot.hardware.components.map(component => "{component}") == Set.of(listed).keys()
+}
+
+test "the last of 128 components is read too" {
+  listed = List.filled_by(128, n => "pci:{n}")
+  some(:boot(boot)) = parse("BOOT pc s1 unknown 512 {listed.join(" ")}") else panic("it's a BOOT")
+  expect boot.hardware.components.size == 128 and boot.hardware.components[127] == "pci:127"
+}

@@ -216,6 +216,16 @@ test "a component isn't blamed while the image works on as many machines that ha
   expect school.start("similar", "gpu") == "stable"
 }
 
+test "a withdrawal names ten of its machines, and counts them all" {
+  var school = School {}
+  for n in 0..11 { _ = school.succeed("good{n}", "gpu") }
+  for n in 0..12 { school.fail_together(["bad{n}"], "gpu") }
+
+  withdrawal = school.withdrawal("gpu") else panic("the failing machines are the majority")
+  expect withdrawal.failing == 12 and withdrawal.working == 11
+  expect withdrawal.witnesses.size == 10 and withdrawal.witnesses.all(id => id.starts_with("bad"))
+}
+
 test "a machine keeps a withdrawn image that works for it, unless the component is new to it" {
   var school = School {}
   _ = school.succeed("lucky", "gpu")
@@ -253,6 +263,17 @@ test "an attempt records why it wasn't given a better image" {
 }
 
 // ## Forgetting
+
+test "forgetting a working machine can leave the failing ones in the majority" {
+  var school = School {}
+  for id in ["x", "y", "z"] { _ = school.succeed(id, "gpu") }
+  school.fail_together(["a", "b", "c"], "gpu")
+  expect school.withdrawal("gpu") is none
+
+  expect school.state.forget("x", school.now)
+  expect school.withdrawal("gpu")?.witnesses.keys() == ["a", "b", "c"]
+  expect school.start("similar", "gpu") == "stable"
+}
 
 test "failures are remembered while an image is briefly out of the catalog" {
   var school = School {}
