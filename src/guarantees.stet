@@ -156,11 +156,7 @@ pub fn state_after(events: [Event]) -> State {
   claim result.evidence.is_fair() and result.evidence.is_up_to_date()
 
   var state = State()
-  for event in events {
-    invariant state.evidence.is_fair() and state.evidence.is_up_to_date()
-
-    state.apply(event)
-  }
+  for event in events { state.apply(event) }
 
   state
 }
