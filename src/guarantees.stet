@@ -32,7 +32,7 @@ spec fn Event.confirms(self, boot: Boot) -> Bool {
 pub data Repeat { catalog: Catalog, hardware: Hardware, previous: Report?, now: Moment }
 
 // **A startup is remembered** through 15 later ones. A copy of its BOOT then changes nothing and
-// never gets a different image, even if the catalog or the copy differs. Nor does a second UP
+// gets the same image, or perhaps none if the catalog or the hardware differs. Nor does a second UP
 // change anything.
 pub fn repeat_startup(
   edit state: State,
@@ -52,6 +52,16 @@ pub fn repeat_startup(
 
   spec var position = state.attempts_of(boot.machine).size - 1
   spec attempt = state.attempts_of(boot.machine)[position]
+
+  // The first reply is the one that this attempt records.
+  prove attempt.startup == boot.startup
+  prove if first_reply is :offer(first, _) {
+    attempt.build?.image == first
+      and any image in catalog.runnable(boot.hardware) { image.build() == attempt.build }
+  } else {
+    attempt.build is none
+  }
+
   for done, event in events {
     spec attempts = state.attempts_of(boot.machine)
 
@@ -80,17 +90,41 @@ pub fn repeat_startup(
     state.apply(event)
   }
 
+  // The attempt is still there, and decides both replies.
   spec before = state
+  spec kept = state.attempts_of(boot.machine)[position]
+  prove kept.startup == boot.startup and kept.build == attempt.build
+  prove state.remembers(boot.machine, boot.startup)
+
   again = Boot { ..boot, hardware: repeat.hardware, previous: repeat.previous }
   reply = state.handle(repeat.catalog, :boot(again), repeat.now)
-  spec after_boot = state
-  up_reply = state.handle(repeat.catalog, :up(boot.machine, boot.startup), repeat.now)
+  spec changed_nothing = identical(state, before)
+  prove changed_nothing
 
+  // A copy that's offered anything is offered the first image.
+  spec is_same_image = if reply is :offer(image, _) {
+    first_reply is :offer(first, _) and image == first
+  }
+
+  prove if reply is :offer(image, _) { attempt.build?.image == image }
+  prove is_same_image
+
+  // It is offered that, if nothing that the offer depends on has changed.
+  spec is_exact_copy =
+    identical(repeat.catalog, catalog) and identical(repeat.hardware, boot.hardware)
+  spec is_answered = if is_exact_copy and first_reply is :offer(_, _) { reply is :offer(_, _) }
+  prove (reply is :offer(_, _))
+    == any image in repeat.catalog.runnable(repeat.hardware) { image.build() == attempt.build }
+  prove is_answered
+
+  up_reply = state.handle(repeat.catalog, :up(boot.machine, boot.startup), repeat.now)
+  spec was_confirmed = any event in events { event.confirms(boot) }
   proof_only(
-    identical(after_boot, before)
-      and (if reply is :offer(image, _) { first_reply is :offer(first, _) and image == first })
+    changed_nothing
+      and is_same_image
+      and is_answered
       and up_reply is :noted
-      and (if any event in events { event.confirms(boot) } { identical(state, before) })
+      and if was_confirmed { identical(state, before) }
   )
 }
 

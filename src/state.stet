@@ -94,6 +94,8 @@ spec fn is_right_choice(evidence: Evidence, images: [Image], boot: Boot, build: 
 }
 
 fn State.boot(edit self, catalog: Catalog, boot: Boot, now: Moment) -> Reply {
+  spec is_new = not (old self).remembers(boot.machine, boot.startup)
+
   // **Requirements.** A machine is never offered an image whose stated requirements it lacks.
   claim if result is :offer(name, _) {
     any image in catalog.images {
@@ -109,12 +111,10 @@ fn State.boot(edit self, catalog: Catalog, boot: Boot, now: Moment) -> Reply {
 
   // **No machine is stranded,** whatever has failed or been withdrawn.
   spec can_boot = any image in catalog.images { meets_requirements(boot.hardware, image) }
-  claim if can_boot and not (old self).remembers(boot.machine, boot.startup) {
-    result is :offer(_, _)
-  }
+  claim if can_boot and is_new { result is :offer(_, _) }
 
   // **Falling back and steering** go by the failures and withdrawals that this request saves.
-  claim if result is :offer(name, _) and not (old self).remembers(boot.machine, boot.startup) {
+  claim if result is :offer(name, _) and is_new {
     @attempts_of(boot.machine).last()?.build is some(build)
       and build.image == name
       and catalog.has(build)
@@ -123,7 +123,7 @@ fn State.boot(edit self, catalog: Catalog, boot: Boot, now: Moment) -> Reply {
 
   // **Retransmissions.** A startup is remembered, and one that's remembered changes nothing.
   claim @remembers(boot.machine, boot.startup)
-  claim if (old self).remembers(boot.machine, boot.startup) { identical(self, old self) }
+  claim if not is_new { identical(self, old self) }
 
   // An offer is of the image in that startup's attempt, so a repeat never gets a different one.
   claim if result is :offer(name, _) {
@@ -132,10 +132,18 @@ fn State.boot(edit self, catalog: Catalog, boot: Boot, now: Moment) -> Reply {
     }
   }
 
+  // A repeat is offered that image again, for as long as it's listed and the machine can run it.
+  claim every attempt in @attempts_of(boot.machine) {
+    if attempt.startup == boot.startup {
+      (result is :offer(_, _))
+        == any image in catalog.runnable(boot.hardware) { image.build() == attempt.build }
+    }
+  }
+
   // A new startup is one more attempt, which only pushes out the oldest of 16.
   spec earlier = (old self).attempts_of(boot.machine)
   spec dropped = if earlier.size >= 16 { 1 } else { 0 }
-  claim if not (old self).remembers(boot.machine, boot.startup) {
+  claim if is_new {
     @attempts_of(boot.machine).size == earlier.size - dropped + 1
       and every i in dropped..earlier.size {
         @attempts_of(boot.machine)[i - dropped].continues(earlier[i])
@@ -150,9 +158,7 @@ fn State.boot(edit self, catalog: Catalog, boot: Boot, now: Moment) -> Reply {
       <= (old @evidence).failures(boot.machine, build) + if waiting?.build == build { 1 } else { 0 }
   }
 
-  claim if not (old self).remembers(boot.machine, boot.startup)
-      and waiting is some(attempt)
-      and attempt.build is some(build) {
+  claim if is_new and waiting is some(attempt) and attempt.build is some(build) {
     if boot.previous is some(report) and report.is_success {
       if report.startup == attempt.startup { @evidence.failures(boot.machine, build) == 0 }
     } else {
@@ -183,6 +189,9 @@ fn State.boot(edit self, catalog: Catalog, boot: Boot, now: Moment) -> Reply {
     now,
     build => catalog.has(build) or machine.has_recently_tried(build),
   )
+
+  // The records that were dropped are of unlisted builds, so the choice still follows from the
+  // rest.
   prove every image in catalog.runnable(boot.hardware) {
     @evidence.failures(boot.machine, image.build())
         == consulted.failures(boot.machine, image.build())
