@@ -2,6 +2,7 @@
 
 ## Open questions
 - **How many machines are "several"?** Three, and they have to outnumber the machines with the same component on which the image works. Otherwise three broken computers could take an image from thousands that have the same network card.
+- **May one computer tip the count?** Yes. It can be the third to fail, or the one that puts the failing in the majority, and so can forgetting one that works. It never counts as more than one.
 - **Which shared component is to blame?** Every one that meets that test. So if the first machines to try an image all fail, it's withdrawn even for their commonest parts, which halts the rollout until the operator raises its revision.
 - **Should a failed image be tried again in time?** It isn't, while a safer one works, since each try costs a pupil a failed startup. So after an outage that stops machines from booting or reporting twice in a row, the operator has to raise the revision.
 - **Is the network trusted?** The spec has no sign-in, so a computer is whoever it says it is. Someone who invents three computers can get an image withdrawn, and a forged sender can aim replies at another host.
@@ -21,8 +22,9 @@
 - A withdrawal is lifted as soon as the machines no longer justify it. Its record stays, until the same image is withdrawn for the same component again.
 - If every image that a machine can run is failing or withdrawn, it gets the one with the fewest failures in a row. A tie goes to the safest.
 - The first report of an attempt stands. An attempt that was counted as a failure for its silence can still be reported as a success, which clears that image's failures on the machine.
+- Once a startup is forgotten, after 16 later ones or a `FORGET`, a copy of its `BOOT` is a new attempt, and a report of it is ignored.
 - An offer that goes `STALE` counts as a silent attempt.
-- A machine's failures follow its id, even if its hardware changes. A late report is taken to be about the hardware that it has now.
+- A machine's failures follow its id, even if its hardware changes. A report, however late, is taken to be about the hardware of the last startup that the server saw before it.
 - A machine's record of an image that has left the catalog is dropped after 16 startups without it.
 - Capitals in a request's machine id and components are read as lower case. Anywhere else, a name with capitals is refused.
 - A datagram that's too long, isn't UTF-8, or doesn't begin with `BOOT` or `UP` gets no reply.

@@ -58,13 +58,34 @@ For example:
     printf 'AUTH %s\nMACHINE lab1-07\n' "$TOKEN" >&4; head -n 6 <&4
 
 ## What's proved
-These are about the code that decides, from a parsed request to its reply.
+These are about the code that decides, from a parsed request to its reply and the data that it saves. src/guarantees.stet has the claims about whole histories.
+
+**Offers**
 - A computer is never offered an image whose stated requirements it lacks.
 - A new startup is always offered an image, if the computer meets the requirements of any.
-- A startup is remembered, and repeating one that's still remembered changes nothing. That the latest 16 are kept is only tested.
-- Of the images that a computer can run, the choice is the first that hasn't failed on it twice in a row and isn't withdrawn from it, or else one that has failed least. Counting and looking up its failures and withdrawals for that choice, and putting the choice in the reply, are only tested.
-- An attempt's result can only get an image withdrawn for a component if at least three different computers with that component are failing on it. One or two are never enough.
+- An offer has the image's options and those of the computer's workarounds, and no others. Their order is only tested.
 
-Every change is also checked before it's saved: a new withdrawal has to name at least three computers whose own records show them failing with its component.
+**Retransmissions**
+- A startup is remembered through 15 later ones, unless the operator forgets the computer. Until then, a repeated `BOOT` or `UP` changes nothing.
+- Such a `BOOT` never gets a different image, and gets the same one if the catalog and the hardware haven't changed.
 
-The rest is only tested. That includes reading and writing datagrams, workarounds, the operator's port, and that answered requests survive a crash. The tests compare the server with a slow model, run it through simulated races and disk faults, and boot 5,000 computers against the real build.
+**Falling back and steering**
+- A new startup adds at most one failure, for the attempt that was still waiting for its result. It always adds that one, unless it reports a success. An `ok` for that attempt clears the image's failures on the computer, and so does an `UP` that's an attempt's first report. The rest of what a late `ok` does is only tested.
+- Of the images that a computer can run, it's offered the first that, by the saved records, hasn't failed on it twice in a row and isn't withdrawn from it. If there's none, it gets one that has failed least. That a tie goes to the safest is only tested.
+- After any history of requests and `FORGET`s, an image is withdrawn for a component exactly if at least three computers with it are failing, and they outnumber the working ones. Those two counts come from the store's indexes. What's given to the indexes is proved, but that they count every such record is only tested. So is which components a result is recorded with, and that a success makes a computer count as working.
+
+**One faulty computer**
+- No change to the saved data leaves a withdrawal in force unless at least three different computers with its component are failing on that image. That covers requests, `FORGET`, dropping old records, and any change that's added later.
+- A request or a `FORGET` changes only that computer's attempts and failures.
+- So whatever one computer sends, and however often, another that has no failures on an image that it can run is still offered that image or a more wanted one. That holds even if a second computer is already failing on it.
+
+The proofs take the store's word for how its tables work. The claims on withdrawals are proved of a new server and kept by each change, and aren't checked of the data that's loaded at a start.
+
+## What's checked as it runs
+Before a change is saved, each new withdrawal has to name at least three computers whose own records show them failing with its component, and no withdrawal's record may be erased.
+
+## What's only tested
+Everything else is only tested. That includes reading and writing datagrams and the catalog, the recorded reasons, the operator's port, the limit on computers, and that answered requests survive a crash.
+- Random histories compare each reply, and all that the operator is shown, with a slow model. They have changing catalogs and hardware, late reports and copies, and `FORGET`. They also run through the whole server, with power failures.
+- Simulations run the server through races and disk faults.
+- Scripts boot 5,000 computers against the real build, and fill it to its limit of 100,000. Each kills it along the way.
