@@ -76,8 +76,8 @@ These are about the code that decides, from a parsed request to its reply and th
 
 **One faulty computer**
 - No change to the saved data leaves a withdrawal in force unless at least three different computers with its component are failing on that image. That covers requests, `FORGET`, dropping old records, and any change that's added later.
-- A request or a `FORGET` changes only that computer's attempts and failures.
-- So whatever one computer sends, and however often, another that has no failures on an image that it can run is still offered that image or a more wanted one. That holds even if a second computer is already failing on it.
+- A request or a `FORGET` never changes another computer's attempts or failures.
+- So whatever one computer sends, and however often, another that has no failures on an image that it can run is still offered that image or a more wanted one. That holds if at most one other computer is failing on it. With two or more others failing, one computer can tip the count.
 
 The proofs take the store's word for how its tables work. The claims on withdrawals are proved of a new server and kept by each change, and aren't checked of the data that's loaded at a start.
 
