@@ -233,20 +233,37 @@ test "attempts, successes and withdrawals survive a power failure" {
   })
 }
 
+// The network may repeat this request, and each copy is answered. It has a socket of its own, so
+// that a late copy's reply isn't read as the answer to a later request.
+fn boot_amid_faults() -> Text {
+  send("BOOT a s1 unknown 4096 gpu cpu:x86-64", socket: "faulty")
+}
+
+fn expect_one_attempt(first_reply: Str) {
+  expect first_reply is "OFFER s1 new" | "LATER s1" | ""
+  expect boot("a", "s1") == "OFFER s1 new"
+  expect boot("a", "s2") == "OFFER s2 new"
+  expect boot("a", "s3") == "OFFER s3 safe"
+}
+
 test "whatever fails in the server, a retransmitted startup is exactly one attempt" {
+  with_server(() => expect_one_attempt(simulate(boot_amid_faults)))
+}
+
+test "that's so when the network repeats a request while the disk fails" {
   with_server(() => {
-    reply = simulate(() => boot("a", "s1"))
-    expect reply is "OFFER s1 new" | "LATER s1" | ""
-    expect boot("a", "s1") == "OFFER s1 new"
-    expect boot("a", "s2") == "OFFER s2 new"
-    expect boot("a", "s3") == "OFFER s3 safe"
+    reply = simulate(
+      replay: "repeated(datagram, 1), error(Disk.stat_file, 1, failed(other))",
+      boot_amid_faults,
+    )
+    expect_one_attempt(reply)
   })
 }
 
 test "whatever fails in the server, an UP that was answered is kept" {
   with_server(() => {
     for startup in ["s1", "s2"] { expect boot("a", startup) == "OFFER {startup} new" }
-    reply = simulate(() => send("UP a s2"))
+    reply = simulate(() => send("UP a s2", socket: "faulty"))
     expect reply is "NOTED s2" | "LATER s2" | ""
     if reply != "NOTED s2" { expect send("UP a s2") == "NOTED s2" }
 
