@@ -107,6 +107,13 @@ test "a machine falls back after two failures, and at the end takes the images i
   expect school.start("a") == "stable"
 }
 
+test "a machine falls back to an image that failed many times before its repair" {
+  var school = School { catalog: Catalog { images: [new, safe] } }
+  _ = school.start_repeatedly(200, "a")
+  school.catalog = Catalog { images: [Image { ..new, revision: 2 }, safe] }
+  expect school.start_repeatedly(4, "a") == "new new new safe"
+}
+
 test "a fallback skips an image whose requirements the machine lacks" {
   var school = School {
     catalog: Catalog { images: [new, Image { ..stable, requires: ["bios"] }, safe] },
