@@ -213,6 +213,16 @@ pub fn start_up(take state: State, catalog: Catalog, boot: Boot, now: Moment) ->
     }
   }
 
+  // **A third failure in a row always brings a change of image,** however often the others have
+  // failed, unless the machine can run nothing else.
+  spec previous = (old state).attempts_of(boot.machine).last()?.build
+  claim if result.1 is :offer(_, _)
+      and offered is some(build)
+      and previous == build
+      and evidence.failures(boot.machine, build) >= 3 {
+    every image in images { image.build() == build }
+  }
+
   // **Similar machines are steered away.** If an image is failing on several machines with one of
   // this one's components, it's only offered if it has worked here or no other is trusted.
   claim every component in boot.hardware.components {

@@ -1,3 +1,4 @@
+import random
 import ./catalog { Image }
 
 const new = Image { name: "new", min_memory_mb: 2048 }
@@ -112,6 +113,28 @@ test "a machine falls back to an image that failed many times before its repair"
   _ = school.start_repeatedly(200, "a")
   school.catalog = Catalog { images: [Image { ..new, revision: 2 }, safe] }
   expect school.start_repeatedly(4, "a") == "new new new safe"
+}
+
+// Changing images isn't enough, since two that hang could take turns for ever.
+test "whatever has failed before, a machine soon gets the one image that works" (seed: Int) {
+  var rng = random.new(seed)
+  var images = List.filled_by(2 + rng.below(4), n => Image { ..safe, name: "image{n}" })
+  var school = School { catalog: Catalog { images } }
+  for _ in 0..rng.below(12) {
+    match rng.below(4) {
+      0 => _ = school.start_repeatedly(rng.below(60), "a", "gpu")
+      1 => for id in ["b", "c", "d"] { _ = school.start_repeatedly(rng.below(6), id, "gpu") }
+      2 => _ = school.succeed("a", "gpu")
+      else => {
+        images[rng.below(images.size)].revision += 1
+        school.catalog = Catalog { images }
+      }
+    }
+  }
+
+  // That's two tries of each image, and then one more turn of each.
+  offers = school.start_repeatedly(3 * images.size, "a", "gpu")
+  for image in images { expect offers.words().has(image.name) }
 }
 
 test "a fallback skips an image whose requirements the machine lacks" {
