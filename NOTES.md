@@ -21,6 +21,7 @@
 - A machine that's working on an image keeps it despite a withdrawal, unless it got the component after its last success.
 - A withdrawal is lifted as soon as the machines no longer justify it. Its record stays, until the same image is withdrawn for the same component again.
 - If every image that a machine can run is failing or withdrawn, it gets the one with the fewest failures in a row. A tie goes to the safest.
+- But once they've all failed twice, one that fails a third time or more gives way to the next more wanted, and the most wanted to the safest. So each gets its turn, however often it has failed.
 - The first report of an attempt stands. An attempt that was counted as a failure for its silence can still be reported as a success, which clears that image's failures on the machine.
 - Once a startup is forgotten, after 16 later ones or a `FORGET`, a copy of its `BOOT` is a new attempt, and a report of it is ignored.
 - An offer that goes `STALE` counts as a silent attempt.

@@ -71,7 +71,8 @@ These are about the code that decides, from a parsed request to its reply and th
 
 **Falling back and steering**
 - A new startup adds at most one failure, for the attempt that was still waiting for its result. It always adds that one, unless it reports a success. An `ok` for that attempt clears the image's failures on the computer, and so does an `UP` that's an attempt's first report. The rest of what a late `ok` does is only tested.
-- Of the images that a computer can run, it's offered the first that, by the saved records, hasn't failed on it twice in a row and isn't withdrawn from it. If there's none, it gets one that has failed least. That a tie goes to the safest is only tested.
+- Of the images that a computer can run, it's offered the first that, by the saved records, hasn't failed on it twice in a row and isn't withdrawn from it. If there's none, it gets one that has failed least, until all have failed twice and they start to take turns. That a tie goes to the safest is only tested.
+- A third failure in a row, or any after it, brings a different image, if the computer can run another. That every image soon gets its turn is only tested.
 - After any history of requests and `FORGET`s, an image is withdrawn for a component exactly if at least three computers with it are failing, and they outnumber the working ones. Those two counts come from the store's indexes. What's given to the indexes is proved, but that they count every such record is only tested. So is which components a result is recorded with, and that a success makes a computer count as working.
 
 **One faulty computer**

@@ -16,9 +16,9 @@ fn Candidate.doubt(self) -> Doubt? {
   if @failures >= max_failures { :failed_here(@build) } else { :withdrawn(@build, try @suspect) }
 }
 
-// The candidates go from the most wanted to the safest. If all are in doubt, the machine takes them
-// in turn, beginning with the safest, since a doubtful image is better than none.
-pub fn choose(candidates: [Candidate]) -> Candidate? {
+// The candidates go from the most wanted to the safest, and `previous` is what the machine was last
+// offered. If all are in doubt it still gets one, since a doubtful image is better than none.
+pub fn choose(candidates: [Candidate], previous: Build?) -> Candidate? {
   claim if result is some(chosen) { candidates.has(chosen) } else { candidates.is_empty() }
 
   // **Falling back and steering.** The machine gets the first build that hasn't failed on it twice
@@ -27,13 +27,35 @@ pub fn choose(candidates: [Candidate]) -> Candidate? {
     candidates.find_where(candidate => candidate.failures < 2 and candidate.suspect is none)
   claim if sound is some(position) { result == candidates[position] }
 
-  // If there's none, it isn't kept on one build while another has failed less.
+  // If there's none, it gets one that has failed least. But once all have failed twice, a third
+  // failure moves it on to another.
+  spec must_move_on = (every candidate in candidates { candidate.failures >= 2 })
+    and any candidate in candidates { candidate.build == previous and candidate.failures >= 3 }
   claim if sound is none and result is some(chosen) {
-    every other in candidates { chosen.failures <= other.failures }
+    every other in candidates {
+      if must_move_on {
+        chosen.build != previous or other.build == previous
+      } else {
+        chosen.failures <= other.failures
+      }
+    }
   }
 
   if candidates.first_where(candidate => candidate.doubt() is none) is some(best) { return best }
-  candidates.reversed().min_by(candidate => candidate.failures)
+  least_failed = try candidates.reversed().min_by(candidate => candidate.failures)
+  if least_failed.failures < max_failures { return least_failed }
+
+  // The counts can be far apart, so going by them alone could keep a machine on one build for long.
+  next_in_turn(candidates, previous) else least_failed
+}
+
+// Once the previous build has failed its extra try, the turn passes to the next more wanted one, or
+// from the most wanted back to the safest.
+fn next_in_turn(candidates: [Candidate], previous: Build?) -> Candidate? {
+  at = try candidates.find_where(
+    candidate => candidate.build == previous and candidate.failures > max_failures
+  )
+  (candidates[at..] + candidates[..at]).last_where(candidate => candidate.build != previous)
 }
 
 pub fn explain(candidates: [Candidate], chosen: Candidate?) -> List<Doubt> {

@@ -204,13 +204,11 @@ pub fn start_up(take state: State, catalog: Catalog, boot: Boot, now: Moment) ->
   spec offered = result.0.attempts_of(boot.machine).last()?.build
   claim if result.1 is :offer(name, _) { offered?.image == name } else { images.is_empty() }
 
-  // **No machine is kept on an image that keeps failing** while another has failed less.
+  // **An image that has failed twice in a row** isn't offered until all the others have too.
   claim if result.1 is :offer(_, _)
       and offered is some(build)
       and evidence.failures(boot.machine, build) >= 2 {
-    every image in images {
-      evidence.failures(boot.machine, image.build()) >= evidence.failures(boot.machine, build)
-    }
+    every image in images { evidence.failures(boot.machine, image.build()) >= 2 }
   }
 
   // **A third failure in a row always brings a change of image,** however often the others have

@@ -44,6 +44,7 @@ pub type Event =
   | steered
   | kept_despite_withdrawal
   | all_in_doubt
+  | turn_despite_more_failures
   | late_success
   | late_failure
   | record_dropped
@@ -184,8 +185,17 @@ fn Model.choose(edit self, pc: Str, parts: Parts) -> (Release?, List<Text>) {
   }
 
   fewest = possible.map(release => @failures(pc, release)).min() else return (none, [])
-  at = possible.find_last_where(release => @failures(pc, release) == fewest) else panic("it's one")
+  var at = possible.find_last_where(it => @failures(pc, it) == fewest) else panic("it's one")
   @events.add(:all_in_doubt)
+
+  if fewest >= 2
+      and @startups.last_where(startup => startup.pc == pc)?.release is some(last)
+      and @failures(pc, last) >= 3
+      and possible.find(last) is some(last_at) {
+    at = if last_at == 0 { possible.size - 1 } else { last_at - 1 }
+    if @failures(pc, possible[at]) > fewest { @events.add(:turn_despite_more_failures) }
+  }
+
   (possible[at], copy reasons[..at])
 }
 

@@ -82,14 +82,31 @@ spec fn State.awaits_no_report(self, id: MachineId, startup: StartupId) -> Bool 
 }
 
 // Of the images that the machine can run, this is the first that the evidence trusts. If it trusts
-// none, this is one that has failed least.
-spec fn is_right_choice(evidence: Evidence, images: [Image], boot: Boot, build: Build) -> Bool {
+// none, this is one that has failed least. But if all have failed twice and the previous one three
+// times, this is another, if there is one.
+spec fn is_right_choice(
+  evidence: Evidence,
+  images: [Image],
+  boot: Boot,
+  previous: Build?,
+  build: Build,
+) -> Bool {
   best = images.find_where(
     image => evidence.trusts(boot.machine, image.build(), boot.hardware.components)
   )
   if best is some(at) { return build == images[at].build() }
+
+  must_move_on = (every image in images { evidence.failures(boot.machine, image.build()) >= 2 })
+    and any image in images {
+      image.build() == previous and evidence.failures(boot.machine, image.build()) >= 3
+    }
+
   every image in images {
-    evidence.failures(boot.machine, build) <= evidence.failures(boot.machine, image.build())
+    if must_move_on {
+      build != previous or image.build() == previous
+    } else {
+      evidence.failures(boot.machine, build) <= evidence.failures(boot.machine, image.build())
+    }
   }
 }
 
@@ -114,11 +131,12 @@ fn State.boot(edit self, catalog: Catalog, boot: Boot, now: Moment) -> Reply {
   claim if can_boot and is_new { result is :offer(_, _) }
 
   // **Falling back and steering** go by the failures and withdrawals that this request saves.
+  spec previous = (old self).attempts_of(boot.machine).last()?.build
   claim if result is :offer(name, _) and is_new {
     @attempts_of(boot.machine).last()?.build is some(build)
       and build.image == name
       and catalog.has(build)
-      and is_right_choice(@evidence, catalog.runnable(boot.hardware), boot, build)
+      and is_right_choice(@evidence, catalog.runnable(boot.hardware), boot, previous, build)
   }
 
   // **Retransmissions.** A startup is remembered, and one that's remembered changes nothing.
@@ -179,7 +197,7 @@ fn State.boot(edit self, catalog: Catalog, boot: Boot, now: Moment) -> Reply {
   if boot.previous is some(report) { @learn(boot.machine, machine.report(report), now) }
   @learn(boot.machine, machine.stop_waiting(), now)
 
-  attempt = @next_attempt(catalog, boot, now)
+  attempt = @next_attempt(catalog, boot, machine.attempts.last()?.build, now)
   machine.begin(attempt, boot.hardware)
   spec consulted = @evidence
 
@@ -200,7 +218,7 @@ fn State.boot(edit self, catalog: Catalog, boot: Boot, now: Moment) -> Reply {
   }
 
   prove if attempt.build is some(build) {
-    is_right_choice(@evidence, catalog.runnable(boot.hardware), boot, build)
+    is_right_choice(@evidence, catalog.runnable(boot.hardware), boot, previous, build)
   }
 
   @machines.put(boot.machine, machine)
@@ -265,17 +283,23 @@ fn State.learn(edit self, id: MachineId, finding: Finding?, now: Moment) {
   if finding is some(news) { @evidence.learn(id, news, now) }
 }
 
-fn State.next_attempt(self, catalog: Catalog, boot: Boot, now: Moment) -> Attempt {
+fn State.next_attempt(
+  self,
+  catalog: Catalog,
+  boot: Boot,
+  previous: Build?,
+  now: Moment,
+) -> Attempt {
   claim result.startup == boot.startup and result.outcome is :pending
   spec images = catalog.runnable(boot.hardware)
   claim match result.build {
     some(build) => (any image in images { image.build() == build })
-      and is_right_choice(@evidence, images, boot, build)
+      and is_right_choice(@evidence, images, boot, previous, build)
     none => images.is_empty()
   }
 
   candidates = @candidates(catalog, boot)
-  chosen = choice.choose(candidates)
+  chosen = choice.choose(candidates, previous)
   Attempt {
     startup: boot.startup,
     began: now,
