@@ -316,6 +316,18 @@ test "failures are remembered while an image is briefly out of the catalog" {
   expect school.start("similar", "gpu") == "stable"
 }
 
+test "old failures are remembered too while an image is briefly out of the catalog" {
+  var school = School {}
+  school.fail_together(["a", "b", "c"], "gpu")
+  for _ in 0..20 { expect school.succeed("a", "gpu") == "stable" }
+
+  school.catalog = Catalog { images: [stable] }
+  _ = school.succeed("a", "gpu")
+  school.catalog = Catalog { images: [new, stable] }
+  expect school.start("similar", "gpu") == "stable"
+  expect school.start("a", "gpu") == "stable"
+}
+
 test "a retired image's records go once the machine has started 16 times without it" {
   var school = School {}
   school.fail_together(["a", "b", "c"], "gpu")
