@@ -27,6 +27,7 @@ data Startup {
   id: Text,
   began: Moment,
   parts: Parts,
+  listed: List<Release>,  // all that the catalog had at the time
   release: Release?,
   reasons: List<Text>,
   ending: Ending = :pending,
@@ -199,7 +200,7 @@ fn Model.choose(edit self, pc: Str, parts: Parts) -> (Release?, List<Text>) {
   (possible[at], copy reasons[..at])
 }
 
-// Drops what's known of a machine on each release that's neither listed nor recently tried.
+// Drops what's known of a machine on every release but these.
 fn Model.drop_results(edit self, pc: Str, kept: [Release]) {
   tried = Set.of(@known.filter(entry => entry.pc == pc).map(entry => entry.release)).keys()
   for release in tried.filter(release => not kept.has(release)) {
@@ -245,9 +246,9 @@ pub fn Model.boot(edit self, pc: Text, id: Text, previous: Report?, parts: Parts
   if @remembered(pc).last() is some(at) { @end(at, :silent) }
 
   (release, reasons) = @choose(pc, parts)
-  @startups.push(Startup { pc, id, began: @now, parts, release, reasons })
-  recent = @remembered(pc).filter_map(at => @startups[at].release)
-  @drop_results(pc, @images.map(image => image.release()) + recent)
+  listed = @images.map(image => image.release())
+  @startups.push(Startup { pc, id, began: @now, parts, listed, release, reasons })
+  @drop_results(pc, @remembered(pc).flat_map(at => @startups[at].listed))
   @offer(id, parts, release)
 }
 

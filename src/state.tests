@@ -328,6 +328,29 @@ test "old failures are remembered too while an image is briefly out of the catal
   expect school.start("a", "gpu") == "stable"
 }
 
+test "nothing that's known of an image is lost while it's away for up to 15 startups" (seed: Int) {
+  var rng = random.new(seed), school = School {}
+  ids: List<MachineId> = ["a", "b", "c", "d"]
+  images = [new, stable, safe]
+  for _ in 0..4 {
+    // Each machine settles on an image, for a short or a long time.
+    for id in ids {
+      _ = school.start_repeatedly(rng.below(5), id, "gpu")
+      for _ in 0..=rng.below(24) { _ = school.succeed(id, "gpu") }
+    }
+
+    before = copy school.state.evidence
+    away = images[rng.below(images.size)].build()
+    school.catalog = Catalog { images: images.filter(image => image.build() != away) }
+    for id in ids { _ = school.start_repeatedly(rng.below(16), id, "gpu") }
+
+    school.catalog = Catalog { images: copy images[..] }
+    after = school.state.evidence
+    for id in ids { expect after.record(id, away) == before.record(id, away) }
+    expect after.withdrawals.get((away, "gpu")) == before.withdrawals.get((away, "gpu"))
+  }
+}
+
 test "a retired image's records go once the machine has started 16 times without it" {
   var school = School {}
   school.fail_together(["a", "b", "c"], "gpu")
