@@ -26,7 +26,7 @@
 - Once a startup is forgotten, after 16 later ones or a `FORGET`, a copy of its `BOOT` is a new attempt, and a report of it is ignored.
 - An offer that goes `STALE` counts as a silent attempt.
 - A machine's failures follow its id, even if its hardware changes. A report, however late, is taken to be about the hardware of the last startup that the server saw before it.
-- A machine's record of an image that has left the catalog is dropped after 16 startups without it.
+- A machine's record of an image or a revision is dropped once that has been out of the catalog for 16 of its startups in a row.
 - Capitals in a request's machine id and components are read as lower case. Anywhere else, a name with capitals is refused.
 - A datagram that's too long, isn't UTF-8, or doesn't begin with `BOOT` or `UP` gets no reply.
 - An option that's repeated keeps its last place. An image's options and all its workarounds may total 8,000 bytes.

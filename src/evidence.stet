@@ -72,6 +72,11 @@ pub fn Evidence.record(self, machine: MachineId, build: Build) -> TrackRecord {
   @records.get((machine, build)) else TrackRecord()
 }
 
+// The builds of which the machine has a record.
+pub fn Evidence.builds_of(self, machine: MachineId) -> List<Build> {
+  @records.all().under(machine).keys().map(((_, build)) => build)
+}
+
 // How many times in a row the build has failed on the machine.
 pub spec fn Evidence.failures(self, machine: MachineId, build: Build) -> Int {
   @records.row((machine, build))?.failures else 0

@@ -9,6 +9,9 @@ import ./names { StartupId }
 // A datagram would have to be delayed through this many startups to be mistaken for a new one.
 const remembered_attempts = 16
 
+// A record outlasts its build by this many startups, in case that's put back in the catalog.
+const max_absence = 16
+
 pub type Outcome =
   | pending
   | succeeded
@@ -38,6 +41,7 @@ pub spec fn Attempt.continues(self, earlier: Attempt) -> Bool {
 pub type Machine {
   pub readonly hardware: Hardware,            // as of the latest attempt
   pub readonly attempts: List<Attempt> = [],  // the oldest first
+  absences: Map<Build, Size> = Map(),         // each unlisted build's startups since it left
 }
   claim @attempts.size <= 16
   // A startup has one attempt.
@@ -61,8 +65,15 @@ spec fn Machine.has_same_offers(self, earlier: Machine) -> Bool {
     and every i, attempt in @attempts { attempt.continues(earlier.attempts[i]) }
 }
 
-pub fn Machine.has_recently_tried(self, build: Build) -> Bool {
+// Counts a startup at which the catalog lacked these builds. Any other build's count starts again.
+pub fn Machine.count_absences(edit self, unlisted: [Build]) {
+  @absences = Map.of(unlisted, build => (build, Size((@absences.get(build) else 0) + 1)))
+}
+
+// Whether an unlisted build was tried, or left the catalog, too recently to drop its record.
+pub fn Machine.still_needs(self, build: Build) -> Bool {
   @attempts.any(attempt => attempt.build == build)
+    or (@absences.get(build) is some(startups) and startups < max_absence)
 }
 
 pub fn Machine.begin(edit self, take attempt: Attempt, hardware: Hardware) {

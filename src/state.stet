@@ -201,12 +201,8 @@ fn State.boot(edit self, catalog: Catalog, boot: Boot, now: Moment) -> Reply {
   machine.begin(attempt, boot.hardware)
   spec consulted = @evidence
 
-  // A record outlasts its image for a while, in case the operator puts that back in the catalog.
-  @evidence.retain(
-    boot.machine,
-    now,
-    build => catalog.has(build) or machine.has_recently_tried(build),
-  )
+  machine.count_absences(@evidence.builds_of(boot.machine).filter(build => not catalog.has(build)))
+  @evidence.retain(boot.machine, now, build => catalog.has(build) or machine.still_needs(build))
 
   // The records that were dropped are of unlisted builds, so the choice still follows from the
   // rest.

@@ -355,8 +355,10 @@ test "a retired image's records go once the machine has started 16 times without
   var school = School {}
   school.fail_together(["a", "b", "c"], "gpu")
   school.catalog = Catalog { images: [stable] }
-  for _ in 1..16 { _ = school.succeed("a", "gpu") }
+  for _ in 0..15 { _ = school.succeed("a", "gpu") }
+  expect school.state.evidence.record("a", new.build()).failures == 2
 
+  _ = school.succeed("a", "gpu")
   expect school.state.evidence.record("a", new.build()).failures == 0
   expect school.withdrawal("gpu")?.lifted is not none
 }
