@@ -302,6 +302,21 @@ fn replay(step: histories.Step) {
   }
 }
 
+test "a SIGHUP while the server is still opening its data doesn't end it" {
+  with_server(() => {
+    send_sigterm()
+    set_disk_fault(:slow(1s))
+    server = scenarios.start_command("--listen 127.0.0.1:8090 --catalog catalog.json --data data")
+    wait(100ms)
+    expect server.stdout() == ""
+    server.signal(:hup)
+
+    set_disk_fault(:ok)
+    expect server.wait_for_exit(10s) is none
+    expect boot("a", "s1") == "OFFER s1 new"
+  })
+}
+
 test "a machine is told to try later while the disk is full" {
   with_server(() => {
     set_disk_fault(:full)
