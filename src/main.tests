@@ -167,6 +167,22 @@ test "the operator can see why a machine got its image" {
   })
 }
 
+test "the operator can look up a withdrawal's machine by its id as shown, even the longest" {
+  with_server(() => {
+    ids = ["a", "b", "c"].map(digit => digit.repeat(64))
+    for startup in ["s1", "s2", "s3"] {
+      for id in ids { _ = boot(id, startup) }
+    }
+
+    shown = operate("WITHDRAWALS")[0]
+      .words()
+      .filter_map(word => word.strip_prefix("machine="))
+      .map(id => "{id}")
+    expect shown == ids
+    expect operate("MACHINE {shown[0]}").last() == "OK"
+  })
+}
+
 test "a machine that's forgotten starts afresh, and no longer counts against an image" {
   with_server(() => {
     fail_three_machines()
