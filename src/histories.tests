@@ -19,19 +19,23 @@ pub type Step =
 pub data History { steps: List<(Moment, Step)>, events: Set<Event> }
 
 // A small school, so that random steps often involve the same parts. One id begins with another.
-const pcs: List<Text> = ["a", "a1", "b", "c", "d", "e"]
-const components: List<Text> = ["gpu:1", "nic", "gpu:2", "uefi"]
+// One name of each kind is as long as a name can be, and has every kind of character.
+const pcs: List<Text> = ["a", "a1", "b", "c", "d", longest("e")]
+const components: List<Text> = [longest("gpu:1"), "nic", "gpu:2", "uefi"]
+const stable = longest("stable")
+
+fn longest(start: Str) -> Text { "{start}.:_-".pad_end(64, '0') }
 
 const images: List<Listing> = [
   Listing { name: "new", min_memory_mb: 2048, options: ["quiet"] },
-  Listing { name: "stable", min_memory_mb: 1024, requires: ["nic"] },
+  Listing { name: stable, min_memory_mb: 1024, requires: ["nic"] },
   Listing { name: "safe", min_memory_mb: 512, incompatible: ["uefi"] },
 ]
 
 const workarounds: List<Fix> = [
   Fix { component: "gpu:*", images: none, options: ["nomodeset", "acpi=off"] },
   Fix { component: "nic", images: some(["new", "safe"]), options: ["noapic", "quiet"] },
-  Fix { component: "gpu:2", images: some(["stable"]), options: ["acpi=force", "nomodeset"] },
+  Fix { component: "gpu:2", images: some([stable]), options: ["acpi=force", "nomodeset"] },
 ]
 
 data Boot { id: Text, previous: Report?, parts: Parts }
