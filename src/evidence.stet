@@ -23,16 +23,6 @@ pub data Withdrawal {
 type RecordKey = (MachineId, Build)
 pub type Pairing = (Build, Component)
 
-pub fn Withdrawal.describe(self, pairing: Pairing) -> LogLine {
-  (build, component) = pairing
-  var line: LogLine = "withdrawal image={build} component={component} since={@since}"
-  if @lifted is some(lifted) { line.add(" lifted={lifted}") }
-  line.add(" failing={@failing} working={@working}")
-  for machine in @witnesses { line.add(" machine={machine}") }
-
-  line
-}
-
 // A machine has one record for a build, so it counts once here however often it fails.
 data RecordIndexes { failing: store.Index<Pairing>, working: store.Index<Pairing> }
 

@@ -184,7 +184,7 @@ fn compare(steps: [(Moment, Step)]) {
       }
       :withdrawals(expected) => {
         rows = server.evidence.withdrawals.all().to_list()
-        expect rows.map(((pairing, row)) => "{row.describe(pairing).unquoted()}").sorted()
+        expect rows.map(((pairing, row)) => reports.describe_withdrawal(pairing, row)).sorted()
           == expected
       }
     }

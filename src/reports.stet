@@ -1,5 +1,6 @@
-// What the operator is told about a machine.
+// What the operator is told about machines and withdrawals.
 import ./choice { Doubt }
+import ./evidence { Pairing, Withdrawal }
 import ./machines { Attempt, Machine }
 
 pub fn describe_machine(machine: Machine) -> Text {
@@ -24,4 +25,31 @@ fn describe_doubt(doubt: Doubt) -> Text {
     :failed_here(build) => "failed_here={build}"
     :withdrawn(build, component) => "withdrawn={build},{component}"
   }
+}
+
+pub fn describe_withdrawal(pairing: Pairing, withdrawal: Withdrawal) -> Text {
+  words = withdrawal_facts(pairing, withdrawal).map(((name, value)) => "{name}={value}")
+  "withdrawal {words.join(" ")}"
+}
+
+// The same for the log, which puts quotes around a long name.
+pub fn withdrawal_log_line(pairing: Pairing, withdrawal: Withdrawal) -> LogLine {
+  var line: LogLine = "withdrawal"
+  for (name, value) in withdrawal_facts(pairing, withdrawal) { line.add(" {name}={value}") }
+
+  line
+}
+
+fn withdrawal_facts(pairing: Pairing, withdrawal: Withdrawal) -> List<(Text, Text)> {
+  (build, component) = pairing
+  var facts: List<(Text, Text)> = [
+    ("image", "{build}"),
+    ("component", component),
+    ("since", "{withdrawal.since}"),
+  ]
+  if withdrawal.lifted is some(lifted) { facts.push(("lifted", "{lifted}")) }
+  facts.append([("failing", "{withdrawal.failing}"), ("working", "{withdrawal.working}")])
+  for machine in withdrawal.witnesses { facts.push(("machine", machine)) }
+
+  facts
 }

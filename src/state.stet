@@ -10,6 +10,7 @@ import ./hardware { Hardware }
 import ./machines { Attempt, Machine, Report }
 import ./names { MachineId, StartupId }
 import ./protocol { Boot, Reply, Request }
+import ./reports
 
 const max_machines = 100_000
 
@@ -31,7 +32,10 @@ pub fn State.new() -> State {
 pub State is saved_state.Stored {
   fn add_to_change(before: State, edit after: State, edit tx: saved_state.Tx) {
     _ = after.evidence.withdrawals.all_changes(before.evidence.withdrawals, (pairing, _, row) => {
-      if row is some(withdrawal) { tx.log_after_commit(withdrawal.describe(pairing)) }
+      if row is some(withdrawal) {
+        tx.log_after_commit(reports.withdrawal_log_line(pairing, withdrawal))
+      }
+
       true
     })
   }
