@@ -86,7 +86,7 @@ The proofs take the store's word for how its tables work. The claims on withdraw
 Before a change is saved, each new withdrawal has to name at least three computers whose own records show them failing with its component, and no withdrawal's record may be erased.
 
 ## What's only tested
-Everything else is only tested. That includes reading and writing datagrams and the catalog, the recorded reasons, the operator's port, the limit on computers, and that answered requests survive a crash.
+Everything else is only tested. That includes reading and writing datagrams and the catalog, the recorded reasons, how long records are kept, the operator's port, the limit on computers, and that answered requests survive a crash.
 - Random histories compare each reply, and all that the operator is shown, with a slow model. They have changing catalogs and hardware, late reports and copies, and `FORGET`. They also run through the whole server, with power failures.
 - Simulations run the server through races and disk faults.
 - Scripts boot 5,000 computers against the real build, and fill it to its limit of 100,000. Each kills it along the way.
