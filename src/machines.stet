@@ -38,10 +38,13 @@ pub spec fn Attempt.continues(self, earlier: Attempt) -> Bool {
     and (if earlier.outcome is :succeeded | :failed { @outcome == earlier.outcome })
 }
 
+// How many startups a machine has made since a build left the catalog.
+data Absence { build: Build, startups: Int }
+
 pub type Machine {
   pub readonly hardware: Hardware,            // as of the latest attempt
   pub readonly attempts: List<Attempt> = [],  // the oldest first
-  absences: Map<Build, Size> = Map(),         // each unlisted build's startups since it left
+  absences: List<Absence> = [],               // An empty Map would take a kilobyte.
 }
   claim @attempts.size <= 16
   // A startup has one attempt.
@@ -65,15 +68,19 @@ spec fn Machine.has_same_offers(self, earlier: Machine) -> Bool {
     and every i, attempt in @attempts { attempt.continues(earlier.attempts[i]) }
 }
 
+fn Machine.absence(self, build: Build) -> Int? {
+  @absences.first_where(absence => absence.build == build)?.startups
+}
+
 // Counts a startup at which the catalog lacked these builds. Any other build's count starts again.
 pub fn Machine.count_absences(edit self, unlisted: [Build]) {
-  @absences = Map.of(unlisted, build => (build, Size((@absences.get(build) else 0) + 1)))
+  @absences = unlisted.map(build => Absence { build, startups: (@absence(build) else 0) + 1 })
 }
 
 // Whether an unlisted build was tried, or left the catalog, too recently to drop its record.
 pub fn Machine.still_needs(self, build: Build) -> Bool {
   @attempts.any(attempt => attempt.build == build)
-    or (@absences.get(build) is some(startups) and startups < max_absence)
+    or (@absence(build) is some(startups) and startups < max_absence)
 }
 
 pub fn Machine.begin(edit self, take attempt: Attempt, hardware: Hardware) {
