@@ -46,6 +46,8 @@ A datagram is one line of words, of up to 9,000 bytes. An id or a component has 
 | `LATER startup` | The server couldn't save the request. Repeat it. |
 | `ERROR part` | That part of the request is malformed. |
 
+A computer needs a default of its own, to boot if it keeps getting `LATER` or gets no answer. Every new startup gets `LATER` while the server's disk is full, and so does a new computer once there are 100,000.
+
 ## Finding out why
 Each withdrawal is logged, and so is its lifting. `--admin-port` opens a TCP port on 127.0.0.1, whose first line has to be `AUTH token`. Each reply ends with a line that's `OK` or begins with `ERROR`.
 - `WITHDRAWALS` lists each one's image, component and time, how many computers were then failing and working, and up to ten of those that were failing.
