@@ -18,7 +18,13 @@ const catalog_file = `
 
 const token = "a-token-for-these-tests"
 
-fn with_server(scenario: fn()) {
+const sample_catalog: [u8] = embed "../catalog.json"
+
+fn with_server(scenario: fn()) { with_catalog(catalog_file, scenario) }
+
+fn with_sample_catalog(scenario: fn()) { with_catalog(sample_catalog.utf8_lossy(), scenario) }
+
+fn with_catalog(catalog: Str, scenario: fn()) {
   scenarios.run(
     main,
     settings: [
@@ -32,7 +38,7 @@ fn with_server(scenario: fn()) {
       "9000",
       "ADMIN_TOKENS=ann:{token}",
     ],
-    files: [("catalog.json", catalog_file)],
+    files: [("catalog.json", catalog)],
     scenario,
   )
 }
@@ -190,6 +196,54 @@ test "a machine that's forgotten starts afresh, and no longer counts against an 
     expect boot("a", "s4") == "OFFER s4 new"
     expect boot("b", "s4") == "OFFER s4 safe"
     expect boot("d", "s1") == "OFFER s1 new"
+  })
+}
+
+// ## Changed hardware
+
+// Starts a machine that has "cpu:x86-64" and these other components, and returns its image.
+fn image_for(machine: Str, startup: Str, components: Str, memory_mb: Int = 4096) -> Text {
+  reply = send("BOOT {machine} {startup} unknown {memory_mb} cpu:x86-64 {components}")
+  reply.words().get(2) else panic("it's an offer")
+}
+
+fn hang(machines: [Str], components: Str, startups: Size = 3) {
+  for machine in machines {
+    for n in 1..=startups { _ = image_for(machine, "s{n}", components) }
+  }
+}
+
+fn withdrawal_line(component: Str) -> Text {
+  start = "withdrawal image=desktop-12/1 component={component} "
+  operate("WITHDRAWALS").first_where(line => line.starts_with(start)) else panic("it's listed")
+}
+
+// c1 is the third to fail with a bad card, and only then does its first startup's UP arrive.
+fn delay_first_up(first_hardware: Str) {
+  expect send("BOOT c1 s1 unknown {first_hardware}") == "OFFER s1 desktop-12 quiet"
+  hang(["c2", "c3"], "gpu:bad")
+  expect image_for("c1", "s2", "gpu:bad") == "desktop-12"
+  expect image_for("c1", "s3", "gpu:bad") == "desktop-11"
+
+  power_loss()
+  start([])
+  expect send("UP c1 s1") == "NOTED s1"
+  expect operate("MACHINE c1")[1] == "attempt startup=s1 image=desktop-12/1 outcome=succeeded"
+}
+
+test "a late UP from before a card was fitted doesn't lift the card's withdrawal" {
+  with_sample_catalog(() => {
+    delay_first_up("4096 cpu:x86-64")
+    expect not withdrawal_line("gpu:bad").contains("lifted")
+    expect image_for("c1", "s4", "gpu:bad") == "desktop-11"
+  })
+}
+
+test "a late UP does lift it if only the memory or the components' order has changed" {
+  with_sample_catalog(() => {
+    delay_first_up("2048 gpu:bad cpu:x86-64")
+    expect withdrawal_line("gpu:bad").contains("lifted")
+    expect image_for("c1", "s4", "gpu:bad") == "desktop-12"
   })
 }
 
