@@ -72,6 +72,12 @@ pub spec fn Evidence.failures(self, machine: MachineId, build: Build) -> Int {
   @records.row((machine, build))?.failures else 0
 }
 
+pub spec fn Evidence.works_with(self, machine: MachineId, pairing: Pairing) -> Bool {
+  @records.row((machine, pairing.0)) is some(record)
+    and record.verdict is :working
+    and record.components.has(pairing.1)
+}
+
 pub spec fn Evidence.differs_only_for(self, earlier: Evidence, machine: MachineId) -> Bool {
   every key: RecordKey {
     key.0 == machine or @records.row(key) == earlier.records.row(key)
@@ -84,9 +90,7 @@ fn Evidence.is_withdrawn(self, pairing: Pairing) -> Bool {
 
 // Whether the build is withdrawn for this component, and the machine hasn't shown that it works.
 pub spec fn Evidence.warns(self, machine: MachineId, pairing: Pairing) -> Bool {
-  has_worked = @records.row((machine, pairing.0)) is some(record)
-    and record.verdict is :working
-    and record.components.has(pairing.1)
+  has_worked = @works_with(machine, pairing)
   @withdrawals.row(pairing) is some(withdrawal) and withdrawal.lifted is none and not has_worked
 }
 

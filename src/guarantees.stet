@@ -128,6 +128,62 @@ pub fn repeat_startup(
   )
 }
 
+// ## Late successes
+
+// Whether the event gives this BOOT's startup id to other hardware.
+spec fn Event.reuses(self, boot: Boot) -> Bool {
+  self is :request(_, :boot(other), _)
+    and other.machine == boot.machine
+    and other.startup == boot.startup
+    and other.hardware != boot.hardware
+}
+
+spec fn reports_success_of(request: Request, boot: Boot) -> Bool {
+  match request {
+    :boot(next) => next.machine == boot.machine and next.previous?.startup == boot.startup
+    :up(id, startup) => id == boot.machine and startup == boot.startup
+  }
+}
+
+// **A success never speaks for a component that the machine didn't have at that startup,** whatever
+// happens before its UP or its `ok` arrives.
+pub fn report_late(
+  edit state: State,
+  catalog: Catalog,
+  boot: Boot,
+  now: Moment,
+  events: [Event],
+  report: Event,
+) -> ProofOnly<Bool> {
+  proved require not state.remembers(boot.machine, boot.startup)
+  proved require every event in events { not event.reuses(boot) }
+  proved require report is :request(_, request, _) and reports_success_of(request, boot)
+  claim result
+
+  _ = state.handle(catalog, :boot(boot), now)
+  for event in events { state.apply(event) }
+
+  spec before = state
+  state.apply(report)
+
+  // The machine only comes to count as working with components that it had then.
+  spec is_credited_fairly = every pairing: Pairing {
+    if state.evidence.works_with(boot.machine, pairing) {
+      before.evidence.works_with(boot.machine, pairing) or boot.hardware.components.has(pairing.1)
+    }
+  }
+
+  // If it has gained or lost a component since, an UP changes no record and no withdrawal.
+  spec has_changed = before.machines.row(boot.machine) is some(machine)
+    and not machine.hardware.lists_same_components(boot.hardware)
+  proof_only(
+    is_credited_fairly
+      and if has_changed and report is :request(_, :up(_, _), _) {
+        identical(state.evidence, before.evidence)
+      }
+  )
+}
+
 // ## Falling back and steering
 
 // Whether the reply offers this image or one that's wanted more.

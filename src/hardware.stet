@@ -31,3 +31,9 @@ pub spec fn Hardware.includes(self, pattern: Pattern) -> Bool {
     any component in @components { component == pattern }
   }
 }
+
+pub spec fn Hardware.lists_same_components(self, other: Hardware) -> Bool {
+  every component: Component {
+    @components.has(component) == other.components.has(component)
+  }
+}

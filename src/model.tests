@@ -48,6 +48,7 @@ pub type Event =
   | turn_despite_more_failures
   | late_success
   | late_failure
+  | success_on_old_parts
   | record_dropped
   | stale
   | nothing_fits
@@ -155,8 +156,14 @@ fn Model.end(edit self, at: Int, ending: Ending) {
   }
 
   release = startup.release else return
-  latest = @startups.last_where(other => other.pc == startup.pc) else panic("it has started")
-  components = copy latest.parts.components
+  components = copy startup.parts.components
+  later = @startups[at..].filter(other => other.pc == startup.pc)
+  if ending is :succeeded
+      and later.any(other => other.parts.components.sorted() != components.sorted()) {
+    @events.add(:success_on_old_parts)
+    return
+  }
+
   @known.push(Known { pc: startup.pc, release, worked: ending is :succeeded, components })
   @record_reasons(release)
 }

@@ -5,7 +5,7 @@ import server/saved_state
 import server/store
 import ./catalog { Build, Catalog, Image, meets_requirements }
 import ./choice { Candidate }
-import ./evidence { Evidence, Finding }
+import ./evidence { Evidence, Finding, Pairing }
 import ./hardware { Hardware }
 import ./machines { Attempt, Machine, Report }
 import ./names { MachineId, StartupId }
