@@ -188,6 +188,11 @@ pub fn Evidence.learn(edit self, machine: MachineId, finding: Finding, now: Mome
   claim if (old self).is_fair() { @is_fair() }
   claim @failures(machine, finding.build)
     == if finding.is_success { 0 } else { (old self).failures(machine, finding.build) + 1 }
+  claim every pairing: Pairing {
+    if @works_with(machine, pairing) and not (old self).works_with(machine, pairing) {
+      finding.is_success and finding.components.has(pairing.1)
+    }
+  }
 
   before = @record(machine, finding.build)
   after = before.after(finding.is_success, finding.components)

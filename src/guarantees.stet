@@ -161,7 +161,15 @@ pub fn report_late(
   claim result
 
   _ = state.handle(catalog, :boot(boot), now)
-  for event in events { state.apply(event) }
+  for event in events {
+    invariant every component: Component {
+      if state.is_current(boot.machine, boot.startup) {
+        state.has_component(boot.machine, component) == boot.hardware.components.has(component)
+      }
+    }
+
+    state.apply(event)
+  }
 
   spec before = state
   state.apply(report)

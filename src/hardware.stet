@@ -32,6 +32,13 @@ pub spec fn Hardware.includes(self, pattern: Pattern) -> Bool {
   }
 }
 
+// Their order doesn't matter, and nor does the memory.
+pub fn Hardware.has_same_components(self, other: Hardware) -> Bool {
+  claim result == @lists_same_components(other)
+
+  Set.of(@components) == Set.of(other.components)
+}
+
 pub spec fn Hardware.lists_same_components(self, other: Hardware) -> Bool {
   every component: Component {
     @components.has(component) == other.components.has(component)

@@ -27,6 +27,7 @@ pub data Attempt {
   build: Build?,  // This is none if the machine met no image's requirements.
   passed_over: List<Doubt>,
   outcome: Outcome = :pending,
+  is_outdated: Bool = false,  // whether the machine's components have changed since
 }
 
 pub fn Attempt.is_reported(self) -> Bool { @outcome is :succeeded | :failed }
@@ -54,6 +55,7 @@ pub type Machine {
   }
   // Only the latest attempt can still be waiting for its result.
   claim every i in 1..@attempts.size { @attempts[i - 1].outcome is not :pending }
+  claim every attempt in @attempts { not (attempt.outcome is :pending and attempt.is_outdated) }
 
 pub Machine is store.Row
 
@@ -64,8 +66,10 @@ pub fn Machine.attempt(self, startup: StartupId) -> Attempt? {
 }
 
 spec fn Machine.has_same_offers(self, earlier: Machine) -> Bool {
-  @attempts.size == earlier.attempts.size
-    and every i, attempt in @attempts { attempt.continues(earlier.attempts[i]) }
+  @attempts.size == earlier.attempts.size and every i, attempt in @attempts {
+    attempt.continues(earlier.attempts[i])
+      and attempt.is_outdated == earlier.attempts[i].is_outdated
+  }
 }
 
 fn Machine.absence(self, build: Build) -> Int? {
@@ -84,19 +88,32 @@ pub fn Machine.still_needs(self, build: Build) -> Bool {
 }
 
 pub fn Machine.begin(edit self, take attempt: Attempt, hardware: Hardware) {
-  proved require @attempt(attempt.startup) is none
+  proved require @attempt(attempt.startup) is none and not attempt.is_outdated
   proved require every earlier in @attempts { earlier.outcome is not :pending }
 
   // The latest 16 are kept.
-  claim @attempts == (old @attempts)[if old @attempts.size >= 16 { 1 } else { 0 }..] + [attempt]
+  spec kept = (old @attempts)[if old @attempts.size >= 16 { 1 } else { 0 }..]
+  claim @attempts.size == kept.size + 1 and @attempts[kept.size] == attempt
+  claim @hardware == hardware
+
+  // They stay as they were, except that a change of components outdates them for good.
+  spec has_changed = not (old @hardware).lists_same_components(hardware)
+  claim every i, earlier in kept {
+    @attempts[i] == Attempt { ..earlier, is_outdated: earlier.is_outdated or has_changed }
+  }
 
   if @attempts.size >= remembered_attempts { _ = @attempts.remove(0) }
+  if not @hardware.has_same_components(hardware) {
+    for edit earlier in @attempts { earlier.is_outdated = true }
+  }
+
   @attempts.push(attempt)
   @hardware = hardware
 }
 
 // Returns what the report shows that wasn't known. The first report of an attempt stands, and a
-// failure isn't news if the attempt has already been counted as one for its silence.
+// failure isn't news if the attempt has already been counted as one for its silence. An outdated
+// attempt shows nothing about the components that the machine has now.
 pub fn Machine.report(edit self, report: Report) -> Finding? {
   claim @has_same_offers(old self)
   claim every attempt in @attempts {
@@ -109,12 +126,19 @@ pub fn Machine.report(edit self, report: Report) -> Finding? {
     result is none and identical(self, old self)
   }
 
+  // What it shows is about the components of that very startup.
+  claim if result is some(finding) {
+    finding.components == @hardware.components and any attempt in old @attempts {
+      attempt.startup == report.startup and not attempt.is_outdated
+    }
+  }
+
   edit attempt =
     @attempts.first_where(attempt => attempt.startup == report.startup) else return none
   if attempt.outcome is :succeeded | :failed { return none }
   is_news = report.is_success or attempt.outcome is :pending
   attempt.outcome = if report.is_success { :succeeded } else { :failed }
-  if not is_news { return none }
+  if attempt.is_outdated or not is_news { return none }
   Finding {
     build: try attempt.build,
     is_success: report.is_success,

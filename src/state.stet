@@ -8,7 +8,7 @@ import ./choice { Candidate }
 import ./evidence { Evidence, Finding, Pairing }
 import ./hardware { Hardware }
 import ./machines { Attempt, Machine, Report }
-import ./names { MachineId, StartupId }
+import ./names { Component, MachineId, StartupId }
 import ./protocol { Boot, Reply, Request }
 import ./reports
 
@@ -77,6 +77,15 @@ spec fn State.attempts_of(self, id: MachineId) -> [Attempt] {
 
 spec fn State.remembers(self, id: MachineId, startup: StartupId) -> Bool {
   any attempt in @attempts_of(id) { attempt.startup == startup }
+}
+
+spec fn State.has_component(self, id: MachineId, component: Component) -> Bool {
+  @machines.row(id) is some(machine) and machine.hardware.components.has(component)
+}
+
+// Whether the startup is remembered, and the machine's components haven't changed since.
+spec fn State.is_current(self, id: MachineId, startup: StartupId) -> Bool {
+  any attempt in @attempts_of(id) { attempt.startup == startup and not attempt.is_outdated }
 }
 
 spec fn State.awaits_no_report(self, id: MachineId, startup: StartupId) -> Bool {
@@ -188,6 +197,26 @@ fn State.boot(edit self, catalog: Catalog, boot: Boot, now: Moment) -> Reply {
     }
   }
 
+  // **Changed hardware.** An earlier startup only stays current while the components stay the same.
+  claim if is_new { @machines.row(boot.machine)?.hardware == boot.hardware }
+  claim every startup: StartupId {
+    if startup != boot.startup and @is_current(boot.machine, startup) {
+      (old self).is_current(boot.machine, startup) and every component: Component {
+        @has_component(boot.machine, component) == (old self).has_component(boot.machine, component)
+      }
+    }
+  }
+
+  // An `ok` only counts for a current startup, and for the components from before this request.
+  claim every pairing: Pairing {
+    if @evidence.works_with(boot.machine, pairing)
+        and not (old @evidence).works_with(boot.machine, pairing) {
+      boot.previous is some(report)
+        and (old self).is_current(boot.machine, report.startup)
+        and (old self).has_component(boot.machine, pairing.1)
+    }
+  }
+
   claim @machines.differs_only_at(old @machines, boot.machine)
   claim @evidence.differs_only_for(old @evidence, boot.machine)
   claim if (old @evidence).is_up_to_date() { @evidence.is_up_to_date() }
@@ -234,12 +263,25 @@ fn State.confirm(edit self, id: MachineId, startup: StartupId, now: Moment) -> R
 
   spec earlier = (old self).attempts_of(id)
   claim @attempts_of(id).size == earlier.size
-  claim every i, attempt in @attempts_of(id) { attempt.continues(earlier[i]) }
+  claim every i, attempt in @attempts_of(id) {
+    attempt.continues(earlier[i]) and attempt.is_outdated == earlier[i].is_outdated
+  }
 
-  // An UP that's the first report of its attempt clears that build's failures. It never adds any.
+  claim @machines.row(id)?.hardware == (old @machines).row(id)?.hardware
+
+  // An UP that's the first report of its attempt clears that build's failures, unless the machine's
+  // components have changed since. It never adds any.
   claim every attempt in earlier {
     if attempt.startup == startup and not attempt.is_reported() and attempt.build is some(build) {
-      @evidence.failures(id, build) == 0
+      attempt.is_outdated or @evidence.failures(id, build) == 0
+    }
+  }
+
+  // It only counts for a current startup, and for the machine's own components.
+  claim if not (old self).is_current(id, startup) { identical(@evidence, old @evidence) }
+  claim every pairing: Pairing {
+    if @evidence.works_with(id, pairing) {
+      (old @evidence).works_with(id, pairing) or @has_component(id, pairing.1)
     }
   }
 
@@ -290,7 +332,7 @@ fn State.next_attempt(
   previous: Build?,
   now: Moment,
 ) -> Attempt {
-  claim result.startup == boot.startup and result.outcome is :pending
+  claim result.startup == boot.startup and result.outcome is :pending and not result.is_outdated
   spec images = catalog.runnable(boot.hardware)
   claim match result.build {
     some(build) => (any image in images { image.build() == build })

@@ -175,6 +175,25 @@ test "a success that's reported late still counts" {
   expect school.start("a") == "new"
 }
 
+test "a late success doesn't count once the components have changed, even if they change back" {
+  var school = School {}
+  _ = school.start("a", "gpu")
+  _ = school.start("a", each("gpu nic", "", "nic"))
+  expect school.start("a", "gpu") == "stable"
+
+  _ = school.send(each("UP a n1", "BOOT a s4 ok:n1 4096 gpu"))
+  expect school.attempts("a")[0].outcome is :succeeded
+  expect school.state.evidence.record("a", new.build()).failures == 2
+}
+
+test "an ok that comes with new components counts, for the old ones" {
+  var school = School {}
+  expect school.start_repeatedly(2, "a", "nic") == "new new"
+  expect school.send("BOOT a s3 ok:n2 4096 gpu") == "OFFER s3 new"
+  record = school.state.evidence.record("a", new.build())
+  expect record.works_with("nic") and not record.works_with("gpu")
+}
+
 test "a copy of an old success doesn't hide later failures" {
   var school = School {}
   _ = school.succeed("a")
