@@ -199,7 +199,7 @@ test "a machine that's forgotten starts afresh, and no longer counts against an 
   })
 }
 
-// ## Changed hardware
+// ## Steering only similar machines
 
 // Starts a machine that has "cpu:x86-64" and these other components, and returns its image.
 fn image_for(machine: Str, startup: Str, components: Str, memory_mb: Int = 4096) -> Text {
@@ -217,6 +217,61 @@ fn withdrawal_line(component: Str) -> Text {
   start = "withdrawal image=desktop-12/1 component={component} "
   operate("WITHDRAWALS").first_where(line => line.starts_with(start)) else panic("it's listed")
 }
+
+fn fail_lab() { hang(["a1", "a2", "a3"], "gpu:bad board:a") }
+
+test "three machines with a bad card only steer those that have all that they share" {
+  with_sample_catalog(() => {
+    fail_lab()
+    expect image_for("n1", "s1", "gpu:good board:b") == "desktop-12"
+    expect image_for("n2", "s1", "gpu:bad board:b") == "desktop-12"
+    expect image_for("n3", "s1", "gpu:bad board:a usb:x") == "desktop-11"
+    expect withdrawal_line("cpu:x86-64").ends_with(" machine=a3 with=board:a with=gpu:bad")
+  })
+}
+
+test "one odd failure doesn't widen a withdrawal, and a second does until it's forgotten" {
+  with_sample_catalog(() => {
+    fail_lab()
+    hang(["d1"], "gpu:good board:d")
+    expect image_for("n1", "s1", "gpu:good board:d") == "desktop-12"
+
+    hang(["d2"], "gpu:good board:d")
+    expect image_for("n2", "s1", "gpu:other") == "desktop-11"
+    expect not withdrawal_line("cpu:x86-64").contains("with=")
+
+    expect operate("FORGET d2") == ["OK"]
+    expect image_for("n3", "s1", "gpu:other") == "desktop-12"
+  })
+}
+
+test "a card that fails on two kinds of board steers it on any board" {
+  with_sample_catalog(() => {
+    fail_lab()
+    hang(["b1", "b2"], "gpu:bad board:b")
+    expect image_for("n1", "s1", "gpu:bad board:c") == "desktop-11"
+    expect image_for("n2", "s1", "gpu:good board:a") == "desktop-12"
+  })
+}
+
+test "a board that only two of three failing machines have isn't typical" {
+  with_sample_catalog(() => {
+    hang(["a1", "a2"], "gpu:bad board:a")
+    hang(["b1"], "gpu:bad board:b")
+    expect image_for("n1", "s1", "gpu:bad board:c") == "desktop-11"
+    expect image_for("n2", "s1", "gpu:good board:a") == "desktop-12"
+  })
+}
+
+test "a fallback image too is only withdrawn from similar machines" {
+  with_sample_catalog(() => {
+    hang(["a1", "a2", "a3"], "gpu:bad board:a", startups: 5)
+    expect image_for("n1", "s1", "gpu:good board:b", memory_mb: 1024) == "desktop-11"
+    expect image_for("n2", "s1", "gpu:bad board:a", memory_mb: 1024) == "desktop-lite"
+  })
+}
+
+// ## Changed hardware
 
 // c1 is the third to fail with a bad card, and only then does its first startup's UP arrive.
 fn delay_first_up(first_hardware: Str) {
