@@ -148,6 +148,15 @@ pub spec fn Evidence.fails_only_on(
   }
 }
 
+// Whether every machine that's failing on the build has the component.
+pub spec fn Evidence.fails_only_with(self, build: Build, component: Component) -> Bool {
+  every machine: MachineId {
+    if @records.row((machine, build)) is some(record) and record.verdict is :failing {
+      record.components.has(component)
+    }
+  }
+}
+
 // No withdrawal that's in force rests on just one or two machines. This reads the records
 // themselves, and not their indexes.
 pub spec fn Evidence.is_fair(self) -> Bool {

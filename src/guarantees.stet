@@ -285,6 +285,18 @@ pub fn start_up(take state: State, catalog: Catalog, boot: Boot, now: Moment) ->
     every image in images { image.build() == build }
   }
 
+  // **Other machines aren't steered away.** One that lacks a component that all of an image's
+  // failing machines have gets that image or a more wanted one, unless it has failed there itself.
+  claim every i, image in images {
+    every component: Component {
+      if evidence.fails_only_with(image.build(), component)
+          and not boot.hardware.components.has(component)
+          and evidence.failures(boot.machine, image.build()) < 2 {
+        offers_at_least(result.1, images, i)
+      }
+    }
+  }
+
   // **Similar machines are steered away.** If an image is failing on several machines with one of
   // this one's components, it's only offered if it has worked here or no other is trusted.
   claim every component in boot.hardware.components {

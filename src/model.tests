@@ -44,6 +44,8 @@ pub type Event =
   | lifted
   | steered
   | kept_despite_withdrawal
+  | spared_as_unlike
+  | typical_despite_one
   | all_in_doubt
   | turn_despite_more_failures
   | late_success
@@ -106,6 +108,16 @@ fn Model.case_against(self, release: Release, part: Text) -> Reason? {
   working = pcs.count(pc => @works_with(pc, release, part))
   if failing.size < 3 or failing.size <= working { return none }
   Reason { since: @now, lifted: none, failing, working }
+}
+
+// The components that are typical of a withdrawal now, sorted.
+fn Model.typical(self, release: Release, part: Text) -> List<Text> {
+  failing = @case_against(release, part)?.failing else []
+  parts = Set.of(@known.flat_map(entry => entry.components)).keys().sorted()
+  parts.filter(other => {
+    having = failing.count(pc => @fails_with(pc, release, other))
+    having >= 3 and failing.size - having <= 1
+  })
 }
 
 // Brings the operator's record up to date, after any change to what's known about a release.
@@ -172,7 +184,17 @@ fn Model.end(edit self, at: Int, ending: Ending) {
 fn Model.doubt(edit self, pc: Str, parts: Parts, release: Release) -> Text? {
   if @failures(pc, release) >= 2 { return "failed_here={release.label()}" }
   for part in parts.components {
-    if @case_against(release, part) is none { continue }
+    reason = @case_against(release, part) else continue
+    typical = @typical(release, part)
+    if typical.any(other => reason.failing.any(it => not @fails_with(it, release, other))) {
+      @events.add(:typical_despite_one)
+    }
+
+    if not typical.all(other => parts.components.has(other)) {
+      @events.add(:spared_as_unlike)
+      continue
+    }
+
     if not @works_with(pc, release, part) {
       @events.add(:steered)
       return "withdrawn={release.label()},{part}"
@@ -294,9 +316,11 @@ pub fn Model.describe_machine(self, pc: Str) -> List<Text> {
 pub fn Model.describe_withdrawals(self) -> List<Text> {
   lines = @reasons.map(((release, part), reason) => {
     lifted = reason.lifted.map(time => " lifted={time}") else ""
+    others = @typical(release, part).filter(other => other != part)
     "withdrawal image={release.label()} component={part} since={reason.since}{lifted}"
       + " failing={reason.failing.size} working={reason.working}"
       + reason.failing.map(pc => " machine={pc}").join("")
+      + others.map(other => " with={other}").join("")
   })
 
   lines.sorted()
