@@ -1,5 +1,5 @@
 # What Should This Computer Boot
-A UDP server that tells each school computer which system image to boot, and with which workarounds. A computer whose image fails twice in a row falls back to a safer one. When three or more that share a component have done that, the others with that component are steered away too, and the server records why.
+A UDP server that tells each school computer which system image to boot, and with which workarounds. A computer whose image fails twice in a row falls back to a safer one. When three or more that share a component have done that, similar computers are steered away too, and the server records why.
 
 Computers don't sign in, so serve only a network that you trust.
 
@@ -34,7 +34,7 @@ A datagram is one line of words, of up to 9,000 bytes. An id or a component has 
 - `startup` has to be new at each startup, like a random number. Repeat a request unchanged until it's answered. Ignore replies that name another startup, and further copies of one that you've had.
 - `previous` is `ok:STARTUP`, `failed:STARTUP` or `unknown`.
 - A computer may list up to 128 components.
-- `UP` says that the desktop is running. An attempt with neither an `UP` nor an `ok` counts as a failure at the next startup.
+- `UP` says that the desktop is running. An attempt with neither an `UP` nor an `ok` counts as a failure at the next startup. A success that's reported after a `BOOT` has listed other components is noted, but doesn't count.
 
 | Reply | Meaning |
 |-|-|
@@ -48,9 +48,14 @@ A datagram is one line of words, of up to 9,000 bytes. An id or a component has 
 
 A computer needs a default of its own, to boot if it keeps getting `LATER` or gets no answer. Every new startup gets `LATER` while the server's disk is full, and so does a new computer once there are 100,000.
 
+## Who is steered away
+An image is withdrawn for a component while at least three computers with it are failing on that image, and they outnumber the working ones. A component is *typical* of the withdrawal if at least three of those failing computers have it, and at most one lacks it. The withdrawal steers only the computers that have every typical component, so its reach changes as computers fail, recover or are forgotten. A computer that's working on the image keeps it.
+
+Any blame is a guess. When different kinds of computer fail before any succeeds, a common part such as their processor can still be blamed, and every computer with it is then steered away. Raising the image's `revision` starts afresh.
+
 ## Finding out why
 Each withdrawal is logged, and so is its lifting. `--admin-port` opens a TCP port on 127.0.0.1, whose first line has to be `AUTH token`. Each reply ends with a line that's `OK` or begins with `ERROR`.
-- `WITHDRAWALS` lists each one's image, component and time, how many computers were then failing and working, and up to ten of those that were failing.
+- `WITHDRAWALS` lists each one's image, component and time, how many computers were then failing and working, and up to ten of those that were failing. One that's in force ends with `with=COMPONENT` for each other component that's typical now.
 - `MACHINE id` shows a computer's hardware and its latest 16 attempts, with why better images were passed over.
 - `FORGET id` erases a computer's attempts and failures, as after a repair.
 

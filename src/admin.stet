@@ -58,7 +58,7 @@ fn sign_in(edit connection: listener.Connection, tokens: config.Tokens) -> Bool 
 fn send_withdrawals(edit connection: listener.Connection) {
   saved = database.state()
   for row in saved.evidence.withdrawals.all() {
-    connection.send("{reports.describe_withdrawal(row.key(), row.value())}\n")
+    connection.send("{reports.describe_withdrawal(saved.evidence, row.key(), row.value())}\n")
   }
 
   connection.send("OK\n")

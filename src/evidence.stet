@@ -11,7 +11,7 @@ const max_named_witnesses = 10
 // The end of one attempt.
 pub data Finding { build: Build, is_success: Bool, components: List<Component> }
 
-// Why machines with a component are steered away from a build. The facts are as of `since`.
+// Why a build is withdrawn for a component. The facts are as of `since`.
 pub data Withdrawal {
   since: Moment,
   witnesses: Set<MachineId>,  // some or all of the failing machines
@@ -88,10 +88,67 @@ fn Evidence.is_withdrawn(self, pairing: Pairing) -> Bool {
   @withdrawals.get(pairing) is some(withdrawal) and withdrawal.lifted is none
 }
 
-// Whether the build is withdrawn for this component, and the machine hasn't shown that it works.
-pub spec fn Evidence.warns(self, machine: MachineId, pairing: Pairing) -> Bool {
-  has_worked = @works_with(machine, pairing)
-  @withdrawals.row(pairing) is some(withdrawal) and withdrawal.lifted is none and not has_worked
+pub spec fn Evidence.fails_with(self, machine: MachineId, pairing: Pairing) -> Bool {
+  @records.row((machine, pairing.0)) is some(record) and record.fails_with(pairing.1)
+}
+
+// Whether the machine is failing with the pairing's component, but without this other one.
+spec fn Evidence.lacks(self, machine: MachineId, pairing: Pairing, other: Component) -> Bool {
+  @fails_with(machine, pairing) and not @fails_with(machine, (pairing.0, other))
+}
+
+// Of the machines failing with the pairing's component, at least three have this one, and at most
+// one lacks it.
+pub spec fn Evidence.is_typical(self, pairing: Pairing, component: Component) -> Bool {
+  failing = @records.rows_with(it => it.failing, pairing).size()
+  if every machine: MachineId { not @lacks(machine, pairing, component) } { return failing >= 3 }
+
+  failing >= 4 and every one: MachineId {
+    every other: MachineId {
+      if @lacks(one, pairing, component) and @lacks(other, pairing, component) { one == other }
+    }
+  }
+}
+
+// Any typical component is among those of any two of the failing machines.
+fn Evidence.shortlist(self, pairing: Pairing) -> List<Component> {
+  two = @records.all_with_key(it => it.failing, pairing).limit(2).values()
+  two.flat_map(record => record.components)
+}
+
+fn Evidence.typifies(self, pairing: Pairing, component: Component) -> Bool {
+  failing = @records.all_with_key(it => it.failing, pairing).values()
+  lacking = failing.count(record => not record.fails_with(component))
+  lacking <= 1 and failing.size - lacking >= min_witnesses
+}
+
+// The pairing's own component is left out. They're in byte order.
+pub fn Evidence.other_typical_components(self, pairing: Pairing) -> List<Component> {
+  others = Set.of(@shortlist(pairing)).keys().filter(component => component != pairing.1)
+  others.filter(component => @typifies(pairing, component)).sorted()
+}
+
+// Whether these include every typical component.
+fn Evidence.resembles_failing(self, pairing: Pairing, components: [Component]) -> Bool {
+  @shortlist(pairing).all(other => components.has(other) or not @typifies(pairing, other))
+}
+
+// Whether the withdrawal is in force, the machine has all of its typical components, and the
+// machine hasn't shown that the build works with the one that it's for.
+pub spec fn Evidence.steers(
+  self,
+  machine: MachineId,
+  components: [Component],
+  pairing: Pairing,
+) -> Bool {
+  is_similar = every other: Component {
+    if @is_typical(pairing, other) { components.has(other) }
+  }
+
+  @withdrawals.row(pairing) is some(withdrawal)
+    and withdrawal.lifted is none
+    and is_similar
+    and not @works_with(machine, pairing)
 }
 
 // Whether the build hasn't failed twice in a row on the machine, and isn't withdrawn from it.
@@ -102,7 +159,7 @@ pub spec fn Evidence.trusts(
   components: [Component],
 ) -> Bool {
   @failures(machine, build) < 2
-    and every component in components { not @warns(machine, (build, component)) }
+    and every component in components { not @steers(machine, components, (build, component)) }
 }
 
 // Returns the component for which this machine should avoid the build, if there is one. A machine's
@@ -114,14 +171,17 @@ pub fn Evidence.suspect(
   components: [Component],
 ) -> Component? {
   claim match result {
-    some(component) => components.has(component) and @warns(machine, (build, component))
-    none => every component in components { not @warns(machine, (build, component)) }
+    some(component) =>
+      components.has(component) and @steers(machine, components, (build, component))
+    none => every component in components { not @steers(machine, components, (build, component)) }
   }
 
   record = @record(machine, build)
-  components.first_where(
-    component => @is_withdrawn((build, component)) and not record.works_with(component)
-  )
+  components.first_where(component => {
+    @is_withdrawn((build, component))
+      and not record.works_with(component)
+      and @resembles_failing((build, component), components)
+  })
 }
 
 pub spec fn Evidence.justifies_withdrawal(self, pairing: Pairing) -> Bool {

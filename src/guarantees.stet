@@ -298,11 +298,15 @@ pub fn start_up(take state: State, catalog: Catalog, boot: Boot, now: Moment) ->
   }
 
   // **Similar machines are steered away.** If an image is failing on several machines with one of
-  // this one's components, it's only offered if it has worked here or no other is trusted.
+  // this one's components, and this one has all that's typical of them, the image is only offered
+  // if it has worked here or no other is trusted.
   claim every component in boot.hardware.components {
     if result.1 is :offer(_, _)
         and offered is some(build)
-        and evidence.justifies_withdrawal((build, component)) {
+        and evidence.justifies_withdrawal((build, component))
+        and every other: Component {
+          if evidence.is_typical((build, component), other) { boot.hardware.components.has(other) }
+        } {
       evidence.record(boot.machine, build).works_with(component) or every image in images {
         not evidence.trusts(boot.machine, image.build(), boot.hardware.components)
       }

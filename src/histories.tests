@@ -184,7 +184,9 @@ fn compare(steps: [(Moment, Step)]) {
       }
       :withdrawals(expected) => {
         rows = server.evidence.withdrawals.all().to_list()
-        expect rows.map(((pairing, row)) => reports.describe_withdrawal(pairing, row)).sorted()
+        expect rows
+            .map(((pairing, row)) => reports.describe_withdrawal(server.evidence, pairing, row))
+            .sorted()
           == expected
       }
     }

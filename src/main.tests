@@ -99,7 +99,7 @@ test "a withdrawal is logged with its reason" {
     fail_three_machines()
     expect since.was_logged("withdrawal image=new/1 component=gpu since=")
     expect since.was_logged("failing=3 working=0 machine=a machine=b machine=c")
-    expect not since.was_logged("lifted=")
+    expect not since.was_logged("lifted=") and not since.was_logged("with=")
 
     expect send("UP a s2") == "NOTED s2"
     expect since.was_logged("lifted=")
@@ -157,9 +157,10 @@ test "the operator can see why a machine got its image" {
     fail_three_machines()
     expect send("BOOT d s1 unknown 256") == "NONE s1"
     expect boot("d", "s2") == "OFFER s2 safe"
+    facts = "failing=3 working=0 machine=a machine=b machine=c"
     expect operate("WITHDRAWALS") == [
-      "withdrawal image=new/1 component=cpu:x86-64 failing=3 working=0 machine=a machine=b machine=c",
-      "withdrawal image=new/1 component=gpu failing=3 working=0 machine=a machine=b machine=c",
+      "withdrawal image=new/1 component=cpu:x86-64 {facts} with=gpu",
+      "withdrawal image=new/1 component=gpu {facts} with=cpu:x86-64",
       "OK",
     ]
     expect operate("MACHINE D") == [

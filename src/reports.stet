@@ -1,6 +1,6 @@
 // What the operator is told about machines and withdrawals.
 import ./choice { Doubt }
-import ./evidence { Pairing, Withdrawal }
+import ./evidence { Evidence, Pairing, Withdrawal }
 import ./machines { Attempt, Machine }
 
 pub fn describe_machine(machine: Machine) -> Text {
@@ -27,12 +27,16 @@ fn describe_doubt(doubt: Doubt) -> Text {
   }
 }
 
-pub fn describe_withdrawal(pairing: Pairing, withdrawal: Withdrawal) -> Text {
-  words = withdrawal_facts(pairing, withdrawal).map(((name, value)) => "{name}={value}")
+pub fn describe_withdrawal(evidence: Evidence, pairing: Pairing, withdrawal: Withdrawal) -> Text {
+  var words = withdrawal_facts(pairing, withdrawal).map(((name, value)) => "{name}={value}")
+  if withdrawal.lifted is none {
+    for component in evidence.other_typical_components(pairing) { words.push("with={component}") }
+  }
+
   "withdrawal {words.join(" ")}"
 }
 
-// The same for the log, which puts quotes around a long name.
+// The log leaves out the typical components, which keep changing, and quotes a long name.
 pub fn withdrawal_log_line(pairing: Pairing, withdrawal: Withdrawal) -> LogLine {
   var line: LogLine = "withdrawal"
   for (name, value) in withdrawal_facts(pairing, withdrawal) { line.add(" {name}={value}") }

@@ -261,8 +261,9 @@ test "a component isn't blamed while the image works on as many machines that ha
   var school = School {}
   for id in ["x", "y", "z"] { _ = school.succeed(id, "nic") }
   school.fail_together(["a", "b", "c"], "gpu nic")
+  expect school.withdrawal("nic") is none
   expect school.start("other", "nic") == "new"
-  expect school.start("similar", "gpu") == "stable"
+  expect school.start("similar", "gpu nic") == "stable"
 }
 
 test "a withdrawal names ten of its machines, and counts them all" {
@@ -309,6 +310,26 @@ test "an attempt records why it wasn't given a better image" {
   expect school.attempts("a")[0].passed_over == []
   expect school.attempts("d")[2].passed_over
     == [:withdrawn(new.build(), "gpu"), :failed_here(stable.build())]
+}
+
+test "the reason is a withdrawal that steered the machine, and not just one for its component" {
+  var school = School {}
+  school.fail_together(["a", "b", "c"], "nic board gpu")
+  school.fail_together(["d", "e"], "gpu")
+  expect school.withdrawal("nic") is not none
+
+  expect school.start("similar", "nic gpu") == "stable"
+  expect school.attempts("similar")[0].passed_over == [:withdrawn(new.build(), "gpu")]
+}
+
+test "a withdrawal reaches fewer machines once an odd one recovers" {
+  var school = School {}
+  school.fail_together(["a", "b", "c"], "cpu gpu")
+  for id in ["d", "e"] { school.fail_together([id], "cpu") }
+  expect school.start("before", "cpu") == "stable"
+
+  expect school.send("UP d n10") == "NOTED n10"
+  expect school.start("after", "cpu") == "new"
 }
 
 // ## Forgetting
