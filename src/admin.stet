@@ -56,9 +56,12 @@ fn sign_in(edit connection: listener.Connection, tokens: config.Tokens) -> Bool 
 }
 
 fn send_withdrawals(edit connection: listener.Connection) {
-  saved = database.state()
-  for row in saved.evidence.withdrawals.all() {
-    connection.send("{reports.describe_withdrawal(saved.evidence, row.key(), row.value())}\n")
+  var evidence = copy database.state().evidence
+
+  // allow(lost-edit): A server that started on a full disk can't keep this yet.
+  evidence.fill_roster()
+  for row in evidence.withdrawals.all() {
+    connection.send("{reports.describe_withdrawal(evidence, row.key(), row.value())}\n")
   }
 
   connection.send("OK\n")

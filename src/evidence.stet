@@ -2,6 +2,7 @@
 import server/store
 import ./catalog { Build }
 import ./names { Component, MachineId }
+import ./roster { Roster }
 import ./track_record { TrackRecord }
 
 // It takes this many different machines to get a build withdrawn.
@@ -52,6 +53,7 @@ RecordIndexes is store.Indexes<RecordKey, TrackRecord> {
 pub type Evidence {
   records: store.Table<RecordKey, TrackRecord, store.InMemory, RecordIndexes> = store.Table(),
   pub readonly withdrawals: store.Table<Pairing, Withdrawal> = store.Table(),
+  roster: Roster = Roster(),
 }
 
 pub Evidence is store.Tables
@@ -117,9 +119,10 @@ fn Evidence.shortlist(self, pairing: Pairing) -> List<Component> {
 }
 
 fn Evidence.typifies(self, pairing: Pairing, component: Component) -> Bool {
-  failing = @records.all_with_key(it => it.failing, pairing).values()
-  lacking = failing.count(record => not record.fails_with(component))
-  lacking <= 1 and failing.size - lacking >= min_witnesses
+  require @roster.is_filled()
+
+  lacking = @roster.count_lacking(pairing.0, pairing.1, component)
+  lacking <= 1 and @records.count_by(it => it.failing, pairing) - lacking >= min_witnesses
 }
 
 // The pairing's own component is left out. They're in byte order.
@@ -322,6 +325,7 @@ fn Evidence.set_record(edit self, key: RecordKey, record: TrackRecord?, now: Mom
 
   (machine, build) = key
   affected = Set.of(@record(machine, build).components + (record?.components else [])).keys()
+  @follow_in_roster(key, @records.get(key), record)
   match record {
     some(row) => @records.put(key, row)
     none => @records.remove(key)
@@ -363,6 +367,23 @@ fn Evidence.set_record(edit self, key: RecordKey, record: TrackRecord?, now: Mom
       }
     }
   }
+}
+
+fn Evidence.follow_in_roster(edit self, key: RecordKey, before: TrackRecord?, after: TrackRecord?) {
+  (machine, build) = key
+  was = before?.failing_components() else []
+  is_now = after?.failing_components() else []
+  if was == is_now { return }
+  for component in was { @roster.mark(machine, build, component, false) }
+  for component in is_now { @roster.mark(machine, build, component, true) }
+}
+
+// This has to come before any question about typical components. It only has work to do once after
+// each start.
+pub fn Evidence.fill_roster(edit self) {
+  if @roster.is_filled() { return }
+  for key in @records.all().keys() { @follow_in_roster(key, none, @records.get(key)) }
+  @roster.set_filled()
 }
 
 // Withdraws or restores a build for one component. The failing machines have to outnumber the

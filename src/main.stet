@@ -5,6 +5,7 @@ import serving
 import system
 import tasks
 import server/config
+import server/rules
 import server/saved_state
 import ./admin
 import ./boot_server
@@ -43,6 +44,9 @@ fn main() {
   catalog_file = options.catalog.path()
   with LiveCatalog = live_catalog.load(catalog_file),
       saved_state.Store = database.open_in(options.data.path()) {
+    // A full disk refuses this, and the first new startup that can be saved then does the same.
+    database.change(rules.no_caller(), (state, _) => state.warm_up()) catch _ {}
+
     database.upkeep().run(() => {
       tasks.cancel_when(() => serve(options, tokens), () => live_catalog.follow(catalog_file))
     })

@@ -452,6 +452,37 @@ test "a machine is told to try later while the disk is full" {
   })
 }
 
+test "a server that starts on a full disk still knows which components are typical" {
+  with_sample_catalog(() => {
+    fail_lab()
+    hang(["d1", "d2"], "gpu:bad board:d")
+    power_loss()
+    set_disk_fault(:full)
+    start([])
+    expect withdrawal_line("cpu:x86-64").ends_with(" machine=a3 with=gpu:bad")
+
+    expect send("BOOT n1 s1 unknown 4096 cpu:x86-64 gpu:bad") == "LATER s1"
+
+    set_disk_fault(:ok)
+    wait(1m)  // A store that opened on a full disk only tries it again after a while.
+    expect image_for("n1", "s1", "gpu:bad") == "desktop-11"
+  })
+}
+
+test "whatever fails in the server, a withdrawal's reach follows the saved failures" {
+  with_sample_catalog(() => {
+    fail_lab()
+    hang(["d1"], "gpu:good")
+    hang(["d2"], "gpu:good", startups: 2)
+    _ = simulate(() => send("BOOT d2 s3 unknown 4096 cpu:x86-64 gpu:good", socket: "faulty"))
+
+    expect image_for("d2", "s3", "gpu:good") == "desktop-11"
+    expect image_for("n1", "s1", "gpu:other") == "desktop-11"
+    expect operate("FORGET d2") == ["OK"]
+    expect image_for("n2", "s1", "gpu:other") == "desktop-12"
+  })
+}
+
 test "the operator is told to try later if a FORGET can't be saved" {
   with_server(() => {
     fail_three_machines()

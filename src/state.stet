@@ -51,6 +51,9 @@ pub State is saved_state.Stored {
   }
 }
 
+// Does what the first new startup would otherwise have to wait for.
+pub fn State.warm_up(edit self) { @evidence.fill_roster() }
+
 pub fn State.handle(edit self, catalog: Catalog, request: Request, now: Moment) -> Reply {
   // **Workarounds.** An offer has the options that the machine's hardware needs, and no others.
   claim if result is :offer(name, options) {
@@ -227,6 +230,7 @@ fn State.boot(edit self, catalog: Catalog, boot: Boot, now: Moment) -> Reply {
     return reply_for(earlier, catalog, boot.hardware)
   }
 
+  @evidence.fill_roster()
   if boot.previous is some(report) { @learn(boot.machine, machine.report(report), now) }
   @learn(boot.machine, machine.stop_waiting(), now)
 

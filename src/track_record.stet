@@ -40,3 +40,7 @@ pub fn TrackRecord.works_with(self, component: Component) -> Bool {
 pub fn TrackRecord.fails_with(self, component: Component) -> Bool {
   @verdict is :failing and @components.has(component)
 }
+
+pub fn TrackRecord.failing_components(self) -> List<Component> {
+  if @verdict is :failing { @components } else { [] }
+}
