@@ -56,6 +56,7 @@ Any blame is a guess. When different kinds of computer fail before any succeeds,
 ## Finding out why
 Each withdrawal is logged, and so is its lifting. `--admin-port` opens a TCP port on 127.0.0.1, whose first line has to be `AUTH token`. Each reply ends with a line that's `OK` or begins with `ERROR`.
 - `WITHDRAWALS` lists each one's image, component and time, how many computers were then failing and working, and up to ten of those that were failing. One that's in force ends with `with=COMPONENT` for each other component that's typical now.
+- `MACHINES` lists every computer in order of id, with its latest attempt. If the server is full, look here for ids to forget.
 - `MACHINE id` shows a computer's hardware and its latest 16 attempts, with why better images were passed over.
 - `FORGET id` erases a computer's attempts and failures, as after a repair.
 

@@ -1,5 +1,6 @@
 // The operator's port. It's TCP, since its replies are long and its callers have to sign in.
 import net
+import tasks
 import server/auth_throttle
 import server/config
 import server/listener
@@ -32,6 +33,7 @@ fn handle_connection(edit connection: listener.Connection, tokens: config.Tokens
     line = read_line(edit connection)
     match line.words().list() {
       ["WITHDRAWALS"] => send_withdrawals(edit connection)
+      ["MACHINES"] => send_machines(edit connection)
       ["MACHINE", id] => connection.send(show_machine(id))
       ["FORGET", id] => connection.send(forget_machine(id))
       else => return connection.send("ERROR syntax\n")
@@ -55,13 +57,29 @@ fn sign_in(edit connection: listener.Connection, tokens: config.Tokens) -> Bool 
   true
 }
 
+// Machines are answered between the lines of a long list.
+fn send_item(edit connection: listener.Connection, line: Str) {
+  connection.send("{line}\n")
+  if not tasks.yield_now() { fail listener.EndReason.aborted }
+}
+
 fn send_withdrawals(edit connection: listener.Connection) {
   var evidence = copy database.state().evidence
 
   // allow(lost-edit): A server that started on a full disk can't keep this yet.
   evidence.fill_roster()
   for row in evidence.withdrawals.all() {
-    connection.send("{reports.describe_withdrawal(evidence, row.key(), row.value())}\n")
+    send_item(edit connection, reports.describe_withdrawal(evidence, row.key(), row.value()))
+  }
+
+  connection.send("OK\n")
+}
+
+// The list is of one moment, however long it takes to send.
+fn send_machines(edit connection: listener.Connection) {
+  saved = database.state()
+  for row in saved.machines.all() {
+    send_item(edit connection, reports.summarize_machine(row.key(), row.value()))
   }
 
   connection.send("OK\n")

@@ -14,6 +14,7 @@ pub type Step =
   | datagram(Text, Text)
   | forget(Text, Bool)
   | machine(Text, List<Text>)
+  | machines(List<Text>)
   | withdrawals(List<Text>)
 
 pub data History { steps: List<(Moment, Step)>, events: Set<Event> }
@@ -150,6 +151,7 @@ fn School.take_turn(edit self) {
   }
 
   @add_step(:machine(pc, @model.describe_machine(pc)))
+  @add_step(:machines(@model.describe_machines()))
   @add_step(:withdrawals(@model.describe_withdrawals()))
 }
 
@@ -181,6 +183,10 @@ fn compare(steps: [(Moment, Step)]) {
       :machine(pc, expected) => {
         text = server.machines.get(machine_id(pc)).map(it => reports.describe_machine(it)) else ""
         expect text == expected.map(line => "{line}\n").join("")
+      }
+      :machines(expected) => {
+        rows = server.machines.all().to_list()
+        expect rows.map(((id, machine)) => reports.summarize_machine(id, machine)) == expected
       }
       :withdrawals(expected) => {
         rows = server.evidence.withdrawals.all().to_list()

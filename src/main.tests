@@ -144,6 +144,7 @@ test "the operator has to sign in" {
   with_server(() => {
     expect talk("WITHDRAWALS\nWITHDRAWALS\n") == ["ERROR token"]
     expect talk("AUTH guess\nWITHDRAWALS\n") == ["ERROR token"]
+    expect talk("MACHINES\n") == ["ERROR token"]
     expect talk("FORGET a\n") == ["ERROR token"]
     expect operate("HELLO\nWITHDRAWALS") == ["ERROR syntax"]
   })
@@ -187,6 +188,23 @@ test "the operator can look up a withdrawal's machine by its id as shown, even t
       .map(id => "{id}")
     expect shown == ids
     expect operate("MACHINE {shown[0]}").last() == "OK"
+  })
+}
+
+test "the operator can list every machine with its latest attempt, in byte order" {
+  with_sample_catalog(() => {
+    expect operate("MACHINES") == ["OK"]
+
+    expect image_for("pc9", "s1", "") == "desktop-12"
+    expect send("UP pc9 s1") == "NOTED s1"
+    hang(["pc10"], "")
+    expect send("BOOT old s1 unknown 128 cpu:x86-64") == "NONE s1"
+    expect operate("MACHINES") == [
+      "machine id=old outcome=nothing_fits",
+      "machine id=pc10 image=desktop-11/1 outcome=pending",
+      "machine id=pc9 image=desktop-12/1 outcome=succeeded",
+      "OK",
+    ]
   })
 }
 
@@ -423,6 +441,8 @@ fn replay(step: histories.Step) {
     :machine(id, []) => expect operate("MACHINE {id}") == ["ERROR machine"]
     :machine(id, expected) =>
       expect operate("MACHINE {id}") == expected.map(line => without_times(line)) + ["OK"]
+    :machines(expected) =>
+      expect operate("MACHINES") == expected.map(line => without_times(line)) + ["OK"]
     :withdrawals(expected) =>
       expect operate("WITHDRAWALS").sorted() == ["OK"] + expected.map(line => without_times(line))
   }

@@ -312,6 +312,15 @@ pub fn Model.describe_machine(self, pc: Str) -> List<Text> {
   lines
 }
 
+// The lines of MACHINES.
+pub fn Model.describe_machines(self) -> List<Text> {
+  Set.of(@startups.map(startup => startup.pc)).keys().sorted().map(pc => {
+    latest = @startups.last_where(startup => startup.pc == pc) else panic("it has started")
+    result = latest.release.map(it => "image={it.label()} outcome={latest.ending.name}")
+    "machine id={pc} began={latest.began} {result else "outcome=nothing_fits"}"
+  })
+}
+
 // The lines of WITHDRAWALS, sorted.
 pub fn Model.describe_withdrawals(self) -> List<Text> {
   lines = @reasons.map(((release, part), reason) => {

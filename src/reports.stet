@@ -2,6 +2,7 @@
 import ./choice { Doubt }
 import ./evidence { Evidence, Pairing, Withdrawal }
 import ./machines { Attempt, Machine }
+import ./names { MachineId }
 
 pub fn describe_machine(machine: Machine) -> Text {
   var text = "hardware memory_mb={machine.hardware.memory_mb}"
@@ -13,11 +14,19 @@ pub fn describe_machine(machine: Machine) -> Text {
   text
 }
 
+pub fn summarize_machine(id: MachineId, machine: Machine) -> Text {
+  latest = machine.attempts.last() else panic("a machine is only saved once it has started")
+  "machine id={id} {attempt_facts(latest)}"
+}
+
 fn describe_attempt(attempt: Attempt) -> Text {
-  heading = "attempt startup={attempt.startup} began={attempt.began}"
-  build = attempt.build else return "{heading} outcome=nothing_fits"
   doubts = attempt.passed_over.map(doubt => " {describe_doubt(doubt)}").join("")
-  "{heading} image={build} outcome={attempt.outcome.name}{doubts}"
+  "attempt startup={attempt.startup} {attempt_facts(attempt)}{doubts}"
+}
+
+fn attempt_facts(attempt: Attempt) -> Text {
+  build = attempt.build else return "began={attempt.began} outcome=nothing_fits"
+  "began={attempt.began} image={build} outcome={attempt.outcome.name}"
 }
 
 fn describe_doubt(doubt: Doubt) -> Text {

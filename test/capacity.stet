@@ -65,13 +65,42 @@ fn serve_known_machines(port: net.Port) {
   expect_reply(port, "UP pc4 first-4", "NOTED first-4")
 }
 
-fn forget(admin_port: net.Port, machine: Str) {
+// Returns the lines of the reply before its OK, and calls `on_line` as each of those arrives.
+fn operate(admin_port: net.Port, command: Str, on_line: fn(Size)) -> List<Text> {
   connection = net.connect("127.0.0.1", admin_port)
-  connection.add("AUTH {client.token}\nFORGET {machine}\n")
-  var lines = streams.LineReader.new(100)
-  for _ in 0..2 {
-    has_reply = tasks.limit_waits(30s, () => connection.next_line(edit lines))
-    if not has_reply or lines.line() != "OK".bytes { panic("{machine} wasn't forgotten") }
+  connection.add("AUTH {client.token}\n{command}\n")
+  var reader = streams.LineReader.new(200), lines = List<Text>(), oks = 0
+  while oks < 2 {
+    has_line = tasks.limit_waits(30s, () => connection.next_line(edit reader))
+    line = reader.line().utf8_lossy()
+    if not has_line or line.starts_with("ERROR") { panic("{command} got {line}") }
+    if line == "OK" {
+      oks += 1
+    } else {
+      lines.push(line)
+      on_line(lines.size)
+    }
+  }
+
+  lines
+}
+
+// The last machine in the list reports a success while the list is being sent.
+fn list_machines(port: net.Port, admin_port: net.Port) {
+  lines = operate(admin_port, "MACHINES", count => {
+    if count == 1 {
+      expect_reply(port, "UP pc9999 first-9999", "NOTED first-9999")
+    }
+  })
+
+  ids = lines.map(line => "{line.words().get(1) else line}")
+  if Set.of(ids).size != max_machines or lines.size != max_machines or not ids.is_sorted() {
+    panic("the {lines.size} lines of MACHINES aren't one for each machine, in order")
+  }
+
+  last = lines[lines.size - 1]
+  if not last.starts_with("machine id=pc9999 ") or not last.ends_with(" outcome=pending") {
+    panic("MACHINES ended with {last}")
   }
 }
 
@@ -93,8 +122,10 @@ fn main() {
   expect_reply(port, request(4, "second"), "OFFER second new")
   expect_reply(port, request(5, "second"), "OFFER second safe")
 
+  list_machines(port, admin_port)
+
   // Forgetting one machine makes room for just one.
-  forget(admin_port, "pc99")
+  _ = operate(admin_port, "FORGET pc99", _ => {})
   expect_reply(port, "BOOT extra s1 unknown 4096", "OFFER s1 new")
   expect_reply(port, request(99, "second"), "LATER second")
   if exec.stop(second_server, :term, 10s) is not :exited(0) {
