@@ -2,6 +2,7 @@
 
 ## Open questions
 - **Should a failed image be tried again in time?** It isn't, while a safer one works, since each try costs a pupil a failed startup. So after an outage that stops machines from booting or reporting twice in a row, the operator has to raise the revision.
+- **Should a computer's failures with a card outlast its recovery without that card?** They don't. Its success never makes it count as working with the card, but it's no longer failing, so the card's withdrawal may be lifted, as it would be after a `FORGET`.
 
 ## Rules that must always hold
 1. My computer is never offered an image whose stated requirements it lacks.
@@ -35,4 +36,5 @@
 - A datagram that's too long, isn't UTF-8, or doesn't begin with `BOOT` or `UP` gets no reply.
 - The operator's connection is closed after a line that isn't a command, and with no reply if that's over 1,024 bytes.
 - An option that's repeated keeps its last place. An image's options and all its workarounds may total 8,000 bytes.
+- `MACHINES` and `WITHDRAWALS` each list one moment, however long they take to send.
 - The server keeps up to 100,000 machines. A new one after that gets `LATER`, until the operator forgets some.

@@ -78,17 +78,23 @@ These are about the code that decides, from a parsed request to its reply and th
 - Such a `BOOT` never gets a different image, and gets the same one if the catalog and the hardware haven't changed.
 
 **Falling back and steering**
-- A new startup adds at most one failure, for the attempt that was still waiting for its result. It always adds that one, unless it reports a success. An `ok` for that attempt clears the image's failures on the computer, and so does an `UP` that's an attempt's first report. The rest of what a late `ok` does is only tested.
-- Of the images that a computer can run, it's offered the first that, by the saved records, hasn't failed on it twice in a row and isn't withdrawn from it. If there's none, it gets one that has failed least, until all have failed twice and they start to take turns. That a tie goes to the safest is only tested.
+- A new startup adds at most one failure, for the attempt that was still waiting for its result. It always adds that one, unless it reports a success. An `ok` for that attempt clears the image's failures on the computer, and so does an `UP` that's an attempt's first report, unless the components have changed since. The rest of what a late `ok` does is only tested.
+- Of the images that a computer can run, it's offered the first that, by the saved records, hasn't failed on it twice in a row and has no withdrawal that steers it. If there's none, it gets one that has failed least, until all have failed twice and they start to take turns. That a tie goes to the safest is only tested.
+- A computer that lacks a component which all of an image's failing computers have is offered that image or a more wanted one, if it can run it and hasn't failed on it twice in a row itself.
 - A third failure in a row, or any after it, brings a different image, if the computer can run another. That every image soon gets its turn is only tested.
-- After any history of requests and `FORGET`s, an image is withdrawn for a component exactly if at least three computers with it are failing, and they outnumber the working ones. Those two counts come from the store's indexes. What's given to the indexes is proved, but that they count every such record is only tested. So is which components a result is recorded with, and that a success makes a computer count as working.
+- After any history of requests and `FORGET`s, an image is withdrawn for a component exactly if at least three computers with it are failing, and they outnumber the working ones. Those two counts come from the store's indexes. What's given to the indexes is proved, but that they count every such record is only tested. So is which components a failure is recorded with, and that a success makes a computer count as working.
+
+**Late successes**
+- However late an `UP` or an `ok` comes, it never makes a computer count as working with a component that it didn't have at that startup.
+- If the computer now has other components than it had then, the `UP` changes no count of failures, no standing and no withdrawal. That an `ok` then leaves the failures alone too is only tested.
+- Both suppose that the computer hasn't sent that `startup` id with other hardware.
 
 **One faulty computer**
 - No change to the saved data leaves a withdrawal in force unless at least three different computers with its component are failing on that image. That covers requests, `FORGET`, dropping old records, and any change that's added later.
 - A request or a `FORGET` never changes another computer's attempts or failures.
 - So whatever one computer sends, and however often, another that has no failures on an image that it can run is still offered that image or a more wanted one. That holds if at most one other computer is failing on it. With two or more others failing, one computer can tip the count.
 
-The proofs take the store's word for how its tables work. The claims on withdrawals are proved of a new server and kept by each change, and aren't checked of the data that's loaded at a start.
+The proofs take the store's word for how its tables work. The claims on withdrawals are proved of a new server and kept by each change, and aren't checked of the data that's loaded at a start. Typical components are found from bit sets in memory, which are proved to agree with the saved records, after a start too.
 
 ## What's checked as it runs
 Before a change is saved, each new withdrawal has to name at least three computers whose own records show them failing with its component, and no withdrawal's record may be erased.
@@ -97,4 +103,4 @@ Before a change is saved, each new withdrawal has to name at least three compute
 Everything else is only tested. That includes reading and writing datagrams and the catalog, the recorded reasons, how long records are kept, the operator's port, the limit on computers, and that answered requests survive a crash.
 - Random histories compare each reply, and all that the operator is shown, with a slow model. They have changing catalogs and hardware, late reports and copies, and `FORGET`. They also run through the whole server, with power failures.
 - Simulations run the server through races and disk faults.
-- Scripts boot 5,000 computers against the real build, and fill it to its limit of 100,000. Each kills it along the way.
+- Scripts run the real build. One boots 5,000 computers, one times a district's startup while 5,000 are failing, and one fills it to its limit of 100,000 and lists them. Each kills it along the way.

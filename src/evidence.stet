@@ -80,6 +80,19 @@ pub spec fn Evidence.works_with(self, machine: MachineId, pairing: Pairing) -> B
     and record.components.has(pairing.1)
 }
 
+// Whether the same is known of this build in both.
+pub spec fn Evidence.agrees_on(self, other: Evidence, build: Build) -> Bool {
+  has_same_records = every machine: MachineId {
+    @records.row((machine, build)) == other.records.row((machine, build))
+  }
+
+  has_same_records and every component: Component {
+    pairing: Pairing = (build, component)
+    @is_withdrawn(pairing) == other.is_withdrawn(pairing)
+      and @failing_count(pairing) == other.failing_count(pairing)
+  }
+}
+
 pub spec fn Evidence.differs_only_for(self, earlier: Evidence, machine: MachineId) -> Bool {
   every key: RecordKey {
     key.0 == machine or @records.row(key) == earlier.records.row(key)
@@ -94,6 +107,30 @@ pub spec fn Evidence.fails_with(self, machine: MachineId, pairing: Pairing) -> B
   @records.row((machine, pairing.0)) is some(record) and record.fails_with(pairing.1)
 }
 
+// Once it's filled, the roster has just the failures that the records have. Until then it has some.
+pub spec fn Evidence.has_true_roster(self) -> Bool {
+  @roster.is_consistent() and every machine: MachineId {
+    every pairing: Pairing {
+      if @roster.has(machine, pairing.0, pairing.1) {
+        @fails_with(machine, pairing)
+      } else {
+        not @roster.is_filled() or not @fails_with(machine, pairing)
+      }
+    }
+  }
+}
+
+pub spec fn Evidence.is_ready(self) -> Bool { @has_true_roster() and @roster.is_filled() }
+
+// Whatever data is loaded, it comes with an empty roster.
+pub proof fn empty_roster_is_true(loaded: Evidence) {
+  claim Evidence { ..loaded, roster: Roster() }.has_true_roster()
+}
+
+spec fn Evidence.failing_count(self, pairing: Pairing) -> Int {
+  @records.rows_with(it => it.failing, pairing).size()
+}
+
 // Whether the machine is failing with the pairing's component, but without this other one.
 spec fn Evidence.lacks(self, machine: MachineId, pairing: Pairing, other: Component) -> Bool {
   @fails_with(machine, pairing) and not @fails_with(machine, (pairing.0, other))
@@ -102,7 +139,7 @@ spec fn Evidence.lacks(self, machine: MachineId, pairing: Pairing, other: Compon
 // Of the machines failing with the pairing's component, at least three have this one, and at most
 // one lacks it.
 pub spec fn Evidence.is_typical(self, pairing: Pairing, component: Component) -> Bool {
-  failing = @records.rows_with(it => it.failing, pairing).size()
+  failing = @failing_count(pairing)
   if every machine: MachineId { not @lacks(machine, pairing, component) } { return failing >= 3 }
 
   failing >= 4 and every one: MachineId {
@@ -114,12 +151,17 @@ pub spec fn Evidence.is_typical(self, pairing: Pairing, component: Component) ->
 
 // Any typical component is among those of any two of the failing machines.
 fn Evidence.shortlist(self, pairing: Pairing) -> List<Component> {
-  two = @records.all_with_key(it => it.failing, pairing).limit(2).values()
-  two.flat_map(record => record.components)
+  claim every component: Component {
+    if @is_typical(pairing, component) { result.has(component) }
+  }
+
+  two = @records.all_with_key(it => it.failing, pairing).limit(2).keys()
+  two.flat_map(((machine, build)) => @record(machine, build).components)
 }
 
 fn Evidence.typifies(self, pairing: Pairing, component: Component) -> Bool {
   require @roster.is_filled()
+  claim if @has_true_roster() { result == @is_typical(pairing, component) }
 
   lacking = @roster.count_lacking(pairing.0, pairing.1, component)
   lacking <= 1 and @records.count_by(it => it.failing, pairing) - lacking >= min_witnesses
@@ -127,12 +169,29 @@ fn Evidence.typifies(self, pairing: Pairing, component: Component) -> Bool {
 
 // The pairing's own component is left out. They're in byte order.
 pub fn Evidence.other_typical_components(self, pairing: Pairing) -> List<Component> {
-  others = Set.of(@shortlist(pairing)).keys().filter(component => component != pairing.1)
-  others.filter(component => @typifies(pairing, component)).sorted()
+  claim every component: Component {
+    if @is_ready() {
+      result.has(component) == (component != pairing.1 and @is_typical(pairing, component))
+    }
+  }
+
+  others = Set.of(@shortlist(pairing)).keys().sorted()
+  prove every component: Component {
+    if @is_typical(pairing, component) { others.has(component) }
+  }
+
+  others.filter(component => component != pairing.1 and @typifies(pairing, component))
 }
 
-// Whether these include every typical component.
+pub spec fn Evidence.has_all_typical(self, pairing: Pairing, components: [Component]) -> Bool {
+  every other: Component {
+    if @is_typical(pairing, other) { components.has(other) }
+  }
+}
+
 fn Evidence.resembles_failing(self, pairing: Pairing, components: [Component]) -> Bool {
+  claim if @is_ready() { result == @has_all_typical(pairing, components) }
+
   @shortlist(pairing).all(other => components.has(other) or not @typifies(pairing, other))
 }
 
@@ -144,13 +203,9 @@ pub spec fn Evidence.steers(
   components: [Component],
   pairing: Pairing,
 ) -> Bool {
-  is_similar = every other: Component {
-    if @is_typical(pairing, other) { components.has(other) }
-  }
-
   @withdrawals.row(pairing) is some(withdrawal)
     and withdrawal.lifted is none
-    and is_similar
+    and @has_all_typical(pairing, components)
     and not @works_with(machine, pairing)
 }
 
@@ -165,6 +220,23 @@ pub spec fn Evidence.trusts(
     and every component in components { not @steers(machine, components, (build, component)) }
 }
 
+pub proof fn trust_only_depends_on_build(
+  one: Evidence,
+  other: Evidence,
+  machine: MachineId,
+  build: Build,
+  components: [Component],
+) {
+  require one.agrees_on(other, build)
+  claim one.trusts(machine, build, components) == other.trusts(machine, build, components)
+
+  prove every component: Component {
+    every another: Component {
+      one.is_typical((build, component), another) == other.is_typical((build, component), another)
+    }
+  }
+}
+
 // Returns the component for which this machine should avoid the build, if there is one. A machine's
 // own success with a component outweighs other machines' failures.
 pub fn Evidence.suspect(
@@ -173,10 +245,12 @@ pub fn Evidence.suspect(
   build: Build,
   components: [Component],
 ) -> Component? {
-  claim match result {
-    some(component) =>
-      components.has(component) and @steers(machine, components, (build, component))
-    none => every component in components { not @steers(machine, components, (build, component)) }
+  claim if @is_ready() {
+    match result {
+      some(component) =>
+        components.has(component) and @steers(machine, components, (build, component))
+      none => every component in components { not @steers(machine, components, (build, component)) }
+    }
   }
 
   record = @record(machine, build)
@@ -220,6 +294,23 @@ pub spec fn Evidence.fails_only_with(self, build: Build, component: Component) -
   }
 }
 
+// What all of a build's failing machines have is typical of each of its withdrawals.
+pub proof fn unlike_machine_is_not_steered(
+  evidence: Evidence,
+  machine: MachineId,
+  build: Build,
+  components: [Component],
+  lacked: Component,
+) {
+  require evidence.is_up_to_date() and evidence.fails_only_with(build, lacked)
+  require not components.has(lacked) and evidence.failures(machine, build) < 2
+  claim evidence.trusts(machine, build, components)
+
+  prove every component in components {
+    if evidence.is_withdrawn((build, component)) { evidence.is_typical((build, component), lacked) }
+  }
+}
+
 // No withdrawal that's in force rests on just one or two machines. This reads the records
 // themselves, and not their indexes.
 pub spec fn Evidence.is_fair(self) -> Bool {
@@ -258,6 +349,8 @@ pub fn Evidence.learn(edit self, machine: MachineId, finding: Finding, now: Mome
 
   claim if (old self).is_up_to_date() { @is_up_to_date() }
   claim if (old self).is_fair() { @is_fair() }
+  claim if (old self).has_true_roster() { @has_true_roster() }
+  claim @roster.is_filled() == (old @roster).is_filled()
   claim @failures(machine, finding.build)
     == if finding.is_success { 0 } else { (old self).failures(machine, finding.build) + 1 }
   claim every pairing: Pairing {
@@ -275,19 +368,21 @@ pub fn Evidence.learn(edit self, machine: MachineId, finding: Finding, now: Mome
 pub fn Evidence.retain(edit self, machine: MachineId, now: Moment, is_wanted: fn(Build) -> Bool) {
   claim if (old self).is_up_to_date() { @is_up_to_date() }
   claim if (old self).is_fair() { @is_fair() }
+  claim if (old self).has_true_roster() { @has_true_roster() }
+  claim @roster.is_filled() == (old @roster).is_filled()
   claim every key: RecordKey {
     @records.row(key)
       == if key.0 == machine and not is_wanted(key.1) { none } else { (old @records).row(key) }
   }
 
-  claim every pairing: Pairing {
-    if is_wanted(pairing.0) { @is_withdrawn(pairing) == (old self).is_withdrawn(pairing) }
+  claim every build: Build {
+    if is_wanted(build) { @agrees_on(old self, build) }
   }
 
   keys = @records.all().under(machine).keys()
   for done, key in keys {
-    invariant every pairing: Pairing {
-      if is_wanted(pairing.0) { @is_withdrawn(pairing) == (old self).is_withdrawn(pairing) }
+    invariant every build: Build {
+      if is_wanted(build) { @agrees_on(old self, build) }
     }
 
     invariant every other: RecordKey {
@@ -301,6 +396,8 @@ pub fn Evidence.retain(edit self, machine: MachineId, now: Moment, is_wanted: fn
 
     invariant if (old self).is_up_to_date() { @is_up_to_date() }
     invariant if (old self).is_fair() { @is_fair() }
+    invariant if (old self).has_true_roster() { @has_true_roster() }
+    invariant @roster.is_filled() == (old @roster).is_filled()
 
     if not is_wanted(key.1) { @set_record(key, none, now) }
   }
@@ -310,8 +407,8 @@ pub fn Evidence.retain(edit self, machine: MachineId, now: Moment, is_wanted: fn
 fn Evidence.set_record(edit self, key: RecordKey, record: TrackRecord?, now: Moment) {
   claim @records.row(key) == record
   claim @records.differs_only_at(old @records, key)
-  claim every pairing: Pairing {
-    if pairing.0 != key.1 { @is_withdrawn(pairing) == (old self).is_withdrawn(pairing) }
+  claim every build: Build {
+    if build != key.1 { @agrees_on(old self, build) }
   }
 
   claim every pairing: Pairing {
@@ -322,10 +419,18 @@ fn Evidence.set_record(edit self, key: RecordKey, record: TrackRecord?, now: Mom
 
   claim if (old self).is_up_to_date() { @is_up_to_date() }
   claim if (old self).is_fair() { @is_fair() }
+  claim if (old self).has_true_roster() { @has_true_roster() }
+  claim @roster.is_filled() == (old @roster).is_filled()
 
   (machine, build) = key
-  affected = Set.of(@record(machine, build).components + (record?.components else [])).keys()
-  @follow_in_roster(key, @records.get(key), record)
+  earlier = @record(machine, build)
+  affected = Set.of(earlier.components + (record?.components else [])).keys()
+  @roster.replace(
+    machine,
+    build,
+    earlier.failing_components(),
+    record?.failing_components() else [],
+  )
   match record {
     some(row) => @records.put(key, row)
     none => @records.remove(key)
@@ -369,20 +474,31 @@ fn Evidence.set_record(edit self, key: RecordKey, record: TrackRecord?, now: Mom
   }
 }
 
-fn Evidence.follow_in_roster(edit self, key: RecordKey, before: TrackRecord?, after: TrackRecord?) {
-  (machine, build) = key
-  was = before?.failing_components() else []
-  is_now = after?.failing_components() else []
-  if was == is_now { return }
-  for component in was { @roster.mark(machine, build, component, false) }
-  for component in is_now { @roster.mark(machine, build, component, true) }
-}
-
 // This has to come before any question about typical components. It only has work to do once after
 // each start.
 pub fn Evidence.fill_roster(edit self) {
+  claim identical(self, Evidence { ..old self, roster: @roster })
+  claim if (old self).has_true_roster() { @is_ready() }
+
   if @roster.is_filled() { return }
-  for key in @records.all().keys() { @follow_in_roster(key, none, @records.get(key)) }
+
+  keys = @records.all().keys()
+  for done, key in keys {
+    invariant if (old self).has_true_roster() { @has_true_roster() }
+    invariant not @roster.is_filled()
+    invariant every machine: MachineId {
+      every pairing: Pairing {
+        if (old self).has_true_roster()
+            and keys[..done].has((machine, pairing.0))
+            and @fails_with(machine, pairing) {
+          @roster.has(machine, pairing.0, pairing.1)
+        }
+      }
+    }
+
+    @roster.replace(key.0, key.1, [], @record(key.0, key.1).failing_components())
+  }
+
   @roster.set_filled()
 }
 

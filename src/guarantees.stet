@@ -219,7 +219,7 @@ pub fn boot_after_faulty_machine(
   wanted: Size,
 ) -> Reply {
   spec images = catalog.runnable(boot.hardware)
-  proved require state.evidence.is_fair()
+  proved require state.evidence.is_fair() and state.evidence.has_true_roster()
   proved require every event in events { event.machine() == faulty }
   proved require boot.machine != faulty and not state.remembers(boot.machine, boot.startup)
   proved require wanted < images.size
@@ -231,7 +231,7 @@ pub fn boot_after_faulty_machine(
   claim offers_at_least(result, images, wanted)
 
   for event in events {
-    invariant state.evidence.is_fair()
+    invariant state.evidence.is_fair() and state.evidence.has_true_roster()
     invariant state.evidence.differs_only_for(old state.evidence, faulty)
     invariant not state.remembers(boot.machine, boot.startup)
 
@@ -252,6 +252,7 @@ pub fn boot_after_faulty_machine(
 // After any history at all, a build is withdrawn for a component exactly if the records justify it.
 pub fn state_after(events: [Event]) -> State {
   claim result.evidence.is_fair() and result.evidence.is_up_to_date()
+  claim result.evidence.has_true_roster()
 
   var state = State()
   for event in events { state.apply(event) }
@@ -261,7 +262,7 @@ pub fn state_after(events: [Event]) -> State {
 
 // The harms that a new startup is spared, in any state that `state_after` could return.
 pub fn start_up(take state: State, catalog: Catalog, boot: Boot, now: Moment) -> (State, Reply) {
-  proved require state.evidence.is_up_to_date()
+  proved require state.evidence.is_up_to_date() and state.evidence.has_true_roster()
   proved require not state.remembers(boot.machine, boot.startup)
   spec images = catalog.runnable(boot.hardware)
   spec evidence = result.0.evidence
@@ -304,9 +305,7 @@ pub fn start_up(take state: State, catalog: Catalog, boot: Boot, now: Moment) ->
     if result.1 is :offer(_, _)
         and offered is some(build)
         and evidence.justifies_withdrawal((build, component))
-        and every other: Component {
-          if evidence.is_typical((build, component), other) { boot.hardware.components.has(other) }
-        } {
+        and evidence.has_all_typical((build, component), boot.hardware.components) {
       evidence.record(boot.machine, build).works_with(component) or every image in images {
         not evidence.trusts(boot.machine, image.build(), boot.hardware.components)
       }
@@ -314,5 +313,23 @@ pub fn start_up(take state: State, catalog: Catalog, boot: Boot, now: Moment) ->
   }
 
   reply = state.handle(catalog, :boot(boot), now)
+  prove every image in images {
+    every component: Component {
+      if state.evidence.fails_only_with(image.build(), component)
+          and not boot.hardware.components.has(component)
+          and state.evidence.failures(boot.machine, image.build()) < 2 {
+        state.evidence.trusts(boot.machine, image.build(), boot.hardware.components)
+      }
+    }
+  } by {
+    unlike_machine_is_not_steered(
+      state.evidence,
+      boot.machine,
+      image.build(),
+      boot.hardware.components,
+      component,
+    )
+  }
+
   (state, reply)
 }

@@ -6,9 +6,7 @@ const build = Build { image: "new", revision: 1 }
 test "machines that lack a component are counted in any block" (seed: Int) {
   var rng = random.new(seed), roster = Roster()
   machine_count = 2 * block_size + 1
-  for n in 0..machine_count {
-    for component in [Component("cpu"), "gpu"] { roster.mark("pc{n}", build, component, true) }
-  }
+  for n in 0..machine_count { roster.mark("pc{n}", build, ["cpu", "gpu"], true) }
 
   // These include the machines on both sides of each boundary.
   edges = [0, block_size - 1, block_size, 2 * block_size - 1, 2 * block_size]
@@ -17,7 +15,7 @@ test "machines that lack a component are counted in any block" (seed: Int) {
     n = edges[rng.below(edges.size)]
     is_cpu = rng.below(2) == 0
     is_failing = rng.below(3) > 0
-    roster.mark("pc{n}", build, if is_cpu { "cpu" } else { "gpu" }, is_failing)
+    roster.mark("pc{n}", build, [if is_cpu { "cpu" } else { "gpu" }], is_failing)
 
     edit without = if is_cpu { without_cpu } else { without_gpu }
     if is_failing { without.swap_remove(n) } else { without.add(n) }

@@ -5,7 +5,7 @@ import server/saved_state
 import server/store
 import ./catalog { Build, Catalog, Image, meets_requirements }
 import ./choice { Candidate }
-import ./evidence { Evidence, Finding, Pairing }
+import ./evidence { Evidence, Finding, Pairing, unlike_machine_is_not_steered }
 import ./hardware { Hardware }
 import ./machines { Attempt, Machine, Report }
 import ./names { Component, MachineId, StartupId }
@@ -25,6 +25,7 @@ pub const database = saved_state.Database<State>.new()
 
 pub fn State.new() -> State {
   claim result.evidence.is_up_to_date() and result.evidence.is_fair()
+  claim result.evidence.has_true_roster()
 
   State {}
 }
@@ -48,6 +49,9 @@ pub State is saved_state.Stored {
     // **One faulty machine,** or two, can't get a build withdrawn or keep it so. This is proved for
     // every change, including any that's added later.
     proved require if before.evidence.is_fair() { after.evidence.is_fair() }
+
+    // Nor can any change leave the roster out of step with the records.
+    proved require if before.evidence.has_true_roster() { after.evidence.has_true_roster() }
   }
 }
 
@@ -66,6 +70,7 @@ pub fn State.handle(edit self, catalog: Catalog, request: Request, now: Moment) 
 
   claim if (old @evidence).is_up_to_date() { @evidence.is_up_to_date() }
   claim if (old @evidence).is_fair() { @evidence.is_fair() }
+  claim if (old @evidence).has_true_roster() { @evidence.has_true_roster() }
 
   match request {
     :boot(boot) => @boot(catalog, boot, now)
@@ -152,7 +157,9 @@ fn State.boot(edit self, catalog: Catalog, boot: Boot, now: Moment) -> Reply {
     @attempts_of(boot.machine).last()?.build is some(build)
       and build.image == name
       and catalog.has(build)
-      and is_right_choice(@evidence, catalog.runnable(boot.hardware), boot, previous, build)
+      and if (old @evidence).has_true_roster() {
+        is_right_choice(@evidence, catalog.runnable(boot.hardware), boot, previous, build)
+      }
   }
 
   // **Retransmissions.** A startup is remembered, and one that's remembered changes nothing.
@@ -224,6 +231,7 @@ fn State.boot(edit self, catalog: Catalog, boot: Boot, now: Moment) -> Reply {
   claim @evidence.differs_only_for(old @evidence, boot.machine)
   claim if (old @evidence).is_up_to_date() { @evidence.is_up_to_date() }
   claim if (old @evidence).is_fair() { @evidence.is_fair() }
+  claim if (old @evidence).has_true_roster() { @evidence.has_true_roster() }
 
   var machine = @machines.get(boot.machine) else Machine(boot.hardware)
   if machine.attempt(boot.startup) is some(earlier) {
@@ -248,9 +256,17 @@ fn State.boot(edit self, catalog: Catalog, boot: Boot, now: Moment) -> Reply {
         == consulted.failures(boot.machine, image.build())
       and @evidence.trusts(boot.machine, image.build(), boot.hardware.components)
         == consulted.trusts(boot.machine, image.build(), boot.hardware.components)
+  } by {
+    evidence.trust_only_depends_on_build(
+      @evidence,
+      consulted,
+      boot.machine,
+      image.build(),
+      boot.hardware.components,
+    )
   }
 
-  prove if attempt.build is some(build) {
+  prove if (old @evidence).has_true_roster() and attempt.build is some(build) {
     is_right_choice(@evidence, catalog.runnable(boot.hardware), boot, previous, build)
   }
 
@@ -297,6 +313,7 @@ fn State.confirm(edit self, id: MachineId, startup: StartupId, now: Moment) -> R
   claim @evidence.differs_only_for(old @evidence, id)
   claim if (old @evidence).is_up_to_date() { @evidence.is_up_to_date() }
   claim if (old @evidence).is_fair() { @evidence.is_fair() }
+  claim if (old @evidence).has_true_roster() { @evidence.has_true_roster() }
 
   var machine = @machines.get(id) else return :unknown_startup
   attempt = machine.attempt(startup) else return :unknown_startup
@@ -318,6 +335,7 @@ pub fn State.forget(edit self, id: MachineId, now: Moment) -> Bool {
   claim @evidence.differs_only_for(old @evidence, id)
   claim if (old @evidence).is_up_to_date() { @evidence.is_up_to_date() }
   claim if (old @evidence).is_fair() { @evidence.is_fair() }
+  claim if (old @evidence).has_true_roster() { @evidence.has_true_roster() }
 
   if not @machines.has(id) { return false }
   @machines.remove(id)
@@ -340,7 +358,7 @@ fn State.next_attempt(
   spec images = catalog.runnable(boot.hardware)
   claim match result.build {
     some(build) => (any image in images { image.build() == build })
-      and is_right_choice(@evidence, images, boot, previous, build)
+      and if @evidence.is_ready() { is_right_choice(@evidence, images, boot, previous, build) }
     none => images.is_empty()
   }
 
@@ -360,8 +378,10 @@ fn State.candidates(self, catalog: Catalog, boot: Boot) -> List<Candidate> {
   claim every i, candidate in result {
     candidate.build == images[i].build()
       and candidate.failures == @evidence.failures(boot.machine, candidate.build)
-      and (candidate.failures < 2 and candidate.suspect is none)
-        == @evidence.trusts(boot.machine, candidate.build, boot.hardware.components)
+      and if @evidence.is_ready() {
+        (candidate.failures < 2 and candidate.suspect is none)
+          == @evidence.trusts(boot.machine, candidate.build, boot.hardware.components)
+      }
   }
 
   catalog.images_for(boot.hardware).map(image => {
