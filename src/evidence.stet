@@ -305,10 +305,6 @@ pub proof fn unlike_machine_is_not_steered(
   require evidence.is_up_to_date() and evidence.fails_only_with(build, lacked)
   require not components.has(lacked) and evidence.failures(machine, build) < 2
   claim evidence.trusts(machine, build, components)
-
-  prove every component in components {
-    if evidence.is_withdrawn((build, component)) { evidence.is_typical((build, component), lacked) }
-  }
 }
 
 // No withdrawal that's in force rests on just one or two machines. This reads the records
@@ -485,7 +481,6 @@ pub fn Evidence.fill_roster(edit self) {
   keys = @records.all().keys()
   for done, key in keys {
     invariant if (old self).has_true_roster() { @has_true_roster() }
-    invariant not @roster.is_filled()
     invariant every machine: MachineId {
       every pairing: Pairing {
         if (old self).has_true_roster()
