@@ -432,6 +432,13 @@ fn Evidence.set_record(edit self, key: RecordKey, record: TrackRecord?, now: Mom
     none => @records.remove(key)
   }
 
+  // This step makes the next one's proof quicker and steadier.
+  prove every component: Component {
+    affected.has(component)
+      == (earlier.components.has(component)
+        or (record is some(row) and row.components.has(component)))
+  }
+
   prove every pairing: Pairing {
     if pairing.0 != build or not affected.has(pairing.1) {
       @justifies_withdrawal(pairing) == (old self).justifies_withdrawal(pairing)
