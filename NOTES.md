@@ -1,19 +1,21 @@
 # Notes
 
 ## Open questions
-- **Should a failed image be tried again in time?** It isn't, while a safer one works, since each try costs a pupil a failed startup. So after an outage that stops machines from booting or reporting twice in a row, the operator has to raise the revision.
-- **Should a computer's failures with a card outlast its recovery without that card?** They don't. Its success never makes it count as working with the card, but it's no longer failing, so the card's withdrawal may be lifted, as it would be after a `FORGET`.
+None.
 
 ## Rules that must always hold
 1. My computer is never offered an image whose stated requirements it lacks.
 2. My computer is always offered something, if it meets any image's requirements, unless its request can't be saved. Then it gets `LATER`.
 3. However often my computer repeats itself in one startup, that's one attempt.
-4. If an image keeps failing on my computer, it gets another that it can run.
+4. If an image keeps failing on my computer, it gets another that it can run, except for a trial.
 5. One faulty computer can't get an image withdrawn from mine, however often it fails.
-6. When several computers that share a component fail on an image, similar ones get a safer image, and I can find out why.
+6. When several computers that share a component fail on an image, similar ones get a safer image, except for a trial, and I can find out why.
 7. A crash of the server loses nothing that it has answered.
 8. My computer isn't steered away from an image if it lacks a component that all the computers failing on that image have.
 9. A success never speaks for a component that the computer didn't have at that startup.
+10. My computer gets a trial only straight after a good startup, and only of an image that it's itself failing on.
+11. After a failed trial, it gets no other of that image until the whole wait has passed or I send `RETRY`. Repeated requests never shorten the wait.
+12. Neither `RETRY` nor offering a trial changes any failure, standing or withdrawal.
 
 ## Other rules
 - A machine is *working* on an image from a success until it has failed twice in a row, and *failing* from then until its next success.
@@ -30,9 +32,14 @@
 - Once a startup is forgotten, after 16 later ones or a `FORGET`, a copy of its `BOOT` is a new attempt, and a report of it is ignored.
 - An offer that goes `STALE` counts as a silent attempt, even if the machine never booted it.
 - A machine's failures follow its id, even if its hardware changes. A startup's hardware is what its first `BOOT` listed.
-- A machine's record of an image or a revision is dropped once that has been out of the catalog for 16 of its startups in a row.
+- But its failures with a card don't outlast a recovery without it. It never counts as working with the card, but it's no longer failing, so the card's withdrawal may be lifted.
+- A machine's record of an image or a revision is dropped once that has been out of the catalog for 16 of its startups in a row. Its wait for a trial goes too, with its failed trials and any `RETRY`. Until then its good startups go on counting.
+- Any failure on an image starts the count of good startups again and ends a `RETRY`, but only a failed trial doubles the wait. A trial that goes `STALE` is a failed one.
+- A `BOOT`'s `ok` for an older startup comes before the silence of the latest one, so it doesn't count toward the wait that this silence starts.
+- A due image that the machine would be offered anyway isn't a trial.
+- Data from before trials opens with no good startups or failed trials counted. A latest attempt that succeeded is still good enough for a `RETRY`'s trial.
 - The network is trusted, so a computer is whoever it says it is. Someone who invents three computers can get an image withdrawn, or add withdrawals' records until memory is full, and a forged sender can aim replies at another host.
-- Capitals in a request's machine id and components are read as lower case. Anywhere else, a name with capitals is refused.
+- Capitals in a request's machine id and components are read as lower case, in the operator's commands too. Anywhere else, a name with capitals is refused.
 - A datagram that's too long, isn't UTF-8, or doesn't begin with `BOOT` or `UP` gets no reply.
 - The operator's connection is closed after a line that isn't a command, and with no reply if that's over 1,024 bytes.
 - An option that's repeated keeps its last place. An image's options and all its workarounds may total 8,000 bytes.
