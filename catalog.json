@@ -1,4 +1,5 @@
 {
+  "retry_after": 5,
   "images": [
     {
       "name": "desktop-12",

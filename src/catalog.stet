@@ -32,8 +32,15 @@ pub data Workaround {
   images: List<ImageName>?,  // If this is left out, it applies to every image.
 }
 
+// How many good startups a machine has before its first trial of an image that it's failing on.
+pub type RetryAfter = Int where 1 <= it <= 1_000
+
 // The most wanted image comes first, and the safest last.
-pub data Catalog { images: List<Image>, workarounds: List<Workaround> = [] }
+pub data Catalog {
+  images: List<Image>,
+  workarounds: List<Workaround> = [],
+  retry_after: RetryAfter? = none,
+}
   where not images.is_empty(), "needs at least one image",
     has_distinct_names(images), "has two images with the same name",
     names_only_listed_images(workarounds, images),

@@ -36,6 +36,15 @@ test "a catalog with a mistake is refused" {
   )
 }
 
+fn accepts_retry_after(value: Str) -> Bool {
+  is_accepted(`{"images":[{"name":"a","min_memory_mb":1}],"retry_after":N}`.replace("N", value))
+}
+
+test "retry_after is a whole number from 1 to 1000" {
+  expect accepts_retry_after("1") and accepts_retry_after("1000")
+  expect not accepts_retry_after(each("0", "1001", "-1", "2.5", "18446744073709551617", `"5"`))
+}
+
 fn accepts_workaround(fields: Str) -> Bool {
   images = `"images":[{"name":"a","min_memory_mb":1}]`
   is_accepted("\{{images},\"workarounds\":[\{\"component\":\"gpu\",{fields}}]}")
@@ -78,4 +87,4 @@ test "a later workaround overrides an earlier one" {
     == ["quiet", "nomodeset", "acpi=force", "acpi=off"]
 }
 
-test "the sample catalog is valid" { _ = json.decode_strict<Catalog>(sample) }
+test "the sample catalog is valid" { expect json.decode_strict<Catalog>(sample).retry_after == 5 }
