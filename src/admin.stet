@@ -5,6 +5,7 @@ import server/auth_throttle
 import server/config
 import server/listener
 import server/rules
+import ./live_catalog { LiveCatalog }
 import ./names
 import ./reports
 import ./state { database }
@@ -87,8 +88,10 @@ fn send_machines(edit connection: listener.Connection) {
 
 fn show_machine(word: Str) -> Text {
   id = names.machine_id(word) else return "ERROR machine\n"
-  machine = database.state().machines.get(id) else return "ERROR machine\n"
-  "{reports.describe_machine(machine)}OK\n"
+  saved = database.state()
+  machine = saved.machines.get(id) else return "ERROR machine\n"
+  countdowns = saved.countdowns(LiveCatalog.get(), id, machine)
+  "{reports.describe_machine(machine, countdowns)}OK\n"
 }
 
 fn forget_machine(word: Str) -> Str {

@@ -3,7 +3,7 @@ import server/store
 import ./catalog { Build }
 import ./names { Component, MachineId }
 import ./roster { Roster }
-import ./track_record { TrackRecord }
+import ./track_record { Tally, TrackRecord }
 
 // It takes this many different machines to get a build withdrawn.
 const min_witnesses = 3
@@ -334,7 +334,7 @@ pub proof fn two_machines_are_too_few(
   pigeonhole_in_range(keys, key => if key.0 == one { 0 } else { 1 }, 0, 2)
 }
 
-pub fn Evidence.learn(edit self, machine: MachineId, finding: Finding, now: Moment) {
+pub fn Evidence.learn(edit self, machine: MachineId, finding: Finding, tally: Tally, now: Moment) {
   // A machine only changes its own record, and only a justified withdrawal can follow.
   claim @records.differs_only_at(old @records, (machine, finding.build))
   claim every pairing: Pairing {
@@ -356,7 +356,7 @@ pub fn Evidence.learn(edit self, machine: MachineId, finding: Finding, now: Mome
   }
 
   before = @record(machine, finding.build)
-  after = before.after(finding.is_success, finding.components)
+  after = before.after(finding.is_success, finding.components, tally)
   if after != before { @set_record((machine, finding.build), after, now) }
 }
 

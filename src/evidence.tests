@@ -11,7 +11,7 @@ fn is_accepted(witnesses: [MachineId]) -> Bool {
     ("other", "nic", 2),
   ] {
     var record = TrackRecord()
-    for _ in 0..failures { record = record.after(false, [component]) }
+    for _ in 0..failures { record = record.after(false, [component], Tally {}) }
     before.records.put((machine, build), record)
   }
 
@@ -39,7 +39,7 @@ test "a withdrawal's reason can't be erased" {
   for machine in [MachineId("a"), "b", "c"] {
     for _ in 0..2 {
       finding = Finding { build: pairing.0, is_success: false, components: ["gpu"] }
-      before.learn(machine, finding, Moment.epoch())
+      before.learn(machine, finding, Tally {}, Moment.epoch())
     }
   }
 

@@ -56,14 +56,19 @@ fn School.add_step(edit self, step: Step) { @steps.push((@model.now, step)) }
 
 // ## What the operator does
 
-data CatalogFile is Json { images: List<Listing>, workarounds: List<Fix> }
+data CatalogFile is Json { images: List<Listing>, workarounds: List<Fix>, retry_after: Int? }
 
 fn School.save_catalog(edit self) {
-  file = CatalogFile { images: @model.images, workarounds: @model.workarounds }
+  file = CatalogFile {
+    images: @model.images,
+    workarounds: @model.workarounds,
+    retry_after: @model.retry_after,
+  }
+
   @add_step(:catalog(json.encode(file)))
 }
 
-// Changes one image's revision or requirements, takes up to one out, and picks the workarounds.
+// Changes one image's revision or requirements, takes up to one out, and picks the rest afresh.
 fn School.change_catalog(edit self) {
   at = @rng.below(@published.size)
   if @one_in(2) { @published[at].revision = 1 + @rng.below(3) }
@@ -82,6 +87,7 @@ fn School.change_catalog(edit self) {
     @model.workarounds.push(Fix { ..fix, images: named })
   }
 
+  @model.retry_after = if @one_in(4) { none } else { 1 + @rng.below(3) }
   @save_catalog()
 }
 
@@ -181,8 +187,13 @@ fn compare(steps: [(Moment, Step)]) {
       }
       :forget(pc, was_known) => expect server.forget(machine_id(pc), now) == was_known
       :machine(pc, expected) => {
-        text = server.machines.get(machine_id(pc)).map(it => reports.describe_machine(it)) else ""
-        expect text == expected.map(line => "{line}\n").join("")
+        id = machine_id(pc)
+        text = server.machines.get(id).map(machine => {
+          countdowns = server.countdowns(catalog else panic("it comes first"), id, machine)
+          reports.describe_machine(machine, countdowns)
+        })
+
+        expect (text else "") == expected.map(line => "{line}\n").join("")
       }
       :machines(expected) => {
         rows = server.machines.all().to_list()

@@ -46,6 +46,7 @@ pub type Machine {
   pub readonly hardware: Hardware,            // as of the latest attempt
   pub readonly attempts: List<Attempt> = [],  // the oldest first
   absences: List<Absence> = [],               // An empty Map would take a kilobyte.
+  pub readonly good_startups: Size = 0,       // those that had an image, and a success that counted
 }
   claim @attempts.size <= 16
   // A startup has one attempt.
@@ -139,11 +140,9 @@ pub fn Machine.report(edit self, report: Report) -> Finding? {
   is_news = report.is_success or attempt.outcome is :pending
   attempt.outcome = if report.is_success { :succeeded } else { :failed }
   if attempt.is_outdated or not is_news { return none }
-  Finding {
-    build: try attempt.build,
-    is_success: report.is_success,
-    components: @hardware.components,
-  }
+  build = try attempt.build
+  if report.is_success { @good_startups += 1 }
+  Finding { build, is_success: report.is_success, components: @hardware.components }
 }
 
 // Counts the latest attempt as a failure, if the machine hasn't reported on it.

@@ -321,6 +321,77 @@ test "a late UP does lift it if only the memory or the components' order has cha
   })
 }
 
+// ## Trials
+
+fn sample_with(retry_after: Int?) -> Text {
+  setting = retry_after.map(count => "\"retry_after\": {count},") else ""
+  sample_catalog.utf8_lossy().replace(`"retry_after": 5,`, setting)
+}
+
+// Each of these startups is followed by its UP. Returns their images.
+fn start_well(
+  machine: Str,
+  startups: [Str],
+  components: Str = "",
+  memory_mb: Int = 4096,
+) -> List<Text> {
+  startups.map(startup => {
+    image = image_for(machine, startup, components, memory_mb)
+    expect send("UP {machine} {startup}") == "NOTED {startup}"
+    image
+  })
+}
+
+fn machine_lines(machine: Str, kind: Str) -> List<Text> {
+  operate("MACHINE {machine}").filter(line => line.starts_with("{kind} "))
+}
+
+fn failing_lines(machine: Str) -> List<Text> { machine_lines(machine, "failing") }
+
+test "a good startup counts once toward a trial, however often it's repeated" {
+  with_catalog(sample_with(retry_after: 2), () => {
+    hang(["p"], "", startups: 2)
+    for _ in 0..3 {
+      expect start_well("p", ["s3"]) == ["desktop-11"]
+      expect operate("MACHINE p")[4..] == ["failing image=desktop-12/1 failures=2 trial_in=1", "OK"]
+    }
+
+    expect send("BOOT p s4 ok:s3 4096 cpu:x86-64") == "OFFER s4 desktop-11"
+    expect failing_lines("p") == ["failing image=desktop-12/1 failures=2 trial_in=1"]
+  })
+}
+
+test "a late success is a good startup, unless it had no image or the components have changed" {
+  with_sample_catalog(() => {
+    hang(["p"], "")
+    expect image_for("p", "s4", "gpu:new") == "desktop-11"
+    expect send("BOOT p s5 unknown 128 cpu:x86-64 gpu:new") == "NONE s5"
+    for startup in ["s3", "s5"] { expect send("UP p {startup}") == "NOTED {startup}" }
+    expect failing_lines("p") == [
+      "failing image=desktop-12/1 failures=2 trial_in=5",
+      "failing image=desktop-11/1 failures=2 trial_in=5",
+    ]
+
+    expect send("UP p s4") == "NOTED s4"
+    expect failing_lines("p") == ["failing image=desktop-12/1 failures=2 trial_in=4"]
+  })
+}
+
+test "good startups are counted without retry_after, and the wait follows the catalog" {
+  with_catalog(sample_with(retry_after: none), () => {
+    hang(["p"], "", startups: 2)
+    _ = start_well("p", ["s3", "s4", "s5"])
+    expect failing_lines("p") == ["failing image=desktop-12/1 failures=2 trial_in=never"]
+
+    for retry_after in [4, 0, 1001] {
+      reload_config([("catalog.json", sample_with(retry_after))])
+      expect failing_lines("p") == ["failing image=desktop-12/1 failures=2 trial_in=1"]
+    }
+
+    expect start_well("p", ["s6"]) == ["desktop-11"]
+  })
+}
+
 // ## Races and failures
 
 test "copies of a request that arrive together are one attempt" {

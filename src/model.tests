@@ -35,6 +35,9 @@ data Startup {
 
 data Known { pc: Text, release: Release, worked: Bool, components: List<Text> }
 
+// What a machine's waits go by. Unlike what's known, it outlasts the record of a release.
+type Entry = good_startup(Text) | failure(Text, Release)
+
 data Reason { since: Moment, lifted: Moment?, failing: List<Text>, working: Int }
 
 // The cases that a history has to reach for the comparison to mean much.
@@ -58,9 +61,11 @@ pub type Event =
 pub data Model {
   images: List<Listing>,
   workarounds: List<Fix> = [],
+  retry_after: Int? = none,
   now: Moment = Moment.epoch(),
   startups: List<Startup> = [],
   known: List<Known> = [],
+  journal: List<Entry> = [],
   reasons: Map<(Release, Text), Reason> = Map(),
   events: Set<Event> = Set(),
 }
@@ -145,6 +150,21 @@ fn Model.record_reasons(edit self, release: Release) {
   }
 }
 
+// ## Trials
+
+// What has happened since the machine's latest failure on a release that it's failing on.
+fn Model.since_failure(self, pc: Text, release: Release) -> List<Entry> {
+  at = @journal.find_last_where(entry => entry == :failure(pc, release)) else panic("it's failing")
+  copy @journal[at + 1..]
+}
+
+// How many good startups it still needs, or none for never.
+fn Model.trial_in(self, pc: Text, release: Release) -> Int? {
+  good = @since_failure(pc, release).count(entry => entry == :good_startup(pc))
+  wait = try @retry_after
+  if good >= wait { 0 } else { wait - good }
+}
+
 // ## Startups
 
 // The positions of a machine's latest 16 startups, the oldest first.
@@ -177,6 +197,9 @@ fn Model.end(edit self, at: Int, ending: Ending) {
   }
 
   @known.push(Known { pc: startup.pc, release, worked: ending is :succeeded, components })
+  @journal.push(
+    if ending is :succeeded { :good_startup(startup.pc) } else { :failure(startup.pc, release) }
+  )
   @record_reasons(release)
 }
 
@@ -294,7 +317,7 @@ pub fn Model.forget(edit self, pc: Str) -> Bool {
 }
 
 // The lines of MACHINE, of which there are none if it's unknown.
-pub fn Model.describe_machine(self, pc: Str) -> List<Text> {
+pub fn Model.describe_machine(self, pc: Text) -> List<Text> {
   startups = @remembered(pc).map(at => @startups[at])
   parts = startups.last()?.parts else return []
   components = parts.components.map(part => " component={part}").join("")
@@ -307,6 +330,13 @@ pub fn Model.describe_machine(self, pc: Str) -> List<Text> {
     }
 
     lines.push("attempt startup={startup.id} began={startup.began} {rest}".trim_end())
+  }
+
+  for release in @images.map(image => image.release()) {
+    failures = @failures(pc, release)
+    if failures < 2 { continue }
+    needed = @trial_in(pc, release).map(count => "{count}") else "never"
+    lines.push("failing image={release.label()} failures={failures} trial_in={needed}")
   }
 
   lines

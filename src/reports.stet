@@ -3,13 +3,15 @@ import ./choice { Doubt }
 import ./evidence { Evidence, Pairing, Withdrawal }
 import ./machines { Attempt, Machine }
 import ./names { MachineId }
+import ./trials { Countdown }
 
-pub fn describe_machine(machine: Machine) -> Text {
+pub fn describe_machine(machine: Machine, countdowns: [Countdown]) -> Text {
   var text = "hardware memory_mb={machine.hardware.memory_mb}"
   for component in machine.hardware.components { text.add(" component={component}") }
   text.add("\n")
 
   for attempt in machine.attempts { text.add("{describe_attempt(attempt)}\n") }
+  for countdown in countdowns { text.add("{describe_countdown(countdown)}\n") }
 
   text
 }
@@ -27,6 +29,11 @@ fn describe_attempt(attempt: Attempt) -> Text {
 fn attempt_facts(attempt: Attempt) -> Text {
   build = attempt.build else return "began={attempt.began} outcome=nothing_fits"
   "began={attempt.began} image={build} outcome={attempt.outcome.name}"
+}
+
+fn describe_countdown(countdown: Countdown) -> Text {
+  trial_in = countdown.trial_in.map(startups => "{startups}") else "never"
+  "failing image={countdown.build} failures={countdown.failures} trial_in={trial_in}"
 }
 
 fn describe_doubt(doubt: Doubt) -> Text {

@@ -11,6 +11,8 @@ import ./machines { Attempt, Machine, Report }
 import ./names { Component, MachineId, StartupId }
 import ./protocol { Boot, Reply, Request }
 import ./reports
+import ./track_record { Tally }
+import ./trials { Countdown }
 
 const max_machines = 100_000
 
@@ -239,8 +241,13 @@ fn State.boot(edit self, catalog: Catalog, boot: Boot, now: Moment) -> Reply {
   }
 
   @evidence.fill_roster()
-  if boot.previous is some(report) { @learn(boot.machine, machine.report(report), now) }
-  @learn(boot.machine, machine.stop_waiting(), now)
+  if boot.previous is some(report) {
+    reported = machine.report(report)
+    @learn(boot.machine, machine, reported, now)
+  }
+
+  silence = machine.stop_waiting()
+  @learn(boot.machine, machine, silence, now)
 
   attempt = @next_attempt(catalog, boot, machine.attempts.last()?.build, now)
   machine.begin(attempt, boot.hardware)
@@ -319,7 +326,8 @@ fn State.confirm(edit self, id: MachineId, startup: StartupId, now: Moment) -> R
   attempt = machine.attempt(startup) else return :unknown_startup
   if attempt.is_reported() { return :noted }
 
-  @learn(id, machine.report(Report { startup, is_success: true }), now)
+  success = machine.report(Report { startup, is_success: true })
+  @learn(id, machine, success, now)
   @machines.put(id, machine)
   :noted
 }
@@ -343,8 +351,26 @@ pub fn State.forget(edit self, id: MachineId, now: Moment) -> Bool {
   true
 }
 
-fn State.learn(edit self, id: MachineId, finding: Finding?, now: Moment) {
-  if finding is some(news) { @evidence.learn(id, news, now) }
+fn State.learn(edit self, id: MachineId, machine: Machine, finding: Finding?, now: Moment) {
+  if finding is some(news) { @evidence.learn(id, news, tally(machine), now) }
+}
+
+fn tally(machine: Machine) -> Tally { Tally { good_startups: machine.good_startups } }
+
+// There's one for each listed build that the machine is failing on, in the catalog's order.
+pub fn State.countdowns(
+  self,
+  catalog: Catalog,
+  id: MachineId,
+  machine: Machine,
+) -> List<Countdown> {
+  catalog.images.filter_map(image => {
+    build = image.build()
+    record = @evidence.record(id, build)
+    if record.verdict is not :failing { return none }
+    trial_in = trials.trial_in(record, tally(machine), catalog.retry_after)
+    Countdown { build, failures: record.failures, trial_in }
+  })
 }
 
 fn State.next_attempt(

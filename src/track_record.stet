@@ -7,10 +7,16 @@ pub const max_failures = 2
 
 pub type Verdict = undecided | working | failing
 
+// Running totals. A record notes them at a failure, and so needn't be saved again as they grow.
+pub data Tally {
+  good_startups: Size = 0,  // the machine's, on any build
+}
+
 pub type TrackRecord {
   pub readonly failures: Size = 0,  // since the last success
   pub readonly verdict: Verdict = :undecided,
   pub readonly components: List<Component> = [],  // what the machine had when it earned the verdict
+  pub readonly failed_at: Tally = Tally {},       // as of the latest failure
 }
   claim (@verdict is :failing) == (@failures >= 2)
 
@@ -18,7 +24,12 @@ pub TrackRecord is store.Row
 
 pub fn TrackRecord.new() -> TrackRecord { TrackRecord {} }
 
-pub fn TrackRecord.after(self, is_success: Bool, components: List<Component>) -> TrackRecord {
+pub fn TrackRecord.after(
+  self,
+  is_success: Bool,
+  components: List<Component>,
+  tally: Tally,
+) -> TrackRecord {
   // A single failure never makes a machine a witness.
   claim (result.verdict is :failing)
     == (not is_success and (@failures >= 1 or @verdict is :failing))
@@ -29,8 +40,8 @@ pub fn TrackRecord.after(self, is_success: Bool, components: List<Component>) ->
   }
 
   failures = @failures + 1
-  if failures < max_failures { return TrackRecord { ..self, failures } }
-  TrackRecord { failures, verdict: :failing, components }
+  if failures < max_failures { return TrackRecord { ..self, failures, failed_at: tally } }
+  TrackRecord { failures, verdict: :failing, components, failed_at: tally }
 }
 
 pub fn TrackRecord.works_with(self, component: Component) -> Bool {
