@@ -7,6 +7,7 @@ pub data Candidate {
   build: Build,
   failures: Size,       // how many times in a row it has failed on this machine
   suspect: Component?,  // a component of this machine for which it has been withdrawn
+  is_due: Bool,         // for a trial on this machine
 }
 
 // Why a machine didn't get a build that it could run, and that's wanted more than the one it got.
@@ -56,6 +57,12 @@ fn next_in_turn(candidates: [Candidate], previous: Build?) -> Candidate? {
     candidate => candidate.build == previous and candidate.failures > max_failures
   )
   (candidates[at..] + candidates[..at]).last_where(candidate => candidate.build != previous)
+}
+
+// Returns the most wanted candidate that's due, if that's wanted more than the usual choice.
+pub fn trial(candidates: [Candidate], usual: Candidate?) -> Candidate? {
+  position = try candidates.find_where(candidate => candidate == usual)
+  candidates[..position].first_where(candidate => candidate.is_due)
 }
 
 pub fn explain(candidates: [Candidate], chosen: Candidate?) -> List<Doubt> {

@@ -10,7 +10,7 @@ const min_witnesses = 3
 const max_named_witnesses = 10
 
 // The end of one attempt.
-pub data Finding { build: Build, is_success: Bool, components: List<Component> }
+pub data Finding { build: Build, is_success: Bool, is_trial: Bool, components: List<Component> }
 
 // Why a build is withdrawn for a component. The facts are as of `since`.
 pub data Withdrawal {
@@ -356,7 +356,7 @@ pub fn Evidence.learn(edit self, machine: MachineId, finding: Finding, tally: Ta
   }
 
   before = @record(machine, finding.build)
-  after = before.after(finding.is_success, finding.components, tally)
+  after = before.after(finding.is_success, finding.is_trial, finding.components, tally)
   if after != before { @set_record((machine, finding.build), after, now) }
 }
 

@@ -11,7 +11,10 @@ fn is_accepted(witnesses: [MachineId]) -> Bool {
     ("other", "nic", 2),
   ] {
     var record = TrackRecord()
-    for _ in 0..failures { record = record.after(false, [component], Tally {}) }
+    for _ in 0..failures {
+      record = record.after(false, is_trial: false, [component], Tally {})
+    }
+
     before.records.put((machine, build), record)
   }
 
@@ -38,7 +41,13 @@ test "a withdrawal's reason can't be erased" {
   var before = Evidence()
   for machine in [MachineId("a"), "b", "c"] {
     for _ in 0..2 {
-      finding = Finding { build: pairing.0, is_success: false, components: ["gpu"] }
+      finding = Finding {
+        build: pairing.0,
+        is_success: false,
+        is_trial: false,
+        components: ["gpu"],
+      }
+
       before.learn(machine, finding, Tally {}, Moment.epoch())
     }
   }

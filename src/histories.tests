@@ -139,20 +139,32 @@ fn School.start(edit self, pc: Text) {
   @send_boot(pc, boot)
 }
 
+fn School.send_up(edit self, pc: Text, id: Text) {
+  @add_step(:datagram("UP {pc} {id}", @model.up(pc, id)))
+}
+
+// A trial takes several good startups, which would seldom come in a row by chance.
+fn School.start_well(edit self, pc: Text) {
+  for _ in 0..=@rng.below(3) {
+    @start(pc)
+    is_trial = @model.startups.last()?.is_trial == true
+    if not is_trial or @one_in(4) { @send_up(pc, "s{@boots[pc].size - 1}") }
+  }
+}
+
 fn School.take_turn(edit self) {
   @model.now += 1s
   pc = pcs[@rng.below(pcs.size)]
-  match @rng.below(100) {
+  match @rng.below(110) {
     0..=1 => @change_catalog()
     2 => @add_step(:forget(pc, @model.forget(pc)))
     3..=6 => @parts[pc] = @new_parts()
-    7..=26 => if @earlier_boot(pc) is some(boot) {
-      @add_step(:datagram("UP {pc} {boot.id}", @model.up(pc, boot.id)))
-    }
+    7..=26 => if @earlier_boot(pc) is some(boot) { @send_up(pc, boot.id) }
     27..=36 => if @earlier_boot(pc) is some(boot) { @send_boot(pc, boot) }
     37..=39 => if @earlier_boot(pc) is some(boot) {
       @send_boot(pc, Boot { ..boot, parts: @new_parts() })
     }
+    100..=109 => @start_well(pc)
     else => @start(pc)
   }
 
@@ -164,6 +176,7 @@ fn School.take_turn(edit self) {
 // The turns come from a seed, since generated lists are seldom long enough for a withdrawal.
 pub fn history(seed: Int, turns: Size) -> History {
   var school = School { rng: random.new(seed) }
+  school.model.retry_after = 1
   school.save_catalog()
   for pc in pcs { school.parts[pc] = school.new_parts() }
   for _ in 0..turns { school.take_turn() }

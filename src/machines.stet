@@ -28,6 +28,7 @@ pub data Attempt {
   passed_over: List<Doubt>,
   outcome: Outcome = :pending,
   is_outdated: Bool = false,  // whether the machine's components have changed since
+  is_trial: Bool = false,
 }
 
 pub fn Attempt.is_reported(self) -> Bool { @outcome is :succeeded | :failed }
@@ -36,6 +37,7 @@ pub fn Attempt.is_reported(self) -> Bool { @outcome is :succeeded | :failed }
 pub spec fn Attempt.continues(self, earlier: Attempt) -> Bool {
   @startup == earlier.startup
     and @build == earlier.build
+    and @is_trial == earlier.is_trial
     and (if earlier.outcome is :succeeded | :failed { @outcome == earlier.outcome })
 }
 
@@ -64,6 +66,11 @@ pub fn Machine.new(hardware: Hardware) -> Machine { Machine { hardware } }
 
 pub fn Machine.attempt(self, startup: StartupId) -> Attempt? {
   @attempts.first_where(attempt => attempt.startup == startup)
+}
+
+// The latest attempt is never outdated, so its success has counted.
+pub fn Machine.has_just_started_well(self) -> Bool {
+  @attempts.last() is some(latest) and latest.outcome is :succeeded and latest.build is not none
 }
 
 spec fn Machine.has_same_offers(self, earlier: Machine) -> Bool {
@@ -142,7 +149,12 @@ pub fn Machine.report(edit self, report: Report) -> Finding? {
   if attempt.is_outdated or not is_news { return none }
   build = try attempt.build
   if report.is_success { @good_startups += 1 }
-  Finding { build, is_success: report.is_success, components: @hardware.components }
+  Finding {
+    build,
+    is_success: report.is_success,
+    is_trial: attempt.is_trial,
+    components: @hardware.components,
+  }
 }
 
 // Counts the latest attempt as a failure, if the machine hasn't reported on it.
@@ -152,5 +164,10 @@ pub fn Machine.stop_waiting(edit self) -> Finding? {
 
   edit attempt = @attempts.last_where(attempt => attempt.outcome is :pending) else return none
   attempt.outcome = :silent
-  Finding { build: try attempt.build, is_success: false, components: @hardware.components }
+  Finding {
+    build: try attempt.build,
+    is_success: false,
+    is_trial: attempt.is_trial,
+    components: @hardware.components,
+  }
 }

@@ -348,6 +348,21 @@ fn machine_lines(machine: Str, kind: Str) -> List<Text> {
 
 fn failing_lines(machine: Str) -> List<Text> { machine_lines(machine, "failing") }
 
+fn latest_attempt(machine: Str) -> Text {
+  machine_lines(machine, "attempt").last() else panic("it has started")
+}
+
+fn expect_trial(machine: Str, startup: Str, image: Str, components: Str = "") {
+  expect image_for(machine, startup, components) == image
+  expect latest_attempt(machine)
+    == "attempt startup={startup} image={image}/1 outcome=pending trial=yes"
+}
+
+fn restart() {
+  power_loss()
+  start([])
+}
+
 test "a good startup counts once toward a trial, however often it's repeated" {
   with_catalog(sample_with(retry_after: 2), () => {
     hang(["p"], "", startups: 2)
@@ -389,6 +404,88 @@ test "good startups are counted without retry_after, and the wait follows the ca
     }
 
     expect start_well("p", ["s6"]) == ["desktop-11"]
+    expect_trial("p", "s7", "desktop-12")
+  })
+}
+
+test "a machine gets a trial after its wait, and keeps the image if that works" {
+  with_catalog(sample_with(retry_after: 2), () => {
+    hang(["p"], "", startups: 2)
+    expect start_well("p", ["s3"]) == ["desktop-11"]
+    expect image_for("p", "s4", "") == "desktop-11"
+    for _ in 0..2 {
+      expect send("BOOT p s5 ok:s4 4096 cpu:x86-64") == "OFFER s5 desktop-12 quiet"
+    }
+
+    expect operate("MACHINES")
+      == ["machine id=p image=desktop-12/1 outcome=pending trial=yes", "OK"]
+    expect send("UP p s5") == "NOTED s5"
+    expect failing_lines("p") == []
+    expect image_for("p", "s6", "") == "desktop-12"
+    expect latest_attempt("p") == "attempt startup=s6 image=desktop-12/1 outcome=pending"
+  })
+}
+
+test "each failed trial doubles the wait, up to 16 times, whenever the power fails" {
+  with_catalog(sample_with(retry_after: 1), () => {
+    hang(["p"], "", startups: 2)
+    for round, run in [1, 2, 4, 8, 16, 16] {
+      for n in 0..run {
+        expect start_well("p", ["good-{round}-{n}"]) == ["desktop-11"]
+        if n == run / 2 { restart() }
+      }
+
+      expect_trial("p", "trial-{round}", "desktop-12")
+      restart()
+    }
+  })
+}
+
+test "no withdrawal stops a trial, and a steered machine returns once a success lifts them" {
+  with_catalog(sample_with(retry_after: 2), () => {
+    hang(["a1", "a2", "a3"], "gpu:bad", startups: 2)
+    for id in ["a1", "a2", "a3"] { _ = start_well(id, ["s3", "s4"], "gpu:bad") }
+    expect start_well("n", ["s1", "s2", "s3", "s4", "s5"], "gpu:bad").all(it => it == "desktop-11")
+
+    expect_trial("a1", "s5", "desktop-12", "gpu:bad")
+    expect image_for("a1", "s6", "gpu:bad") == "desktop-11"
+    expect_trial("a2", "s5", "desktop-12", "gpu:bad")
+    expect ["gpu:bad", "cpu:x86-64"].all(part => not withdrawal_line(part).contains("lifted"))
+
+    expect send("UP a2 s5") == "NOTED s5"
+    expect ["gpu:bad", "cpu:x86-64"].all(part => withdrawal_line(part).contains("lifted"))
+    expect image_for("n", "s6", "gpu:bad") == "desktop-12"
+    expect latest_attempt("n") == "attempt startup=s6 image=desktop-12/1 outcome=pending"
+  })
+}
+
+test "a machine that's failing on two images tries the more wanted first, and never both in a row" {
+  with_catalog(sample_with(retry_after: 2), () => {
+    hang(["p"], "", startups: 4)
+    expect start_well("p", ["s5", "s6"]) == ["desktop-lite", "desktop-lite"]
+    expect_trial("p", "s7", "desktop-12")
+    expect start_well("p", ["s8"]) == ["desktop-lite"]
+    expect failing_lines("p") == [
+      "failing image=desktop-12/1 failures=3 trial_in=3",
+      "failing image=desktop-11/1 failures=2 trial_in=0",
+    ]
+
+    expect image_for("p", "s9", "") == "desktop-11"
+    expect latest_attempt("p").ends_with(" outcome=pending trial=yes failed_here=desktop-12/1")
+    expect start_well("p", ["s9", "s10", "s11"]).all(image => image == "desktop-11")
+    expect_trial("p", "s12", "desktop-12")
+  })
+}
+
+test "a success on an image takes its wait back to retry_after" {
+  with_catalog(sample_with(retry_after: 1), () => {
+    hang(["p"], "", startups: 2)
+    _ = start_well("p", ["s3"])
+    expect_trial("p", "s4", "desktop-12")
+    expect start_well("p", ["s5", "s6", "s7"]) == ["desktop-11", "desktop-11", "desktop-12"]
+
+    for startup in ["s8", "s9", "s10"] { _ = image_for("p", startup, "") }
+    expect failing_lines("p") == ["failing image=desktop-12/1 failures=2 trial_in=1"]
   })
 }
 

@@ -20,9 +20,9 @@ pub data Fix { component: Text, images: List<Text>?, options: List<Text> }
 // What a machine says about one of its startups.
 pub data Report { startup: Text, worked: Bool }
 
-type Ending = pending | succeeded | failed | silent
+pub type Ending = pending | succeeded | failed | silent
 
-data Startup {
+pub data Startup {
   pc: Text,
   id: Text,
   began: Moment,
@@ -30,10 +30,12 @@ data Startup {
   listed: List<Release>,  // all that the catalog had at the time
   release: Release?,
   reasons: List<Text>,
+  is_trial: Bool,
   ending: Ending = :pending,
+  is_good: Bool = false,
 }
 
-data Known { pc: Text, release: Release, worked: Bool, components: List<Text> }
+data Known { pc: Text, release: Release, worked: Bool, is_trial: Bool, components: List<Text> }
 
 // What a machine's waits go by. Unlike what's known, it outlasts the record of a release.
 type Entry = good_startup(Text) | failure(Text, Release)
@@ -57,6 +59,11 @@ pub type Event =
   | record_dropped
   | stale
   | nothing_fits
+  | trial_succeeded
+  | trial_after_failed_trial
+  | trial_despite_withdrawal
+  | trial_of_a_fallback
+  | due_without_good_startup
 
 pub data Model {
   images: List<Listing>,
@@ -71,6 +78,10 @@ pub data Model {
 }
 
 fn Listing.release(self) -> Release { Release { name: @name, revision: @revision } }
+
+fn Startup.outcome(self) -> Text {
+  @ending.name + if @is_trial { " trial=yes" } else { "" }
+}
 
 fn Release.label(self) -> Text { "{@name}/{@revision}" }
 
@@ -158,11 +169,36 @@ fn Model.since_failure(self, pc: Text, release: Release) -> List<Entry> {
   copy @journal[at + 1..]
 }
 
+fn Model.failed_trials(self, pc: Text, release: Release) -> Int {
+  @results(pc, release)[..@failures(pc, release)].count(entry => entry.is_trial)
+}
+
 // How many good startups it still needs, or none for never.
 fn Model.trial_in(self, pc: Text, release: Release) -> Int? {
   good = @since_failure(pc, release).count(entry => entry == :good_startup(pc))
-  wait = try @retry_after
+  retry_after = try @retry_after
+  var wait = retry_after
+  for _ in 0..@failed_trials(pc, release) { wait = min(2 * wait, 16 * retry_after) }
+
   if good >= wait { 0 } else { wait - good }
+}
+
+// Returns the position of the trial's release among these, which are wanted more than the usual
+// one.
+fn Model.trial(edit self, pc: Text, parts: Parts, better: [Release]) -> Int? {
+  at = try better.find_where(it => @failures(pc, it) >= 2 and @trial_in(pc, it) == 0)
+  if @startups.last_where(startup => startup.pc == pc)?.is_good != true {
+    @events.add(:due_without_good_startup)
+    return none
+  }
+
+  if at > 0 { @events.add(:trial_of_a_fallback) }
+  if @failed_trials(pc, better[at]) > 0 { @events.add(:trial_after_failed_trial) }
+  if parts.components.any(part => @case_against(better[at], part) is not none) {
+    @events.add(:trial_despite_withdrawal)
+  }
+
+  at
 }
 
 // ## Startups
@@ -196,10 +232,11 @@ fn Model.end(edit self, at: Int, ending: Ending) {
     return
   }
 
-  @known.push(Known { pc: startup.pc, release, worked: ending is :succeeded, components })
-  @journal.push(
-    if ending is :succeeded { :good_startup(startup.pc) } else { :failure(startup.pc, release) }
-  )
+  worked = ending is :succeeded
+  @startups[at].is_good = worked
+  if worked and startup.is_trial { @events.add(:trial_succeeded) }
+  @known.push(Known { pc: startup.pc, release, worked, is_trial: startup.is_trial, components })
+  @journal.push(if worked { :good_startup(startup.pc) } else { :failure(startup.pc, release) })
   @record_reasons(release)
 }
 
@@ -297,9 +334,24 @@ pub fn Model.boot(edit self, pc: Text, id: Text, previous: Report?, parts: Parts
 
   if @remembered(pc).last() is some(at) { @end(at, :silent) }
 
-  (release, reasons) = @choose(pc, parts)
+  (usual, doubts) = @choose(pc, parts)
+  better = @images.filter(image => parts.can_run(image))[..doubts.size].map(it => it.release())
+  trial = @trial(pc, parts, better)
+  release = trial.map(at => better[at]) else usual
+  reasons = copy doubts[..trial else doubts.size]
+
   listed = @images.map(image => image.release())
-  @startups.push(Startup { pc, id, began: @now, parts, listed, release, reasons })
+  @startups.push(Startup {
+    pc,
+    id,
+    began: @now,
+    parts,
+    listed,
+    release,
+    reasons,
+    is_trial: trial is not none,
+  })
+
   @drop_results(pc, @remembered(pc).flat_map(at => @startups[at].listed))
   @offer(id, parts, release)
 }
@@ -325,7 +377,7 @@ pub fn Model.describe_machine(self, pc: Text) -> List<Text> {
   for startup in startups {
     rest = match startup.release {
       some(release) =>
-        "image={release.label()} outcome={startup.ending.name} {startup.reasons.join(" ")}"
+        "image={release.label()} outcome={startup.outcome()} {startup.reasons.join(" ")}"
       none => "outcome=nothing_fits"
     }
 
@@ -346,7 +398,7 @@ pub fn Model.describe_machine(self, pc: Text) -> List<Text> {
 pub fn Model.describe_machines(self) -> List<Text> {
   Set.of(@startups.map(startup => startup.pc)).keys().sorted().map(pc => {
     latest = @startups.last_where(startup => startup.pc == pc) else panic("it has started")
-    result = latest.release.map(it => "image={it.label()} outcome={latest.ending.name}")
+    result = latest.release.map(it => "image={it.label()} outcome={latest.outcome()}")
     "machine id={pc} began={latest.began} {result else "outcome=nothing_fits"}"
   })
 }

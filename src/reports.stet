@@ -28,7 +28,8 @@ fn describe_attempt(attempt: Attempt) -> Text {
 
 fn attempt_facts(attempt: Attempt) -> Text {
   build = attempt.build else return "began={attempt.began} outcome=nothing_fits"
-  "began={attempt.began} image={build} outcome={attempt.outcome.name}"
+  trial = if attempt.is_trial { " trial=yes" } else { "" }
+  "began={attempt.began} image={build} outcome={attempt.outcome.name}{trial}"
 }
 
 fn describe_countdown(countdown: Countdown) -> Text {

@@ -249,7 +249,7 @@ fn State.boot(edit self, catalog: Catalog, boot: Boot, now: Moment) -> Reply {
   silence = machine.stop_waiting()
   @learn(boot.machine, machine, silence, now)
 
-  attempt = @next_attempt(catalog, boot, machine.attempts.last()?.build, now)
+  attempt = @next_attempt(catalog, boot, machine, now)
   machine.begin(attempt, boot.hardware)
   spec consulted = @evidence
 
@@ -377,28 +377,32 @@ fn State.next_attempt(
   self,
   catalog: Catalog,
   boot: Boot,
-  previous: Build?,
+  machine: Machine,
   now: Moment,
 ) -> Attempt {
   claim result.startup == boot.startup and result.outcome is :pending and not result.is_outdated
   spec images = catalog.runnable(boot.hardware)
+  spec previous = machine.attempts.last()?.build
   claim match result.build {
     some(build) => (any image in images { image.build() == build })
       and if @evidence.is_ready() { is_right_choice(@evidence, images, boot, previous, build) }
     none => images.is_empty()
   }
 
-  candidates = @candidates(catalog, boot)
-  chosen = choice.choose(candidates, previous)
+  candidates = @candidates(catalog, boot, machine)
+  usual = choice.choose(candidates, machine.attempts.last()?.build)
+  trial = if machine.has_just_started_well() { choice.trial(candidates, usual) } else { none }
+  chosen = trial else usual
   Attempt {
     startup: boot.startup,
     began: now,
     build: chosen?.build,
     passed_over: choice.explain(candidates, chosen),
+    is_trial: trial is not none,
   }
 }
 
-fn State.candidates(self, catalog: Catalog, boot: Boot) -> List<Candidate> {
+fn State.candidates(self, catalog: Catalog, boot: Boot, machine: Machine) -> List<Candidate> {
   spec images = catalog.runnable(boot.hardware)
   claim result.size == images.size
   claim every i, candidate in result {
@@ -412,10 +416,12 @@ fn State.candidates(self, catalog: Catalog, boot: Boot) -> List<Candidate> {
 
   catalog.images_for(boot.hardware).map(image => {
     build = image.build()
+    record = @evidence.record(boot.machine, build)
     Candidate {
       build,
-      failures: @evidence.record(boot.machine, build).failures,
+      failures: record.failures,
       suspect: @evidence.suspect(boot.machine, build, boot.hardware.components),
+      is_due: trials.is_due(record, tally(machine), catalog.retry_after),
     }
   })
 }

@@ -16,6 +16,7 @@ pub type TrackRecord {
   pub readonly failures: Size = 0,  // since the last success
   pub readonly verdict: Verdict = :undecided,
   pub readonly components: List<Component> = [],  // what the machine had when it earned the verdict
+  pub readonly failed_trials: Size = 0,           // since the last success
   pub readonly failed_at: Tally = Tally {},       // as of the latest failure
 }
   claim (@verdict is :failing) == (@failures >= 2)
@@ -27,6 +28,7 @@ pub fn TrackRecord.new() -> TrackRecord { TrackRecord {} }
 pub fn TrackRecord.after(
   self,
   is_success: Bool,
+  is_trial: Bool,
   components: List<Component>,
   tally: Tally,
 ) -> TrackRecord {
@@ -40,8 +42,12 @@ pub fn TrackRecord.after(
   }
 
   failures = @failures + 1
-  if failures < max_failures { return TrackRecord { ..self, failures, failed_at: tally } }
-  TrackRecord { failures, verdict: :failing, components, failed_at: tally }
+  failed_trials = @failed_trials + if is_trial { 1 } else { 0 }
+  if failures < max_failures {
+    return TrackRecord { ..self, failures, failed_trials, failed_at: tally }
+  }
+
+  TrackRecord { failures, verdict: :failing, components, failed_trials, failed_at: tally }
 }
 
 pub fn TrackRecord.works_with(self, component: Component) -> Bool {

@@ -2,11 +2,18 @@
 import ./catalog { Build, RetryAfter }
 import ./track_record { Tally, TrackRecord }
 
+// Each failed trial doubles the wait, up to this many times.
+const max_doublings = 4
+
 // A build that a machine is failing on.
 pub data Countdown { build: Build, failures: Size, trial_in: Size? }
 
 // Returns how many more good startups a failing machine needs, or none if no number would do.
 pub fn trial_in(record: TrackRecord, tally: Tally, retry_after: RetryAfter?) -> Size? {
-  wait = try retry_after
+  wait: Int = (try retry_after) * 2.pow(min(record.failed_trials, max_doublings))
   max(wait - (tally.good_startups - record.failed_at.good_startups), 0)
+}
+
+pub fn is_due(record: TrackRecord, tally: Tally, retry_after: RetryAfter?) -> Bool {
+  record.verdict is :failing and trial_in(record, tally, retry_after) == 0
 }
