@@ -1,7 +1,7 @@
 # Notes
 
 ## Open questions
-None.
+- **What should `RETRY` answer when the server can't tell whether it was saved?** It answers `ERROR later`. That changes nothing, unless the disk fails to sync the write, and the server stops before it has taken that back. The `RETRY` may then be in force after the restart. Repeating it is safe. The other choice is to give no reply after any failed sync.
 
 ## Rules that must always hold
 1. My computer is never offered an image whose stated requirements it lacks.

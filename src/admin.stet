@@ -37,6 +37,8 @@ fn handle_connection(edit connection: listener.Connection, tokens: config.Tokens
       ["MACHINES"] => send_machines(edit connection)
       ["MACHINE", id] => connection.send(show_machine(id))
       ["FORGET", id] => connection.send(forget_machine(id))
+      ["RETRY", image] => connection.send(retry_image(image, none))
+      ["RETRY", image, component] => connection.send(retry_image(image, component))
       else => return connection.send("ERROR syntax\n")
     }
   }
@@ -106,4 +108,23 @@ fn forget_machine(word: Str) -> Str {
   }
 
   if was_known { "OK\n" } else { "ERROR machine\n" }
+}
+
+fn retry_image(name: Str, component_word: Str?) -> Text {
+  catalog = LiveCatalog.get()
+  image = catalog.images.first_where(image => image.name == name) else return "ERROR image\n"
+  component: names.Component? = match component_word {
+    some(word) => names.component(word) else return "ERROR component\n"
+    none => none
+  }
+
+  machines = database.change(rules.no_caller(), (state, tx) => {
+    count = state.retry(image.build(), component)
+    tx.log_after_commit(reports.retry_log_line(image.build(), count))
+    count
+  }) catch _ {
+    return "ERROR later\n"
+  }
+
+  "{reports.describe_retry(image.build(), machines)}\nOK\n"
 }

@@ -25,7 +25,11 @@ type RecordKey = (MachineId, Build)
 pub type Pairing = (Build, Component)
 
 // A machine has one record for a build, so it counts once here however often it fails.
-data RecordIndexes { failing: store.Index<Pairing>, working: store.Index<Pairing> }
+data RecordIndexes {
+  failing: store.Index<Pairing>,
+  working: store.Index<Pairing>,
+  failing_build: store.Index<Build>,
+}
 
 RecordIndexes is store.Indexes<RecordKey, TrackRecord> {
   fn add_keys(edit self, key: RecordKey, record: TrackRecord) {
@@ -40,6 +44,7 @@ RecordIndexes is store.Indexes<RecordKey, TrackRecord> {
     }
 
     (_, build) = key
+    if record.verdict is :failing { @failing_build.add(build) }
     for component in record.components {
       match record.verdict {
         :failing => @failing.add((build, component))
@@ -67,6 +72,14 @@ pub fn Evidence.record(self, machine: MachineId, build: Build) -> TrackRecord {
 // The builds of which the machine has a record.
 pub fn Evidence.builds_of(self, machine: MachineId) -> List<Build> {
   @records.all().under(machine).keys().map(((_, build)) => build)
+}
+
+// Counts the machines that are failing on the build, with this component if there is one.
+pub fn Evidence.count_failing(self, build: Build, component: Component?) -> Int {
+  match component {
+    some(part) => @records.count_by(it => it.failing, (build, part))
+    none => @records.count_by(it => it.failing_build, build)
+  }
 }
 
 // How many times in a row the build has failed on the machine.

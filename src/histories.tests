@@ -13,6 +13,7 @@ pub type Step =
   | catalog(Text)
   | datagram(Text, Text)
   | forget(Text, Bool)
+  | retry(Text, Text?, Text)
   | machine(Text, List<Text>)
   | machines(List<Text>)
   | withdrawals(List<Text>)
@@ -91,6 +92,12 @@ fn School.change_catalog(edit self) {
   @save_catalog()
 }
 
+fn School.retry(edit self) {
+  image = copy @model.images[@rng.below(@model.images.size)]
+  part: Text? = if @one_in(3) { none } else { components[@rng.below(components.size)] }
+  @add_step(:retry(image.name, part, @model.retry(image, part)))
+}
+
 // ## What a machine does
 
 fn School.new_parts(edit self) -> Parts {
@@ -155,7 +162,7 @@ fn School.start_well(edit self, pc: Text) {
 fn School.take_turn(edit self) {
   @model.now += 1s
   pc = pcs[@rng.below(pcs.size)]
-  match @rng.below(110) {
+  match @rng.below(113) {
     0..=1 => @change_catalog()
     2 => @add_step(:forget(pc, @model.forget(pc)))
     3..=6 => @parts[pc] = @new_parts()
@@ -165,6 +172,7 @@ fn School.take_turn(edit self) {
       @send_boot(pc, Boot { ..boot, parts: @new_parts() })
     }
     100..=109 => @start_well(pc)
+    110..=112 => @retry()
     else => @start(pc)
   }
 
@@ -199,6 +207,12 @@ fn compare(steps: [(Moment, Step)]) {
         expect reply.line(request.startup()) == "{expected}\n"
       }
       :forget(pc, was_known) => expect server.forget(machine_id(pc), now) == was_known
+      :retry(name, part, expected) => {
+        build =
+          catalog?.images.first_where(it => it.name == name)?.build() else panic("it's listed")
+        component = part.map(word => names.component(word) else panic("it's a component"))
+        expect reports.describe_retry(build, server.retry(build, component)) == expected
+      }
       :machine(pc, expected) => {
         id = machine_id(pc)
         text = server.machines.get(id).map(machine => {

@@ -146,6 +146,7 @@ test "the operator has to sign in" {
     expect talk("AUTH guess\nWITHDRAWALS\n") == ["ERROR token"]
     expect talk("MACHINES\n") == ["ERROR token"]
     expect talk("FORGET a\n") == ["ERROR token"]
+    expect talk("RETRY new\n") == ["ERROR token"]
     expect operate("HELLO\nWITHDRAWALS") == ["ERROR syntax"]
   })
 }
@@ -489,6 +490,98 @@ test "a success on an image takes its wait back to retry_after" {
   })
 }
 
+// ## RETRY
+
+fn retried(machines: Int) -> List<Text> { ["retry image=desktop-12/1 machines={machines}", "OK"] }
+
+test "RETRY with a component gives one trial to each machine that failed with it" {
+  with_catalog(sample_with(retry_after: none), () => {
+    hang(["b"], "gpu:good", startups: 2)
+    hang(["a1", "a2"], "gpu:bad", startups: 2)
+    for (id, card) in [("a1", "gpu:bad"), ("a2", "gpu:bad"), ("b", "gpu:good")] {
+      expect start_well(id, ["s3"], card) == ["desktop-11"]
+      expect failing_lines(id) == ["failing image=desktop-12/1 failures=2 trial_in=never"]
+    }
+
+    since = checkpoint()
+    for _ in 0..2 { expect operate("RETRY desktop-12 gpu:bad") == retried(2) }
+    expect since.was_logged("retry image=desktop-12/1 machines=2")
+    expect not since.was_logged(`"retry`)
+
+    restart()
+    expect image_for("b", "s4", "gpu:good") == "desktop-11"
+    expect_trial("a1", "s4", "desktop-12", "gpu:bad")
+    expect start_well("a1", ["s5", "s6"], "gpu:bad") == ["desktop-11", "desktop-11"]
+    expect failing_lines("a1") == ["failing image=desktop-12/1 failures=3 trial_in=never"]
+  })
+}
+
+test "an image stays due until the machine has had a good startup and can run it" {
+  with_catalog(sample_with(retry_after: none), () => {
+    hang(["p"], "")
+    expect operate("RETRY desktop-12") == retried(1)
+    expect start_well("p", ["s4"]) == ["desktop-11"]
+    expect start_well("p", ["s5"], memory_mb: 1024) == ["desktop-11"]
+    expect failing_lines("p") == ["failing image=desktop-12/1 failures=2 trial_in=0"]
+    expect_trial("p", "s6", "desktop-12")
+  })
+}
+
+test "RETRY goes by the components of the latest failure, and not by those that are fitted now" {
+  with_catalog(sample_with(retry_after: none), () => {
+    hang(["p"], "gpu:old", startups: 2)
+    _ = start_well("p", ["s3"], "gpu:new")
+    expect operate("RETRY desktop-12 gpu:new\nRETRY desktop-12 gpu") == retried(0) + retried(0)
+    expect operate("RETRY desktop-12 GPU:OLD") == retried(1)
+    expect_trial("p", "s4", "desktop-12", "gpu:new")
+
+    _ = start_well("p", ["s5"], "gpu:new")
+    expect operate("RETRY desktop-12 gpu:old") == retried(0)
+    expect failing_lines("p") == ["failing image=desktop-12/1 failures=3 trial_in=never"]
+  })
+}
+
+test "RETRY doesn't reach a machine that fails later, or one that has been forgotten since" {
+  with_sample_catalog(() => {
+    hang(["forgotten"], "")
+    hang(["later"], "", startups: 2)
+    expect operate("RETRY desktop-12\nFORGET forgotten") == retried(1) + ["OK"]
+    for id in ["forgotten", "later"] {
+      hang([id], "")
+      expect failing_lines(id) == ["failing image=desktop-12/1 failures=2 trial_in=5"]
+    }
+  })
+}
+
+test "a mistake in a RETRY leaves the connection open, unless it isn't a command" {
+  with_sample_catalog(() => {
+    since = checkpoint()
+    commands = ["RETRY desktop-11", "RETRY desktop-9 gpu:*", "RETRY desktop-12 gpu:*"]
+    expect operate("{commands.join("\n")}\n{each("RETRY", "RETRY desktop-12 a b")}\nWITHDRAWALS")
+      == [
+        "retry image=desktop-11/1 machines=0",
+        "OK",
+        "ERROR image",
+        "ERROR component",
+        "ERROR syntax",
+      ]
+    expect since.was_logged("retry image=desktop-11/1 machines=0")
+  })
+}
+
+test "a RETRY that can't be saved changes nothing, and isn't logged" {
+  with_sample_catalog(() => {
+    hang(["p"], "")
+    since = checkpoint()
+    set_disk_fault(:full)
+    expect operate("RETRY desktop-12\nWITHDRAWALS") == ["ERROR later", "OK"]
+    set_disk_fault(:ok)
+    expect failing_lines("p") == ["failing image=desktop-12/1 failures=2 trial_in=5"]
+    expect not since.was_logged("retry image=")
+    expect operate("RETRY desktop-12") == retried(1)
+  })
+}
+
 // ## Races and failures
 
 test "copies of a request that arrive together are one attempt" {
@@ -528,6 +621,83 @@ test "a machine is forgotten either wholly before its request or wholly after it
     was_boot_first = operate("MACHINE a") == ["ERROR machine"]
     expect reply == if was_boot_first { "OFFER s4 safe" } else { "OFFER s4 new" }
     expect boot("d", "s1") == "OFFER s1 new"
+  })
+}
+
+test "a RETRY comes either wholly before a machine's failure or wholly after it" {
+  with_sample_catalog(() => {
+    hang(["a"], "")
+    hang(["b"], "", startups: 2)
+    delay = each(0ms, 1ms, 200ms)
+    (_, lines) = simulate(only: [], () => {
+      tasks.all(
+        () => {
+          wait(delay)
+          image_for("b", "s3", "")
+        },
+        () => operate("RETRY desktop-12"),
+      )
+    })
+
+    was_failure_first = lines == retried(2)
+    expect was_failure_first or lines == retried(1)
+    expect failing_lines("a") == ["failing image=desktop-12/1 failures=2 trial_in=0"]
+    expect failing_lines("b")
+      == ["failing image=desktop-12/1 failures=2 trial_in={if was_failure_first { 0 } else { 5 }}"]
+  })
+}
+
+test "whatever fails in the server, a failed trial that's retransmitted doubles the wait once" {
+  with_catalog(sample_with(retry_after: 1), () => {
+    hang(["p"], "", startups: 2)
+    _ = start_well("p", ["s3"])
+    expect_trial("p", "s4", "desktop-12")
+    _ = simulate(() => send("BOOT p s5 failed:s4 4096 cpu:x86-64", socket: "faulty"))
+
+    expect start_well("p", ["s5"]) == ["desktop-11"]
+    expect failing_lines("p") == ["failing image=desktop-12/1 failures=3 trial_in=1"]
+  })
+}
+
+fn retry_amid_faults() -> List<Text> { talk("AUTH {token}\nRETRY desktop-12\n") }
+
+fn is_due_after_restart(machine: Str) -> Bool {
+  restart()
+  failing_lines(machine) == ["failing image=desktop-12/1 failures=2 trial_in=0"]
+}
+
+test "whatever fails in the server, a RETRY that was answered is kept" {
+  with_sample_catalog(() => {
+    hang(["p"], "")
+    lines = simulate(retry_amid_faults)
+    is_due = is_due_after_restart("p")
+    if lines == ["OK"] + retried(1) { expect is_due }
+  })
+}
+
+test "a RETRY whose write fails and is taken back gets ERROR later" {
+  with_sample_catalog(() => {
+    hang(["p"], "")
+    lines = simulate(replay: "error(Disk.sync_yielding, 1, failed(other))", retry_amid_faults)
+    expect lines == ["OK", "ERROR later"] and not is_due_after_restart("p")
+  })
+}
+
+// NOTES.md has this as an open question.
+test "a RETRY whose failed write can't be taken back gets ERROR later, and is safe to repeat" {
+  with_sample_catalog(() => {
+    hang(["p"], "")
+    lines = simulate(
+      replay: "error(Disk.sync_yielding, 1, failed(other)), error(Disk.truncate_and_reopen, 1, failed(other))",
+      retry_amid_faults,
+    )
+    expect lines == ["OK", "ERROR later"]
+
+    restart()
+    expect operate("RETRY desktop-12") == retried(1)
+    _ = start_well("p", ["s4"])
+    expect_trial("p", "s5", "desktop-12")
+    expect start_well("p", ["s6", "s7"]) == ["desktop-11", "desktop-11"]
   })
 }
 
@@ -606,6 +776,8 @@ fn replay(step: histories.Step) {
     :datagram(request, expected) => expect send(request) == expected
     :forget(id, was_known) =>
       expect operate("FORGET {id}") == [if was_known { "OK" } else { "ERROR machine" }]
+    :retry(image, component, expected) =>
+      expect operate("RETRY {image} {component else ""}") == [expected, "OK"]
     :machine(id, []) => expect operate("MACHINE {id}") == ["ERROR machine"]
     :machine(id, expected) =>
       expect operate("MACHINE {id}") == expected.map(line => without_times(line)) + ["OK"]

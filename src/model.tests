@@ -38,7 +38,7 @@ pub data Startup {
 data Known { pc: Text, release: Release, worked: Bool, is_trial: Bool, components: List<Text> }
 
 // What a machine's waits go by. Unlike what's known, it outlasts the record of a release.
-type Entry = good_startup(Text) | failure(Text, Release)
+type Entry = good_startup(Text) | failure(Text, Release) | retry(Text, Release)
 
 data Reason { since: Moment, lifted: Moment?, failing: List<Text>, working: Int }
 
@@ -64,6 +64,8 @@ pub type Event =
   | trial_despite_withdrawal
   | trial_of_a_fallback
   | due_without_good_startup
+  | trial_by_retry
+  | retry_of_only_some
 
 pub data Model {
   images: List<Listing>,
@@ -169,12 +171,18 @@ fn Model.since_failure(self, pc: Text, release: Release) -> List<Entry> {
   copy @journal[at + 1..]
 }
 
+fn Model.was_retried(self, pc: Text, release: Release) -> Bool {
+  @since_failure(pc, release).has(:retry(pc, release))
+}
+
 fn Model.failed_trials(self, pc: Text, release: Release) -> Int {
   @results(pc, release)[..@failures(pc, release)].count(entry => entry.is_trial)
 }
 
 // How many good startups it still needs, or none for never.
 fn Model.trial_in(self, pc: Text, release: Release) -> Int? {
+  if @was_retried(pc, release) { return 0 }
+
   good = @since_failure(pc, release).count(entry => entry == :good_startup(pc))
   retry_after = try @retry_after
   var wait = retry_after
@@ -192,6 +200,7 @@ fn Model.trial(edit self, pc: Text, parts: Parts, better: [Release]) -> Int? {
     return none
   }
 
+  if @was_retried(pc, better[at]) { @events.add(:trial_by_retry) }
   if at > 0 { @events.add(:trial_of_a_fallback) }
   if @failed_trials(pc, better[at]) > 0 { @events.add(:trial_after_failed_trial) }
   if parts.components.any(part => @case_against(better[at], part) is not none) {
@@ -366,6 +375,18 @@ pub fn Model.forget(edit self, pc: Str) -> Bool {
   @startups.retain(startup => startup.pc != pc)
   @drop_results(pc, [])
   was_known
+}
+
+// Returns the reply's first line.
+pub fn Model.retry(edit self, image: Listing, part: Text?) -> Text {
+  release = image.release()
+  pcs = Set.of(@known.map(entry => entry.pc)).keys()
+  failing = pcs.filter(pc => @failures(pc, release) >= 2)
+  taken = failing.filter(pc => part.map(it => @fails_with(pc, release, it)) else true)
+  if 0 < taken.size < failing.size { @events.add(:retry_of_only_some) }
+  for pc in taken { @journal.push(:retry(pc, release)) }
+
+  "retry image={release.label()} machines={taken.size}"
 }
 
 // The lines of MACHINE, of which there are none if it's unknown.

@@ -12,6 +12,8 @@ pub type StartupId = Text where is_name(it)
 // A hardware identifier, such as "pci:8086:2a42" or "cpu:x86-64".
 pub type Component = Text where is_name(it)
 
+pub fn component(word: Str) -> Component? { Component.of(word.lower_ascii()) }
+
 pub type ImageName = Text
   where is_name(it), "must be 1 to 64 lower-case letters, digits or any of . : _ -"
 

@@ -59,7 +59,7 @@ fn parse_hardware(memory: Str, words: [Str]) -> Hardware fails Field {
 
   var components = List<Component>()
   for word in words {
-    components.push_unique(Component.of(word.lower_ascii()) else fail :components)
+    components.push_unique(names.component(word) else fail :components)
   }
 
   Hardware { memory_mb, components }

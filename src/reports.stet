@@ -1,4 +1,5 @@
 // What the operator is told about machines and withdrawals.
+import ./catalog { Build }
 import ./choice { Doubt }
 import ./evidence { Evidence, Pairing, Withdrawal }
 import ./machines { Attempt, Machine }
@@ -42,6 +43,15 @@ fn describe_doubt(doubt: Doubt) -> Text {
     :failed_here(build) => "failed_here={build}"
     :withdrawn(build, component) => "withdrawn={build},{component}"
   }
+}
+
+pub fn describe_retry(build: Build, machines: Int) -> Text {
+  "retry image={build} machines={machines}"
+}
+
+// The log quotes a name of 64 characters.
+pub fn retry_log_line(build: Build, machines: Int) -> LogLine {
+  "retry image={build.image}/{build.revision} machines={machines}"
 }
 
 pub fn describe_withdrawal(evidence: Evidence, pairing: Pairing, withdrawal: Withdrawal) -> Text {

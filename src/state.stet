@@ -11,6 +11,7 @@ import ./machines { Attempt, Machine, Report }
 import ./names { Component, MachineId, StartupId }
 import ./protocol { Boot, Reply, Request }
 import ./reports
+import ./retries { Retries }
 import ./track_record { Tally }
 import ./trials { Countdown }
 
@@ -19,6 +20,7 @@ const max_machines = 100_000
 pub type State {
   pub readonly machines: store.Table<MachineId, Machine> = store.Table(max_rows: max_machines),
   pub readonly evidence: Evidence = Evidence(),
+  retries: Retries = Retries(),
 }
 
 pub State is store.Tables
@@ -351,11 +353,22 @@ pub fn State.forget(edit self, id: MachineId, now: Moment) -> Bool {
   true
 }
 
-fn State.learn(edit self, id: MachineId, machine: Machine, finding: Finding?, now: Moment) {
-  if finding is some(news) { @evidence.learn(id, news, tally(machine), now) }
+// Makes the build due on the machines that are failing on it, or on just those whose latest failure
+// there was with the component. Returns how many there are.
+pub fn State.retry(edit self, build: Build, component: Component?) -> Int {
+  machines = @evidence.count_failing(build, component)
+  if machines > 0 { @retries.add(build, component) }
+  machines
 }
 
-fn tally(machine: Machine) -> Tally { Tally { good_startups: machine.good_startups } }
+fn State.learn(edit self, id: MachineId, machine: Machine, finding: Finding?, now: Moment) {
+  news = finding else return
+  @evidence.learn(id, news, @tally(machine, news.build, news.components), now)
+}
+
+fn State.tally(self, machine: Machine, build: Build, components: [Component]) -> Tally {
+  Tally { good_startups: machine.good_startups, retries: @retries.covering(build, components) }
+}
 
 // There's one for each listed build that the machine is failing on, in the catalog's order.
 pub fn State.countdowns(
@@ -368,7 +381,8 @@ pub fn State.countdowns(
     build = image.build()
     record = @evidence.record(id, build)
     if record.verdict is not :failing { return none }
-    trial_in = trials.trial_in(record, tally(machine), catalog.retry_after)
+    tally = @tally(machine, build, record.components)
+    trial_in = trials.trial_in(record, tally, catalog.retry_after)
     Countdown { build, failures: record.failures, trial_in }
   })
 }
@@ -417,11 +431,12 @@ fn State.candidates(self, catalog: Catalog, boot: Boot, machine: Machine) -> Lis
   catalog.images_for(boot.hardware).map(image => {
     build = image.build()
     record = @evidence.record(boot.machine, build)
+    tally = @tally(machine, build, record.failing_components())
     Candidate {
       build,
       failures: record.failures,
       suspect: @evidence.suspect(boot.machine, build, boot.hardware.components),
-      is_due: trials.is_due(record, tally(machine), catalog.retry_after),
+      is_due: trials.is_due(record, tally, catalog.retry_after),
     }
   })
 }

@@ -10,6 +10,7 @@ pub type Verdict = undecided | working | failing
 // Running totals. A record notes them at a failure, and so needn't be saved again as they grow.
 pub data Tally {
   good_startups: Size = 0,  // the machine's, on any build
+  retries: Size = 0,        // the operator's, for this build and the failure's components
 }
 
 pub type TrackRecord {

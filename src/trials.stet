@@ -10,6 +10,8 @@ pub data Countdown { build: Build, failures: Size, trial_in: Size? }
 
 // Returns how many more good startups a failing machine needs, or none if no number would do.
 pub fn trial_in(record: TrackRecord, tally: Tally, retry_after: RetryAfter?) -> Size? {
+  if tally.retries > record.failed_at.retries { return 0 }
+
   wait: Int = (try retry_after) * 2.pow(min(record.failed_trials, max_doublings))
   max(wait - (tally.good_startups - record.failed_at.good_startups), 0)
 }
