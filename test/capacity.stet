@@ -4,9 +4,8 @@ import exec
 import io
 import net
 import settings
-import streams
 import tasks
-import ./client { ask, connect, start_server }
+import ./client { ask, connect, operate, start_server }
 
 const max_machines = 100_000
 const socket_count = 100
@@ -63,26 +62,6 @@ fn serve_known_machines(port: net.Port) {
   expect_reply(port, request(3, "first-3"), "OFFER first-3 new")
   expect_reply(port, request(3, "second"), "OFFER second safe")
   expect_reply(port, "UP pc4 first-4", "NOTED first-4")
-}
-
-// Returns the lines of the reply before its OK, and calls `on_line` as each of those arrives.
-fn operate(admin_port: net.Port, command: Str, on_line: fn(Size)) -> List<Text> {
-  connection = net.connect("127.0.0.1", admin_port)
-  connection.add("AUTH {client.token}\n{command}\n")
-  var reader = streams.LineReader.new(200), lines = List<Text>(), oks = 0
-  while oks < 2 {
-    has_line = tasks.limit_waits(30s, () => connection.next_line(edit reader))
-    line = reader.line().utf8_lossy()
-    if not has_line or line.starts_with("ERROR") { panic("{command} got {line}") }
-    if line == "OK" {
-      oks += 1
-    } else {
-      lines.push(line)
-      on_line(lines.size)
-    }
-  }
-
-  lines
 }
 
 // The last machine in the list reports a success while the list is being sent.

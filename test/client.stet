@@ -1,6 +1,7 @@
 // How the scripts start the built server and talk to it.
 import exec
 import net
+import streams
 import tasks
 
 pub const token: Literal = "a-token-for-these-scripts"
@@ -49,4 +50,24 @@ pub fn ask(socket: net.Socket, request: Str, previous_reply: Str = "", copies: I
   }
 
   panic("no answer to {request}")
+}
+
+// Returns the lines of the reply before its OK, and calls `on_line` as each of those arrives.
+pub fn operate(admin_port: net.Port, command: Str, on_line: fn(Size)) -> List<Text> {
+  connection = net.connect("127.0.0.1", admin_port)
+  connection.add("AUTH {token}\n{command}\n")
+  var reader = streams.LineReader.new(200), lines = List<Text>(), oks = 0
+  while oks < 2 {
+    has_line = tasks.limit_waits(30s, () => connection.next_line(edit reader))
+    line = reader.line().utf8_lossy()
+    if not has_line or line.starts_with("ERROR") { panic("{command} got {line}") }
+    if line == "OK" {
+      oks += 1
+    } else {
+      lines.push(line)
+      on_line(lines.size)
+    }
+  }
+
+  lines
 }
