@@ -61,6 +61,21 @@ fn next_in_turn(candidates: [Candidate], previous: Build?) -> Candidate? {
 
 // Returns the most wanted candidate that's due, if that's wanted more than the usual choice.
 pub fn trial(candidates: [Candidate], usual: Candidate?) -> Candidate? {
+  claim if result is some(chosen) {
+    any i, candidate in candidates {
+      candidate == chosen
+        and candidate.is_due
+        and candidate != usual
+        and every j in 0..i { not candidates[j].is_due and candidates[j] != usual }
+    }
+  }
+
+  claim if result is none and usual is some(kept) and candidates.has(kept) {
+    any i, candidate in candidates {
+      candidate == kept and every j in 0..i { not candidates[j].is_due }
+    }
+  }
+
   position = try candidates.find_where(candidate => candidate == usual)
   candidates[..position].first_where(candidate => candidate.is_due)
 }

@@ -82,6 +82,10 @@ pub fn Evidence.count_failing(self, build: Build, component: Component?) -> Int 
   }
 }
 
+pub spec fn Evidence.row(self, machine: MachineId, build: Build) -> TrackRecord? {
+  @records.row((machine, build))
+}
+
 // How many times in a row the build has failed on the machine.
 pub spec fn Evidence.failures(self, machine: MachineId, build: Build) -> Int {
   @records.row((machine, build))?.failures else 0

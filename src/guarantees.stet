@@ -3,12 +3,16 @@
 part of state
 
 // A request may meet any catalog, and the clock may do anything.
-pub type Event = request(Catalog, Request, Moment) | forget(MachineId, Moment)
+pub type Event =
+  | request(Catalog, Request, Moment)
+  | forget(MachineId, Moment)
+  | retry(Build, Component?)
 
 fn State.apply(edit self, event: Event) {
   match event {
     :request(catalog, request, now) => _ = @handle(catalog, request, now)
     :forget(id, now) => _ = @forget(id, now)
+    :retry(build, component) => _ = @retry(build, component)
   }
 }
 
@@ -20,7 +24,7 @@ spec fn Event.stays_within(self, boot: Boot, later_startups: [StartupId]) -> Boo
     :request(_, :boot(other), _) => other.machine != boot.machine
       or other.startup == boot.startup
       or later_startups.has(other.startup)
-    :request(_, :up(_, _), _) => true
+    :request(_, :up(_, _), _) | :retry(_, _) => true
     :forget(id, _) => id != boot.machine
   }
 }
@@ -199,15 +203,16 @@ spec fn offers_at_least(reply: Reply, images: [Image], wanted: Int) -> Bool {
   reply is :offer(name, _) and any i, image in images { i <= wanted and image.name == name }
 }
 
-spec fn Event.machine(self) -> MachineId {
+spec fn Event.involves_only(self, machine: MachineId) -> Bool {
   match self {
-    :request(_, :boot(boot), _) => boot.machine
-    :request(_, :up(id, _), _) | :forget(id, _) => id
+    :request(_, :boot(boot), _) => boot.machine == machine
+    :request(_, :up(id, _), _) | :forget(id, _) => id == machine
+    :retry(_, _) => true
   }
 }
 
 // **One faulty machine** can't take an image from mine, whatever it sends and however often, and
-// nor can forgetting it. That's so even if a second is already failing on that image.
+// nor can forgetting it or any RETRY. That's so even if a second is already failing on that image.
 pub fn boot_after_faulty_machine(
   edit state: State,
   faulty: MachineId,
@@ -220,7 +225,7 @@ pub fn boot_after_faulty_machine(
 ) -> Reply {
   spec images = catalog.runnable(boot.hardware)
   proved require state.evidence.is_fair() and state.evidence.has_true_roster()
-  proved require every event in events { event.machine() == faulty }
+  proved require every event in events { event.involves_only(faulty) }
   proved require boot.machine != faulty and not state.remembers(boot.machine, boot.startup)
   proved require wanted < images.size
   proved require state.evidence.failures(boot.machine, images[wanted].build()) == 0
@@ -269,8 +274,19 @@ pub fn start_up(take state: State, catalog: Catalog, boot: Boot, now: Moment) ->
   spec offered = result.0.attempts_of(boot.machine).last()?.build
   claim if result.1 is :offer(name, _) { offered?.image == name } else { images.is_empty() }
 
-  // **An image that has failed twice in a row** isn't offered until all the others have too.
+  // **A trial** only comes straight after a success, and is of an image that this machine is
+  // failing on.
+  spec is_trial = result.0.is_on_trial(boot.machine)
+  claim if is_trial {
+    result.0.follows_success(boot.machine)
+      and offered is some(build)
+      and evidence.failures(boot.machine, build) >= 2
+  }
+
+  // Otherwise **an image that has failed twice in a row** isn't offered until all the others have
+  // too.
   claim if result.1 is :offer(_, _)
+      and not is_trial
       and offered is some(build)
       and evidence.failures(boot.machine, build) >= 2 {
     every image in images { evidence.failures(boot.machine, image.build()) >= 2 }
@@ -282,6 +298,7 @@ pub fn start_up(take state: State, catalog: Catalog, boot: Boot, now: Moment) ->
   claim if result.1 is :offer(_, _)
       and offered is some(build)
       and previous == build
+      and not is_trial
       and evidence.failures(boot.machine, build) >= 3 {
     every image in images { image.build() == build }
   }
@@ -300,9 +317,10 @@ pub fn start_up(take state: State, catalog: Catalog, boot: Boot, now: Moment) ->
 
   // **Similar machines are steered away.** If an image is failing on several machines with one of
   // this one's components, and this one has all that's typical of them, the image is only offered
-  // if it has worked here or no other is trusted.
+  // if it has worked here, no other is trusted or it's a trial.
   claim every component in boot.hardware.components {
     if result.1 is :offer(_, _)
+        and not is_trial
         and offered is some(build)
         and evidence.justifies_withdrawal((build, component))
         and evidence.has_all_typical((build, component), boot.hardware.components) {

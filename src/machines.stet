@@ -33,6 +33,8 @@ pub data Attempt {
 
 pub fn Attempt.is_reported(self) -> Bool { @outcome is :succeeded | :failed }
 
+pub spec fn Attempt.came_up(self) -> Bool { @outcome is :succeeded and @build is not none }
+
 // Whether this is the same attempt, of which more may have become known. The first report stands.
 pub spec fn Attempt.continues(self, earlier: Attempt) -> Bool {
   @startup == earlier.startup

@@ -23,6 +23,12 @@ pub fn Retries.add(edit self, build: Build, component: Component?) {
 }
 
 // How many have named the build, either alone or with one of these components.
+pub spec fn Retries.total(self, build: Build, components: [Component]) -> Int {
+  (@of_build.row(build) else 0) + components.sum(part => @with_component.row((build, part)) else 0)
+}
+
 pub fn Retries.covering(self, build: Build, components: [Component]) -> Size {
+  claim result == @total(build, components)
+
   (@of_build.get(build) else 0) + components.sum(part => @with_component.get((build, part)) else 0)
 }

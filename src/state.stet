@@ -135,6 +135,57 @@ spec fn is_right_choice(
   }
 }
 
+spec fn State.good_startups(self, id: MachineId) -> Int { @machines.row(id)?.good_startups else 0 }
+
+spec fn State.is_due(
+  self,
+  catalog: Catalog,
+  id: MachineId,
+  good_startups: Int,
+  build: Build,
+) -> Bool {
+  @evidence.row(id, build) is some(record)
+    and trials.has_waited(
+      record,
+      good_startups,
+      @retries.total(build, record.components),
+      catalog.retry_after,
+    )
+}
+
+// After a good startup, no image is due that the machine can run and that's wanted more than the
+// one it gets. A trial is of one that's due, and never passes over one that's trusted.
+spec fn State.follows_trial_rules(
+  self,
+  catalog: Catalog,
+  boot: Boot,
+  good_startups: Int,
+  build: Build,
+  is_trial: Bool,
+) -> Bool {
+  images = catalog.runnable(boot.hardware)
+  any i, image in images {
+    image.build() == build
+      and (if is_trial { @is_due(catalog, boot.machine, good_startups, build) })
+      and every j in 0..i {
+        not @is_due(catalog, boot.machine, good_startups, images[j].build())
+          and if is_trial {
+            not @evidence.trusts(boot.machine, images[j].build(), boot.hardware.components)
+          }
+      }
+  }
+}
+
+// Whether the attempt before the latest one was offered an image, and succeeded.
+spec fn State.follows_success(self, id: MachineId) -> Bool {
+  attempts = @attempts_of(id)
+  attempts.size >= 2 and attempts[attempts.size - 2].came_up()
+}
+
+spec fn State.is_on_trial(self, id: MachineId) -> Bool {
+  @attempts_of(id).last() is some(latest) and latest.is_trial
+}
+
 fn State.boot(edit self, catalog: Catalog, boot: Boot, now: Moment) -> Reply {
   spec is_new = not (old self).remembers(boot.machine, boot.startup)
 
@@ -161,9 +212,29 @@ fn State.boot(edit self, catalog: Catalog, boot: Boot, now: Moment) -> Reply {
     @attempts_of(boot.machine).last()?.build is some(build)
       and build.image == name
       and catalog.has(build)
-      and if (old @evidence).has_true_roster() {
+      and if (old @evidence).has_true_roster() and not @is_on_trial(boot.machine) {
         is_right_choice(@evidence, catalog.runnable(boot.hardware), boot, previous, build)
       }
+  }
+
+  // **Trials** are the one exception. They only follow a success, and are of a build that's due.
+  claim if is_new and @is_on_trial(boot.machine) {
+    @follows_success(boot.machine)
+      and @attempts_of(boot.machine).last()?.build is some(build)
+      and @is_due(catalog, boot.machine, @good_startups(boot.machine), build)
+  }
+
+  claim if is_new
+      and (old @evidence).has_true_roster()
+      and @follows_success(boot.machine)
+      and @attempts_of(boot.machine).last()?.build is some(build) {
+    @follows_trial_rules(
+      catalog,
+      boot,
+      @good_startups(boot.machine),
+      build,
+      @is_on_trial(boot.machine),
+    )
   }
 
   // **Retransmissions.** A startup is remembered, and one that's remembered changes nothing.
@@ -275,7 +346,9 @@ fn State.boot(edit self, catalog: Catalog, boot: Boot, now: Moment) -> Reply {
     )
   }
 
-  prove if (old @evidence).has_true_roster() and attempt.build is some(build) {
+  prove if (old @evidence).has_true_roster()
+      and not attempt.is_trial
+      and attempt.build is some(build) {
     is_right_choice(@evidence, catalog.runnable(boot.hardware), boot, previous, build)
   }
 
@@ -356,6 +429,9 @@ pub fn State.forget(edit self, id: MachineId, now: Moment) -> Bool {
 // Makes the build due on the machines that are failing on it, or on just those whose latest failure
 // there was with the component. Returns how many there are.
 pub fn State.retry(edit self, build: Build, component: Component?) -> Int {
+  // **RETRY** changes no attempt, failure, standing or withdrawal.
+  claim identical(self, State { ..old self, retries: @retries })
+
   machines = @evidence.count_failing(build, component)
   if machines > 0 { @retries.add(build, component) }
   machines
@@ -399,8 +475,21 @@ fn State.next_attempt(
   spec previous = machine.attempts.last()?.build
   claim match result.build {
     some(build) => (any image in images { image.build() == build })
-      and if @evidence.is_ready() { is_right_choice(@evidence, images, boot, previous, build) }
+      and if @evidence.is_ready() and not result.is_trial {
+        is_right_choice(@evidence, images, boot, previous, build)
+      }
     none => images.is_empty()
+  }
+
+  spec follows_success = machine.attempts.last() is some(latest) and latest.came_up()
+  claim if result.is_trial {
+    follows_success
+      and result.build is some(build)
+      and @is_due(catalog, boot.machine, machine.good_startups, build)
+  }
+
+  claim if follows_success and @evidence.is_ready() and result.build is some(build) {
+    @follows_trial_rules(catalog, boot, machine.good_startups, build, result.is_trial)
   }
 
   candidates = @candidates(catalog, boot, machine)
@@ -422,6 +511,7 @@ fn State.candidates(self, catalog: Catalog, boot: Boot, machine: Machine) -> Lis
   claim every i, candidate in result {
     candidate.build == images[i].build()
       and candidate.failures == @evidence.failures(boot.machine, candidate.build)
+      and candidate.is_due == @is_due(catalog, boot.machine, machine.good_startups, candidate.build)
       and if @evidence.is_ready() {
         (candidate.failures < 2 and candidate.suspect is none)
           == @evidence.trusts(boot.machine, candidate.build, boot.hardware.components)

@@ -16,6 +16,32 @@ pub fn trial_in(record: TrackRecord, tally: Tally, retry_after: RetryAfter?) -> 
   max(wait - (tally.good_startups - record.failed_at.good_startups), 0)
 }
 
+pub spec fn wait_after(failed_trials: Int, retry_after: Int) -> Int {
+  match failed_trials {
+    0 => retry_after
+    1 => 2 * retry_after
+    2 => 4 * retry_after
+    3 => 8 * retry_after
+    else => 16 * retry_after
+  }
+}
+
+// What `is_due` means, written separately for the claims.
+pub spec fn has_waited(
+  record: TrackRecord,
+  good_startups: Int,
+  retries: Int,
+  retry_after: RetryAfter?,
+) -> Bool {
+  record.failures >= 2
+    and (retries > record.failed_at.retries
+      or (retry_after is some(first_wait)
+        and good_startups - record.failed_at.good_startups
+          >= wait_after(record.failed_trials, first_wait)))
+}
+
 pub fn is_due(record: TrackRecord, tally: Tally, retry_after: RetryAfter?) -> Bool {
+  claim result == has_waited(record, tally.good_startups, tally.retries, retry_after)
+
   record.verdict is :failing and trial_in(record, tally, retry_after) == 0
 }
