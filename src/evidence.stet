@@ -91,6 +91,10 @@ pub spec fn Evidence.failures(self, machine: MachineId, build: Build) -> Int {
   @records.row((machine, build))?.failures else 0
 }
 
+pub spec fn Evidence.failed_trials(self, machine: MachineId, build: Build) -> Int {
+  @records.row((machine, build))?.failed_trials else 0
+}
+
 pub spec fn Evidence.works_with(self, machine: MachineId, pairing: Pairing) -> Bool {
   @records.row((machine, pairing.0)) is some(record)
     and record.verdict is :working
@@ -370,6 +374,19 @@ pub fn Evidence.learn(edit self, machine: MachineId, finding: Finding, tally: Ta
     if @works_with(machine, pairing) and not (old self).works_with(machine, pairing) {
       finding.is_success and finding.components.has(pairing.1)
     }
+  }
+
+  claim every build: Build {
+    if build != finding.build { @agrees_on(old self, build) }
+  }
+
+  // A failure begins a new wait.
+  claim if not finding.is_success {
+    @row(machine, finding.build) is some(record)
+      and record.failed_at == tally
+      and record.failed_trials
+        == (old self).failed_trials(machine, finding.build) + (if finding.is_trial { 1 } else { 0 })
+      and if record.failures >= 2 { record.components == finding.components }
   }
 
   before = @record(machine, finding.build)

@@ -8,7 +8,29 @@ pub type Event =
   | forget(MachineId, Moment)
   | retry(Build, Component?)
 
+// Whether the machine has the same attempts, apart from the oldest `dropped` and the latest
+// `added`.
+spec fn State.continues(self, earlier: State, id: MachineId, dropped: Int, added: Int) -> Bool {
+  before = earlier.attempts_of(id)
+  @attempts_of(id).size == before.size - dropped + added
+    and every i in dropped..before.size { @attempts_of(id)[i - dropped].continues(before[i]) }
+}
+
 fn State.apply(edit self, event: Event) {
+  // Only a new startup or a FORGET changes which attempts a machine has.
+  claim every id: MachineId {
+    if event is :request(_, :boot(boot), _)
+        and boot.machine == id
+        and not (old self).remembers(id, boot.startup) {
+      @continues(old self, id, if (old self).attempts_of(id).size >= 16 { 1 } else { 0 }, 1)
+        and @attempts_of(id).last()?.startup == boot.startup
+    } else {
+      (event is :forget(other, _) and other == id) or @continues(old self, id, 0, 0)
+    }
+  }
+
+  claim if event is :request(_, :up(id, startup), _) { @awaits_no_report(id, startup) }
+
   match event {
     :request(catalog, request, now) => _ = @handle(catalog, request, now)
     :forget(id, now) => _ = @forget(id, now)
@@ -194,6 +216,85 @@ pub fn report_late(
         identical(state.evidence, before.evidence)
       }
   )
+}
+
+// ## Trials
+
+// Whether the event makes one of the machine's startups a good one.
+spec fn Event.brings_success(self, state: State, id: MachineId) -> Bool {
+  match self {
+    :request(_, :boot(boot), _) =>
+      boot.machine == id and is_new_success(boot.previous, state.attempts_of(id))
+    :request(_, :up(machine, startup), _) =>
+      machine == id and is_new_success(Report { startup, is_success: true }, state.attempts_of(id))
+    :forget(_, _) | :retry(_, _) => false
+  }
+}
+
+// **After a failed trial, there's no other of that build until the whole wait has passed,** unless
+// the operator sends RETRY for it, or the machine stops failing on it. `boot` is the startup after
+// the trial, and `next` is any later one. A repeated report doesn't count toward the wait.
+pub fn wait_after_failed_trial(
+  edit state: State,
+  build: Build,
+  catalog: Catalog,
+  boot: Boot,
+  now: Moment,
+  events: [Event],
+  next_catalog: Catalog,
+  next: Boot,
+) -> ProofOnly<Bool> {
+  proved require not state.remembers(boot.machine, boot.startup) and next.machine == boot.machine
+  proved require state.attempts_of(boot.machine).last() is some(trial)
+    and trial.is_trial
+    and trial.build == build
+    and trial.outcome is :pending
+  proved require every event in events { not (event is :retry(other, _) and other == build) }
+  claim result
+
+  spec id = boot.machine
+  spec failed_trials = state.evidence.failed_trials(id, build) + 1
+  _ = state.handle(catalog, :boot(boot), now)
+
+  spec var successes = 0
+  spec var is_still_failing = state.evidence.failures(id, build) >= 2
+  for event in events {
+    invariant successes >= 0
+    invariant if is_still_failing { state.is_waiting(id, build, failed_trials, successes) }
+
+    spec successes += if event.brings_success(state, id) { 1 } else { 0 }
+    state.apply(event)
+    spec is_still_failing = is_still_failing and state.evidence.failures(id, build) >= 2
+  }
+
+  spec is_new = not state.remembers(id, next.startup)
+  spec successes += if is_new_success(next.previous, state.attempts_of(id)) { 1 } else { 0 }
+  _ = state.handle(next_catalog, :boot(next), now)
+
+  spec is_tried_again =
+    is_new and state.is_on_trial(id) and state.attempts_of(id).last()?.build == build
+  proof_only(
+    if is_still_failing and is_tried_again {
+      next_catalog.retry_after is some(retry_after)
+        and successes >= trials.wait_after(failed_trials, retry_after)
+    }
+  )
+}
+
+// Whether the machine is failing on the build after at least this many failed trials, and has had
+// no RETRY and at most this many good startups since its latest failure.
+spec fn State.is_waiting(
+  self,
+  id: MachineId,
+  build: Build,
+  failed_trials: Int,
+  successes: Int,
+) -> Bool {
+  @evidence.row(id, build) is some(record)
+    and record.failures >= 2
+    and record.failed_trials >= failed_trials
+    and record.failed_at.retries == @retries.total(build, record.components)
+    and @good_startups(id) - record.failed_at.good_startups <= successes
 }
 
 // ## Falling back and steering

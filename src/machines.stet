@@ -75,7 +75,7 @@ pub fn Machine.has_just_started_well(self) -> Bool {
   @attempts.last() is some(latest) and latest.outcome is :succeeded and latest.build is not none
 }
 
-spec fn Machine.has_same_offers(self, earlier: Machine) -> Bool {
+pub spec fn Machine.has_same_offers(self, earlier: Machine) -> Bool {
   @attempts.size == earlier.attempts.size and every i, attempt in @attempts {
     attempt.continues(earlier.attempts[i])
       and attempt.is_outdated == earlier.attempts[i].is_outdated
@@ -143,6 +143,20 @@ pub fn Machine.report(edit self, report: Report) -> Finding? {
     }
   }
 
+  // Only a startup's first report can make it a good one.
+  claim @good_startups == old @good_startups + if result?.is_success == true { 1 } else { 0 }
+  claim if result is some(finding) {
+    finding.is_success == report.is_success and any i, attempt in old @attempts {
+      attempt.startup == report.startup
+        and attempt.build == finding.build
+        and attempt.is_trial == finding.is_trial
+        and not attempt.is_reported()
+        and if not report.is_success {
+          attempt.outcome is :pending and @attempts[i].outcome is :failed
+        }
+    }
+  }
+
   edit attempt =
     @attempts.first_where(attempt => attempt.startup == report.startup) else return none
   if attempt.outcome is :succeeded | :failed { return none }
@@ -163,6 +177,7 @@ pub fn Machine.report(edit self, report: Report) -> Finding? {
 pub fn Machine.stop_waiting(edit self) -> Finding? {
   claim @has_same_offers(old self)
   claim every attempt in @attempts { attempt.outcome is not :pending }
+  claim if result is not none { @attempts.last()?.outcome == :silent }
 
   edit attempt = @attempts.last_where(attempt => attempt.outcome is :pending) else return none
   attempt.outcome = :silent

@@ -15,6 +15,14 @@ pub Retries is store.Tables
 pub fn Retries.new() -> Retries { Retries {} }
 
 pub fn Retries.add(edit self, build: Build, component: Component?) {
+  claim every other: Build {
+    every components: List<Component> {
+      if other != build {
+        @total(other, components) == (old self).total(other, components)
+      }
+    }
+  }
+
   match component {
     some(part) =>
       @with_component.put((build, part), (@with_component.get((build, part)) else 0) + 1)

@@ -186,6 +186,41 @@ spec fn State.is_on_trial(self, id: MachineId) -> Bool {
   @attempts_of(id).last() is some(latest) and latest.is_trial
 }
 
+// Whether there has been no good startup and no RETRY since the machine's latest failure there.
+spec fn State.has_just_failed(self, id: MachineId, good_startups: Int, build: Build) -> Bool {
+  @evidence.row(id, build) is some(record)
+    and record.failed_at.good_startups == good_startups
+    and record.failed_at.retries == @retries.total(build, record.components)
+}
+
+// On each build that the machine is failing on, it has the same record or has begun a new wait.
+spec fn State.keeps_waits(self, earlier: State, id: MachineId, good_startups: Int) -> Bool {
+  every build: Build {
+    if @evidence.failures(id, build) >= 2 {
+      @evidence.row(id, build) == earlier.evidence.row(id, build)
+        or (@has_just_failed(id, good_startups, build)
+          and @evidence.failed_trials(id, build) >= earlier.evidence.failed_trials(id, build))
+    }
+  }
+}
+
+// Whether this makes one of these attempts a good startup, which only its first report can.
+spec fn is_new_success(report: Report?, attempts: [Attempt]) -> Bool {
+  report is some(said) and said.is_success and any attempt in attempts {
+    attempt.startup == said.startup
+      and attempt.build is not none
+      and attempt.outcome is :pending | :silent
+      and not attempt.is_outdated
+  }
+}
+
+// Whether this is an `ok` for one of these attempts that was on the build.
+spec fn vouches_for(report: Report?, attempts: [Attempt], build: Build) -> Bool {
+  report is some(said)
+    and said.is_success
+    and any attempt in attempts { attempt.startup == said.startup and attempt.build == build }
+}
+
 fn State.boot(edit self, catalog: Catalog, boot: Boot, now: Moment) -> Reply {
   spec is_new = not (old self).remembers(boot.machine, boot.startup)
 
@@ -237,6 +272,16 @@ fn State.boot(edit self, catalog: Catalog, boot: Boot, now: Moment) -> Reply {
     )
   }
 
+  // Offering one changes nothing that's known of a listed build. Only the request's own `ok` may.
+  claim if is_new and @is_on_trial(boot.machine) {
+    every build: Build {
+      if catalog.has(build) {
+        @evidence.agrees_on(old @evidence, build)
+          or vouches_for(boot.previous, (old self).attempts_of(boot.machine), build)
+      }
+    }
+  }
+
   // **Retransmissions.** A startup is remembered, and one that's remembered changes nothing.
   claim @remembers(boot.machine, boot.startup)
   claim if not is_new { identical(self, old self) }
@@ -282,6 +327,25 @@ fn State.boot(edit self, catalog: Catalog, boot: Boot, now: Moment) -> Reply {
     }
   }
 
+  // **Waits.** That failure begins one, which is longer after a trial.
+  claim if is_new
+      and waiting is some(attempt)
+      and attempt.build is some(build)
+      and @evidence.failures(boot.machine, build) >= 2 {
+    @has_just_failed(boot.machine, @good_startups(boot.machine), build)
+      and if attempt.is_trial {
+        @evidence.failed_trials(boot.machine, build)
+          > (old @evidence).failed_trials(boot.machine, build)
+      }
+  }
+
+  // Nothing shortens one but an `ok` that's its startup's first report.
+  claim @keeps_waits(old self, boot.machine, @good_startups(boot.machine))
+  claim identical(@retries, old @retries)
+  claim @good_startups(boot.machine)
+    <= (old self).good_startups(boot.machine)
+      + if is_new_success(boot.previous, earlier) { 1 } else { 0 }
+
   // **Changed hardware.** An earlier startup only stays current while the components stay the same.
   claim if is_new { @machines.row(boot.machine)?.hardware == boot.hardware }
   claim every startup: StartupId {
@@ -314,13 +378,7 @@ fn State.boot(edit self, catalog: Catalog, boot: Boot, now: Moment) -> Reply {
   }
 
   @evidence.fill_roster()
-  if boot.previous is some(report) {
-    reported = machine.report(report)
-    @learn(boot.machine, machine, reported, now)
-  }
-
-  silence = machine.stop_waiting()
-  @learn(boot.machine, machine, silence, now)
+  @settle(boot.machine, edit machine, boot.previous, now)
 
   attempt = @next_attempt(catalog, boot, machine, now)
   machine.begin(attempt, boot.hardware)
@@ -354,6 +412,68 @@ fn State.boot(edit self, catalog: Catalog, boot: Boot, now: Moment) -> Reply {
 
   @machines.put(boot.machine, machine)
   reply_for(attempt, catalog, boot.hardware)
+}
+
+// Ends the machine's earlier attempts: one by its report, and then any that's waiting by its
+// silence.
+fn State.settle(edit self, id: MachineId, edit machine: Machine, previous: Report?, now: Moment) {
+  spec earlier = (old machine).attempts
+  claim machine.has_same_offers(old machine) and machine.hardware == (old machine).hardware
+  claim every attempt in machine.attempts { attempt.outcome is not :pending }
+  claim machine.good_startups
+    <= (old machine).good_startups + if is_new_success(previous, earlier) { 1 } else { 0 }
+
+  spec waiting = earlier.last_where(attempt => attempt.outcome is :pending)
+  claim every build: Build {
+    @evidence.failures(id, build)
+      <= (old @evidence).failures(id, build) + if waiting?.build == build { 1 } else { 0 }
+  }
+
+  claim if waiting is some(attempt) and attempt.build is some(build) {
+    if previous is some(report) and report.is_success {
+      if report.startup == attempt.startup { @evidence.failures(id, build) == 0 }
+    } else {
+      @evidence.failures(id, build) == (old @evidence).failures(id, build) + 1
+    }
+  }
+
+  claim if waiting is some(attempt)
+      and attempt.build is some(build)
+      and @evidence.failures(id, build) >= 2 {
+    @has_just_failed(id, machine.good_startups, build)
+      and if attempt.is_trial {
+        @evidence.failed_trials(id, build) > (old @evidence).failed_trials(id, build)
+      }
+  }
+
+  claim @keeps_waits(old self, id, machine.good_startups)
+  claim if machine.attempts.last() is some(latest) and latest.came_up() {
+    every build: Build {
+      @evidence.agrees_on(old @evidence, build) or vouches_for(previous, earlier, build)
+    }
+  }
+
+  claim every pairing: Pairing {
+    if @evidence.works_with(id, pairing) and not (old @evidence).works_with(id, pairing) {
+      machine.hardware.components.has(pairing.1) and any attempt in earlier {
+        attempt.startup == previous?.startup and not attempt.is_outdated
+      }
+    }
+  }
+
+  claim identical(self, State { ..old self, evidence: @evidence })
+  claim @evidence.differs_only_for(old @evidence, id)
+  claim if (old @evidence).is_up_to_date() { @evidence.is_up_to_date() }
+  claim if (old @evidence).is_fair() { @evidence.is_fair() }
+  claim if (old @evidence).is_ready() { @evidence.is_ready() }
+
+  if previous is some(report) {
+    reported = machine.report(report)
+    @learn(id, machine, reported, now)
+  }
+
+  silence = machine.stop_waiting()
+  @learn(id, machine, silence, now)
 }
 
 fn State.confirm(edit self, id: MachineId, startup: StartupId, now: Moment) -> Reply {
@@ -390,6 +510,12 @@ fn State.confirm(edit self, id: MachineId, startup: StartupId, now: Moment) -> R
   claim every build: Build {
     @evidence.failures(id, build) <= (old @evidence).failures(id, build)
   }
+
+  // Only a startup's first report shortens a wait.
+  claim @keeps_waits(old self, id, @good_startups(id)) and identical(@retries, old @retries)
+  claim @good_startups(id)
+    <= (old self).good_startups(id)
+      + if is_new_success(Report { startup, is_success: true }, earlier) { 1 } else { 0 }
 
   claim @machines.differs_only_at(old @machines, id)
   claim @evidence.differs_only_for(old @evidence, id)
