@@ -351,6 +351,8 @@ pub proof fn two_machines_are_too_few(
   claim not evidence.justifies_withdrawal(pairing)
 
   keys = evidence.records.rows_with(it => it.failing, pairing).keys()
+
+  // The index can only hold these two machines' records.
   prove every key in keys { key == (one, pairing.0) or key == (other, pairing.0) }
   pigeonhole_in_range(keys, key => if key.0 == one { 0 } else { 1 }, 0, 2)
 }
@@ -481,7 +483,6 @@ fn Evidence.set_record(edit self, key: RecordKey, record: TrackRecord?, now: Mom
 
   spec edited = self
   for done, component in affected {
-    invariant identical(@records, edited.records)
     invariant every pairing: Pairing {
       if pairing.0 == build and affected[..done].has(pairing.1) {
         @is_withdrawn(pairing) == edited.justifies_withdrawal(pairing)
@@ -504,6 +505,8 @@ fn Evidence.set_record(edit self, key: RecordKey, record: TrackRecord?, now: Mom
   } by {
     if (old self).is_fair() and @fails_only_on(pairing, one, other) {
       two_machines_are_too_few(self, pairing, one, other)
+
+      // A pairing that wasn't reviewed has the same failing machines as before.
       prove if pairing.0 != build or not affected.has(pairing.1) {
         (old self).fails_only_on(pairing, one, other)
       }
