@@ -78,7 +78,7 @@ Each withdrawal is logged, and so is its lifting. `--admin-port` opens a TCP por
 For example:
 
     exec 4<> /dev/tcp/127.0.0.1/4070
-    printf 'AUTH %s\nMACHINE lab1-07\n' "$TOKEN" >&4; head -n 6 <&4
+    printf 'AUTH %s\nMACHINE lab1-07\n' "$TOKEN" >&4; head -n 7 <&4
 
 ## What's proved
 These are about the code that decides, from a parsed request to its reply and the data that it saves. src/guarantees.stet has the claims about whole histories.
