@@ -1,7 +1,8 @@
 # Notes
 
 ## Open questions
-- **What should `RETRY` answer when the server can't tell whether it was saved?** It answers `ERROR later`. That changes nothing, unless the disk fails to sync the write, and the server stops before it has taken that back. The `RETRY` may then be in force after the restart. Repeating it is safe. The other choice is to give no reply after any failed sync.
+- **Should a pin hold even when its image keeps failing on the computer?** It doesn't, since rule 4 has no exception for pins. After two failures in a row the computer gets what it would without the pin, which may be an image that the lab's software isn't approved for. It returns by a trial. The other choice is to leave it hanging on the pinned image until the operator steps in.
+- **What should a computer get if it lacks its pinned image's requirements?** It gets what it would without the pin, by rules 1 and 2. The other choice is `NONE`, which rule 2 would have to allow.
 
 ## Rules that must always hold
 1. My computer is never offered an image whose stated requirements it lacks.
@@ -9,13 +10,16 @@
 3. However often my computer repeats itself in one startup, that's one attempt.
 4. If an image keeps failing on my computer, it gets another that it can run, except for a trial.
 5. One faulty computer can't get an image withdrawn from mine, however often it fails.
-6. When several computers that share a component fail on an image, similar ones get a safer image, except for a trial, and I can find out why.
+6. When several computers that share a component fail on an image, similar ones get a safer image, except for a trial or a pin, and I can find out why.
 7. A crash of the server loses nothing that it has answered.
 8. My computer isn't steered away from an image if it lacks a component that all the computers failing on that image have.
 9. A success never speaks for a component that the computer didn't have at that startup.
 10. My computer gets a trial only straight after a good startup, and only of an image that it's itself failing on.
 11. After a failed trial, it gets no other of that image until the whole wait has passed or I send `RETRY`. Repeated requests never shorten the wait.
 12. Neither `RETRY` nor offering a trial changes any failure, standing or withdrawal.
+13. My pinned computer gets its pinned image, except where rule 1 or 4 forbids it. Neither a withdrawal nor a trial of another image takes it off.
+14. Adding or removing a pin changes no failure, standing or withdrawal.
+15. While no pin names my computer, its image is chosen as if there were no pins.
 
 ## Other rules
 - A machine is *working* on an image from a success until it has failed twice in a row, and *failing* from then until its next success.
@@ -37,6 +41,11 @@
 - Any failure on an image starts the count of good startups again and ends a `RETRY`, but only a failed trial doubles the wait. A trial that goes `STALE` is a failed one.
 - A `BOOT`'s `ok` for an older startup comes before the silence of the latest one, so it doesn't count toward the wait that this silence starts.
 - A due image that the machine would be offered anyway isn't a trial.
+- While a machine is failing on its pinned image or can't run it, it gets what it would without the pin, trials of other images included. Failures from before the pin count too.
+- But a pinned image that's due gets its trial first, even if it's wanted less than what the machine would get otherwise. That attempt shows `pinned=yes trial=yes`.
+- A machine that's failing on every image takes them in turn, pinned or not. Its turns on the pinned one show `pinned=yes`.
+- A pin holds no place among the 100,000 machines, and a pin with no machines still has to name a listed image.
+- `RETRY` answers `ERROR later` when the server can't tell whether it was saved. If the disk failed to sync the write, and the server stopped before it had taken that back, the `RETRY` may be in force after the restart.
 - Data from before trials opens with no good startups or failed trials counted. A latest attempt that succeeded is still good enough for a `RETRY`'s trial.
 - The network is trusted, so a computer is whoever it says it is. Someone who invents three computers can get an image withdrawn, or add withdrawals' records until memory is full, and a forged sender can aim replies at another host.
 - Capitals in a request's machine id and components are read as lower case, in the operator's commands too. Anywhere else, a name with capitals is refused.

@@ -73,7 +73,7 @@ Each withdrawal is logged, and so is its lifting. `--admin-port` opens a TCP por
 - `MACHINES` lists every computer in order of id, with its latest attempt. If the server is full, look here for ids to forget.
 - `MACHINE id` shows a computer's hardware and its latest 16 attempts, with why better images were passed over. Here and in `MACHINES`, a trial has `trial=yes`. Then each current revision that it's failing on has a line such as `failing image=desktop-12/1 failures=2 trial_in=3`. `trial_in` is 0 if it's due, and otherwise the good startups still needed, or `never` without `retry_after`.
 - `FORGET id` erases a computer's attempts and failures, as after a repair.
-- `RETRY image` makes the image's current revision due on every computer that's now failing on it, until its next failure or success there. `RETRY image component` takes only those whose latest failure there was with exactly that component. It replies and logs `retry image=desktop-12/1 machines=N`, where N includes those already due. `ERROR image` means that the image isn't listed, `ERROR component` that the component is malformed, and `ERROR later` that it couldn't be saved.
+- `RETRY image` makes the image's current revision due on every computer that's now failing on it, until its next failure or success there. `RETRY image component` takes only those whose latest failure there was with exactly that component. It replies and logs `retry image=desktop-12/1 machines=N`, where N includes those already due. `ERROR image` means that the image isn't listed, `ERROR component` that the component is malformed, and `ERROR later` that it couldn't be saved, or that the server can't tell whether it was. Repeating it is safe.
 
 For example:
 

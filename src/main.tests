@@ -683,7 +683,6 @@ test "a RETRY whose write fails and is taken back gets ERROR later" {
   })
 }
 
-// NOTES.md has this as an open question.
 test "a RETRY whose failed write can't be taken back gets ERROR later, and is safe to repeat" {
   with_sample_catalog(() => {
     hang(["p"], "")
