@@ -3,6 +3,7 @@ import bytes { Bytes }
 import json { Json }
 import ./hardware { Hardware, Pattern }
 import ./names { BootOption, ImageName }
+import ./pins { Pins }
 
 // An offer has to fit in one datagram, even for a machine that needs every workaround.
 pub const max_options_size = 8_000
@@ -40,11 +41,13 @@ pub data Catalog {
   images: List<Image>,
   workarounds: List<Workaround> = [],
   retry_after: RetryAfter? = none,
+  pins: Pins = Pins(),
 }
   where not images.is_empty(), "needs at least one image",
     has_distinct_names(images), "has two images with the same name",
     names_only_listed_images(workarounds, images),
     "has a workaround for an image that it doesn't list",
+    pins_only_listed_images(pins, images), "has a pin for an image that it doesn't list",
     options_fit(workarounds, images),
     "has an image whose options and workarounds are over 8,000 bytes"
 
@@ -58,6 +61,10 @@ fn names_only_listed_images(workarounds: [Workaround], images: [Image]) -> Bool 
   workarounds.all(workaround => {
     (workaround.images else []).all(name => images.any(image => image.name == name))
   })
+}
+
+fn pins_only_listed_images(pins: Pins, images: [Image]) -> Bool {
+  pins.list.all(pin => images.any(image => image.name == pin.image))
 }
 
 fn options_fit(workarounds: [Workaround], images: [Image]) -> Bool {

@@ -58,6 +58,39 @@ test "a workaround with a mistake is refused" {
   expect not accepts_workaround(`"options":` + json.encode(["x".repeat(7_999), "y"]))
 }
 
+fn with_pins(pins: Str) -> Text {
+  images = `[{"name":"a","min_memory_mb":1},{"name":"b","min_memory_mb":1}]`
+  "\{\"images\":{images},\"pins\":[{pins}]}"
+}
+
+test "an image may have several pins, and a list may be empty" {
+  pins = json.decode_strict<Catalog>(with_pins(`
+    {"image":"a","machines":["p","q"]}, {"image":"b","machines":[]},
+    {"image":"b","machines":["r"]}, {"image":"a","machines":["s"]}
+    `)).pins
+  expect pins.image_for(each("p", "q", "s")) == "a" and pins.image_for("r") == "b"
+  expect pins.image_for("p1") is none
+  expect is_accepted(with_pins(""))
+}
+
+test "a pin with a mistake is refused" {
+  expect not is_accepted(
+    with_pins(
+      each(
+        `{"image":"c","machines":["p"]}`,
+        `{"image":"c","machines":[]}`,
+        `{"image":"a"}`,
+        `{"image":"a","machines":["P"]}`,
+        `{"image":"a","machines":["p*"]}`,
+        `{"image":"a","machines":[""]}`,
+        `{"image":"a","machines":["p","q","p"]}`,
+        `{"image":"a","machines":["p"]},{"image":"a","machines":["p"]}`,
+        `{"image":"a","machines":["p"]},{"image":"b","machines":["q","p"]}`,
+      )
+    )
+  )
+}
+
 fn options_of(name: ImageName, components: List<names.Component>) -> List<BootOption> {
   catalog = Catalog {
     images: [
