@@ -8,6 +8,7 @@ pub data Candidate {
   failures: Size,       // how many times in a row it has failed on this machine
   suspect: Component?,  // a component of this machine for which it has been withdrawn
   is_due: Bool,         // for a trial on this machine
+  is_pinned: Bool,      // whether the catalog pins this machine to it
 }
 
 // Why a machine didn't get a build that it could run, and that's wanted more than the one it got.
@@ -78,6 +79,13 @@ pub fn trial(candidates: [Candidate], usual: Candidate?) -> Candidate? {
 
   position = try candidates.find_where(candidate => candidate == usual)
   candidates[..position].first_where(candidate => candidate.is_due)
+}
+
+// Returns the pinned candidate, if the machine is to get it. One that keeps failing has to give way
+// to the usual choice, or the pin would leave the machine hanging for ever.
+pub fn pinned(candidates: [Candidate], usual: Candidate?) -> Candidate? {
+  wanted = try candidates.first_where(candidate => candidate.is_pinned)
+  if wanted.failures < max_failures or wanted == usual { wanted } else { none }
 }
 
 pub fn explain(candidates: [Candidate], chosen: Candidate?) -> List<Doubt> {

@@ -29,6 +29,7 @@ pub data Attempt {
   outcome: Outcome = :pending,
   is_outdated: Bool = false,  // whether the machine's components have changed since
   is_trial: Bool = false,
+  is_pinned: Bool = false,  // whether it got its build by a pin
 }
 
 pub fn Attempt.is_reported(self) -> Bool { @outcome is :succeeded | :failed }

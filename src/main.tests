@@ -582,6 +582,182 @@ test "a RETRY that can't be saved changes nothing, and isn't logged" {
   })
 }
 
+// ## Pins
+
+fn pin(image: Str, machines: [Str]) -> Text {
+  "\{\"image\": \"{image}\", \"machines\": [{machines.map(id => "\"{id}\"").join(", ")}]}"
+}
+
+fn sample_pinning(pins: [Text], retry_after: Int? = 5) -> Text {
+  sample_with(retry_after)
+    .replace(`"workarounds"`, "\"pins\": [{pins.join(", ")}], \"workarounds\"")
+}
+
+fn reload_pins(pins: [Text], retry_after: Int? = 5) {
+  reload_config([("catalog.json", sample_pinning(pins, retry_after))])
+}
+
+test "a pinned machine gets its image from its first startup, and after a FORGET" {
+  with_catalog(sample_pinning([pin("desktop-11", ["p"])]), () => {
+    for _ in 0..2 {
+      expect send("BOOT p s1 unknown 4096 cpu:x86-64") == "OFFER s1 desktop-11"
+    }
+
+    expect send("BOOT q s1 unknown 4096 cpu:x86-64") == "OFFER s1 desktop-12 quiet"
+    expect operate("MACHINES") == [
+      "machine id=p image=desktop-11/1 outcome=pending pinned=yes",
+      "machine id=q image=desktop-12/1 outcome=pending",
+      "OK",
+    ]
+
+    expect operate("FORGET p") == ["OK"]
+    expect send("BOOT p s2 unknown 4096 cpu:x86-64") == "OFFER s2 desktop-11"
+  })
+}
+
+test "a pinned image has its usual options, and is marked even if it's the usual choice" {
+  pins = [pin("desktop-lite", ["lab1-07"]), pin("desktop-12", ["lab1-08"])]
+  with_catalog(sample_pinning(pins), () => {
+    hardware = "4096 cpu:x86-64 pci:10de:0a65 pci:14e4:4312"
+    expect send("BOOT LAB1-07 s1 unknown {hardware}") == "OFFER s1 desktop-lite nomodeset b43.pio=1"
+    expect send("BOOT lab1-08 s1 unknown {hardware}")
+      == "OFFER s1 desktop-12 quiet nouveau.noaccel=1 b43.pio=1"
+    expect latest_attempt("lab1-08")
+      == "attempt startup=s1 image=desktop-12/1 outcome=pending pinned=yes"
+  })
+}
+
+test "a pin only applies to new startups, and their mark outlasts it" {
+  with_sample_catalog(() => {
+    expect send("BOOT p s1 unknown 4096 cpu:x86-64") == "OFFER s1 desktop-12 quiet"
+    reload_pins([pin("desktop-11", ["p"])])
+    expect send("BOOT p s1 unknown 4096 cpu:x86-64") == "OFFER s1 desktop-12 quiet"
+    expect send("BOOT p s2 ok:s1 4096 cpu:x86-64") == "OFFER s2 desktop-11"
+
+    reload_config([("catalog.json", sample_catalog.utf8_lossy())])
+    restart()
+    expect send("BOOT p s2 ok:s1 4096 cpu:x86-64") == "OFFER s2 desktop-11"
+    expect send("BOOT p s3 ok:s2 4096 cpu:x86-64") == "OFFER s3 desktop-12 quiet"
+    expect machine_lines("p", "attempt") == [
+      "attempt startup=s1 image=desktop-12/1 outcome=succeeded",
+      "attempt startup=s2 image=desktop-11/1 outcome=succeeded pinned=yes",
+      "attempt startup=s3 image=desktop-12/1 outcome=pending",
+    ]
+  })
+}
+
+test "no withdrawal steers a pinned machine, and its successes help to lift them" {
+  with_catalog(sample_pinning([pin("desktop-12", ["m1", "m2", "m3"])]), () => {
+    for id in ["a1", "a2", "a3"] {
+      hang([id], "gpu:bad", startups: 2)
+      _ = start_well(id, ["s3"], "gpu:bad")
+    }
+
+    expect start_well("n", ["s1"], "gpu:bad") == ["desktop-11"]
+    for id in ["m1", "m2"] { expect start_well(id, ["s1"], "gpu:bad") == ["desktop-12"] }
+    expect start_well("n", ["s2"], "gpu:bad") == ["desktop-11"]
+
+    expect start_well("m3", ["s1"], "gpu:bad") == ["desktop-12"]
+    expect ["gpu:bad", "cpu:x86-64"].all(part => withdrawal_line(part).contains("lifted"))
+    expect image_for("n", "s3", "gpu:bad") == "desktop-12"
+  })
+}
+
+test "a trial of another image waits until the pin is gone, and good startups count meanwhile" {
+  with_catalog(sample_with(retry_after: 1), () => {
+    hang(["p"], "", startups: 2)
+    reload_pins([pin("desktop-11", ["p"])], retry_after: 1)
+    for startup in ["s3", "s4", "s5"] {
+      expect start_well("p", [startup]) == ["desktop-11"]
+      expect latest_attempt("p").ends_with(" outcome=succeeded pinned=yes")
+    }
+
+    expect failing_lines("p") == ["failing image=desktop-12/1 failures=2 trial_in=0"]
+    reload_pins([], retry_after: 1)
+    expect_trial("p", "s6", "desktop-12")
+  })
+}
+
+test "a pin follows its image to a new revision" {
+  catalog = sample_pinning([pin("desktop-11", ["p"])])
+  with_catalog(catalog, () => {
+    _ = start_well("p", ["s1"])
+    revised = catalog.replace(`"name": "desktop-11",`, `"name": "desktop-11", "revision": 2,`)
+    reload_config([("catalog.json", revised)])
+    _ = image_for("p", "s2", "")
+    expect operate("MACHINES")
+      == ["machine id=p image=desktop-11/2 outcome=pending pinned=yes", "OK"]
+  })
+}
+
+test "a reload with a mistake in its pins leaves the old ones in force" {
+  with_catalog(sample_pinning([pin("desktop-11", ["p"])]), () => {
+    mistakes: List<List<Text>> = [
+      [pin("desktop-9", ["p"])],
+      [pin("desktop-lite", ["LAB1-07"])],
+      [pin("desktop-lite", ["lab1-*"])],
+      [pin("desktop-lite", ["p", "p"])],
+      [pin("desktop-lite", ["p"]), pin("desktop-12", ["p"])],
+    ]
+    for n, pins in mistakes {
+      reload_pins(pins)
+      expect start_well("p", ["s{n}"]) == ["desktop-11"]
+    }
+
+    reload_pins([])
+    expect image_for("p", "last", "") == "desktop-12"
+  })
+}
+
+test "a machine that lacks its pinned image's requirements gets what it would without the pin" {
+  with_catalog(sample_pinning([pin("desktop-12", ["p"])]), () => {
+    expect start_well("p", ["s1"], memory_mb: 2047) == ["desktop-11"]
+    expect start_well("p", ["s2"], "pci:1039:6351") == ["desktop-11"]
+    expect send("BOOT p s3 unknown 128 cpu:x86-64") == "NONE s3"
+    expect image_for("p", "s4", "") == "desktop-12"
+    expect machine_lines("p", "attempt") == [
+      "attempt startup=s1 image=desktop-11/1 outcome=succeeded",
+      "attempt startup=s2 image=desktop-11/1 outcome=succeeded",
+      "attempt startup=s3 outcome=nothing_fits",
+      "attempt startup=s4 image=desktop-12/1 outcome=pending pinned=yes",
+    ]
+  })
+}
+
+test "a machine leaves a pinned image that keeps failing, and at the end takes them in turn" {
+  with_catalog(sample_pinning([pin("desktop-11", ["p"])]), () => {
+    hang(["p"], "", startups: 9)
+    expect machine_lines("p", "attempt") == [
+      "attempt startup=s1 image=desktop-11/1 outcome=silent pinned=yes",
+      "attempt startup=s2 image=desktop-11/1 outcome=silent pinned=yes",
+      "attempt startup=s3 image=desktop-12/1 outcome=silent",
+      "attempt startup=s4 image=desktop-12/1 outcome=silent",
+      "attempt startup=s5 image=desktop-lite/1 outcome=silent failed_here=desktop-12/1 failed_here=desktop-11/1",
+      "attempt startup=s6 image=desktop-lite/1 outcome=silent failed_here=desktop-12/1 failed_here=desktop-11/1",
+      "attempt startup=s7 image=desktop-lite/1 outcome=silent failed_here=desktop-12/1 failed_here=desktop-11/1",
+      "attempt startup=s8 image=desktop-11/1 outcome=silent pinned=yes",
+      "attempt startup=s9 image=desktop-12/1 outcome=pending",
+    ]
+  })
+}
+
+test "pinned machines that fail at the same time get the image withdrawn from the others" {
+  with_catalog(sample_pinning([pin("desktop-12", ["a", "b", "c"])]), () => {
+    simulate(only: [], () => {
+      for (startup, image) in [
+        ("s1", "desktop-12 quiet"),
+        ("s2", "desktop-12 quiet"),
+        ("s3", "desktop-11"),
+      ] {
+        replies = tasks.map(["a", "b", "c"], machine => boot(machine, startup))
+        expect replies.all(reply => reply == "OFFER {startup} {image}")
+      }
+    })
+
+    expect boot("d", "s1") == "OFFER s1 desktop-11"
+  })
+}
+
 // ## Races and failures
 
 test "copies of a request that arrive together are one attempt" {

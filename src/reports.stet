@@ -29,8 +29,9 @@ fn describe_attempt(attempt: Attempt) -> Text {
 
 fn attempt_facts(attempt: Attempt) -> Text {
   build = attempt.build else return "began={attempt.began} outcome=nothing_fits"
+  pinned = if attempt.is_pinned { " pinned=yes" } else { "" }
   trial = if attempt.is_trial { " trial=yes" } else { "" }
-  "began={attempt.began} image={build} outcome={attempt.outcome.name}{trial}"
+  "began={attempt.began} image={build} outcome={attempt.outcome.name}{pinned}{trial}"
 }
 
 fn describe_countdown(countdown: Countdown) -> Text {

@@ -620,6 +620,16 @@ fn State.next_attempt(
 
   candidates = @candidates(catalog, boot, machine)
   usual = choice.choose(candidates, machine.attempts.last()?.build)
+  if choice.pinned(candidates, usual) is some(pinned) {
+    return Attempt {
+      startup: boot.startup,
+      began: now,
+      build: pinned.build,
+      passed_over: [],
+      is_pinned: true,
+    }
+  }
+
   trial = if machine.has_just_started_well() { choice.trial(candidates, usual) } else { none }
   chosen = trial else usual
   Attempt {
@@ -644,6 +654,7 @@ fn State.candidates(self, catalog: Catalog, boot: Boot, machine: Machine) -> Lis
       }
   }
 
+  pin = catalog.pins.image_for(boot.machine)
   catalog.images_for(boot.hardware).map(image => {
     build = image.build()
     record = @evidence.record(boot.machine, build)
@@ -653,6 +664,7 @@ fn State.candidates(self, catalog: Catalog, boot: Boot, machine: Machine) -> Lis
       failures: record.failures,
       suspect: @evidence.suspect(boot.machine, build, boot.hardware.components),
       is_due: trials.is_due(record, tally, catalog.retry_after),
+      is_pinned: image.name == pin,
     }
   })
 }
