@@ -81,11 +81,15 @@ pub fn trial(candidates: [Candidate], usual: Candidate?) -> Candidate? {
   candidates[..position].first_where(candidate => candidate.is_due)
 }
 
-// Returns the pinned candidate, if the machine is to get it. One that keeps failing has to give way
-// to the usual choice, or the pin would leave the machine hanging for ever.
-pub fn pinned(candidates: [Candidate], usual: Candidate?) -> Candidate? {
+pub data PinnedOffer { build: Build, is_trial: Bool }
+
+// Returns none unless the machine is to get its pinned build. One that keeps failing has to give
+// way to the usual choice until its trial, or the pin would leave the machine hanging for ever.
+pub fn pinned(candidates: [Candidate], usual: Candidate?, may_have_trial: Bool) -> PinnedOffer? {
   wanted = try candidates.first_where(candidate => candidate.is_pinned)
-  if wanted.failures < max_failures or wanted == usual { wanted } else { none }
+  is_trial = wanted.failures >= max_failures and wanted != usual
+  if is_trial and not (may_have_trial and wanted.is_due) { return none }
+  PinnedOffer { build: wanted.build, is_trial }
 }
 
 pub fn explain(candidates: [Candidate], chosen: Candidate?) -> List<Doubt> {

@@ -741,6 +741,39 @@ test "a machine leaves a pinned image that keeps failing, and at the end takes t
   })
 }
 
+fn expect_pinned_trial(machine: Str, startup: Str, image: Str) {
+  expect image_for(machine, startup, "") == image
+  expect latest_attempt(machine)
+    == "attempt startup={startup} image={image}/1 outcome=pending pinned=yes trial=yes"
+}
+
+test "a machine returns to its pinned image by a trial, even from a more wanted one" {
+  with_catalog(sample_pinning([pin("desktop-11", ["p"])], retry_after: 1), () => {
+    hang(["p"], "")
+    expect start_well("p", ["s4"]) == ["desktop-12"]
+    expect_pinned_trial("p", "s5", "desktop-11")
+
+    // That trial hangs, which doubles the wait.
+    expect start_well("p", ["s6", "s7"]) == ["desktop-12", "desktop-12"]
+    expect_pinned_trial("p", "s8", "desktop-11")
+    expect start_well("p", ["s8", "s9"]) == ["desktop-11", "desktop-11"]
+    expect latest_attempt("p").ends_with(" outcome=succeeded pinned=yes")
+  })
+}
+
+test "a new pin doesn't excuse earlier failures, but its image's trial comes before another's" {
+  with_catalog(sample_with(retry_after: none), () => {
+    hang(["p"], "", startups: 4)
+    reload_pins([pin("desktop-11", ["p"])], retry_after: none)
+    expect start_well("p", ["s5", "s6"]) == ["desktop-lite", "desktop-lite"]
+
+    _ = operate("RETRY desktop-12\nRETRY desktop-11")
+    expect_pinned_trial("p", "s7", "desktop-11")
+    expect start_well("p", ["s8"]) == ["desktop-lite"]
+    expect_trial("p", "s9", "desktop-12")
+  })
+}
+
 test "pinned machines that fail at the same time get the image withdrawn from the others" {
   with_catalog(sample_pinning([pin("desktop-12", ["a", "b", "c"])]), () => {
     simulate(only: [], () => {

@@ -620,17 +620,19 @@ fn State.next_attempt(
 
   candidates = @candidates(catalog, boot, machine)
   usual = choice.choose(candidates, machine.attempts.last()?.build)
-  if choice.pinned(candidates, usual) is some(pinned) {
+  may_have_trial = machine.has_just_started_well()
+  if choice.pinned(candidates, usual, may_have_trial) is some(pinned) {
     return Attempt {
       startup: boot.startup,
       began: now,
       build: pinned.build,
       passed_over: [],
+      is_trial: pinned.is_trial,
       is_pinned: true,
     }
   }
 
-  trial = if machine.has_just_started_well() { choice.trial(candidates, usual) } else { none }
+  trial = if may_have_trial { choice.trial(candidates, usual) } else { none }
   chosen = trial else usual
   Attempt {
     startup: boot.startup,
