@@ -2,7 +2,7 @@
 import json { Json }
 import random
 import ./catalog { Catalog }
-import ./model { Event, Fix, Listing, Model, Parts, Report }
+import ./model { Event, Fix, Listing, Model, Parts, Pin, Report }
 import ./names
 import ./protocol
 import ./reports
@@ -57,13 +57,19 @@ fn School.add_step(edit self, step: Step) { @steps.push((@model.now, step)) }
 
 // ## What the operator does
 
-data CatalogFile is Json { images: List<Listing>, workarounds: List<Fix>, retry_after: Int? }
+data CatalogFile is Json {
+  images: List<Listing>,
+  workarounds: List<Fix>,
+  retry_after: Int?,
+  pins: List<Pin>,
+}
 
 fn School.save_catalog(edit self) {
   file = CatalogFile {
     images: @model.images,
     workarounds: @model.workarounds,
     retry_after: @model.retry_after,
+    pins: @model.pins,
   }
 
   @add_step(:catalog(json.encode(file)))
@@ -89,6 +95,21 @@ fn School.change_catalog(edit self) {
   }
 
   @model.retry_after = if @one_in(4) { none } else { 1 + @rng.below(3) }
+  @model.pins.retain(pin => listed.has(pin.image))
+  @save_catalog()
+}
+
+// Makes up to three pins, which may be empty or share an image. Most machines are left out of them.
+fn School.change_pins(edit self) {
+  @model.pins = []
+  var unpinned = copy pcs
+  @rng.shuffle(edit unpinned)
+  for _ in 0..@rng.below(4) {
+    image = copy @model.images[@rng.below(@model.images.size)].name
+    machines = unpinned.split_off(unpinned.size - @rng.below(3))
+    @model.pins.push(Pin { image, machines })
+  }
+
   @save_catalog()
 }
 
@@ -162,7 +183,7 @@ fn School.start_well(edit self, pc: Text) {
 fn School.take_turn(edit self) {
   @model.now += 1s
   pc = pcs[@rng.below(pcs.size)]
-  match @rng.below(113) {
+  match @rng.below(116) {
     0..=1 => @change_catalog()
     2 => @add_step(:forget(pc, @model.forget(pc)))
     3..=6 => @parts[pc] = @new_parts()
@@ -173,6 +194,7 @@ fn School.take_turn(edit self) {
     }
     100..=109 => @start_well(pc)
     110..=112 => @retry()
+    113..=115 => @change_pins()
     else => @start(pc)
   }
 

@@ -17,6 +17,8 @@ pub data Listing {
 
 pub data Fix { component: Text, images: List<Text>?, options: List<Text> }
 
+pub data Pin { image: Text, machines: List<Text> }
+
 // What a machine says about one of its startups.
 pub data Report { startup: Text, worked: Bool }
 
@@ -31,6 +33,7 @@ pub data Startup {
   release: Release?,
   reasons: List<Text>,
   is_trial: Bool,
+  is_pinned: Bool,
   ending: Ending = :pending,
   is_good: Bool = false,
 }
@@ -66,11 +69,19 @@ pub type Event =
   | due_without_good_startup
   | trial_by_retry
   | retry_of_only_some
+  | pinned_below_usual
+  | pinned_despite_withdrawal
+  | pinned_despite_due_trial
+  | pin_does_not_fit
+  | pin_keeps_failing
+  | pin_takes_its_turn
+  | trial_of_pin_below_usual
 
 pub data Model {
   images: List<Listing>,
   workarounds: List<Fix> = [],
   retry_after: Int? = none,
+  pins: List<Pin> = [],
   now: Moment = Moment.epoch(),
   startups: List<Startup> = [],
   known: List<Known> = [],
@@ -82,7 +93,9 @@ pub data Model {
 fn Listing.release(self) -> Release { Release { name: @name, revision: @revision } }
 
 fn Startup.outcome(self) -> Text {
-  @ending.name + if @is_trial { " trial=yes" } else { "" }
+  @ending.name
+    + (if @is_pinned { " pinned=yes" } else { "" })
+    + (if @is_trial { " trial=yes" } else { "" })
 }
 
 fn Release.label(self) -> Text { "{@name}/{@revision}" }
@@ -191,11 +204,19 @@ fn Model.trial_in(self, pc: Text, release: Release) -> Int? {
   if good >= wait { 0 } else { wait - good }
 }
 
+fn Model.is_due(self, pc: Text, release: Release) -> Bool {
+  @failures(pc, release) >= 2 and @trial_in(pc, release) == 0
+}
+
+fn Model.last_was_good(self, pc: Text) -> Bool {
+  @startups.last_where(startup => startup.pc == pc)?.is_good == true
+}
+
 // Returns the position of the trial's release among these, which are wanted more than the usual
 // one.
 fn Model.trial(edit self, pc: Text, parts: Parts, better: [Release]) -> Int? {
-  at = try better.find_where(it => @failures(pc, it) >= 2 and @trial_in(pc, it) == 0)
-  if @startups.last_where(startup => startup.pc == pc)?.is_good != true {
+  at = try better.find_where(it => @is_due(pc, it))
+  if not @last_was_good(pc) {
     @events.add(:due_without_good_startup)
     return none
   }
@@ -208,6 +229,38 @@ fn Model.trial(edit self, pc: Text, parts: Parts, better: [Release]) -> Int? {
   }
 
   at
+}
+
+// ## Pins
+
+// Returns the release that the machine gets by a pin, if any. Without one it would get `usual`, or
+// a trial of one of those that are `better`.
+fn Model.pinned(edit self, pc: Text, parts: Parts, usual: Release?, better: [Release]) -> Release? {
+  name = copy try @pins.first_where(pin => pin.machines.has(pc))?.image
+  image = copy @images.first_where(image => image.name == name) else panic("it's listed")
+  if not parts.can_run(image) {
+    @events.add(:pin_does_not_fit)
+    return none
+  }
+
+  release = image.release()
+  is_below_usual = release != usual and not better.has(release)
+  if @failures(pc, release) < 2 {
+    if is_below_usual { @events.add(:pinned_below_usual) }
+    if better.has(release) { @events.add(:pinned_despite_withdrawal) }
+    if @last_was_good(pc) and better.any(other => @is_due(pc, other)) {
+      @events.add(:pinned_despite_due_trial)
+    }
+  } else if release == usual {
+    @events.add(:pin_takes_its_turn)
+  } else if @last_was_good(pc) and @is_due(pc, release) {
+    if is_below_usual { @events.add(:trial_of_pin_below_usual) }
+  } else {
+    @events.add(:pin_keeps_failing)
+    return none
+  }
+
+  release
 }
 
 // ## Startups
@@ -345,9 +398,11 @@ pub fn Model.boot(edit self, pc: Text, id: Text, previous: Report?, parts: Parts
 
   (usual, doubts) = @choose(pc, parts)
   better = @images.filter(image => parts.can_run(image))[..doubts.size].map(it => it.release())
-  trial = @trial(pc, parts, better)
-  release = trial.map(at => better[at]) else usual
-  reasons = copy doubts[..trial else doubts.size]
+  pinned = @pinned(pc, parts, usual, better)
+  trial = if pinned is none { @trial(pc, parts, better) } else { none }
+  release = pinned else trial.map(at => better[at]) else usual
+  reasons: List<Text> = if pinned is none { copy doubts[..trial else doubts.size] } else { [] }
+  is_pinned_trial = pinned is some(it) and it != usual and @failures(pc, it) >= 2
 
   listed = @images.map(image => image.release())
   @startups.push(Startup {
@@ -358,7 +413,8 @@ pub fn Model.boot(edit self, pc: Text, id: Text, previous: Report?, parts: Parts
     listed,
     release,
     reasons,
-    is_trial: trial is not none,
+    is_trial: trial is not none or is_pinned_trial,
+    is_pinned: pinned is not none,
   })
 
   @drop_results(pc, @remembered(pc).flat_map(at => @startups[at].listed))
