@@ -94,6 +94,15 @@ pub spec fn Catalog.runnable(self, hardware: Hardware) -> [Image] {
   @images.filter(image => meets_requirements(hardware, image))
 }
 
+pub proof fn runnable_names_differ(catalog: Catalog, hardware: Hardware) {
+  spec images = catalog.runnable(hardware)
+  claim every one in images {
+    every other in images {
+      if one.name == other.name { one.build() == other.build() }
+    }
+  }
+}
+
 pub fn Catalog.images_for(self, hardware: Hardware) -> List<Image> {
   claim result == @runnable(hardware)
 

@@ -297,11 +297,42 @@ spec fn State.is_waiting(
     and @good_startups(id) - record.failed_at.good_startups <= successes
 }
 
+// ## Pins
+
+// What's known once a new startup has ended the earlier attempts. No catalog has any part in it.
+fn State.settled(take self, boot: Boot, now: Moment) -> Evidence {
+  var machine = @machines.get(boot.machine) else Machine(boot.hardware)
+  @evidence.fill_roster()
+  @settle(boot.machine, edit machine, boot.previous, now)
+  @evidence
+}
+
+// **Adding or removing a pin changes no failure, standing or withdrawal.** A reload doesn't touch
+// the saved data, and what a BOOT then saves about a listed build is the same whatever the pins.
+pub fn boot_with_other_pins(
+  edit one: State,
+  edit other: State,
+  catalog: Catalog,
+  pins: Pins,
+  boot: Boot,
+  now: Moment,
+) {
+  proved require identical(one, other)
+  claim every image in catalog.images { one.evidence.agrees_on(other.evidence, image.build()) }
+
+  _ = one.handle(catalog, :boot(boot), now)
+  _ = other.handle(Catalog { ..catalog, pins }, :boot(boot), now)
+}
+
 // ## Falling back and steering
 
 // Whether the reply offers this image or one that's wanted more.
 spec fn offers_at_least(reply: Reply, images: [Image], wanted: Int) -> Bool {
   reply is :offer(name, _) and any i, image in images { i <= wanted and image.name == name }
+}
+
+spec fn offers_pinned(reply: Reply, catalog: Catalog, id: MachineId) -> Bool {
+  reply is :offer(name, _) and name == catalog.pins.image_of(id)
 }
 
 spec fn Event.involves_only(self, machine: MachineId) -> Bool {
@@ -314,6 +345,7 @@ spec fn Event.involves_only(self, machine: MachineId) -> Bool {
 
 // **One faulty machine** can't take an image from mine, whatever it sends and however often, and
 // nor can forgetting it or any RETRY. That's so even if a second is already failing on that image.
+// Only a pin of its own can give mine a less wanted one.
 pub fn boot_after_faulty_machine(
   edit state: State,
   faulty: MachineId,
@@ -334,7 +366,7 @@ pub fn boot_after_faulty_machine(
     state.evidence.fails_only_on((images[wanted].build(), component), faulty, second)
   }
 
-  claim offers_at_least(result, images, wanted)
+  claim offers_at_least(result, images, wanted) or offers_pinned(result, catalog, boot.machine)
 
   for event in events {
     invariant state.evidence.is_fair() and state.evidence.has_true_roster()
@@ -404,24 +436,34 @@ pub fn start_up(take state: State, catalog: Catalog, boot: Boot, now: Moment) ->
     every image in images { image.build() == build }
   }
 
+  // **Nothing but its own failures takes a machine off a pinned image** that it can run.
+  claim every image in images {
+    if image.name == catalog.pins.image_of(boot.machine)
+        and evidence.failures(boot.machine, image.build()) < 2 {
+      offered == image.build() and not is_trial
+    }
+  }
+
   // **Other machines aren't steered away.** One that lacks a component that all of an image's
-  // failing machines have gets that image or a more wanted one, unless it has failed there itself.
+  // failing machines have gets that image, a more wanted one or its pinned one, unless it has
+  // failed there itself.
   claim every i, image in images {
     every component: Component {
       if evidence.fails_only_with(image.build(), component)
           and not boot.hardware.components.has(component)
           and evidence.failures(boot.machine, image.build()) < 2 {
-        offers_at_least(result.1, images, i)
+        offers_at_least(result.1, images, i) or offers_pinned(result.1, catalog, boot.machine)
       }
     }
   }
 
   // **Similar machines are steered away.** If an image is failing on several machines with one of
   // this one's components, and this one has all that's typical of them, the image is only offered
-  // if it has worked here, no other is trusted or it's a trial.
+  // if it has worked here, no other is trusted, it's a trial or it's pinned.
   claim every component in boot.hardware.components {
     if result.1 is :offer(_, _)
         and not is_trial
+        and not offers_pinned(result.1, catalog, boot.machine)
         and offered is some(build)
         and evidence.justifies_withdrawal((build, component))
         and evidence.has_all_typical((build, component), boot.hardware.components) {

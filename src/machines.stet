@@ -41,6 +41,7 @@ pub spec fn Attempt.continues(self, earlier: Attempt) -> Bool {
   @startup == earlier.startup
     and @build == earlier.build
     and @is_trial == earlier.is_trial
+    and @is_pinned == earlier.is_pinned
     and (if earlier.outcome is :succeeded | :failed { @outcome == earlier.outcome })
 }
 

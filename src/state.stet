@@ -3,12 +3,13 @@ part guarantees
 
 import server/saved_state
 import server/store
-import ./catalog { Build, Catalog, Image, meets_requirements }
+import ./catalog { Build, Catalog, Image, meets_requirements, runnable_names_differ }
 import ./choice { Candidate }
 import ./evidence { Evidence, Finding, Pairing, unlike_machine_is_not_steered }
 import ./hardware { Hardware }
 import ./machines { Attempt, Machine, Report }
 import ./names { Component, MachineId, StartupId }
+import ./pins { Pins }
 import ./protocol { Boot, Reply, Request }
 import ./reports
 import ./retries { Retries }
@@ -186,6 +187,38 @@ spec fn State.is_on_trial(self, id: MachineId) -> Bool {
   @attempts_of(id).last() is some(latest) and latest.is_trial
 }
 
+spec fn State.is_on_pin(self, id: MachineId) -> Bool {
+  @attempts_of(id).last() is some(latest) and latest.is_pinned
+}
+
+// Whether the machine is pinned to the build's image, and isn't failing on the build.
+spec fn State.is_held_by_pin(self, catalog: Catalog, id: MachineId, build: Build) -> Bool {
+  catalog.pins.image_of(id) == build.image and @evidence.failures(id, build) < 2
+}
+
+// The machine gets a pinned image that it can run, unless it's failing there. Even then it does if
+// that's due, after a good startup. Just the attempts on that image are marked, and have no
+// reasons.
+spec fn State.follows_pin_rules(
+  self,
+  catalog: Catalog,
+  boot: Boot,
+  good_startups: Int,
+  follows_success: Bool,
+  attempt: Attempt,
+) -> Bool {
+  pin = catalog.pins.image_of(boot.machine)
+  attempt.is_pinned == (attempt.build is some(build) and build.image == pin)
+    and (if attempt.is_pinned { attempt.passed_over.is_empty() })
+    and every image in catalog.runnable(boot.hardware) {
+      if image.name == pin
+          and (@evidence.failures(boot.machine, image.build()) < 2
+            or (follows_success and @is_due(catalog, boot.machine, good_startups, image.build()))) {
+        attempt.build == image.build()
+      }
+    }
+}
+
 // Whether there has been no good startup and no RETRY since the machine's latest failure there.
 spec fn State.has_just_failed(self, id: MachineId, good_startups: Int, build: Build) -> Bool {
   @evidence.row(id, build) is some(record)
@@ -247,12 +280,33 @@ fn State.boot(edit self, catalog: Catalog, boot: Boot, now: Moment) -> Reply {
     @attempts_of(boot.machine).last()?.build is some(build)
       and build.image == name
       and catalog.has(build)
-      and if (old @evidence).has_true_roster() and not @is_on_trial(boot.machine) {
-        is_right_choice(@evidence, catalog.runnable(boot.hardware), boot, previous, build)
-      }
+      and if (old @evidence).has_true_roster()
+          and not @is_on_trial(boot.machine)
+          and not @is_held_by_pin(catalog, boot.machine, build) {
+            is_right_choice(@evidence, catalog.runnable(boot.hardware), boot, previous, build)
+          }
   }
 
-  // **Trials** are the one exception. They only follow a success, and are of a build that's due.
+  // **Pins** are one exception.
+  claim if is_new {
+    @attempts_of(boot.machine).last() is some(latest)
+      and @follows_pin_rules(
+        catalog,
+        boot,
+        @good_startups(boot.machine),
+        @follows_success(boot.machine),
+        latest,
+      )
+  }
+
+  // Whichever image it gets, the same is then known of each listed build.
+  claim if is_new {
+    every image in catalog.images {
+      @evidence.agrees_on((old self).settled(boot, now), image.build())
+    }
+  }
+
+  // **Trials** are the other. They only follow a success, and are of a build that's due.
   claim if is_new and @is_on_trial(boot.machine) {
     @follows_success(boot.machine)
       and @attempts_of(boot.machine).last()?.build is some(build)
@@ -262,6 +316,7 @@ fn State.boot(edit self, catalog: Catalog, boot: Boot, now: Moment) -> Reply {
   claim if is_new
       and (old @evidence).has_true_roster()
       and @follows_success(boot.machine)
+      and not @is_on_pin(boot.machine)
       and @attempts_of(boot.machine).last()?.build is some(build) {
     @follows_trial_rules(
       catalog,
@@ -406,7 +461,8 @@ fn State.boot(edit self, catalog: Catalog, boot: Boot, now: Moment) -> Reply {
 
   prove if (old @evidence).has_true_roster()
       and not attempt.is_trial
-      and attempt.build is some(build) {
+      and attempt.build is some(build)
+      and not @is_held_by_pin(catalog, boot.machine, build) {
     is_right_choice(@evidence, catalog.runnable(boot.hardware), boot, previous, build)
   }
 
@@ -601,9 +657,11 @@ fn State.next_attempt(
   spec previous = machine.attempts.last()?.build
   claim match result.build {
     some(build) => (any image in images { image.build() == build })
-      and if @evidence.is_ready() and not result.is_trial {
-        is_right_choice(@evidence, images, boot, previous, build)
-      }
+      and if @evidence.is_ready()
+          and not result.is_trial
+          and not @is_held_by_pin(catalog, boot.machine, build) {
+            is_right_choice(@evidence, images, boot, previous, build)
+          }
     none => images.is_empty()
   }
 
@@ -614,10 +672,15 @@ fn State.next_attempt(
       and @is_due(catalog, boot.machine, machine.good_startups, build)
   }
 
-  claim if follows_success and @evidence.is_ready() and result.build is some(build) {
+  claim @follows_pin_rules(catalog, boot, machine.good_startups, follows_success, result)
+  claim if follows_success
+      and @evidence.is_ready()
+      and not result.is_pinned
+      and result.build is some(build) {
     @follows_trial_rules(catalog, boot, machine.good_startups, build, result.is_trial)
   }
 
+  proof runnable_names_differ(catalog, boot.hardware)
   candidates = @candidates(catalog, boot, machine)
   usual = choice.choose(candidates, machine.attempts.last()?.build)
   may_have_trial = machine.has_just_started_well()
@@ -633,13 +696,18 @@ fn State.next_attempt(
   }
 
   trial = if may_have_trial { choice.trial(candidates, usual) } else { none }
+  is_trial = trial is not none
   chosen = trial else usual
+  prove if follows_success and @evidence.is_ready() and chosen is some(it) {
+    @follows_trial_rules(catalog, boot, machine.good_startups, it.build, is_trial)
+  }
+
   Attempt {
     startup: boot.startup,
     began: now,
     build: chosen?.build,
     passed_over: choice.explain(candidates, chosen),
-    is_trial: trial is not none,
+    is_trial,
   }
 }
 
@@ -650,6 +718,7 @@ fn State.candidates(self, catalog: Catalog, boot: Boot, machine: Machine) -> Lis
     candidate.build == images[i].build()
       and candidate.failures == @evidence.failures(boot.machine, candidate.build)
       and candidate.is_due == @is_due(catalog, boot.machine, machine.good_startups, candidate.build)
+      and candidate.is_pinned == (candidate.build.image == catalog.pins.image_of(boot.machine))
       and if @evidence.is_ready() {
         (candidate.failures < 2 and candidate.suspect is none)
           == @evidence.trusts(boot.machine, candidate.build, boot.hardware.components)
