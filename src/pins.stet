@@ -19,8 +19,6 @@ pub Pins is StandIn {
 
     var index = Map<MachineId, ImageName>()
     for done, pin in list {
-      invariant every id: MachineId { index.get(id) == image_in(list[..done], id) }
-
       for added, id in pin.machines {
         invariant every other: MachineId {
           index.get(other)

@@ -435,6 +435,7 @@ fn State.boot(edit self, catalog: Catalog, boot: Boot, now: Moment) -> Reply {
   @evidence.fill_roster()
   @settle(boot.machine, edit machine, boot.previous, now)
 
+  spec is_after_success = machine.attempts.last() is some(latest) and latest.came_up()
   attempt = @next_attempt(catalog, boot, machine, now)
   machine.begin(attempt, boot.hardware)
   spec consulted = @evidence
@@ -464,6 +465,14 @@ fn State.boot(edit self, catalog: Catalog, boot: Boot, now: Moment) -> Reply {
       and attempt.build is some(build)
       and not @is_held_by_pin(catalog, boot.machine, build) {
     is_right_choice(@evidence, catalog.runnable(boot.hardware), boot, previous, build)
+  }
+
+  // This step makes the proof of the trials' claim quicker and steadier.
+  prove if (old @evidence).has_true_roster()
+      and is_after_success
+      and not attempt.is_pinned
+      and attempt.build is some(build) {
+    @follows_trial_rules(catalog, boot, machine.good_startups, build, attempt.is_trial)
   }
 
   @machines.put(boot.machine, machine)
@@ -680,6 +689,7 @@ fn State.next_attempt(
     @follows_trial_rules(catalog, boot, machine.good_startups, build, result.is_trial)
   }
 
+  // A pin names an image, so it means just one of the candidates.
   proof runnable_names_differ(catalog, boot.hardware)
   candidates = @candidates(catalog, boot, machine)
   usual = choice.choose(candidates, machine.attempts.last()?.build)
