@@ -699,10 +699,15 @@ test "a reload with a mistake in its pins leaves the old ones in force" {
       [pin("desktop-lite", ["p", "p"])],
       [pin("desktop-lite", ["p"]), pin("desktop-12", ["p"])],
     ]
+    since = checkpoint()
     for n, pins in mistakes {
       reload_pins(pins)
       expect start_well("p", ["s{n}"]) == ["desktop-11"]
     }
+
+    expect since.was_logged("has a pin for an image that it doesn't list")
+    expect since.was_logged("must be 1 to 64 lower-case letters")
+    expect since.was_logged("names a machine twice")
 
     reload_pins([])
     expect image_for("p", "last", "") == "desktop-12"

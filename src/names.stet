@@ -1,7 +1,8 @@
 // The words that requests and the catalog share. Each is checked once, where it's read.
 
 // A machine's id, such as its MAC address.
-pub type MachineId = Text where is_name(it)
+pub type MachineId = Text
+  where is_name(it), "must be 1 to 64 lower-case letters, digits or any of . : _ -"
 
 // A boot loader and a desktop may spell one MAC address in different cases.
 pub fn machine_id(word: Str) -> MachineId? { MachineId.of(word.lower_ascii()) }
