@@ -1,5 +1,5 @@
 # What Should This Computer Boot
-A UDP server that tells each school computer which system image to boot, and with which workarounds. A computer whose image fails twice in a row falls back to a safer one. When three or more that share a component have done that, similar computers are steered away too, and the server records why. Later, a computer can be given a trial of the image that it fell from, and so find its way back.
+A UDP server that tells each school computer which system image to boot, and with which workarounds. A computer whose image fails twice in a row falls back to a safer one. When three or more that share a component have done that, similar computers are steered away too, and the server records why. Later, a computer can be given a trial of the image that it fell from, and so find its way back. The operator can also pin computers to an image.
 
 Computers don't sign in, so serve only a network that you trust.
 
@@ -22,6 +22,7 @@ Then play a computer, in bash:
 - `images` go from the most wanted to the safest. A computer needs `min_memory_mb`, every component in `requires`, and none in `incompatible`. After you mend an image or add a workaround for it, raise its `revision`, and every computer tries it afresh.
 - `workarounds` add their `options` after the image's own, on computers that have the `component`. Without `images`, one applies to every image.
 - `retry_after`, from 1 to 1000, is how many good startups a computer has before a trial of an image that it's failing on. Without it, only `RETRY` brings a trial.
+- `pins` name computers and the image that they boot, as in `[{"image": "desktop-11", "machines": ["lab1-07", "lab1-08"]}]`. It's a mistake to name an unlisted image, a malformed id, or a computer twice. Ids are in lower case, with no `*`.
 
 A component in the catalog may end with `*`, to match all that begin that way.
 
@@ -67,11 +68,20 @@ Don't raise a `revision`, which loses the true findings along with the false one
 
 A computer that really can't run an image pays one failed startup for each trial. To spare those, name a component that only the others have.
 
+## Pins
+A pinned computer's new startup is offered its pinned image, at the current revision and with the usual options. That image may be more or less wanted than what it would get otherwise, and neither a withdrawal nor a trial of another image takes it off. The result counts like any other. The server needn't have seen the computer before, and `FORGET` leaves its pin.
+
+A pin gives way in two cases, and the computer then gets what it would without one:
+- It lacks the image's requirements.
+- The image has failed on it twice in a row, even before it was pinned. It gets a trial of that image when it's due, before any other and however little it's wanted. To bring it back sooner, use `RETRY` or `FORGET`.
+
+To find such computers, look in `MACHINES` for pinned ones whose line lacks `pinned=yes`.
+
 ## Finding out why
 Each withdrawal is logged, and so is its lifting. `--admin-port` opens a TCP port on 127.0.0.1, whose first line has to be `AUTH token`. Each reply ends with a line that's `OK` or begins with `ERROR`.
 - `WITHDRAWALS` lists each one's image, component and time, how many computers were then failing and working, and up to ten of those that were failing. One that's in force ends with `with=COMPONENT` for each other component that's typical now.
 - `MACHINES` lists every computer in order of id, with its latest attempt. If the server is full, look here for ids to forget.
-- `MACHINE id` shows a computer's hardware and its latest 16 attempts, with why better images were passed over. Here and in `MACHINES`, a trial has `trial=yes`. Then each current revision that it's failing on has a line such as `failing image=desktop-12/1 failures=2 trial_in=3`. `trial_in` is 0 if it's due, and otherwise the good startups still needed, or `never` without `retry_after`.
+- `MACHINE id` shows a computer's hardware and its latest 16 attempts, with why better images were passed over. Here and in `MACHINES`, an attempt that got its image by a pin has `pinned=yes` and no reasons, and a trial has `trial=yes`. Then each current revision that it's failing on has a line such as `failing image=desktop-12/1 failures=2 trial_in=3`. `trial_in` is 0 if it's due, and otherwise the good startups still needed, or `never` without `retry_after`.
 - `FORGET id` erases a computer's attempts and failures, as after a repair.
 - `RETRY image` makes the image's current revision due on every computer that's now failing on it, until its next failure or success there. `RETRY image component` takes only those whose latest failure there was with exactly that component. It replies and logs `retry image=desktop-12/1 machines=N`, where N includes those already due. `ERROR image` means that the image isn't listed, `ERROR component` that the component is malformed, and `ERROR later` that it couldn't be saved, or that the server can't tell whether it was. Repeating it is safe.
 
@@ -94,17 +104,23 @@ These are about the code that decides, from a parsed request to its reply and th
 
 **Falling back and steering**
 - A new startup adds at most one failure, for the attempt that was still waiting for its result. It always adds that one, unless it reports a success. An `ok` for that attempt clears the image's failures on the computer, and so does an `UP` that's an attempt's first report, unless the components have changed since. The rest of what a late `ok` does is only tested.
-- Trials aside, of the images that a computer can run, it's offered the first that, by the saved records, hasn't failed on it twice in a row and has no withdrawal that steers it. If there's none, it gets one that has failed least, until all have failed twice and they start to take turns. That a tie goes to the safest is only tested.
-- A computer that lacks a component which all of an image's failing computers have is offered that image or a more wanted one, if it can run it and hasn't failed on it twice in a row itself.
+- Trials and pins aside, of the images that a computer can run, it's offered the first that, by the saved records, hasn't failed on it twice in a row and has no withdrawal that steers it. If there's none, it gets one that has failed least, until all have failed twice and they start to take turns. That a tie goes to the safest is only tested.
+- A computer that lacks a component which all of an image's failing computers have is offered that image, a more wanted one or its pinned one, if it can run it and hasn't failed on it twice in a row itself.
 - A third failure in a row, or any after it, brings a different image, if the computer can run another. That every image soon gets its turn is only tested.
 - After any history of requests, `FORGET`s and `RETRY`s, an image is withdrawn for a component exactly if at least three computers with it are failing, and they outnumber the working ones. Those two counts come from the store's indexes. What's given to the indexes is proved, but that they count every such record is only tested. So is which components a failure is recorded with, and that a success makes a computer count as working.
 
 **Trials**
 - A computer only gets a trial if its latest attempt was offered an image and succeeded, and only of an image that it's itself failing on and that's due by the saved counts.
-- After such an attempt, it's never offered less than the most wanted due image that it can run. A trial never passes over an image that it isn't failing on or steered from.
+- After such an attempt, it's never offered less than the most wanted due image that it can run. A trial never passes over an image that it isn't failing on or steered from. Both leave out an offer of its pinned image.
 - After a failed trial, it gets no other of that image until it has had the whole wait in good startups. That holds for as long as it's failing there and no `RETRY` names that revision. Each remembered startup counts at most once, however often it's reported.
 - `RETRY` changes no attempt, failure, standing or withdrawal. Nor does a `BOOT` that gets a trial, on any listed image but the one that its own `ok` is for.
 - That every good startup is counted, that a success ends the doubling, and which computers a `RETRY` reaches are only tested.
+
+**Pins**
+- A new startup gets its pinned image if it can run it and hasn't failed on it twice in a row. If it has, it still gets it when that's due and its latest attempt succeeded.
+- A new attempt is marked as pinned exactly if it's on the computer's pinned image, and then has no reasons.
+- All that's proved above holds of pinned computers too, except where it mentions pins. Those exceptions only cover an offer of the computer's own pinned image, so they never apply to one that no pin names.
+- Whatever the pins are, a `BOOT` leaves the same failures, standings and withdrawals on every listed image. That's only tested of images that have left the catalog. So is that a reload changes none of them.
 
 **Late successes**
 - However late an `UP` or an `ok` comes, it never makes a computer count as working with a component that it didn't have at that startup.
@@ -114,7 +130,7 @@ These are about the code that decides, from a parsed request to its reply and th
 **One faulty computer**
 - No change to the saved data leaves a withdrawal in force unless at least three different computers with its component are failing on that image. That covers requests, `FORGET`, dropping old records, and any change that's added later.
 - A request or a `FORGET` never changes another computer's attempts or failures.
-- So whatever one computer sends, and however often, another that has no failures on an image that it can run is still offered that image or a more wanted one. That holds if at most one other computer is failing on it. With two or more others failing, one computer can tip the count.
+- So whatever one computer sends, and however often, another that has no failures on an image that it can run is still offered that image, a more wanted one or its pinned one. That holds if at most one other computer is failing on it. With two or more others failing, one computer can tip the count.
 
 The proofs take the store's word for how its tables work. The claims on withdrawals are proved of a new server and kept by each change, and aren't checked of the data that's loaded at a start. Typical components are found from bit sets in memory, which are proved to agree with the saved records, after a start too.
 
@@ -123,6 +139,6 @@ Before a change is saved, each new withdrawal has to name at least three compute
 
 ## What's only tested
 Everything else is only tested. That includes reading and writing datagrams and the catalog, the recorded reasons, how long records are kept, the operator's port, the limit on computers, and that answered requests survive a crash.
-- Random histories compare each reply, and all that the operator is shown, with a slow model. They have changing catalogs and hardware, late reports and copies, trials, `FORGET` and `RETRY`. They also run through the whole server, with power failures.
+- Random histories compare each reply, and all that the operator is shown, with a slow model. They have changing catalogs and hardware, late reports and copies, trials, pins, `FORGET` and `RETRY`. They also run through the whole server, with power failures.
 - Simulations run the server through races and disk faults.
-- Scripts run the real build. One boots 5,000 computers, one times a district's startup while 5,000 are failing, one fills it to its limit of 100,000 and lists them, and one sends `RETRY` while 100,000 are failing. Each kills it along the way.
+- Scripts run the real build. One boots 5,000 computers, one times a district's startup while 5,000 are failing, one times it with 5,000 and 100,000 pins, one fills it to its limit of 100,000 and lists them, and one sends `RETRY` while 100,000 are failing. Each kills it along the way.
