@@ -91,7 +91,9 @@ For example:
     printf 'AUTH %s\nMACHINE lab1-07\n' "$TOKEN" >&4; head -n 7 <&4
 
 ## What's proved
-These are about the code that decides, from a parsed request to its reply and the data that it saves. src/guarantees.stet has the claims about whole histories.
+These are about the code that decides, from a parsed request to its reply and the data that it saves. They leave out a request that can't be saved, which gets `LATER`. src/guarantees.stet has the claims about whole histories.
+
+The rules on falling back, steering, trials and pins go by each computer's saved failures. It's only tested that those are kept, and that a success on one image doesn't clear the failures on another.
 
 **Offers**
 - A computer is never offered an image whose stated requirements it lacks.
@@ -100,37 +102,41 @@ These are about the code that decides, from a parsed request to its reply and th
 
 **Retransmissions**
 - A startup is remembered through 15 later ones, unless the operator forgets the computer. Until then, a repeated `BOOT` or `UP` changes nothing.
-- Such a `BOOT` never gets a different image, and gets the same one if the catalog and the hardware haven't changed.
+- Such a `BOOT` never gets a different image. It gets the same one for as long as that revision is listed and the computer can run it.
 
 **Falling back and steering**
-- A new startup adds at most one failure, for the attempt that was still waiting for its result. It always adds that one, unless it reports a success. An `ok` for that attempt clears the image's failures on the computer, and so does an `UP` that's an attempt's first report, unless the components have changed since. The rest of what a late `ok` does is only tested.
-- Trials and pins aside, of the images that a computer can run, it's offered the first that, by the saved records, hasn't failed on it twice in a row and has no withdrawal that steers it. If there's none, it gets one that has failed least, until all have failed twice and they start to take turns. That a tie goes to the safest is only tested.
-- A computer that lacks a component which all of an image's failing computers have is offered that image, a more wanted one or its pinned one, if it can run it and hasn't failed on it twice in a row itself.
+- A new startup counts the attempt that was still waiting for its result as one failure, unless it has an `ok` for that attempt. It never adds any other failure. When its `ok` is for an older startup, counting the failure is only tested, and so is what that `ok` clears.
+- An `ok` for the waiting attempt clears that image's failures on the computer. So does an `UP` that's an attempt's first report, unless the components have changed since.
+- Trials and pins aside, a computer is offered the most wanted image that it can run, hasn't failed on twice in a row, and isn't steered from. If there's none, it gets one that has failed least, until all have failed twice and they start to take turns. That a tie goes to the safest is only tested.
+- A computer isn't steered from an image if it lacks a component that all the computers failing on that image have.
 - A third failure in a row, or any after it, brings a different image, if the computer can run another. That every image soon gets its turn is only tested.
-- After any history of requests, `FORGET`s and `RETRY`s, an image is withdrawn for a component exactly if at least three computers with it are failing, and they outnumber the working ones. Those two counts come from the store's indexes. What's given to the indexes is proved, but that they count every such record is only tested. So is which components a failure is recorded with, and that a success makes a computer count as working.
+- After any history of requests, `FORGET`s and `RETRY`s, an image is withdrawn for a component exactly if at least three computers with it are failing, and they outnumber the working ones. Three things behind those counts are only tested: that the store's indexes miss no computer, that a failure is recorded with the right components, and that a success makes a computer count as working.
 
 **Trials**
 - A computer only gets a trial if its latest attempt was offered an image and succeeded, and only of an image that it's itself failing on and that's due by the saved counts.
-- After such an attempt, it's never offered less than the most wanted due image that it can run. A trial never passes over an image that it isn't failing on or steered from. Both leave out an offer of its pinned image.
+- After such an attempt, it's offered the most wanted due image that it can run, a more wanted one or its pinned one.
+- A trial only passes over more wanted images that the computer can't run, is failing on or is steered from. A trial of its pinned image may pass over any.
 - After a failed trial, it gets no other of that image until it has had the whole wait in good startups. That holds for as long as it's failing there and no `RETRY` names that revision. Each remembered startup counts at most once, however often it's reported.
-- `RETRY` changes no attempt, failure, standing or withdrawal. Nor does a `BOOT` that gets a trial, on any listed image but the one that its own `ok` is for.
+- `RETRY` changes no attempt, failure or withdrawal, and no computer's *standing* as working or failing.
+- Offering a trial changes no failure, standing or withdrawal on a listed image. An `ok` in the same `BOOT` still counts for its own image.
 - That every good startup is counted, that a success ends the doubling, and which computers a `RETRY` reaches are only tested.
 
 **Pins**
-- A new startup gets its pinned image if it can run it and hasn't failed on it twice in a row. If it has, it still gets it when that's due and its latest attempt succeeded.
+- A pinned computer's new startup gets its pinned image, if it can run it and hasn't failed on it twice in a row. After two such failures, it gets it again once that image is due, straight after a good startup.
 - A new attempt is marked as pinned exactly if it's on the computer's pinned image, and then has no reasons.
-- All that's proved above holds of pinned computers too, except where it mentions pins. Those exceptions only cover an offer of the computer's own pinned image, so they never apply to one that no pin names.
-- Whatever the pins are, a `BOOT` leaves the same failures, standings and withdrawals on every listed image. That's only tested of images that have left the catalog. So is that a reload changes none of them.
+- Where a rule above makes an exception for pins, that's only for offering a computer its own pinned image. So none applies to a computer that no pin names.
+- Offering a pinned image changes no failure, standing or withdrawal, though its result later counts like any other. That's proved of listed images, and only tested of those that have left the catalog.
+- It's only tested that the reload which adds or removes a pin changes none of those either.
 
 **Late successes**
 - However late an `UP` or an `ok` comes, it never makes a computer count as working with a component that it didn't have at that startup.
-- If the computer now has other components than it had then, the `UP` changes no count of failures, no standing and no withdrawal. That an `ok` then leaves the failures alone too is only tested.
+- If the computer now has other components than it had then, the `UP` changes no failure, standing or withdrawal. The same is only tested of an `ok`.
 - Both suppose that the computer hasn't sent that `startup` id with other hardware.
 
 **One faulty computer**
 - No change to the saved data leaves a withdrawal in force unless at least three different computers with its component are failing on that image. That covers requests, `FORGET`, dropping old records, and any change that's added later.
 - A request or a `FORGET` never changes another computer's attempts or failures.
-- So whatever one computer sends, and however often, another that has no failures on an image that it can run is still offered that image, a more wanted one or its pinned one. That holds if at most one other computer is failing on it. With two or more others failing, one computer can tip the count.
+- So nothing that one computer sends under one id, however often, takes an image from a computer that can run it and has no failures on it. That holds while at most one other computer is failing on the image. If two or more others are, it can tip the count.
 
 The proofs take the store's word for how its tables work. The claims on withdrawals are proved of a new server and kept by each change, and aren't checked of the data that's loaded at a start. Typical components are found from bit sets in memory, which are proved to agree with the saved records, after a start too.
 
