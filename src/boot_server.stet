@@ -37,11 +37,11 @@ fn respond(datagram: [u8]) -> Text? {
   request = try (protocol.parse(datagram) catch field { return protocol.error_line(field) })
   catalog = LiveCatalog.get()
 
-  // The store logs why a change failed. The machine can safely repeat it, even if it was saved.
-  reply = database.change(
-    rules.no_caller(),
-    (state, tx) => state.handle(catalog, request, tx.now),
-  ) catch _ {
+  // The store logs why a change failed, and the runtime why it was stopped, as for lack of memory.
+  // The machine can safely repeat it, even if it was saved.
+  reply = tasks.isolated(() => {
+    database.change(rules.no_caller(), (state, tx) => state.handle(catalog, request, tx.now))
+  }) catch _ {
     Reply.try_later
   }
 
