@@ -1,5 +1,6 @@
 // The operator's port. It's TCP, since its replies are long and its callers have to sign in.
 import net
+import serving
 import tasks
 import server/auth_throttle
 import server/config
@@ -67,12 +68,16 @@ fn send_item(edit connection: listener.Connection, line: Str) {
 }
 
 fn send_withdrawals(edit connection: listener.Connection) {
-  var evidence = copy database.state().evidence
+  saved = database.state()
+  for row in saved.evidence.withdrawals.all() {
+    // A line can take long just after a start, and is stopped if memory is too short for it.
+    line = tasks.isolated(() => {
+      serving.yielding(() => reports.describe_withdrawal(saved.evidence, row.key(), row.value()))
+    }) catch tasks.StopReport(_) {
+      return connection.send("ERROR later\n")
+    }
 
-  // allow(lost-edit): A server that started on a full disk can't keep this yet.
-  evidence.fill_roster()
-  for row in evidence.withdrawals.all() {
-    send_item(edit connection, reports.describe_withdrawal(evidence, row.key(), row.value()))
+    send_item(edit connection, line)
   }
 
   connection.send("OK\n")

@@ -191,7 +191,7 @@ fn Evidence.typifies(self, pairing: Pairing, component: Component) -> Bool {
 // The pairing's own component is left out. They're in byte order.
 pub fn Evidence.other_typical_components(self, pairing: Pairing) -> List<Component> {
   claim every component: Component {
-    if @is_ready() {
+    if @has_true_roster() {
       result.has(component) == (component != pairing.1 and @is_typical(pairing, component))
     }
   }
@@ -201,7 +201,30 @@ pub fn Evidence.other_typical_components(self, pairing: Pairing) -> List<Compone
     if @is_typical(pairing, component) { others.has(component) }
   }
 
-  others.filter(component => component != pairing.1 and @typifies(pairing, component))
+  candidates = others.filter(component => component != pairing.1)
+  if not @roster.is_filled() { return @typical_by_records(pairing, candidates) }
+  candidates.filter(component => @typifies(pairing, component))
+}
+
+// Keeps the candidates that are typical. This is slow, but needs no roster and little memory.
+fn Evidence.typical_by_records(
+  self,
+  pairing: Pairing,
+  take candidates: List<Component>,
+) -> List<Component> {
+  var lacked = Set<Component>()  // by one of the failing machines so far
+  for row in @records.all_with_key(it => it.failing, pairing) {
+    if candidates.is_empty() { break }
+    components = row.value().components
+    missing = candidates.filter(candidate => not components.has(candidate))
+    candidates.retain(candidate => not (missing.has(candidate) and lacked.has(candidate)))
+    lacked.extend(missing)
+  }
+
+  failing = @records.count_by(it => it.failing, pairing)
+  candidates.filter(candidate => {
+    failing - (if lacked.has(candidate) { 1 } else { 0 }) >= min_witnesses
+  })
 }
 
 pub spec fn Evidence.has_all_typical(self, pairing: Pairing, components: [Component]) -> Bool {

@@ -1,3 +1,5 @@
+import random
+
 // Returns whether the store would accept a withdrawal for "gpu" that names these machines.
 fn is_accepted(witnesses: [MachineId]) -> Bool {
   build = Build { image: "new", revision: 1 }
@@ -55,4 +57,43 @@ test "a withdrawal's reason can't be erased" {
   var after = copy before
   after.withdrawals.remove(pairing)
   expect not after.are_withdrawals_witnessed(before)
+}
+
+// ## After a start
+
+const builds: List<Build> = [
+  Build { image: "new", revision: 1 },
+  Build { image: "old", revision: 1 },
+]
+
+const parts: List<Component> = ["cpu", "gpu", "nic", "usb"]
+
+// One of eight machines, which has most of the parts, fails, succeeds or is forgotten.
+fn Evidence.change_at_random(edit self, edit rng: random.Rng) {
+  machine: MachineId = "pc{rng.below(8)}"
+  if rng.below(20) == 0 { return @retain(machine, Moment.epoch(), _ => false) }
+
+  var components = List<Component>()
+  for part in parts {
+    if rng.below(5) > 0 { components.push(part) }
+  }
+
+  build = builds[rng.below(builds.size)]
+  finding = Finding { build, is_success: rng.below(8) == 0, is_trial: false, components }
+  @learn(machine, finding, Tally {}, Moment.epoch())
+}
+
+fn Evidence.all_typical(self) -> List<List<Component>> {
+  builds.flat_map(build => parts.map(part => @other_typical_components((build, part))))
+}
+
+test "the same components are typical with a roster and without one" (seed: Int) {
+  var rng = random.new(seed), evidence = Evidence()
+  evidence.fill_roster()
+  for _ in 0..80 {
+    evidence.change_at_random(edit rng)
+    var restarted = copy evidence
+    restarted.roster = Roster()
+    expect restarted.all_typical() == evidence.all_typical()
+  }
 }
