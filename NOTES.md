@@ -6,7 +6,7 @@
 
 ## Rules that must always hold
 1. My computer is never offered an image whose stated requirements it lacks.
-2. My computer is always offered something, if it meets any image's requirements, unless its request can't be saved. Then it gets `LATER`.
+2. My computer is always offered something, if it meets any image's requirements, unless its request can't be saved. Then it gets `LATER`, and its answer once there's room, however the server started.
 3. However often my computer repeats itself in one startup, that's one attempt.
 4. If an image keeps failing on my computer, it gets another that it can run, except for a trial.
 5. One faulty computer can't get an image withdrawn from mine, however often it fails.
@@ -45,6 +45,7 @@
 - But a pinned image that's due gets its trial first, even if it's wanted less than what the machine would get otherwise. That attempt shows `pinned=yes trial=yes`.
 - A machine that's failing on every image takes them in turn, pinned or not. Its turns on the pinned one show `pinned=yes`.
 - A pin holds no place among the 100,000 machines, and a pin with no machines still has to name a listed image.
+- After a start that can't save, the server has to read through its records once there's room. New startups get `LATER` until it has, and `WITHDRAWALS` is slower. Repeats, `UP` and `FORGET` don't wait for that.
 - `RETRY` answers `ERROR later` when the server can't tell whether it was saved. If the disk failed to sync the write, and the server stopped before it had taken that back, the `RETRY` may be in force after the restart.
 - Data from before trials opens with no good startups or failed trials counted. A latest attempt that succeeded is still good enough for a `RETRY`'s trial.
 - The network is trusted, so a computer is whoever it says it is. Someone who invents three computers can get an image withdrawn, or add withdrawals' records until memory is full, and a forged sender can aim replies at another host.

@@ -17,6 +17,13 @@ Then play a computer, in bash:
     ask 'BOOT lab1-07 77ab failed:c2e9 4096 cpu:x86-64 pci:10de:0a65'  # OFFER 77ab desktop-11
     ask 'UP lab1-07 77ab'                                              # NOTED 77ab
 
+### Memory and disk
+The server keeps all of its data in memory. Its limit is `STET_MEMORY`, as in `STET_MEMORY=512M`, or else the container's or the machine's. With a limit, it logs how much the data uses as it starts. That's about 76 MB for 30,000 computers that each have 21 components and are failing on two images.
+
+While the disk is full, or the data takes three quarters of the limit, new startups get `LATER`. However the server started, they get their offers once there's room, with no restart. After a start on a full disk, that can take half a minute. `FORGET` makes room in memory.
+
+**A limit can be too small to answer at all.** If the data takes over 85% of it, or it's under 32M, requests and the operator's port may get no reply, and the server may not finish starting. Restart it with a higher limit.
+
 ## The catalog
 [catalog.json](catalog.json) is a sample. The server takes up changes within about ten seconds, or at SIGHUP. If the new file has a mistake, it logs that and keeps the old one.
 - `images` go from the most wanted to the safest. A computer needs `min_memory_mb`, every component in `requires`, and none in `incompatible`. After you mend an image or add a workaround for it, raise its `revision`, and every computer tries it afresh.
@@ -48,7 +55,7 @@ A datagram is one line of words, of up to 9,000 bytes. An id or a component has 
 | `LATER startup` | The server couldn't save the request. Repeat it. |
 | `ERROR part` | That part of the request is malformed. |
 
-A computer needs a default of its own, to boot if it keeps getting `LATER` or gets no answer. Every new startup gets `LATER` while the server's disk is full, and so does a new computer once there are 100,000.
+A computer needs a default of its own, to boot if it keeps getting `LATER` or gets no answer. Every new startup gets `LATER` while the server's disk is full or its memory is short, and so does a new computer once there are 100,000.
 
 ## Who is steered away
 An image is withdrawn for a component while at least three computers with it are failing on that image, and they outnumber the working ones. A component is *typical* of the withdrawal if at least three of those failing computers have it, and at most one lacks it. The withdrawal steers only the computers that have every typical component, so its reach changes as computers fail, recover or are forgotten. A computer that's working on the image keeps it.
@@ -79,7 +86,7 @@ To find such computers, look in `MACHINES` for pinned ones whose line lacks `pin
 
 ## Finding out why
 Each withdrawal is logged, and so is its lifting. `--admin-port` opens a TCP port on 127.0.0.1, whose first line has to be `AUTH token`. Each reply ends with a line that's `OK` or begins with `ERROR`.
-- `WITHDRAWALS` lists each one's image, component and time, how many computers were then failing and working, and up to ten of those that were failing. One that's in force ends with `with=COMPONENT` for each other component that's typical now.
+- `WITHDRAWALS` lists each one's image, component and time, how many computers were then failing and working, and up to ten of those that were failing. One that's in force ends with `with=COMPONENT` for each other component that's typical now. If memory is too short for the list, it ends with `ERROR later`.
 - `MACHINES` lists every computer in order of id, with its latest attempt. If the server is full, look here for ids to forget.
 - `MACHINE id` shows a computer's hardware and its latest 16 attempts, with why better images were passed over. Here and in `MACHINES`, an attempt that got its image by a pin has `pinned=yes` and no reasons, and a trial has `trial=yes`. Then each current revision that it's failing on has a line such as `failing image=desktop-12/1 failures=2 trial_in=3`. `trial_in` is 0 if it's due, and otherwise the good startups still needed, or `never` without `retry_after`.
 - `FORGET id` erases a computer's attempts and failures, as after a repair.

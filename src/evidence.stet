@@ -128,14 +128,15 @@ pub spec fn Evidence.fails_with(self, machine: MachineId, pairing: Pairing) -> B
   @records.row((machine, pairing.0)) is some(record) and record.fails_with(pairing.1)
 }
 
-// Once it's filled, the roster has just the failures that the records have. Until then it has some.
+// The roster has no failure that the records lack, and all of those in the records that it has
+// read.
 pub spec fn Evidence.has_true_roster(self) -> Bool {
   @roster.is_consistent() and every machine: MachineId {
     every pairing: Pairing {
       if @roster.has(machine, pairing.0, pairing.1) {
         @fails_with(machine, pairing)
       } else {
-        not @roster.is_filled() or not @fails_with(machine, pairing)
+        not @roster.has_read((machine, pairing.0)) or not @fails_with(machine, pairing)
       }
     }
   }
@@ -537,15 +538,21 @@ fn Evidence.set_record(edit self, key: RecordKey, record: TrackRecord?, now: Mom
   }
 }
 
-// This has to come before any question about typical components. It only has work to do once after
-// each start.
-pub fn Evidence.fill_roster(edit self) {
+pub fn Evidence.is_warm(self) -> Bool { @roster.is_filled() }
+
+// Reads up to `limit` more records into the roster, which is empty after each start.
+pub fn Evidence.fill_roster(edit self, limit: Size) {
+  require limit > 0
   claim identical(self, Evidence { ..old self, roster: @roster })
-  claim if (old self).has_true_roster() { @is_ready() }
+  claim if (old self).has_true_roster() { @has_true_roster() }
 
-  if @roster.is_filled() { return }
+  last_read: RecordKey? = match @roster.progress() {
+    :empty => none
+    :through(key) => key
+    :filled => return
+  }
 
-  keys = @records.all().keys()
+  keys = @records.all().after(last_read).limit(limit).keys()
   for done, key in keys {
     invariant if (old self).has_true_roster() { @has_true_roster() }
     invariant every machine: MachineId {
@@ -561,7 +568,7 @@ pub fn Evidence.fill_roster(edit self) {
     @roster.replace(key.0, key.1, [], @record(key.0, key.1).failing_components())
   }
 
-  @roster.set_filled()
+  @roster.set_progress(if keys.size < limit { :filled } else { :through(keys[limit - 1]) })
 }
 
 // Withdraws or restores a build for one component. The failing machines have to outnumber the

@@ -87,13 +87,19 @@ fn Evidence.all_typical(self) -> List<List<Component>> {
   builds.flat_map(build => parts.map(part => @other_typical_components((build, part))))
 }
 
-test "the same components are typical with a roster and without one" (seed: Int) {
-  var rng = random.new(seed), evidence = Evidence()
-  evidence.fill_roster()
-  for _ in 0..80 {
+test "the same components are typical however far the roster has been filled" (seed: Int) {
+  var rng = random.new(seed), evidence = Evidence(), restarted = Evidence()
+  evidence.fill_roster(1)
+  for _ in 0..120 {
+    // The records go on changing between the batches.
+    var same_rng = copy rng
     evidence.change_at_random(edit rng)
-    var restarted = copy evidence
-    restarted.roster = Roster()
+    restarted.change_at_random(edit same_rng)
+    if rng.below(15) == 0 { restarted.roster = Roster() }
+    restarted.fill_roster(1 + rng.below(4))
     expect restarted.all_typical() == evidence.all_typical()
   }
+
+  restarted.fill_roster(17)
+  expect restarted.is_warm() and restarted.all_typical() == evidence.all_typical()
 }

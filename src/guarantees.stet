@@ -302,7 +302,6 @@ spec fn State.is_waiting(
 // What's known once a new startup has ended the earlier attempts. No catalog has any part in it.
 fn State.settled(take self, boot: Boot, now: Moment) -> Evidence {
   var machine = @machines.get(boot.machine) else Machine(boot.hardware)
-  @evidence.fill_roster()
   @settle(boot.machine, edit machine, boot.previous, now)
   @evidence
 }

@@ -5,12 +5,12 @@ import serving
 import system
 import tasks
 import server/config
-import server/rules
 import server/saved_state
 import ./admin
 import ./boot_server
 import ./live_catalog { LiveCatalog }
 import ./state { database }
+import ./warm_up
 
 // Tells each school computer which image to boot, and with which options.
 data Options is cli.Cli {
@@ -44,11 +44,14 @@ fn main() {
   catalog_file = options.catalog.path()
   with LiveCatalog = live_catalog.load(catalog_file),
       saved_state.Store = database.open_in(options.data.path()) {
-    // A full disk refuses this, and the first new startup that can be saved then does the same.
-    database.change(rules.no_caller(), (state, _) => state.warm_up()) catch _ {}
-
+    warm_up.try_now()
     database.upkeep().run(() => {
-      tasks.cancel_when(() => serve(options, tokens), () => live_catalog.follow(catalog_file))
+      tasks.cancel_when(
+        () => serve(options, tokens),
+        () => {
+          _ = tasks.all(() => live_catalog.follow(catalog_file), warm_up.keep_trying)
+        },
+      )
     })
   }
 }

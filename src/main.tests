@@ -1,5 +1,6 @@
 // These tests run the real main on a simulated network, disk and clock.
 import random
+import runtime
 import tasks
 import server/scenarios {
   checkpoint, close, connect_to, power_loss, reload_config, send_sigterm, set_disk_fault, start,
@@ -1039,6 +1040,26 @@ test "a server that starts on a full disk still knows which components are typic
     set_disk_fault(:ok)
     wait(1m)  // A store that opened on a full disk only tries it again after a while.
     expect image_for("n1", "s1", "gpu:bad") == "desktop-11"
+  })
+}
+
+test "a server that starts short of memory answers repeats, and new startups once there's room" {
+  with_sample_catalog(() => {
+    fail_lab()
+    power_loss()
+    runtime.simulate_memory_shortage(true)
+    start([])
+    expect withdrawal_line("cpu:x86-64").ends_with(" machine=a3 with=board:a with=gpu:bad")
+    expect image_for("a1", "s3", "gpu:bad board:a") == "desktop-11"
+    expect send("BOOT n1 s1 unknown 4096 cpu:x86-64 gpu:bad board:a") == "LATER s1"
+
+    runtime.simulate_memory_shortage(false)
+    wait(1s)
+    replies = tasks.map(["n1", "n2", "n3"], id => {
+      send("BOOT {id} s1 unknown 4096 cpu:x86-64 gpu:bad board:a", socket: id)
+    })
+
+    expect replies.all(reply => reply == "OFFER s1 desktop-11")
   })
 }
 

@@ -13,11 +13,14 @@ type Seat = (Int, Size)
 
 type BlockKey = (Build, Component, Int)
 
+// How many of the saved records have been read into it since the server started, in order of key.
+pub type Progress = empty | through((MachineId, Build)) | filled
+
 pub type Roster {
   seats: store.Table<MachineId, Seat, store.Unsaved> = store.Table(),
   blocks: store.Table<BlockKey, BitSet, store.Unsaved> = store.Table(),
-  // This is a flag, which has a row once it's set. Only a table can be left unsaved.
-  filled: store.Table<Int, Bool, store.Unsaved> = store.Table(),
+  // This has at most one row. Only a table can be left unsaved.
+  marker: store.Table<Int, Progress, store.Unsaved> = store.Table(),
 }
 
 pub Roster is store.Tables
@@ -52,16 +55,25 @@ pub spec fn Roster.is_consistent(self) -> Bool {
 }
 
 pub fn Roster.new() -> Roster {
-  claim result.is_consistent() and not result.is_filled()
+  claim result.is_consistent() and result.progress() is :empty
   claim every machine: MachineId { result.seats.row(machine) is none }
 
   Roster {}
 }
 
-// This is false after each start, until the saved records have been read into it.
-pub fn Roster.is_filled(self) -> Bool { @filled.has(0) }
+pub fn Roster.progress(self) -> Progress { @marker.get(0) else :empty }
 
-pub fn Roster.set_filled(edit self) { @filled.put(0, true) }
+pub fn Roster.is_filled(self) -> Bool { @progress() is :filled }
+
+pub fn Roster.set_progress(edit self, progress: Progress) { @marker.put(0, progress) }
+
+pub spec fn Roster.has_read(self, key: (MachineId, Build)) -> Bool {
+  match @progress() {
+    :empty => false
+    :through(last) => key <= last
+    :filled => true
+  }
+}
 
 fn Roster.block(self, key: BlockKey) -> BitSet {
   claim every bit: Int { result.has(bit) == @has_bit(key, bit) }
@@ -152,7 +164,7 @@ pub fn Roster.replace(
   after: [Component],
 ) {
   claim if (old self).is_consistent() { @is_consistent() }
-  claim @is_filled() == (old self).is_filled()
+  claim @progress() == (old self).progress()
   claim every id: MachineId {
     every pairing: (Build, Component) {
       if (old self).is_consistent() {

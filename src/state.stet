@@ -60,8 +60,8 @@ pub State is saved_state.Stored {
   }
 }
 
-// Does what the first new startup would otherwise have to wait for.
-pub fn State.warm_up(edit self) { @evidence.fill_roster() }
+// After each start, new startups have to wait until enough calls of this have made it warm.
+pub fn State.warm_up(edit self, records: Size) { @evidence.fill_roster(records) }
 
 pub fn State.handle(edit self, catalog: Catalog, request: Request, now: Moment) -> Reply {
   // **Workarounds.** An offer has the options that the machine's hardware needs, and no others.
@@ -78,9 +78,14 @@ pub fn State.handle(edit self, catalog: Catalog, request: Request, now: Moment) 
   claim if (old @evidence).has_true_roster() { @evidence.has_true_roster() }
 
   match request {
-    :boot(boot) => @boot(catalog, boot, now)
+    :boot(boot) => if @can_answer(boot) { @boot(catalog, boot, now) } else { :try_later }
     :up(id, startup) => @confirm(id, startup, now)
   }
+}
+
+// Without the roster, a choice could take seconds. A repeat needs no choice.
+fn State.can_answer(self, boot: Boot) -> Bool {
+  @evidence.is_warm() or @machines.get(boot.machine)?.attempt(boot.startup) is not none
 }
 
 // The oldest comes first.
@@ -432,7 +437,6 @@ fn State.boot(edit self, catalog: Catalog, boot: Boot, now: Moment) -> Reply {
     return reply_for(earlier, catalog, boot.hardware)
   }
 
-  @evidence.fill_roster()
   @settle(boot.machine, edit machine, boot.previous, now)
 
   spec is_after_success = machine.attempts.last() is some(latest) and latest.came_up()
