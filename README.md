@@ -98,7 +98,7 @@ For example:
     printf 'AUTH %s\nMACHINE lab1-07\n' "$TOKEN" >&4; head -n 7 <&4
 
 ## What's proved
-These are about the code that decides, from a parsed request to its reply and the data that it saves. They leave out a request that can't be saved, which gets `LATER`. src/guarantees.stet has the claims about whole histories.
+These are about the code that decides, from a parsed request to its reply and the data that it saves. They leave out a request that can't be saved or is stopped, and a new startup that comes before the server has read through its records after a start. Those get `LATER`. No other request waits for that reading, and one that does changes nothing. src/guarantees.stet has the claims about whole histories.
 
 The rules on falling back, steering, trials and pins go by each computer's saved failures. It's only tested that those are kept, and that a success on one image doesn't clear the failures on another.
 
@@ -145,7 +145,7 @@ The rules on falling back, steering, trials and pins go by each computer's saved
 - A request or a `FORGET` never changes another computer's attempts or failures.
 - So nothing that one computer sends under one id, however often, takes an image from a computer that can run it and has no failures on it. That holds while at most one other computer is failing on the image. If two or more others are, it can tip the count.
 
-The proofs take the store's word for how its tables work. The claims on withdrawals are proved of a new server and kept by each change, and aren't checked of the data that's loaded at a start. Typical components are found from bit sets in memory, which are proved to agree with the saved records, after a start too.
+The proofs take the store's word for how its tables work. The claims on withdrawals are proved of a new server and kept by each change, and aren't checked of the data that's loaded at a start. Typical components are found from bit sets in memory, which are proved to agree with the saved records, whatever changes while they're being filled after a start. Until then `WITHDRAWALS` reads the records themselves, which is proved to find the same components. That the filling ends is only tested.
 
 ## What's checked as it runs
 Before a change is saved, each new withdrawal has to name at least three computers whose own records show them failing with its component, and no withdrawal's record may be erased.
@@ -154,4 +154,4 @@ Before a change is saved, each new withdrawal has to name at least three compute
 Everything else is only tested. That includes reading and writing datagrams and the catalog, the recorded reasons, how long records are kept, the operator's port, the limit on computers, and that answered requests survive a crash.
 - Random histories compare each reply, and all that the operator is shown, with a slow model. They have changing catalogs and hardware, late reports and copies, trials, pins, `FORGET` and `RETRY`. They also run through the whole server, with power failures.
 - Simulations run the server through races and disk faults.
-- Scripts run the real build. One boots 5,000 computers, one times a district's startup while 5,000 are failing, one times it with 5,000 and 100,000 pins, one fills it to its limit of 100,000 and lists them, and one sends `RETRY` while 100,000 are failing. Each kills it along the way.
+- Scripts run the real build. One boots 5,000 computers, one times a district's startup while 5,000 are failing, one times it with 5,000 and 100,000 pins, one fills it to its limit of 100,000 and lists them, and one sends `RETRY` while 100,000 are failing. Each of those kills it along the way. Two more start it short of memory and on a full disk, and are skipped where strace doesn't run.

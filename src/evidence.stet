@@ -213,10 +213,43 @@ fn Evidence.typical_by_records(
   pairing: Pairing,
   take candidates: List<Component>,
 ) -> List<Component> {
+  claim every component: Component {
+    result.has(component) == ((old candidates).has(component) and @is_typical(pairing, component))
+  }
+
   var lacked = Set<Component>()  // by one of the failing machines so far
   for row in @records.all_with_key(it => it.failing, pairing) {
+    spec left = _rest.rows_left()
+
+    invariant every component: Component {
+      candidates.has(component)
+        == ((old candidates).has(component) and every one: MachineId {
+          every other: MachineId {
+            if @lacks(one, pairing, component)
+                and left.get((one, pairing.0)) is none
+                and @lacks(other, pairing, component)
+                and left.get((other, pairing.0)) is none {
+              one == other
+            }
+          }
+        })
+    }
+
+    invariant every component in candidates {
+      lacked.has(component) == any one: MachineId {
+        @lacks(one, pairing, component) and left.get((one, pairing.0)) is none
+      }
+    }
+
     if candidates.is_empty() { break }
     components = row.value().components
+    prove @records.rows_with(it => it.failing, pairing).get(row.key()) == row.value()
+    prove @records.row(row.key()) == row.value()
+    prove row.key().1 == pairing.0 and @fails_with(row.key().0, pairing)
+    prove every component: Component {
+      @lacks(row.key().0, pairing, component) == not components.has(component)
+    }
+
     missing = candidates.filter(candidate => not components.has(candidate))
     candidates.retain(candidate => not (missing.has(candidate) and lacked.has(candidate)))
     lacked.extend(missing)
@@ -393,7 +426,7 @@ pub fn Evidence.learn(edit self, machine: MachineId, finding: Finding, tally: Ta
   claim if (old self).is_up_to_date() { @is_up_to_date() }
   claim if (old self).is_fair() { @is_fair() }
   claim if (old self).has_true_roster() { @has_true_roster() }
-  claim @roster.is_filled() == (old @roster).is_filled()
+  claim @roster.progress() == (old @roster).progress()
   claim @failures(machine, finding.build)
     == if finding.is_success { 0 } else { (old self).failures(machine, finding.build) + 1 }
   claim every pairing: Pairing {
@@ -425,7 +458,7 @@ pub fn Evidence.retain(edit self, machine: MachineId, now: Moment, is_wanted: fn
   claim if (old self).is_up_to_date() { @is_up_to_date() }
   claim if (old self).is_fair() { @is_fair() }
   claim if (old self).has_true_roster() { @has_true_roster() }
-  claim @roster.is_filled() == (old @roster).is_filled()
+  claim @roster.progress() == (old @roster).progress()
   claim every key: RecordKey {
     @records.row(key)
       == if key.0 == machine and not is_wanted(key.1) { none } else { (old @records).row(key) }
@@ -453,7 +486,7 @@ pub fn Evidence.retain(edit self, machine: MachineId, now: Moment, is_wanted: fn
     invariant if (old self).is_up_to_date() { @is_up_to_date() }
     invariant if (old self).is_fair() { @is_fair() }
     invariant if (old self).has_true_roster() { @has_true_roster() }
-    invariant @roster.is_filled() == (old @roster).is_filled()
+    invariant @roster.progress() == (old @roster).progress()
 
     if not is_wanted(key.1) { @set_record(key, none, now) }
   }
@@ -476,7 +509,7 @@ fn Evidence.set_record(edit self, key: RecordKey, record: TrackRecord?, now: Mom
   claim if (old self).is_up_to_date() { @is_up_to_date() }
   claim if (old self).is_fair() { @is_fair() }
   claim if (old self).has_true_roster() { @has_true_roster() }
-  claim @roster.is_filled() == (old @roster).is_filled()
+  claim @roster.progress() == (old @roster).progress()
 
   (machine, build) = key
   earlier = @record(machine, build)
@@ -545,6 +578,7 @@ pub fn Evidence.fill_roster(edit self, limit: Size) {
   require limit > 0
   claim identical(self, Evidence { ..old self, roster: @roster })
   claim if (old self).has_true_roster() { @has_true_roster() }
+  claim if (old self).is_warm() { @is_warm() }
 
   last_read: RecordKey? = match @roster.progress() {
     :empty => none
@@ -552,8 +586,12 @@ pub fn Evidence.fill_roster(edit self, limit: Size) {
     :filled => return
   }
 
-  keys = @records.all().after(last_read).limit(limit).keys()
+  // There's no end if fewer than `limit` are left.
+  end = @records.all().after(last_read).limit(limit).keys().get(limit - 1)
+  unread = @records.all().after(last_read)
+  keys = if end is some(key) { unread.through(key).keys() } else { unread.keys() }
   for done, key in keys {
+    invariant @roster.progress() == (old @roster).progress()
     invariant if (old self).has_true_roster() { @has_true_roster() }
     invariant every machine: MachineId {
       every pairing: Pairing {
@@ -568,7 +606,7 @@ pub fn Evidence.fill_roster(edit self, limit: Size) {
     @roster.replace(key.0, key.1, [], @record(key.0, key.1).failing_components())
   }
 
-  @roster.set_progress(if keys.size < limit { :filled } else { :through(keys[limit - 1]) })
+  @roster.set_progress(if end is some(key) { :through(key) } else { :filled })
 }
 
 // Withdraws or restores a build for one component. The failing machines have to outnumber the

@@ -70,9 +70,14 @@ pub fn Roster.set_progress(edit self, progress: Progress) { @marker.put(0, progr
 pub spec fn Roster.has_read(self, key: (MachineId, Build)) -> Bool {
   match @progress() {
     :empty => false
-    :through(last) => key <= last
+    :through(last) => is_up_to(key, last)
     :filled => true
   }
+}
+
+// This goes by the store's order of keys, as a walk does.
+spec fn is_up_to(key: (MachineId, Build), last: store.Prefix<(MachineId, Build)>) -> Bool {
+  last.follows(key) or last.covers(key)
 }
 
 fn Roster.block(self, key: BlockKey) -> BitSet {

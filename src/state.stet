@@ -76,6 +76,14 @@ pub fn State.handle(edit self, catalog: Catalog, request: Request, now: Moment) 
   claim if (old @evidence).is_up_to_date() { @evidence.is_up_to_date() }
   claim if (old @evidence).is_fair() { @evidence.is_fair() }
   claim if (old @evidence).has_true_roster() { @evidence.has_true_roster() }
+  claim @evidence.is_warm() == (old @evidence).is_warm()
+
+  // Only a new startup has to wait for the server to warm up, and it then changes nothing.
+  claim (result is :try_later)
+    == (not (old @evidence).is_warm()
+      and request is :boot(boot)
+      and not (old self).remembers(boot.machine, boot.startup))
+  claim if result is :try_later { identical(self, old self) }
 
   match request {
     :boot(boot) => if @can_answer(boot) { @boot(catalog, boot, now) } else { :try_later }
@@ -260,7 +268,9 @@ spec fn vouches_for(report: Report?, attempts: [Attempt], build: Build) -> Bool 
 }
 
 fn State.boot(edit self, catalog: Catalog, boot: Boot, now: Moment) -> Reply {
+  proved require @evidence.is_warm() or @remembers(boot.machine, boot.startup)
   spec is_new = not (old self).remembers(boot.machine, boot.startup)
+  claim result is not :try_later and @evidence.is_warm() == (old @evidence).is_warm()
 
   // **Requirements.** A machine is never offered an image whose stated requirements it lacks.
   claim if result is :offer(name, _) {
@@ -534,7 +544,8 @@ fn State.settle(edit self, id: MachineId, edit machine: Machine, previous: Repor
   claim @evidence.differs_only_for(old @evidence, id)
   claim if (old @evidence).is_up_to_date() { @evidence.is_up_to_date() }
   claim if (old @evidence).is_fair() { @evidence.is_fair() }
-  claim if (old @evidence).is_ready() { @evidence.is_ready() }
+  claim if (old @evidence).has_true_roster() { @evidence.has_true_roster() }
+  claim @evidence.is_warm() == (old @evidence).is_warm()
 
   if previous is some(report) {
     reported = machine.report(report)
@@ -591,6 +602,7 @@ fn State.confirm(edit self, id: MachineId, startup: StartupId, now: Moment) -> R
   claim if (old @evidence).is_up_to_date() { @evidence.is_up_to_date() }
   claim if (old @evidence).is_fair() { @evidence.is_fair() }
   claim if (old @evidence).has_true_roster() { @evidence.has_true_roster() }
+  claim @evidence.is_warm() == (old @evidence).is_warm()
 
   var machine = @machines.get(id) else return :unknown_startup
   attempt = machine.attempt(startup) else return :unknown_startup
@@ -614,6 +626,7 @@ pub fn State.forget(edit self, id: MachineId, now: Moment) -> Bool {
   claim if (old @evidence).is_up_to_date() { @evidence.is_up_to_date() }
   claim if (old @evidence).is_fair() { @evidence.is_fair() }
   claim if (old @evidence).has_true_roster() { @evidence.has_true_roster() }
+  claim @evidence.is_warm() == (old @evidence).is_warm()
 
   if not @machines.has(id) { return false }
   @machines.remove(id)
