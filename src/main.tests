@@ -323,6 +323,33 @@ test "a late UP does lift it if only the memory or the components' order has cha
   })
 }
 
+// ## Going back to an earlier revision
+
+test "a revision isn't withdrawn while it's out of use, and its machines can go back to it" {
+  with_sample_catalog(() => {
+    sound = List.filled_by(20, n => "w{n}")
+    for id in sound { _ = start_well(id, ["first"], "gpu:ok") }
+    for id in ["a", "b", "c"] {
+      hang([id], "gpu:{id}", startups: 2)
+      _ = start_well(id, ["s3"], "gpu:{id}")
+    }
+
+    revised = sample_catalog.utf8_lossy().replace(`"revision": 1`, `"revision": 2`)
+    reload_config([("catalog.json", revised)])
+    for id in sound {
+      for n in 0..16 { _ = start_well(id, ["s{n}"], "gpu:ok") }
+    }
+
+    expect operate("WITHDRAWALS") == ["OK"]
+    restart()
+    expect operate("WITHDRAWALS") == ["OK"]
+
+    reload_config([("catalog.json", sample_catalog.utf8_lossy())])
+    for id in sound { expect image_for(id, "back", "gpu:ok") == "desktop-12" }
+    expect image_for("a", "back", "gpu:a") == "desktop-11"
+  })
+}
+
 // ## Trials
 
 fn sample_with(retry_after: Int?) -> Text {
