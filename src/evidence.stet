@@ -349,6 +349,12 @@ pub spec fn Evidence.is_up_to_date(self) -> Bool {
   every pairing: Pairing { @is_withdrawn(pairing) == @justifies_withdrawal(pairing) }
 }
 
+pub spec fn Evidence.adds_no_withdrawal_to(self, earlier: Evidence) -> Bool {
+  every pairing: Pairing {
+    if @is_withdrawn(pairing) { earlier.is_withdrawn(pairing) }
+  }
+}
+
 // Whether no machine with the component is failing on the build, except perhaps these two.
 pub spec fn Evidence.fails_only_on(
   self,

@@ -198,9 +198,35 @@ fn School.take_turn(edit self) {
     else => @start(pc)
   }
 
+  @look_at(pc)
+}
+
+fn School.look_at(edit self, pc: Text) {
   @add_step(:machine(pc, @model.describe_machine(pc)))
   @add_step(:machines(@model.describe_machines()))
   @add_step(:withdrawals(@model.describe_withdrawals()))
+}
+
+// Half of the machines work on the first image and half hang. It's then revised, and the working
+// ones go on until its records are old. That too would seldom come by chance.
+fn School.outlast_a_revision(edit self) {
+  parts = @new_parts()
+  for at, pc in pcs {
+    @parts[pc] = Parts { ..parts, memory_mb: 2048 }
+    if at < 3 {
+      @start_well(pc)
+    } else {
+      for _ in 0..3 { @start(pc) }
+    }
+  }
+
+  @published[0].revision = 2
+  @model.images = @published
+  @save_catalog()
+  for pc in pcs[..3] {
+    for _ in 0..16 { @start(pc) }
+    @look_at(pc)
+  }
 }
 
 // The turns come from a seed, since generated lists are seldom long enough for a withdrawal.
@@ -209,6 +235,7 @@ pub fn history(seed: Int, turns: Size) -> History {
   school.model.retry_after = 1
   school.save_catalog()
   for pc in pcs { school.parts[pc] = school.new_parts() }
+  if seed % 6 == 0 { school.outlast_a_revision() }
   for _ in 0..turns { school.take_turn() }
 
   History { steps: school.steps, events: school.model.events }
@@ -269,7 +296,7 @@ test "the server agrees with the model" (seed: Int) {
 
 test "a few histories reach each of the rare cases, and the server agrees in those" {
   var events = Set<Event>()
-  for seed in 1..=5 {
+  for seed in 1..=6 {
     sample = history(seed, usual_turns)
     compare(sample.steps)
     events.add_all(sample.events)

@@ -60,6 +60,7 @@ pub type Event =
   | late_failure
   | success_on_old_parts
   | record_dropped
+  | old_success_kept
   | stale
   | nothing_fits
   | trial_succeeded
@@ -351,10 +352,22 @@ fn Model.choose(edit self, pc: Str, parts: Parts) -> (Release?, List<Text>) {
   (possible[at], copy reasons[..at])
 }
 
-// Drops what's known of a machine on every release but these.
+fn Model.would_withdraw_without(self, pc: Str, release: Release) -> Bool {
+  without = Model { images: [], known: @known.filter(entry => entry.pc != pc) }
+  @results(pc, release).flat_map(entry => entry.components).any(part => {
+    @case_against(release, part) is none and without.case_against(release, part) is not none
+  })
+}
+
+// Drops what's known of a machine on every release but these. Only a FORGET keeps none.
 fn Model.drop_results(edit self, pc: Str, kept: [Release]) {
   tried = Set.of(@known.filter(entry => entry.pc == pc).map(entry => entry.release)).keys()
   for release in tried.filter(release => not kept.has(release)) {
+    if not kept.is_empty() and @would_withdraw_without(pc, release) {
+      @events.add(:old_success_kept)
+      continue
+    }
+
     @known.retain(entry => entry.pc != pc or entry.release != release)
     @record_reasons(release)
     if not kept.is_empty() { @events.add(:record_dropped) }

@@ -352,6 +352,11 @@ fn State.boot(edit self, catalog: Catalog, boot: Boot, now: Moment) -> Reply {
     }
   }
 
+  // **Only the results of attempts bring a withdrawal into force,** and never dropping old records.
+  claim if is_new and (old @evidence).is_up_to_date() {
+    @evidence.adds_no_withdrawal_to((old self).settled(boot, now))
+  }
+
   // **Retransmissions.** A startup is remembered, and one that's remembered changes nothing.
   claim @remembers(boot.machine, boot.startup)
   claim if not is_new { identical(self, old self) }

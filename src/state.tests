@@ -408,3 +408,31 @@ test "a retired image's records go once the machine has started 16 times without
   expect school.state.evidence.record("a", new.build()).failures == 0
   expect school.withdrawal("gpu")?.lifted is not none
 }
+
+fn School.withdrawals_in_force(self) -> Set<Pairing> {
+  rows = @state.evidence.withdrawals.all().to_list()
+  Set.of(rows.filter(((_, row)) => row.lifted is none).map(((pairing, _)) => pairing))
+}
+
+test "good startups on a new revision get nothing withdrawn, whoever is switched off" (seed: Int) {
+  var rng = random.new(seed), school = School {}
+  parts = List.filled_by(12, _ => "cpu gpu:{rng.below(2)} nic:{rng.below(3)}")
+  for n, components in parts {
+    _ = school.succeed("pc{n}", components)
+    _ = school.start_repeatedly(rng.below(3), "pc{n}", components)
+    if rng.below(4) > 0 { _ = school.start("pc{n}", components) }
+  }
+
+  // Their first startups end the attempts that were waiting.
+  school.catalog = Catalog { images: [Image { ..new, revision: 2 }, safe] }
+  for n, components in parts { _ = school.succeed("pc{n}", components) }
+
+  switched_on = List.filled_by(parts.size, n => n).filter(_ => rng.below(3) > 0)
+  for _ in 0..20 {
+    for n in switched_on {
+      before = school.withdrawals_in_force()
+      _ = school.succeed("pc{n}", parts[n])
+      expect before.has_all(school.withdrawals_in_force())
+    }
+  }
+}
