@@ -20,6 +20,7 @@
 13. My pinned computer gets its pinned image, except where rule 1 or 4 forbids it. Neither a withdrawal nor a trial of another image takes it off.
 14. Adding or removing a pin changes no failure, standing or withdrawal.
 15. While no pin names my computer, its image is chosen as if there were no pins.
+16. Dropping old records never brings a withdrawal into force.
 
 ## Other rules
 - A machine is *working* on an image from a success until it has failed twice in a row, and *failing* from then until its next success.
@@ -38,6 +39,7 @@
 - A machine's failures follow its id, even if its hardware changes. A startup's hardware is what its first `BOOT` listed.
 - But its failures with a card don't outlast a recovery without it. It never counts as working with the card, but it's no longer failing, so the card's withdrawal may be lifted.
 - A machine's record of an image or a revision is dropped once that has been out of the catalog for 16 of its startups in a row. Its wait for a trial goes too, with its failed trials and any `RETRY`. Until then its good startups go on counting.
+- But a success isn't dropped while that would bring a withdrawal into force. It goes at a later startup of that machine, once it wouldn't. `FORGET` always drops it.
 - Any failure on an image starts the count of good startups again and ends a `RETRY`, but only a failed trial doubles the wait. A trial that goes `STALE` is a failed one.
 - A `BOOT`'s `ok` for an older startup comes before the silence of the latest one, so it doesn't count toward the wait that this silence starts.
 - A due image that the machine would be offered anyway isn't a trial.

@@ -62,6 +62,11 @@ An image is withdrawn for a component while at least three computers with it are
 
 Any blame is a guess. When different kinds of computer fail before any succeeds, a common part such as their processor can still be blamed, and every computer with it is then steered away. Raising the image's `revision` starts afresh.
 
+### Going back to an earlier revision
+A computer's record of an image or a revision is dropped once that has been out of the catalog for 16 of its startups in a row. A computer whose record has gone is new to that revision. If you go back to it, the computer has no failures there, and no success to keep a withdrawal from steering it.
+
+A success isn't dropped while that would bring a withdrawal into force. It goes at a later startup of that computer, once it wouldn't.
+
 ## Trials
 A startup is *good* if it was offered an image and its success counts, however late. For each image that a computer is failing on, the server counts its good startups reported since its latest failure there. The image is *due* while that count is at least its wait. The wait is the current `retry_after`, doubled for each failed trial since the computer last succeeded on that image, up to 16 times `retry_after`.
 
@@ -118,6 +123,7 @@ The rules on falling back, steering, trials and pins go by each computer's saved
 - A computer isn't steered from an image if it lacks a component that all the computers failing on that image have.
 - A third failure in a row, or any after it, brings a different image, if the computer can run another. That every image soon gets its turn is only tested.
 - After any history of requests, `FORGET`s and `RETRY`s, an image is withdrawn for a component exactly if at least three computers with it are failing, and they outnumber the working ones. Three things behind those counts are only tested: that the store's indexes miss no computer, that a failure is recorded with the right components, and that a success makes a computer count as working.
+- Dropping old records never brings a withdrawal into force. That they're dropped otherwise is only tested.
 
 **Trials**
 - A computer only gets a trial if its latest attempt was offered an image and succeeded, and only of an image that it's itself failing on and that's due by the saved counts.

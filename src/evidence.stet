@@ -111,6 +111,7 @@ pub spec fn Evidence.agrees_on(self, other: Evidence, build: Build) -> Bool {
     pairing: Pairing = (build, component)
     @is_withdrawn(pairing) == other.is_withdrawn(pairing)
       and @failing_count(pairing) == other.failing_count(pairing)
+      and @working_count(pairing) == other.working_count(pairing)
   }
 }
 
@@ -151,6 +152,10 @@ pub proof fn empty_roster_is_true(loaded: Evidence) {
 
 spec fn Evidence.failing_count(self, pairing: Pairing) -> Int {
   @records.rows_with(it => it.failing, pairing).size()
+}
+
+spec fn Evidence.working_count(self, pairing: Pairing) -> Int {
+  @records.rows_with(it => it.working, pairing).size()
 }
 
 // Whether the machine is failing with the pairing's component, but without this other one.
@@ -459,6 +464,30 @@ pub fn Evidence.learn(edit self, machine: MachineId, finding: Finding, tally: Ta
   if after != before { @set_record((machine, finding.build), after, now) }
 }
 
+// Whether the build would be withdrawn for a further component, but for this machine's success.
+pub fn Evidence.holds_off_withdrawal(self, machine: MachineId, build: Build) -> Bool {
+  claim result == @rests_on_success(machine, build)
+
+  record = @record(machine, build)
+  record.verdict is :working and record.components.any(component => {
+    failing = @records.count_by(it => it.failing, (build, component))
+    working = @records.count_by(it => it.working, (build, component))
+    is_blamed(failing, working - 1) and not @is_withdrawn((build, component))
+  })
+}
+
+// What `holds_off_withdrawal` means, written separately for the claims.
+pub spec fn Evidence.rests_on_success(self, machine: MachineId, build: Build) -> Bool {
+  any component: Component {
+    pairing: Pairing = (build, component)
+    failing = min(@failing_count(pairing), 1 << 50)
+    @works_with(machine, pairing)
+      and not @is_withdrawn(pairing)
+      and failing >= 3
+      and failing >= min(@working_count(pairing), 1 << 50)
+  }
+}
+
 // Removes a machine's records for the builds that `is_wanted` rejects.
 pub fn Evidence.retain(edit self, machine: MachineId, now: Moment, is_wanted: fn(Build) -> Bool) {
   claim if (old self).is_up_to_date() { @is_up_to_date() }
@@ -474,11 +503,19 @@ pub fn Evidence.retain(edit self, machine: MachineId, now: Moment, is_wanted: fn
     if is_wanted(build) { @agrees_on(old self, build) }
   }
 
+  spec is_harmless = (old self).is_up_to_date() and every build: Build {
+    is_wanted(build) or not (old self).rests_on_success(machine, build)
+  }
+
+  claim if is_harmless { @adds_no_withdrawal_to(old self) }
+
   keys = @records.all().under(machine).keys()
   for done, key in keys {
     invariant every build: Build {
-      if is_wanted(build) { @agrees_on(old self, build) }
+      if is_wanted(build) or not keys[..done].has((machine, build)) { @agrees_on(old self, build) }
     }
+
+    invariant if is_harmless { @adds_no_withdrawal_to(old self) }
 
     invariant every other: RecordKey {
       @records.row(other)
@@ -516,6 +553,12 @@ fn Evidence.set_record(edit self, key: RecordKey, record: TrackRecord?, now: Mom
   claim if (old self).is_fair() { @is_fair() }
   claim if (old self).has_true_roster() { @has_true_roster() }
   claim @roster.progress() == (old @roster).progress()
+
+  claim if record is none
+      and (old self).is_up_to_date()
+      and not (old self).rests_on_success(key.0, key.1) {
+    @adds_no_withdrawal_to(old self)
+  }
 
   (machine, build) = key
   earlier = @record(machine, build)
@@ -615,15 +658,18 @@ pub fn Evidence.fill_roster(edit self, limit: Size) {
   @roster.set_progress(if end is some(key) { :through(key) } else { :filled })
 }
 
-// Withdraws or restores a build for one component. The failing machines have to outnumber the
-// working ones, or a part that nearly every machine has would be blamed for any three failures.
+// The failing machines have to outnumber the working ones, or a part that nearly every machine has
+// would be blamed for any three failures.
+fn is_blamed(failing: Int, working: Int) -> Bool { failing >= min_witnesses and failing > working }
+
+// Withdraws or restores a build for one component.
 fn Evidence.review(edit self, pairing: Pairing, now: Moment) {
   claim @is_withdrawn(pairing) == @justifies_withdrawal(pairing)
   claim @withdrawals.differs_only_at(old @withdrawals, pairing)
 
   failing = @records.count_by(it => it.failing, pairing)
   working = @records.count_by(it => it.working, pairing)
-  is_suspect = failing >= min_witnesses and failing > working
+  is_suspect = is_blamed(failing, working)
   if is_suspect == @is_withdrawn(pairing) { return }
 
   if is_suspect {

@@ -459,8 +459,7 @@ fn State.boot(edit self, catalog: Catalog, boot: Boot, now: Moment) -> Reply {
   machine.begin(attempt, boot.hardware)
   spec consulted = @evidence
 
-  machine.count_absences(@evidence.builds_of(boot.machine).filter(build => not catalog.has(build)))
-  @evidence.retain(boot.machine, now, build => catalog.has(build) or machine.still_needs(build))
+  @drop_old_records(catalog, boot.machine, edit machine, now)
 
   // The records that were dropped are of unlisted builds, so the choice still follows from the
   // rest.
@@ -496,6 +495,47 @@ fn State.boot(edit self, catalog: Catalog, boot: Boot, now: Moment) -> Reply {
 
   @machines.put(boot.machine, machine)
   reply_for(attempt, catalog, boot.hardware)
+}
+
+// Counts a startup against the machine's records of unlisted builds, and drops those that are old.
+// A success has to stay while it's needed to weigh against the failures of machines that are off.
+fn State.drop_old_records(
+  edit self,
+  catalog: Catalog,
+  id: MachineId,
+  edit machine: Machine,
+  now: Moment,
+) {
+  claim machine.attempts == (old machine).attempts
+    and machine.hardware == (old machine).hardware
+    and machine.good_startups == (old machine).good_startups
+  claim identical(self, State { ..old self, evidence: @evidence })
+  claim @evidence.differs_only_for(old @evidence, id)
+  claim every build: Build {
+    if catalog.has(build) or any attempt in machine.attempts { attempt.build == build } {
+      @evidence.agrees_on(old @evidence, build)
+    }
+  }
+
+  claim every build: Build {
+    @evidence.row(id, build) is none or @evidence.row(id, build) == (old @evidence).row(id, build)
+  }
+
+  claim if (old @evidence).is_up_to_date() {
+    @evidence.is_up_to_date() and @evidence.adds_no_withdrawal_to(old @evidence)
+  }
+
+  claim if (old @evidence).is_fair() { @evidence.is_fair() }
+  claim if (old @evidence).has_true_roster() { @evidence.has_true_roster() }
+  claim @evidence.is_warm() == (old @evidence).is_warm()
+
+  unlisted = @evidence.builds_of(id).filter(build => not catalog.has(build))
+  machine.count_absences(unlisted)
+  expired = unlisted.filter(build => {
+    not machine.still_needs(build) and not @evidence.holds_off_withdrawal(id, build)
+  })
+
+  @evidence.retain(id, now, build => not expired.has(build))
 }
 
 // Ends the machine's earlier attempts: one by its report, and then any that's waiting by its

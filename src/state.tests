@@ -436,3 +436,31 @@ test "good startups on a new revision get nothing withdrawn, whoever is switched
     }
   }
 }
+
+test "an old success stays while a withdrawal would follow, and goes at a startup once none would" {
+  var school = School {}
+  for id in ["w", "x", "y", "z"] { _ = school.succeed(id, "gpu") }
+  school.fail_together(["a", "b", "c"], "gpu")
+  school.catalog = Catalog { images: [stable] }
+  for id in ["w", "x"] {
+    for _ in 0..20 { _ = school.succeed(id, "gpu") }
+  }
+
+  expect school.state.evidence.builds_of("w") == [stable.build()]
+  expect school.state.forget("a", school.now)
+  expect school.state.evidence.builds_of("x") == [new.build(), stable.build()]
+
+  _ = school.succeed("x", "gpu")
+  expect school.state.evidence.builds_of("x") == [stable.build()]
+  expect school.withdrawal("gpu") is none
+}
+
+test "an old success goes if the withdrawal is in force already" {
+  var school = School {}
+  _ = school.succeed("x", "gpu")
+  school.fail_together(["a", "b", "c"], "gpu")
+  school.catalog = Catalog { images: [stable] }
+  for _ in 0..16 { _ = school.succeed("x", "gpu") }
+
+  expect school.state.evidence.builds_of("x") == [stable.build()]
+}
