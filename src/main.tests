@@ -1,4 +1,5 @@
 // These tests run the real main on a simulated network, disk and clock.
+import json
 import random
 import runtime
 import tasks
@@ -116,6 +117,44 @@ test "a changed catalog is used without a restart, unless it has a mistake" {
 
     reload_config([("catalog.json", catalog_file.replace("requires", "require"))])
     expect boot("b", "s1") == "OFFER s1 safe"
+  })
+}
+
+// ## Quoted options
+
+const windows_2009 = `acpi_osi="Windows 2009"`
+const windows_2012 = `acpi_osi="Windows 2012"`
+
+fn sample_with_options(options: List<Text>) -> Text {
+  workarounds = [("gpu:a", windows_2012), ("gpu:b", windows_2009)].map(((component, option)) => {
+    "\{\"component\": \"{component}\", \"options\": [{json.encode(option)}]},"
+  })
+
+  sample_catalog.utf8_lossy()
+    .replace(`["quiet"]`, json.encode(options))
+    .replace(`"workarounds": [`, `"workarounds": [` + workarounds.join(""))
+}
+
+test "an option with a quoted space is sent as written, and is one option for repeats" {
+  with_sample_catalog(() => {
+    reload_config([("catalog.json", sample_with_options([windows_2009, "quiet"]))])
+    expect send("BOOT a s1 unknown 4096 cpu:x86-64 gpu:a")
+      == `OFFER s1 desktop-12 acpi_osi="Windows 2009" quiet acpi_osi="Windows 2012"`
+    expect send("BOOT b s1 unknown 4096 cpu:x86-64 gpu:b")
+      == `OFFER s1 desktop-12 quiet acpi_osi="Windows 2009"`
+  })
+}
+
+test "a reload is refused if an option has an unpaired quote, or a space outside quotes" {
+  with_sample_catalog(() => {
+    option: Text =
+      each(`acpi_osi="Windows`, `2009"`, "quiet splash", `a="b" c="d"`, "a=\"b\tc\"", "a=\"b\nc\"")
+    since = checkpoint()
+    reload_config([
+      ("catalog.json", sample_catalog.utf8_lossy().replace(`"quiet"`, json.encode(option))),
+    ])
+    expect send("BOOT a s1 unknown 4096 cpu:x86-64") == "OFFER s1 desktop-12 quiet"
+    expect since.was_logged("must be ASCII")
   })
 }
 
