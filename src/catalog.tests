@@ -1,3 +1,6 @@
+import random
+import ./protocol { Reply }
+
 const sample: [u8] = embed "../catalog.json"
 
 const desktop = Image {
@@ -118,6 +121,37 @@ test "a machine gets the workarounds for its components and its image" {
 test "a later workaround overrides an earlier one" {
   expect options_of("new", ["bios", "wifi", "gpu:1"])
     == ["quiet", "nomodeset", "acpi=force", "acpi=off"]
+}
+
+// Splits a command line as a kernel does, at each space that isn't between quotes.
+fn as_a_kernel_reads(line: Str) -> List<Text> {
+  var options: List<Text> = [""], is_quoted = false
+  for c in line.chars {
+    if c == '"' { is_quoted = not is_quoted }
+    if c == ' ' and not is_quoted {
+      options.push("")
+    } else {
+      options[options.size - 1].push_char(c)
+    }
+  }
+
+  options
+}
+
+test "an option is taken just if a kernel reads it back whole, whatever is beside it" (seed: Int) {
+  var rng = random.new(seed), taken = List<BootOption>()
+  for _ in 0..40 {
+    var text = ""
+    for _ in 0..=rng.below(6) { text.add(["a", "=", " ", "\"", "\"", "\\"][rng.below(6)]) }
+
+    expect (BootOption.of(text) is not none) == (as_a_kernel_reads("{text} next") == [text, "next"])
+    if BootOption.of(text) is some(option) { taken.push(option) }
+  }
+
+  image = Image { name: "a", min_memory_mb: 0, options: taken + ["last"] }
+  options = image.options_with([])
+  line = Reply.offer(image.name, options).line("s1")
+  expect as_a_kernel_reads(line.trim_prefix("OFFER s1 a ").trim_suffix("\n")) == options
 }
 
 test "the sample catalog is valid" { expect json.decode_strict<Catalog>(sample).retry_after == 5 }
