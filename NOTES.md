@@ -54,6 +54,6 @@
 - Capitals in a request's machine id and components are read as lower case, in the operator's commands too. Anywhere else, a name with capitals is refused.
 - A datagram that's too long, isn't UTF-8, or doesn't begin with `BOOT` or `UP` gets no reply.
 - The operator's connection is closed after a line that isn't a command, and with no reply if that's over 1,024 bytes.
-- An option that's repeated keeps its last place. An image's options and all its workarounds may total 8,000 bytes.
+- An option that's repeated keeps its last place.
 - `MACHINES` and `WITHDRAWALS` each list one moment, however long they take to send.
 - The server keeps up to 100,000 machines. A new one after that gets `LATER`, until the operator forgets some.

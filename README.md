@@ -33,6 +33,8 @@ While the disk is full, or the data takes three quarters of the limit, new start
 
 A component in the catalog may end with `*`, to match all that begin that way.
 
+An option is printable ASCII, and may hold spaces between double quotes, as `acpi_osi="Windows 2009"` does. In the JSON file, that's `"acpi_osi=\"Windows 2009\""`. Quotes pair from the left, with no escapes. Such an option is sent exactly as written, is one option for repeats, and counts whole toward the 8,000 bytes that an image's options and all its workarounds may total. An unpaired quote, or a space outside quotes, is a mistake.
+
 ## The protocol
 A datagram is one line of words, of up to 9,000 bytes. An id or a component has 1 to 64 characters from `a-z 0-9 . : _ -`.
 
@@ -47,7 +49,7 @@ A datagram is one line of words, of up to 9,000 bytes. An id or a component has 
 
 | Reply | Meaning |
 |-|-|
-| `OFFER startup image option...` | Boot this. |
+| `OFFER startup image option...` | Boot this. All of the line after the image is the kernel's options, so pass it on whole. |
 | `NONE startup` | The computer meets no image's requirements. |
 | `STALE startup` | This startup's first answer no longer holds, as after a change to the catalog. Ask again with a new `startup`. |
 | `NOTED startup` | The `UP` was received. |

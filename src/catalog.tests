@@ -61,6 +61,11 @@ test "a workaround with a mistake is refused" {
   expect not accepts_workaround(`"options":` + json.encode(["x".repeat(7_999), "y"]))
 }
 
+test "a quoted option counts whole toward the 8,000 bytes" {
+  expect accepts_workaround(`"options":` + json.encode(["x=\"{" ".repeat(7_996)}\""]))
+  expect not accepts_workaround(`"options":` + json.encode(["x=\"{" ".repeat(7_997)}\""]))
+}
+
 fn with_pins(pins: Str) -> Text {
   images = `[{"name":"a","min_memory_mb":1},{"name":"b","min_memory_mb":1}]`
   "\{\"images\":{images},\"pins\":[{pins}]}"

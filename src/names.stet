@@ -18,9 +18,21 @@ pub fn component(word: Str) -> Component? { Component.of(word.lower_ascii()) }
 pub type ImageName = Text
   where is_name(it), "must be 1 to 64 lower-case letters, digits or any of . : _ -"
 
-// One word of a kernel's command line, such as "acpi=off".
+// One option of a kernel's command line, such as `acpi=off` or `acpi_osi="Windows 2009"`.
 pub type BootOption = Text
-  where not it.is_empty() and it.bytes.all(c => c is '!'..='~'), "must be ASCII, with no spaces"
+  where not it.is_empty() and it.bytes.all(c => c is ' '..='~') and is_one_option(it),
+    "must be ASCII, with its double quotes in pairs and no space outside them"
+
+// Quotes pair from the left, and nothing escapes one.
+fn is_one_option(text: Str) -> Bool {
+  var is_quoted = false
+  for c in text.bytes {
+    if c == '"' { is_quoted = not is_quoted }
+    if c == ' ' and not is_quoted { return false }
+  }
+
+  not is_quoted
+}
 
 // Names have no capitals, so that nothing has two spellings.
 pub fn is_name(text: Str) -> Bool {
