@@ -846,6 +846,76 @@ test "a new pin doesn't excuse earlier failures, but its image's trial comes bef
   })
 }
 
+fn skips_logged(since: scenarios.Checkpoint) -> List<Text> {
+  since.log_lines().filter(line => line.contains("pin_skipped"))
+}
+
+test "a pin that gives way to failures says so once, and that outlasts the pin and a restart" {
+  with_catalog(sample_pinning([pin("desktop-11", ["p"])]), () => {
+    since = checkpoint()
+    hang(["p"], "", startups: 2)
+    replies = tasks.map_index(3, i => send("BOOT p s3 unknown 4096 cpu:x86-64", socket: "copy-{i}"))
+    expect replies.all(reply => reply == "OFFER s3 desktop-12 quiet")
+    expect operate("MACHINES")[0]
+      == "machine id=p image=desktop-12/1 outcome=pending pin_skipped=desktop-11/1,failing"
+
+    reload_pins([])
+    restart()
+    expect send("BOOT p s4 ok:s3 4096 cpu:x86-64") == "OFFER s4 desktop-12 quiet"
+    expect machine_lines("p", "attempt").filter(line => line.contains("pin_skipped")) == [
+      "attempt startup=s3 image=desktop-12/1 outcome=succeeded pin_skipped=desktop-11/1,failing",
+    ]
+    expect skips_logged(since) == ["pin_skipped machine=p image=desktop-11/1 reason=failing"]
+  })
+}
+
+test "a pin that gives way to requirements says so, even if nothing fits" {
+  with_catalog(sample_pinning([pin("desktop-12", ["p", "q"])]), () => {
+    since = checkpoint()
+    expect send("BOOT p s1 unknown 2047 cpu:x86-64") == "OFFER s1 desktop-11"
+    expect send("BOOT q s1 unknown 255 cpu:x86-64") == "NONE s1"
+    expect operate("MACHINES") == [
+      "machine id=p image=desktop-11/1 outcome=pending pin_skipped=desktop-12/1,requirements",
+      "machine id=q outcome=nothing_fits pin_skipped=desktop-12/1,requirements",
+      "OK",
+    ]
+    expect skips_logged(since) == [
+      "pin_skipped machine=p image=desktop-12/1 reason=requirements",
+      "pin_skipped machine=q image=desktop-12/1 reason=requirements",
+    ]
+  })
+}
+
+test "a skipped pin is shown after a trial's mark, and before the other reasons" {
+  with_sample_catalog(() => {
+    hang(["p"], "", startups: 4)
+    expect start_well("p", ["s5"]) == ["desktop-lite"]
+    reload_pins([pin("desktop-11", ["p"])])
+    expect start_well("p", ["s6"]) == ["desktop-lite"]
+    expect latest_attempt("p")
+      == "attempt startup=s6 image=desktop-lite/1 outcome=succeeded pin_skipped=desktop-11/1,failing"
+        + " failed_here=desktop-12/1 failed_here=desktop-11/1"
+
+    expect operate("RETRY desktop-12") == retried(1)
+    expect image_for("p", "s7", "") == "desktop-12"
+    expect operate("MACHINES")[0]
+      == "machine id=p image=desktop-12/1 outcome=pending trial=yes pin_skipped=desktop-11/1,failing"
+  })
+}
+
+test "a skipped pin isn't logged until its attempt has been saved" {
+  with_catalog(sample_pinning([pin("desktop-12", ["p"])]), () => {
+    since = checkpoint()
+    set_disk_fault(:full)
+    expect send("BOOT p s1 unknown 255") == "LATER s1"
+    expect skips_logged(since) == []
+
+    set_disk_fault(:ok)
+    expect send("BOOT p s1 unknown 255") == "NONE s1"
+    expect skips_logged(since).size == 1
+  })
+}
+
 test "pinned machines that fail at the same time get the image withdrawn from the others" {
   with_catalog(sample_pinning([pin("desktop-12", ["a", "b", "c"])]), () => {
     simulate(only: [], () => {
