@@ -21,6 +21,11 @@ pub type Outcome =
 // What a machine says about one of its startups.
 pub data Report { startup: StartupId, is_success: Bool }
 
+pub type SkipReason = requirements | failing
+
+// The build that a machine was pinned to at a startup, and why it didn't get that.
+pub data SkippedPin { build: Build, reason: SkipReason }
+
 pub data Attempt {
   startup: StartupId,
   began: Moment,
@@ -30,6 +35,7 @@ pub data Attempt {
   is_outdated: Bool = false,  // whether the machine's components have changed since
   is_trial: Bool = false,
   is_pinned: Bool = false,  // whether it got its build by a pin
+  skipped_pin: SkippedPin? = none,
 }
 
 pub fn Attempt.is_reported(self) -> Bool { @outcome is :succeeded | :failed }
@@ -42,6 +48,7 @@ pub spec fn Attempt.continues(self, earlier: Attempt) -> Bool {
     and @build == earlier.build
     and @is_trial == earlier.is_trial
     and @is_pinned == earlier.is_pinned
+    and @skipped_pin == earlier.skipped_pin
     and (if earlier.outcome is :succeeded | :failed { @outcome == earlier.outcome })
 }
 

@@ -34,6 +34,7 @@ pub data Startup {
   reasons: List<Text>,
   is_trial: Bool,
   is_pinned: Bool,
+  pin_note: Text,  // why it didn't get its pinned image, in the operator's words
   ending: Ending = :pending,
   is_good: Bool = false,
 }
@@ -97,6 +98,7 @@ fn Startup.outcome(self) -> Text {
   @ending.name
     + (if @is_pinned { " pinned=yes" } else { "" })
     + (if @is_trial { " trial=yes" } else { "" })
+    + @pin_note
 }
 
 fn Release.label(self) -> Text { "{@name}/{@revision}" }
@@ -264,6 +266,14 @@ fn Model.pinned(edit self, pc: Text, parts: Parts, usual: Release?, better: [Rel
   release
 }
 
+// For a machine that hasn't got a release by a pin. It's empty if the machine has none.
+fn Model.pin_note(self, pc: Text, parts: Parts) -> Text {
+  name = @pins.first_where(pin => pin.machines.has(pc))?.image else return ""
+  image = @images.first_where(image => image.name == name) else panic("it's listed")
+  reason = if parts.can_run(image) { "failing" } else { "requirements" }
+  " pin_skipped={image.release().label()},{reason}"
+}
+
 // ## Startups
 
 // The positions of a machine's latest 16 startups, the oldest first.
@@ -428,6 +438,7 @@ pub fn Model.boot(edit self, pc: Text, id: Text, previous: Report?, parts: Parts
     reasons,
     is_trial: trial is not none or is_pinned_trial,
     is_pinned: pinned is not none,
+    pin_note: if pinned is none { @pin_note(pc, parts) } else { "" },
   })
 
   @drop_results(pc, @remembered(pc).flat_map(at => @startups[at].listed))
@@ -468,7 +479,7 @@ pub fn Model.describe_machine(self, pc: Text) -> List<Text> {
     rest = match startup.release {
       some(release) =>
         "image={release.label()} outcome={startup.outcome()} {startup.reasons.join(" ")}"
-      none => "outcome=nothing_fits"
+      none => "outcome=nothing_fits{startup.pin_note}"
     }
 
     lines.push("attempt startup={startup.id} began={startup.began} {rest}".trim_end())
@@ -489,7 +500,7 @@ pub fn Model.describe_machines(self) -> List<Text> {
   Set.of(@startups.map(startup => startup.pc)).keys().sorted().map(pc => {
     latest = @startups.last_where(startup => startup.pc == pc) else panic("it has started")
     result = latest.release.map(it => "image={it.label()} outcome={latest.outcome()}")
-    "machine id={pc} began={latest.began} {result else "outcome=nothing_fits"}"
+    "machine id={pc} began={latest.began} {result else "outcome=nothing_fits{latest.pin_note}"}"
   })
 }
 

@@ -232,6 +232,20 @@ spec fn State.follows_pin_rules(
     }
 }
 
+// A pinned machine's attempt is either marked as pinned or says why not, and never both. The reason
+// is true, and is the requirements if it lacks them. No other machine's attempt has either.
+spec fn State.accounts_for_pin(self, catalog: Catalog, boot: Boot, attempt: Attempt) -> Bool {
+  pin = catalog.pins.image_of(boot.machine)
+  skipped = attempt.skipped_pin else return attempt.is_pinned == (pin is not none)
+  not attempt.is_pinned and any image in catalog.images {
+    image.name == pin and image.build() == skipped.build and match skipped.reason {
+      :requirements => not meets_requirements(boot.hardware, image)
+      :failing => meets_requirements(boot.hardware, image)
+        and @evidence.failures(boot.machine, image.build()) >= 2
+    }
+  }
+}
+
 // Whether there has been no good startup and no RETRY since the machine's latest failure there.
 spec fn State.has_just_failed(self, id: MachineId, good_startups: Int, build: Build) -> Bool {
   @evidence.row(id, build) is some(record)
@@ -312,6 +326,11 @@ fn State.boot(edit self, catalog: Catalog, boot: Boot, now: Moment) -> Reply {
         @follows_success(boot.machine),
         latest,
       )
+  }
+
+  // **A pin never gives way without a word.**
+  claim if is_new {
+    @attempts_of(boot.machine).last() is some(latest) and @accounts_for_pin(catalog, boot, latest)
   }
 
   // Whichever image it gets, the same is then known of each listed build.
@@ -744,6 +763,7 @@ fn State.next_attempt(
   }
 
   claim @follows_pin_rules(catalog, boot, machine.good_startups, follows_success, result)
+  claim @accounts_for_pin(catalog, boot, result)
   claim if follows_success
       and @evidence.is_ready()
       and not result.is_pinned
