@@ -1,8 +1,7 @@
 # Notes
 
 ## Open questions
-- **Should a pin hold even when its image keeps failing on the computer?** It doesn't, since rule 4 has no exception for pins. After two failures in a row the computer gets what it would without the pin, which may be an image that the lab's software isn't approved for. It returns by a trial. The other choice is to leave it hanging on the pinned image until the operator steps in.
-- **What should a computer get if it lacks its pinned image's requirements?** It gets what it would without the pin, by rules 1 and 2. The other choice is `NONE`, which rule 2 would have to allow.
+None.
 
 ## Rules that must always hold
 1. My computer is never offered an image whose stated requirements it lacks.
@@ -21,6 +20,7 @@
 14. Adding or removing a pin changes no failure, standing or withdrawal.
 15. While no pin names my computer, its image is chosen as if there were no pins.
 16. Dropping old records never brings a withdrawal into force.
+17. Every new attempt of my pinned computer shows either `pinned=yes` or why not, and never both.
 
 ## Other rules
 - A machine is *working* on an image from a success until it has failed twice in a row, and *failing* from then until its next success.
@@ -46,6 +46,8 @@
 - While a machine is failing on its pinned image or can't run it, it gets what it would without the pin, trials of other images included. Failures from before the pin count too.
 - But a pinned image that's due gets its trial first, even if it's wanted less than what the machine would get otherwise. That attempt shows `pinned=yes trial=yes`.
 - A machine that's failing on every image takes them in turn, pinned or not. Its turns on the pinned one show `pinned=yes`.
+- Attempts that were saved before the server kept track of skipped pins show no `pin_skipped`.
+- A log line is written after its change is saved, so a crash just then can lose the line. The attempt still shows its `pin_skipped`.
 - A pin holds no place among the 100,000 machines, and a pin with no machines still has to name a listed image.
 - After a start that can't save, the server has to read through its records once there's room. New startups get `LATER` until it has, and `WITHDRAWALS` is slower. Repeats, `UP` and `FORGET` don't wait for that.
 - `RETRY` answers `ERROR later` when the server can't tell whether it was saved. If the disk failed to sync the write, and the server stopped before it had taken that back, the `RETRY` may be in force after the restart.

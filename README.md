@@ -86,16 +86,16 @@ A computer that really can't run an image pays one failed startup for each trial
 A pinned computer's new startup is offered its pinned image, at the current revision and with the usual options. That image may be more or less wanted than what it would get otherwise, and neither a withdrawal nor a trial of another image takes it off. The result counts like any other. The server needn't have seen the computer before, and `FORGET` leaves its pin.
 
 A pin gives way in two cases, and the computer then gets what it would without one:
-- It lacks the image's requirements.
-- The image has failed on it twice in a row, even before it was pinned. It gets a trial of that image when it's due, before any other and however little it's wanted. To bring it back sooner, use `RETRY` or `FORGET`.
+- `requirements`: it lacks the image's requirements.
+- `failing`: it meets them, but the image has failed on it twice in a row, even before it was pinned. It gets a trial of that image when it's due, before any other and however little it's wanted. To bring it back sooner, use `RETRY` or `FORGET`.
 
-To find such computers, look in `MACHINES` for pinned ones whose line lacks `pinned=yes`.
+Such an attempt shows `pin_skipped=IMAGE/REVISION,REASON` in `MACHINE` and `MACHINES`, even once the pin is gone. It's also logged once, as in `pin_skipped machine=lab1-07 image=desktop-11/1 reason=failing`.
 
 ## Finding out why
 Each withdrawal is logged, and so is its lifting. `--admin-port` opens a TCP port on 127.0.0.1, whose first line has to be `AUTH token`. Each reply ends with a line that's `OK` or begins with `ERROR`.
 - `WITHDRAWALS` lists each one's image, component and time, how many computers were then failing and working, and up to ten of those that were failing. One that's in force ends with `with=COMPONENT` for each other component that's typical now. If memory is too short for the list, it ends with `ERROR later`.
 - `MACHINES` lists every computer in order of id, with its latest attempt. If the server is full, look here for ids to forget.
-- `MACHINE id` shows a computer's hardware and its latest 16 attempts, with why better images were passed over. Here and in `MACHINES`, an attempt that got its image by a pin has `pinned=yes` and no reasons, and a trial has `trial=yes`. Then each current revision that it's failing on has a line such as `failing image=desktop-12/1 failures=2 trial_in=3`. `trial_in` is 0 if it's due, and otherwise the good startups still needed, or `never` without `retry_after`.
+- `MACHINE id` shows a computer's hardware and its latest 16 attempts, with why better images were passed over. Here and in `MACHINES`, an attempt that got its image by a pin has `pinned=yes` and no reasons, and a trial has `trial=yes`. Any `pin_skipped` comes after those and the outcome, and before other reasons. Then each current revision that it's failing on has a line such as `failing image=desktop-12/1 failures=2 trial_in=3`. `trial_in` is 0 if it's due, and otherwise the good startups still needed, or `never` without `retry_after`.
 - `FORGET id` erases a computer's attempts and failures, as after a repair.
 - `RETRY image` makes the image's current revision due on every computer that's now failing on it, until its next failure or success there. `RETRY image component` takes only those whose latest failure there was with exactly that component. It replies and logs `retry image=desktop-12/1 machines=N`, where N includes those already due. `ERROR image` means that the image isn't listed, `ERROR component` that the component is malformed, and `ERROR later` that it couldn't be saved, or that the server can't tell whether it was. Repeating it is safe.
 
@@ -139,6 +139,7 @@ The rules on falling back, steering, trials and pins go by each computer's saved
 **Pins**
 - A pinned computer's new startup gets its pinned image, if it can run it and hasn't failed on it twice in a row. After two such failures, it gets it again once that image is due, straight after a good startup.
 - A new attempt is marked as pinned exactly if it's on the computer's pinned image, and then has no reasons.
+- Any other new attempt of a pinned computer records the pinned revision and why it was skipped. That's `requirements` exactly if the computer lacks them, and otherwise the image has failed on it twice in a row. No attempt has both marks, and an unpinned computer's new one has neither. Showing and logging them are only tested.
 - Where a rule above makes an exception for pins, that's only for offering a computer its own pinned image. So none applies to a computer that no pin names.
 - Offering a pinned image changes no failure, standing or withdrawal, though its result later counts like any other. That's proved of listed images, and only tested of those that have left the catalog.
 - It's only tested that the reload which adds or removes a pin changes none of those either.

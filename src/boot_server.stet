@@ -2,9 +2,12 @@
 import net
 import tasks
 import server/rules
+import server/saved_state
+import ./catalog { Catalog }
 import ./live_catalog { LiveCatalog }
-import ./protocol { Reply }
-import ./state { database }
+import ./protocol { Reply, Request }
+import ./reports
+import ./state { State, database }
 
 data Datagram { sender: net.Peer, bytes: List<u8> }
 
@@ -40,10 +43,25 @@ fn respond(datagram: [u8]) -> Text? {
   // The store logs why a change failed, and the runtime why it was stopped, as for lack of memory.
   // The machine can safely repeat it, even if it was saved.
   reply = tasks.isolated(() => {
-    database.change(rules.no_caller(), (state, tx) => state.handle(catalog, request, tx.now))
+    database.change(rules.no_caller(), (state, tx) => handle(edit state, edit tx, catalog, request))
   }) catch _ {
     Reply.try_later
   }
 
   reply.line(request.startup())
+}
+
+// Logs a pin that gives way. Only a pinned machine's attempts are read for that.
+fn handle(edit state: State, edit tx: saved_state.Tx, catalog: Catalog, request: Request) -> Reply {
+  may_skip_pin = request is :boot(boot)
+    and catalog.pins.image_for(boot.machine) is not none
+    and state.attempt_for(boot) is none
+  reply = state.handle(catalog, request, tx.now)
+  if may_skip_pin
+      and request is :boot(boot)
+      and state.attempt_for(boot)?.skipped_pin is some(skipped) {
+    tx.log_after_commit(reports.skipped_pin_log_line(boot.machine, skipped))
+  }
+
+  reply
 }

@@ -79,7 +79,7 @@ pub spec fn meets_requirements(hardware: Hardware, image: Image) -> Bool {
     and (every pattern in image.incompatible { not hardware.includes(pattern) })
 }
 
-fn Image.runs_on(self, hardware: Hardware) -> Bool {
+pub fn Image.runs_on(self, hardware: Hardware) -> Bool {
   claim result == meets_requirements(hardware, self)
 
   hardware.memory_mb >= @min_memory_mb

@@ -268,8 +268,18 @@ pub fn wait_after_failed_trial(
     invariant successes >= 0 and state.evidence.is_warm()
     invariant if is_still_failing { state.is_waiting(id, build, failed_trials, successes) }
 
-    spec successes += if event.brings_success(state, id) { 1 } else { 0 }
+    spec before = state
+    spec gained = if event.brings_success(state, id) { 1 } else { 0 }
+    spec successes += gained
     state.apply(event)
+
+    // An event keeps the wait or begins a new one, and only a new success shortens it.
+    prove state.keeps_waits(before, id, state.good_startups(id))
+    prove state.good_startups(id) <= before.good_startups(id) + gained
+    prove every components: List<Component> {
+      state.retries.total(build, components) == before.retries.total(build, components)
+    }
+
     spec is_still_failing = is_still_failing and state.evidence.failures(id, build) >= 2
   }
 

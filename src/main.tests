@@ -788,9 +788,9 @@ test "a machine that lacks its pinned image's requirements gets what it would wi
     expect send("BOOT p s3 unknown 128 cpu:x86-64") == "NONE s3"
     expect image_for("p", "s4", "") == "desktop-12"
     expect machine_lines("p", "attempt") == [
-      "attempt startup=s1 image=desktop-11/1 outcome=succeeded",
-      "attempt startup=s2 image=desktop-11/1 outcome=succeeded",
-      "attempt startup=s3 outcome=nothing_fits",
+      "attempt startup=s1 image=desktop-11/1 outcome=succeeded pin_skipped=desktop-12/1,requirements",
+      "attempt startup=s2 image=desktop-11/1 outcome=succeeded pin_skipped=desktop-12/1,requirements",
+      "attempt startup=s3 outcome=nothing_fits pin_skipped=desktop-12/1,requirements",
       "attempt startup=s4 image=desktop-12/1 outcome=pending pinned=yes",
     ]
   })
@@ -799,16 +799,17 @@ test "a machine that lacks its pinned image's requirements gets what it would wi
 test "a machine leaves a pinned image that keeps failing, and at the end takes them in turn" {
   with_catalog(sample_pinning([pin("desktop-11", ["p"])]), () => {
     hang(["p"], "", startups: 9)
+    skipped = "pin_skipped=desktop-11/1,failing"
     expect machine_lines("p", "attempt") == [
       "attempt startup=s1 image=desktop-11/1 outcome=silent pinned=yes",
       "attempt startup=s2 image=desktop-11/1 outcome=silent pinned=yes",
-      "attempt startup=s3 image=desktop-12/1 outcome=silent",
-      "attempt startup=s4 image=desktop-12/1 outcome=silent",
-      "attempt startup=s5 image=desktop-lite/1 outcome=silent failed_here=desktop-12/1 failed_here=desktop-11/1",
-      "attempt startup=s6 image=desktop-lite/1 outcome=silent failed_here=desktop-12/1 failed_here=desktop-11/1",
-      "attempt startup=s7 image=desktop-lite/1 outcome=silent failed_here=desktop-12/1 failed_here=desktop-11/1",
+      "attempt startup=s3 image=desktop-12/1 outcome=silent {skipped}",
+      "attempt startup=s4 image=desktop-12/1 outcome=silent {skipped}",
+      "attempt startup=s5 image=desktop-lite/1 outcome=silent {skipped} failed_here=desktop-12/1 failed_here=desktop-11/1",
+      "attempt startup=s6 image=desktop-lite/1 outcome=silent {skipped} failed_here=desktop-12/1 failed_here=desktop-11/1",
+      "attempt startup=s7 image=desktop-lite/1 outcome=silent {skipped} failed_here=desktop-12/1 failed_here=desktop-11/1",
       "attempt startup=s8 image=desktop-11/1 outcome=silent pinned=yes",
-      "attempt startup=s9 image=desktop-12/1 outcome=pending",
+      "attempt startup=s9 image=desktop-12/1 outcome=pending {skipped}",
     ]
   })
 }
@@ -842,7 +843,9 @@ test "a new pin doesn't excuse earlier failures, but its image's trial comes bef
     _ = operate("RETRY desktop-12\nRETRY desktop-11")
     expect_pinned_trial("p", "s7", "desktop-11")
     expect start_well("p", ["s8"]) == ["desktop-lite"]
-    expect_trial("p", "s9", "desktop-12")
+    expect image_for("p", "s9", "") == "desktop-12"
+    expect latest_attempt("p")
+      == "attempt startup=s9 image=desktop-12/1 outcome=pending trial=yes pin_skipped=desktop-11/1,failing"
   })
 }
 

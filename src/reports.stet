@@ -2,7 +2,7 @@
 import ./catalog { Build }
 import ./choice { Doubt }
 import ./evidence { Evidence, Pairing, Withdrawal }
-import ./machines { Attempt, Machine }
+import ./machines { Attempt, Machine, SkippedPin }
 import ./names { MachineId }
 import ./trials { Countdown }
 
@@ -28,10 +28,16 @@ fn describe_attempt(attempt: Attempt) -> Text {
 }
 
 fn attempt_facts(attempt: Attempt) -> Text {
-  build = attempt.build else return "began={attempt.began} outcome=nothing_fits"
+  skipped = attempt.skipped_pin.map(pin => " pin_skipped={pin.build},{pin.reason.name}") else ""
+  build = attempt.build else return "began={attempt.began} outcome=nothing_fits{skipped}"
   pinned = if attempt.is_pinned { " pinned=yes" } else { "" }
   trial = if attempt.is_trial { " trial=yes" } else { "" }
-  "began={attempt.began} image={build} outcome={attempt.outcome.name}{pinned}{trial}"
+  "began={attempt.began} image={build} outcome={attempt.outcome.name}{pinned}{trial}{skipped}"
+}
+
+// The log quotes a name of 64 characters.
+pub fn skipped_pin_log_line(id: MachineId, pin: SkippedPin) -> LogLine {
+  "pin_skipped machine={id} image={pin.build.image}/{pin.build.revision} reason={pin.reason.name}"
 }
 
 fn describe_countdown(countdown: Countdown) -> Text {

@@ -7,7 +7,7 @@ import ./catalog { Build, Catalog, Image, meets_requirements, runnable_names_dif
 import ./choice { Candidate }
 import ./evidence { Evidence, Finding, Pairing, unlike_machine_is_not_steered }
 import ./hardware { Hardware }
-import ./machines { Attempt, Machine, Report }
+import ./machines { Attempt, Machine, Report, SkipReason, SkippedPin }
 import ./names { Component, MachineId, StartupId }
 import ./pins { Pins }
 import ./protocol { Boot, Reply, Request }
@@ -91,9 +91,13 @@ pub fn State.handle(edit self, catalog: Catalog, request: Request, now: Moment) 
   }
 }
 
+pub fn State.attempt_for(self, boot: Boot) -> Attempt? {
+  @machines.get(boot.machine)?.attempt(boot.startup)
+}
+
 // Without the roster, a choice could take seconds. A repeat needs no choice.
 fn State.can_answer(self, boot: Boot) -> Bool {
-  @evidence.is_warm() or @machines.get(boot.machine)?.attempt(boot.startup) is not none
+  @evidence.is_warm() or @attempt_for(boot) is not none
 }
 
 // The oldest comes first.
@@ -800,7 +804,16 @@ fn State.next_attempt(
     build: chosen?.build,
     passed_over: choice.explain(candidates, chosen),
     is_trial,
+    skipped_pin: skipped_pin(catalog, boot),
   }
+}
+
+// For a machine that isn't getting a pinned image. One that it can run only gives way by failing.
+fn skipped_pin(catalog: Catalog, boot: Boot) -> SkippedPin? {
+  name = try catalog.pins.image_for(boot.machine)
+  image = catalog.images.first_where(image => image.name == name) else panic("it's listed")
+  reason: SkipReason = if image.runs_on(boot.hardware) { :failing } else { :requirements }
+  SkippedPin { build: image.build(), reason }
 }
 
 fn State.candidates(self, catalog: Catalog, boot: Boot, machine: Machine) -> List<Candidate> {
