@@ -24,6 +24,22 @@ While the disk is full, or the data takes three quarters of the limit, new start
 
 **A limit can be too small to answer at all.** If the data takes over 85% of it, or it's under 32M, requests and the operator's port may get no reply, and the server may not finish starting. Restart it with a higher limit.
 
+### Copying and restoring the data
+**The server can't always tell data that was cut short from a write that a crash tore.** It may start on a bad copy with most computers missing, and only log that it removed a torn write. So check each copy yourself, and never copy the folder of a running server.
+
+To make a copy, stop the server with SIGTERM and wait for it to exit. Then copy the whole folder to one that doesn't exist yet, and keep the checksums with the copy:
+
+    (cd data && sha256sum *) > backup.sums
+    cp -a data backup && sync
+    (cd backup && sha256sum --quiet -c ../backup.sums)
+
+To restore it, copy it to a new folder and check that:
+
+    cp -a backup restored && sync
+    (cd restored && sha256sum --quiet -c ../backup.sums)
+
+A check prints nothing if it passes. Only then, start the server with `--data restored`. It has lost whatever came after the copy. Don't start a server on the copy itself, since that changes its files.
+
 ## The catalog
 [catalog.json](catalog.json) is a sample. The server takes up changes within about ten seconds, or at SIGHUP. If the new file has a mistake, it logs that and keeps the old one.
 - `images` go from the most wanted to the safest. A computer needs `min_memory_mb`, every component in `requires`, and none in `incompatible`. After you mend an image or add a workaround for it, raise its `revision`, and every computer tries it afresh.
@@ -163,4 +179,4 @@ Before a change is saved, each new withdrawal has to name at least three compute
 Everything else is only tested. That includes reading and writing datagrams and the catalog, the recorded reasons, how long records are kept, the operator's port, the limit on computers, and that answered requests survive a crash.
 - Random histories compare each reply, and all that the operator is shown, with a slow model. They have changing catalogs and hardware, late reports and copies, trials, pins, `FORGET` and `RETRY`. They also run through the whole server, with power failures.
 - Simulations run the server through races and disk faults.
-- Scripts run the real build. One boots 5,000 computers, one times a district's startup while 5,000 are failing, one times it with 5,000 and 100,000 pins, one fills it to its limit of 100,000 and lists them, and one sends `RETRY` while 100,000 are failing. Each of those kills it along the way. Two more start it short of memory and on a full disk, and are skipped where strace doesn't run.
+- Scripts run the real build. One boots 5,000 computers, one times a district's startup while 5,000 are failing, one times it with 5,000 and 100,000 pins, one fills it to its limit of 100,000 and lists them, and one sends `RETRY` while 100,000 are failing. Each of those kills it along the way. Two more start it short of memory and on a full disk, and are skipped where strace doesn't run. Another copies and restores the data.
