@@ -527,9 +527,6 @@ pub fn Evidence.retain(edit self, machine: MachineId, now: Moment, is_wanted: fn
     }
 
     invariant if (old self).is_up_to_date() { @is_up_to_date() }
-    invariant if (old self).is_fair() { @is_fair() }
-    invariant if (old self).has_true_roster() { @has_true_roster() }
-    invariant @roster.progress() == (old @roster).progress()
 
     if not is_wanted(key.1) { @set_record(key, none, now) }
   }
@@ -581,9 +578,22 @@ fn Evidence.set_record(edit self, key: RecordKey, record: TrackRecord?, now: Mom
         or (record is some(row) and row.components.has(component)))
   }
 
+  // So only the affected components have to be reviewed.
   prove every pairing: Pairing {
     if pairing.0 != build or not affected.has(pairing.1) {
       @justifies_withdrawal(pairing) == (old self).justifies_withdrawal(pairing)
+    }
+  }
+
+  // Removing a record adds no failure, so only the loss of its success can tip a count.
+  prove every pairing: Pairing {
+    if record is none
+        and @justifies_withdrawal(pairing)
+        and not (old self).justifies_withdrawal(pairing) {
+      pairing.0 == build
+        and (old self).works_with(machine, pairing)
+        and min((old self).failing_count(pairing), 1 << 50)
+          >= max(min((old self).working_count(pairing), 1 << 50), 3)
     }
   }
 

@@ -791,6 +791,13 @@ fn State.next_attempt(
     }
   }
 
+  // So if it can run its pinned image, it's failing there, and isn't getting that another way.
+  prove every candidate in candidates {
+    if candidate.is_pinned {
+      candidate.failures >= 2 and candidate != usual and not (may_have_trial and candidate.is_due)
+    }
+  }
+
   trial = if may_have_trial { choice.trial(candidates, usual) } else { none }
   is_trial = trial is not none
   chosen = trial else usual
