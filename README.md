@@ -121,7 +121,7 @@ For example:
     printf 'AUTH %s\nMACHINE lab1-07\n' "$TOKEN" >&4; head -n 7 <&4
 
 ## What's proved
-These are about the code that decides, from a parsed request to its reply and the data that it saves. They leave out a request that can't be saved or is stopped, and a new startup that comes before the server has read through its records after a start. Those get `LATER`. No other request waits for that reading, and one that does changes nothing. src/guarantees.stet has the claims about whole histories.
+These are about the code that decides, from a parsed request to its reply and the data that it saves. They leave out a request that can't be saved or is stopped, and a new startup that comes before the server has read through its records after a start. Those get `LATER`. It's proved that only a new startup has to wait for that reading, and that it then changes nothing. src/guarantees.stet has the claims about whole histories.
 
 The rules on falling back, steering, trials and pins go by each computer's saved failures. It's only tested that those are kept, and that a success on one image doesn't clear the failures on another.
 
@@ -155,7 +155,7 @@ The rules on falling back, steering, trials and pins go by each computer's saved
 **Pins**
 - A pinned computer's new startup gets its pinned image, if it can run it and hasn't failed on it twice in a row. After two such failures, it gets it again once that image is due, straight after a good startup.
 - A new attempt is marked as pinned exactly if it's on the computer's pinned image, and then has no reasons.
-- Any other new attempt of a pinned computer records the pinned revision and why it was skipped. That's `requirements` exactly if the computer lacks them, and otherwise the image has failed on it twice in a row. No attempt has both marks, and an unpinned computer's new one has neither. Showing and logging them are only tested.
+- Any other new attempt of a pinned computer records the pinned revision and why it was skipped. That's `requirements` exactly if the computer lacks them, and `failing` only if the image has failed on it twice in a row. No attempt has both marks, and an unpinned computer's new one has neither. Showing and logging them are only tested.
 - Where a rule above makes an exception for pins, that's only for offering a computer its own pinned image. So none applies to a computer that no pin names.
 - Offering a pinned image changes no failure, standing or withdrawal, though its result later counts like any other. That's proved of listed images, and only tested of those that have left the catalog.
 - It's only tested that the reload which adds or removes a pin changes none of those either.
