@@ -37,7 +37,14 @@ pub fn start_server(
   options = exec.Start { output: :pipe, error: :inherit }
   :started(server) =
     exec.start(exec.any_command(words), options) else panic("the server didn't start")
-  if Exec.stream(server, :output)?.next() is none { panic("the server didn't start") }
+
+  // It prints a line as each port opens.
+  output = Exec.stream(server, :output) else panic("it has a pipe")
+  var reader = streams.LineReader.new(200)
+  for _ in 0..(if admin_port is none { 1 } else { 2 }) {
+    if not output.next_line(edit reader) { panic("the server didn't start") }
+  }
+
   server
 }
 
