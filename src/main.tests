@@ -120,6 +120,14 @@ test "a changed catalog is used without a restart, unless it has a mistake" {
   })
 }
 
+test "a changed catalog needs no signal" {
+  with_sample_catalog(() => {
+    scenarios.write_file("catalog.json", sample_pinning([pin("desktop-11", ["p"])]))
+    wait(15s)
+    expect send("BOOT p s1 unknown 4096 cpu:x86-64") == "OFFER s1 desktop-11"
+  })
+}
+
 // ## Quoted options
 
 const windows_2009 = `acpi_osi="Windows 2009"`
@@ -188,6 +196,21 @@ test "the operator has to sign in" {
     expect talk("FORGET a\n") == ["ERROR token"]
     expect talk("RETRY new\n") == ["ERROR token"]
     expect operate("HELLO\nWITHDRAWALS") == ["ERROR syntax"]
+  })
+}
+
+test "the operator may use capitals in an id but not in an image, and a long line isn't answered" {
+  with_sample_catalog(() => {
+    hang(["lab1-07"], "", startups: 1)
+    connect_to("operator", 9000)
+    expect write_bytes("operator", "AUTH {token}\n", 5s).body == "OK\n"
+    expect write_bytes("operator", "RETRY DESKTOP-12\n", 5s).body == "ERROR image\n"
+    expect write_bytes("operator", "FORGET LAB1-07\n", 5s).body == "OK\n"
+    expect send("UP lab1-07 s1") == "UNKNOWN s1"
+    expect write_bytes("operator", "{"MACHINES".pad_end(1_000)}\n", 5s).body == "OK\n"
+
+    reply = write_bytes("operator", "{"MACHINES".pad_end(1_100)}\n", 5s)
+    expect reply.body == "" and reply.is_closed()
   })
 }
 
@@ -362,6 +385,23 @@ test "a late UP does lift it if only the memory or the components' order has cha
   })
 }
 
+test "failures with a card don't outlast a recovery without it" {
+  with_sample_catalog(() => {
+    for id in ["a", "b", "c"] {
+      hang([id], "gpu:bad", startups: 2)
+      _ = start_well(id, ["s3"], "gpu:bad")
+    }
+
+    expect send("BOOT n s1 unknown 4096 cpu:x86-64 gpu:bad") == "OFFER s1 desktop-11"
+    expect operate("RETRY desktop-12") == retried(3)
+    expect start_well("a", ["s4"], "gpu:new") == ["desktop-12"]
+
+    lines = operate("WITHDRAWALS")
+    expect lines.size == 3 and lines[..2].all(line => line.contains(" lifted "))
+    expect send("BOOT n s2 unknown 4096 cpu:x86-64 gpu:bad") == "OFFER s2 desktop-12 quiet"
+  })
+}
+
 // ## Going back to an earlier revision
 
 test "a revision isn't withdrawn while it's out of use, and its machines can go back to it" {
@@ -386,6 +426,32 @@ test "a revision isn't withdrawn while it's out of use, and its machines can go 
     reload_config([("catalog.json", sample_catalog.utf8_lossy())])
     for id in sound { expect image_for(id, "back", "gpu:ok") == "desktop-12" }
     expect image_for("a", "back", "gpu:a") == "desktop-11"
+  })
+}
+
+// p fails on revision 1, which is then out of the catalog for this many good startups.
+fn leave_first_revision(startups: Size) {
+  hang(["p"], "", startups: 2)
+  _ = start_well("p", ["s3"])
+  catalog = sample_with(retry_after: 1000)
+  reload_config([("catalog.json", catalog.replace(`"revision": 1`, `"revision": 2`))])
+  for n in 0..startups { _ = start_well("p", ["away-{n}"]) }
+  reload_config([("catalog.json", catalog)])
+}
+
+test "a machine's failures and its wait outlast 15 startups without their revision" {
+  with_catalog(sample_with(retry_after: 1000), () => {
+    leave_first_revision(startups: 15)
+    expect start_well("p", ["back"]) == ["desktop-11"]
+    expect failing_lines("p") == ["failing image=desktop-12/1 failures=2 trial_in=983"]
+  })
+}
+
+test "a machine whose record has gone is new to that revision" {
+  with_catalog(sample_with(retry_after: 1000), () => {
+    leave_first_revision(startups: 16)
+    expect start_well("p", ["back"]) == ["desktop-12"]
+    expect failing_lines("p") == []
   })
 }
 
@@ -542,6 +608,28 @@ test "a machine that's failing on two images tries the more wanted first, and ne
     expect latest_attempt("p").ends_with(" outcome=pending trial=yes failed_here=desktop-12/1")
     expect start_well("p", ["s9", "s10", "s11"]).all(image => image == "desktop-11")
     expect_trial("p", "s12", "desktop-12")
+  })
+}
+
+test "a trial that goes stale has failed" {
+  with_catalog(sample_with(retry_after: 1), () => {
+    hang(["p"], "", startups: 2)
+    _ = start_well("p", ["s3"])
+    expect send("BOOT p s4 unknown 4096 cpu:x86-64") == "OFFER s4 desktop-12 quiet"
+    expect send("BOOT p s4 unknown 1024 cpu:x86-64") == "STALE s4"
+    expect send("BOOT p s5 unknown 4096 cpu:x86-64") == "OFFER s5 desktop-11"
+    expect failing_lines("p") == ["failing image=desktop-12/1 failures=3 trial_in=2"]
+  })
+}
+
+test "an older ok comes before the latest silence" {
+  with_sample_catalog(() => {
+    hang(["p"], "", startups: 6)
+    expect send("BOOT p s7 ok:s3 4096 cpu:x86-64") == "OFFER s7 desktop-11"
+    expect failing_lines("p") == [
+      "failing image=desktop-12/1 failures=2 trial_in=4",
+      "failing image=desktop-lite/1 failures=2 trial_in=5",
+    ]
   })
 }
 
