@@ -1,5 +1,4 @@
 // These tests run the real main on a simulated network, disk and clock.
-import json
 import random
 import runtime
 import tasks
@@ -7,26 +6,25 @@ import server/scenarios {
   checkpoint, close, connect_to, power_loss, reload_config, send_sigterm, set_disk_fault, start,
   udp_connect_to, wait, write_bytes,
 }
+import /test/catalogs { Catalog, Pin, Workaround, sample }
 import ./histories
 
 with scenarios
 
-const catalog_file = `
-  {"images": [
-    {"name": "new", "min_memory_mb": 2048, "requires": ["cpu:x86-64"]},
-    {"name": "safe", "min_memory_mb": 512}
-  ], "workarounds": [{"component": "wifi:*", "options": ["noapic", "irqpoll"]}]}
-  `
+fn small_catalog() -> Catalog {
+  var catalog = catalogs.new_and_safe()
+  catalog.image("new").requires = ["cpu:x86-64"]
+  catalog.workarounds = [Workaround { component: "wifi:*", options: ["noapic", "irqpoll"] }]
+  catalog
+}
 
 const token = "a-token-for-these-tests"
 
-const sample_catalog: [u8] = embed "../catalog.json"
+fn with_server(scenario: fn()) { with_catalog(small_catalog(), scenario) }
 
-fn with_server(scenario: fn()) { with_catalog(catalog_file, scenario) }
+fn with_sample_catalog(scenario: fn()) { with_catalog(sample(), scenario) }
 
-fn with_sample_catalog(scenario: fn()) { with_catalog(sample_catalog.utf8_lossy(), scenario) }
-
-fn with_catalog(catalog: Str, scenario: fn()) {
+fn with_catalog(catalog: Catalog, scenario: fn()) {
   scenarios.run(
     main,
     settings: [
@@ -40,10 +38,12 @@ fn with_catalog(catalog: Str, scenario: fn()) {
       "9000",
       "ADMIN_TOKENS=ann:{token}",
     ],
-    files: [("catalog.json", catalog)],
+    files: [("catalog.json", catalog.text())],
     scenario,
   )
 }
+
+fn reload(catalog: Catalog) { reload_config([("catalog.json", catalog.text())]) }
 
 // Sends a datagram from the named socket, and returns the reply, which is empty if none came.
 fn send(request: Str, socket: Str = "machine") -> Text {
@@ -111,18 +111,21 @@ test "a withdrawal is logged with its reason" {
 test "a changed catalog is used without a restart, unless it has a mistake" {
   with_server(() => {
     expect boot("a", "s1") == "OFFER s1 new"
-    reload_config([("catalog.json", catalog_file.replace("2048", "8192"))])
+    var catalog = small_catalog()
+    catalog.image("new").min_memory_mb = 8192
+    reload(catalog)
     expect boot("a", "s1") == "STALE s1"
     expect boot("a", "s2") == "OFFER s2 safe"
 
-    reload_config([("catalog.json", catalog_file.replace("requires", "require"))])
+    misspelled = `{"images": [{"name": "new", "min_memory_mb": 2048, "require": ["cpu:x86-64"]}]}`
+    reload_config([("catalog.json", misspelled)])
     expect boot("b", "s1") == "OFFER s1 safe"
   })
 }
 
 test "a changed catalog needs no signal" {
   with_sample_catalog(() => {
-    scenarios.write_file("catalog.json", sample_pinning([pin("desktop-11", ["p"])]))
+    scenarios.write_file("catalog.json", sample_pinning([pin("desktop-11", ["p"])]).text())
     wait(15s)
     expect send("BOOT p s1 unknown 4096 cpu:x86-64") == "OFFER s1 desktop-11"
   })
@@ -133,19 +136,20 @@ test "a changed catalog needs no signal" {
 const windows_2009 = `acpi_osi="Windows 2009"`
 const windows_2012 = `acpi_osi="Windows 2012"`
 
-fn sample_with_options(options: List<Text>) -> Text {
-  workarounds = [("gpu:a", windows_2012), ("gpu:b", windows_2009)].map(((component, option)) => {
-    "\{\"component\": \"{component}\", \"options\": [{json.encode(option)}]},"
-  })
-
-  sample_catalog.utf8_lossy()
-    .replace(`["quiet"]`, json.encode(options))
-    .replace(`"workarounds": [`, `"workarounds": [` + workarounds.join(""))
+fn sample_with_options(options: List<Text>) -> Catalog {
+  var catalog = sample()
+  catalog.image("desktop-12").options = options
+  catalog
 }
 
 test "an option with a quoted space is sent as written, and is one option for repeats" {
   with_sample_catalog(() => {
-    reload_config([("catalog.json", sample_with_options([windows_2009, "quiet"]))])
+    var catalog = sample_with_options([windows_2009, "quiet"])
+    catalog.workarounds.append([
+      Workaround { component: "gpu:a", options: [windows_2012] },
+      Workaround { component: "gpu:b", options: [windows_2009] },
+    ])
+    reload(catalog)
     expect send("BOOT a s1 unknown 4096 cpu:x86-64 gpu:a")
       == `OFFER s1 desktop-12 acpi_osi="Windows 2009" quiet acpi_osi="Windows 2012"`
     expect send("BOOT b s1 unknown 4096 cpu:x86-64 gpu:b")
@@ -158,9 +162,7 @@ test "a reload is refused if an option has an unpaired quote, or a space outside
     option: Text =
       each(`acpi_osi="Windows`, `2009"`, "quiet splash", `a="b" c="d"`, "a=\"b\tc\"", "a=\"b\nc\"")
     since = checkpoint()
-    reload_config([
-      ("catalog.json", sample_catalog.utf8_lossy().replace(`"quiet"`, json.encode(option))),
-    ])
+    reload(sample_with_options([option]))
     expect send("BOOT a s1 unknown 4096 cpu:x86-64") == "OFFER s1 desktop-12 quiet"
     expect since.was_logged("must be ASCII")
   })
@@ -413,8 +415,7 @@ test "a revision isn't withdrawn while it's out of use, and its machines can go 
       _ = start_well(id, ["s3"], "gpu:{id}")
     }
 
-    revised = sample_catalog.utf8_lossy().replace(`"revision": 1`, `"revision": 2`)
-    reload_config([("catalog.json", revised)])
+    reload(sample().with_revision("desktop-12", 2))
     for id in sound {
       for n in 0..16 { _ = start_well(id, ["s{n}"], "gpu:ok") }
     }
@@ -423,7 +424,7 @@ test "a revision isn't withdrawn while it's out of use, and its machines can go 
     restart()
     expect operate("WITHDRAWALS") == ["OK"]
 
-    reload_config([("catalog.json", sample_catalog.utf8_lossy())])
+    reload(sample())
     for id in sound { expect image_for(id, "back", "gpu:ok") == "desktop-12" }
     expect image_for("a", "back", "gpu:a") == "desktop-11"
   })
@@ -434,9 +435,9 @@ fn leave_first_revision(startups: Size) {
   hang(["p"], "", startups: 2)
   _ = start_well("p", ["s3"])
   catalog = sample_with(retry_after: 1000)
-  reload_config([("catalog.json", catalog.replace(`"revision": 1`, `"revision": 2`))])
+  reload(catalog.with_revision("desktop-12", 2))
   for n in 0..startups { _ = start_well("p", ["away-{n}"]) }
-  reload_config([("catalog.json", catalog)])
+  reload(catalog)
 }
 
 test "a machine's failures and its wait outlast 15 startups without their revision" {
@@ -457,10 +458,7 @@ test "a machine whose record has gone is new to that revision" {
 
 // ## Trials
 
-fn sample_with(retry_after: Int?) -> Text {
-  setting = retry_after.map(count => "\"retry_after\": {count},") else ""
-  sample_catalog.utf8_lossy().replace(`"retry_after": 5,`, setting)
-}
+fn sample_with(retry_after: Int?) -> Catalog { Catalog { ..sample(), retry_after } }
 
 // Each of these startups is followed by its UP. Returns their images.
 fn start_well(
@@ -533,7 +531,7 @@ test "good startups are counted without retry_after, and the wait follows the ca
     expect failing_lines("p") == ["failing image=desktop-12/1 failures=2 trial_in=never"]
 
     for retry_after in [4, 0, 1001] {
-      reload_config([("catalog.json", sample_with(retry_after))])
+      reload(sample_with(retry_after))
       expect failing_lines("p") == ["failing image=desktop-12/1 failures=2 trial_in=1"]
     }
 
@@ -739,17 +737,10 @@ test "a RETRY that can't be saved changes nothing, and isn't logged" {
 
 // ## Pins
 
-fn pin(image: Str, machines: [Str]) -> Text {
-  "\{\"image\": \"{image}\", \"machines\": [{machines.map(id => "\"{id}\"").join(", ")}]}"
-}
+fn pin(image: Text, machines: List<Text>) -> Pin { Pin { image, machines } }
 
-fn sample_pinning(pins: [Text], retry_after: Int? = 5) -> Text {
-  sample_with(retry_after)
-    .replace(`"workarounds"`, "\"pins\": [{pins.join(", ")}], \"workarounds\"")
-}
-
-fn reload_pins(pins: [Text], retry_after: Int? = 5) {
-  reload_config([("catalog.json", sample_pinning(pins, retry_after))])
+fn sample_pinning(pins: List<Pin>, retry_after: Int? = 5) -> Catalog {
+  Catalog { ..sample(), retry_after, pins }
 }
 
 test "a pinned machine gets its image from its first startup, and after a FORGET" {
@@ -785,11 +776,11 @@ test "a pinned image has its usual options, and is marked even if it's the usual
 test "a pin only applies to new startups, and their mark outlasts it" {
   with_sample_catalog(() => {
     expect send("BOOT p s1 unknown 4096 cpu:x86-64") == "OFFER s1 desktop-12 quiet"
-    reload_pins([pin("desktop-11", ["p"])])
+    reload(sample_pinning([pin("desktop-11", ["p"])]))
     expect send("BOOT p s1 unknown 4096 cpu:x86-64") == "OFFER s1 desktop-12 quiet"
     expect send("BOOT p s2 ok:s1 4096 cpu:x86-64") == "OFFER s2 desktop-11"
 
-    reload_config([("catalog.json", sample_catalog.utf8_lossy())])
+    reload(sample())
     restart()
     expect send("BOOT p s2 ok:s1 4096 cpu:x86-64") == "OFFER s2 desktop-11"
     expect send("BOOT p s3 ok:s2 4096 cpu:x86-64") == "OFFER s3 desktop-12 quiet"
@@ -821,14 +812,14 @@ test "no withdrawal steers a pinned machine, and its successes help to lift them
 test "a trial of another image waits until the pin is gone, and good startups count meanwhile" {
   with_catalog(sample_with(retry_after: 1), () => {
     hang(["p"], "", startups: 2)
-    reload_pins([pin("desktop-11", ["p"])], retry_after: 1)
+    reload(sample_pinning([pin("desktop-11", ["p"])], retry_after: 1))
     for startup in ["s3", "s4", "s5"] {
       expect start_well("p", [startup]) == ["desktop-11"]
       expect latest_attempt("p").ends_with(" outcome=succeeded pinned=yes")
     }
 
     expect failing_lines("p") == ["failing image=desktop-12/1 failures=2 trial_in=0"]
-    reload_pins([], retry_after: 1)
+    reload(sample_with(retry_after: 1))
     expect_trial("p", "s6", "desktop-12")
   })
 }
@@ -837,8 +828,7 @@ test "a pin follows its image to a new revision" {
   catalog = sample_pinning([pin("desktop-11", ["p"])])
   with_catalog(catalog, () => {
     _ = start_well("p", ["s1"])
-    revised = catalog.replace(`"name": "desktop-11",`, `"name": "desktop-11", "revision": 2,`)
-    reload_config([("catalog.json", revised)])
+    reload(catalog.with_revision("desktop-11", 2))
     _ = image_for("p", "s2", "")
     expect operate("MACHINES")
       == ["machine id=p image=desktop-11/2 outcome=pending pinned=yes", "OK"]
@@ -847,7 +837,7 @@ test "a pin follows its image to a new revision" {
 
 test "a reload with a mistake in its pins leaves the old ones in force" {
   with_catalog(sample_pinning([pin("desktop-11", ["p"])]), () => {
-    mistakes: List<List<Text>> = [
+    mistakes: List<List<Pin>> = [
       [pin("desktop-9", ["p"])],
       [pin("desktop-lite", ["LAB1-07"])],
       [pin("desktop-lite", ["lab1-*"])],
@@ -856,7 +846,7 @@ test "a reload with a mistake in its pins leaves the old ones in force" {
     ]
     since = checkpoint()
     for n, pins in mistakes {
-      reload_pins(pins)
+      reload(sample_pinning(pins))
       expect start_well("p", ["s{n}"]) == ["desktop-11"]
     }
 
@@ -864,7 +854,7 @@ test "a reload with a mistake in its pins leaves the old ones in force" {
     expect since.was_logged("must be 1 to 64 lower-case letters")
     expect since.was_logged("names a machine twice")
 
-    reload_pins([])
+    reload(sample())
     expect image_for("p", "last", "") == "desktop-12"
   })
 }
@@ -925,7 +915,7 @@ test "a machine returns to its pinned image by a trial, even from a more wanted 
 test "a new pin doesn't excuse earlier failures, but its image's trial comes before another's" {
   with_catalog(sample_with(retry_after: none), () => {
     hang(["p"], "", startups: 4)
-    reload_pins([pin("desktop-11", ["p"])], retry_after: none)
+    reload(sample_pinning([pin("desktop-11", ["p"])], retry_after: none))
     expect start_well("p", ["s5", "s6"]) == ["desktop-lite", "desktop-lite"]
 
     _ = operate("RETRY desktop-12\nRETRY desktop-11")
@@ -950,7 +940,7 @@ test "a pin that gives way to failures says so once, and that outlasts the pin a
     expect operate("MACHINES")[0]
       == "machine id=p image=desktop-12/1 outcome=pending pin_skipped=desktop-11/1,failing"
 
-    reload_pins([])
+    reload(sample())
     restart()
     expect send("BOOT p s4 ok:s3 4096 cpu:x86-64") == "OFFER s4 desktop-12 quiet"
     expect machine_lines("p", "attempt").filter(line => line.contains("pin_skipped")) == [
@@ -981,7 +971,7 @@ test "a skipped pin is shown after a trial's mark, and before the other reasons"
   with_sample_catalog(() => {
     hang(["p"], "", startups: 4)
     expect start_well("p", ["s5"]) == ["desktop-lite"]
-    reload_pins([pin("desktop-11", ["p"])])
+    reload(sample_pinning([pin("desktop-11", ["p"])]))
     expect start_well("p", ["s6"]) == ["desktop-lite"]
     expect latest_attempt("p")
       == "attempt startup=s6 image=desktop-lite/1 outcome=succeeded pin_skipped=desktop-11/1,failing"
