@@ -11,16 +11,9 @@ import ./histories
 
 with scenarios
 
-fn small_catalog() -> Catalog {
-  var catalog = catalogs.new_and_safe()
-  catalog.image("new").requires = ["cpu:x86-64"]
-  catalog.workarounds = [Workaround { component: "wifi:*", options: ["noapic", "irqpoll"] }]
-  catalog
-}
-
 const token = "a-token-for-these-tests"
 
-fn with_server(scenario: fn()) { with_catalog(small_catalog(), scenario) }
+// ## The server and its catalog
 
 fn with_sample_catalog(scenario: fn()) { with_catalog(sample(), scenario) }
 
@@ -45,27 +38,130 @@ fn with_catalog(catalog: Catalog, scenario: fn()) {
 
 fn reload(catalog: Catalog) { reload_config([("catalog.json", catalog.text())]) }
 
+fn restart() {
+  power_loss()
+  start([])
+}
+
+fn sample_with(retry_after: Int?) -> Catalog { Catalog { ..sample(), retry_after } }
+
+fn pin(image: Text, machines: List<Text>) -> Pin { Pin { image, machines } }
+
+fn sample_pinning(pins: List<Pin>, retry_after: Int? = 5) -> Catalog {
+  Catalog { ..sample(), retry_after, pins }
+}
+
+// ## What a machine does
+
 // Sends a datagram from the named socket, and returns the reply, which is empty if none came.
 fn send(request: Str, socket: Str = "machine") -> Text {
   udp_connect_to(socket, 8090)
   write_bytes(socket, request, 5s).bytes().utf8_lossy().trim_end()
 }
 
-// Starts a machine that has the component "gpu", and could run either image.
-fn boot(machine: Str, startup: Str) -> Text {
-  send("BOOT {machine} {startup} unknown 4096 gpu cpu:x86-64", socket: machine)
+// Starts a machine that has "cpu:x86-64" and these other components, and returns the reply. Each
+// machine has its own socket, so that several can start at once.
+fn boot(machine: Str, startup: Str, components: Str = "", memory_mb: Int = 4096) -> Text {
+  send("BOOT {machine} {startup} unknown {memory_mb} cpu:x86-64 {components}", socket: machine)
 }
 
-// Three such machines hang twice on the new image, all at the same time.
-fn fail_three_machines() {
-  for (startup, image) in [("s1", "new"), ("s2", "new"), ("s3", "safe")] {
-    replies = tasks.map(["a", "b", "c"], machine => boot(machine, startup))
-    expect replies.all(reply => reply == "OFFER {startup} {image}")
+fn image_for(machine: Str, startup: Str, components: Str = "", memory_mb: Int = 4096) -> Text {
+  boot(machine, startup, components, memory_mb).words().get(2) else panic("it's an offer")
+}
+
+// Each machine starts as s1, s2 and so on, with no UP. The last of those hasn't yet been counted.
+fn hang(machines: [Str], components: Str = "", startups: Size = 3) {
+  for machine in machines {
+    for n in 1..=startups { _ = image_for(machine, "s{n}", components) }
   }
 }
 
+// a1, a2 and a3 hang twice on desktop-12 and fall back, all at the same time.
+fn fail_lab(components: Str = "gpu:bad board:a") {
+  for startup in ["s1", "s2", "s3"] {
+    offer = if startup == "s3" { "desktop-11" } else { "desktop-12 quiet" }
+    replies = tasks.map(["a1", "a2", "a3"], machine => boot(machine, startup, components))
+    expect replies.all(reply => reply == "OFFER {startup} {offer}")
+  }
+}
+
+// Each of these startups is followed by its UP. Returns their images.
+fn start_well(
+  machine: Str,
+  startups: [Str],
+  components: Str = "",
+  memory_mb: Int = 4096,
+) -> List<Text> {
+  startups.map(startup => {
+    image = image_for(machine, startup, components, memory_mb)
+    expect send("UP {machine} {startup}") == "NOTED {startup}"
+    image
+  })
+}
+
+fn expect_trial(
+  machine: Str,
+  startup: Str,
+  image: Str,
+  components: Str = "",
+  is_pinned: Bool = false,
+) {
+  marks = if is_pinned { "pinned=yes trial=yes" } else { "trial=yes" }
+  expect image_for(machine, startup, components) == image
+  expect latest_attempt(machine)
+    == "attempt startup={startup} image={image}/1 outcome=pending {marks}"
+}
+
+// ## What the operator sees
+
+// A withdrawal that has been lifted still says so.
+fn without_times(line: Str) -> Text {
+  words = line.words().map(word => if word.starts_with("lifted=") { "lifted" } else { word })
+  words.filter(word => not word.ends_with("Z")).join(" ")
+}
+
+// Sends text on a new connection, and returns the lines that come back, without their times.
+fn talk(text: Str) -> List<Text> {
+  connect_to("operator", 9000)
+  reply = write_bytes("operator", text, 5s).bytes().utf8_lossy()
+  close("operator")
+  reply.lines().map(line => without_times(line))
+}
+
+fn operate(command: Str) -> List<Text> {
+  var lines = talk("AUTH {token}\n{command}\n")
+  expect lines.remove(0) == "OK"
+  lines
+}
+
+fn withdrawal_line(component: Str) -> Text {
+  start = "withdrawal image=desktop-12/1 component={component} "
+  operate("WITHDRAWALS").first_where(line => line.starts_with(start)) else panic("it's listed")
+}
+
+fn machine_lines(machine: Str, kind: Str) -> List<Text> {
+  operate("MACHINE {machine}").filter(line => line.starts_with("{kind} "))
+}
+
+fn failing_lines(machine: Str) -> List<Text> { machine_lines(machine, "failing") }
+
+fn latest_attempt(machine: Str) -> Text {
+  machine_lines(machine, "attempt").last() else panic("it has started")
+}
+
+fn retried(machines: Int) -> List<Text> { ["retry image=desktop-12/1 machines={machines}", "OK"] }
+
+// ## Offers and the catalog
+
+fn small_catalog() -> Catalog {
+  var catalog = catalogs.new_and_safe()
+  catalog.image("new").requires = ["cpu:x86-64"]
+  catalog.workarounds = [Workaround { component: "wifi:*", options: ["noapic", "irqpoll"] }]
+  catalog
+}
+
 test "a machine is offered the best image that it can run" {
-  with_server(() => {
+  with_catalog(small_catalog(), () => {
     expect send("BOOT a s1 unknown 2048 cpu:x86-64") == "OFFER s1 new"
     expect send("BOOT b s1 unknown 2047 cpu:x86-64") == "OFFER s1 safe"
     expect send("BOOT c s1 unknown 4096 cpu:i686") == "OFFER s1 safe"
@@ -74,13 +170,13 @@ test "a machine is offered the best image that it can run" {
 }
 
 test "an offer has the options that the machine's hardware needs" {
-  with_server(() => {
+  with_catalog(small_catalog(), () => {
     expect send("BOOT a s1 unknown 512 wifi:b43") == "OFFER s1 safe noapic irqpoll"
   })
 }
 
 test "a bad request gets an error, and any other datagram gets nothing" {
-  with_server(() => {
+  with_sample_catalog(() => {
     expect send("BOOT a") == "ERROR syntax"
     expect send("ERROR syntax") == ""
   })
@@ -88,7 +184,7 @@ test "a bad request gets an error, and any other datagram gets nothing" {
 
 // If it were cut short, the machine could be offered an image that its last component rules out.
 test "a datagram that's too long gets no reply" {
-  with_server(() => {
+  with_catalog(small_catalog(), () => {
     request = "BOOT a s1 unknown 512".pad_end(9_000)
     expect send("{request}x") == ""
     expect send(request) == "OFFER s1 safe"
@@ -96,20 +192,20 @@ test "a datagram that's too long gets no reply" {
 }
 
 test "a withdrawal is logged with its reason" {
-  with_server(() => {
+  with_sample_catalog(() => {
     since = checkpoint()
-    fail_three_machines()
-    expect since.was_logged("withdrawal image=new/1 component=gpu since=")
-    expect since.was_logged("failing=3 working=0 machine=a machine=b machine=c")
+    fail_lab("gpu")
+    expect since.was_logged("withdrawal image=desktop-12/1 component=gpu since=")
+    expect since.was_logged("failing=3 working=0 machine=a1 machine=a2 machine=a3")
     expect not since.was_logged("lifted=") and not since.was_logged("with=")
 
-    expect send("UP a s2") == "NOTED s2"
+    expect send("UP a1 s2") == "NOTED s2"
     expect since.was_logged("lifted=")
   })
 }
 
 test "a changed catalog is used without a restart, unless it has a mistake" {
-  with_server(() => {
+  with_catalog(small_catalog(), () => {
     expect boot("a", "s1") == "OFFER s1 new"
     var catalog = small_catalog()
     catalog.image("new").min_memory_mb = 8192
@@ -170,40 +266,20 @@ test "a reload is refused if an option has an unpaired quote, or a space outside
 
 // ## The operator's port
 
-// A withdrawal that has been lifted still says so.
-fn without_times(line: Str) -> Text {
-  words = line.words().map(word => if word.starts_with("lifted=") { "lifted" } else { word })
-  words.filter(word => not word.ends_with("Z")).join(" ")
-}
-
-// Sends text on a new connection, and returns the lines that come back, without their times.
-fn talk(text: Str) -> List<Text> {
-  connect_to("operator", 9000)
-  reply = write_bytes("operator", text, 5s).bytes().utf8_lossy()
-  close("operator")
-  reply.lines().map(line => without_times(line))
-}
-
-fn operate(command: Str) -> List<Text> {
-  var lines = talk("AUTH {token}\n{command}\n")
-  expect lines.remove(0) == "OK"
-  lines
-}
-
 test "the operator has to sign in" {
-  with_server(() => {
+  with_sample_catalog(() => {
     expect talk("WITHDRAWALS\nWITHDRAWALS\n") == ["ERROR token"]
     expect talk("AUTH guess\nWITHDRAWALS\n") == ["ERROR token"]
     expect talk("MACHINES\n") == ["ERROR token"]
     expect talk("FORGET a\n") == ["ERROR token"]
-    expect talk("RETRY new\n") == ["ERROR token"]
+    expect talk("RETRY desktop-12\n") == ["ERROR token"]
     expect operate("HELLO\nWITHDRAWALS") == ["ERROR syntax"]
   })
 }
 
 test "the operator may use capitals in an id but not in an image, and a long line isn't answered" {
   with_sample_catalog(() => {
-    hang(["lab1-07"], "", startups: 1)
+    hang(["lab1-07"], startups: 1)
     connect_to("operator", 9000)
     expect write_bytes("operator", "AUTH {token}\n", 5s).body == "OK\n"
     expect write_bytes("operator", "RETRY DESKTOP-12\n", 5s).body == "ERROR image\n"
@@ -217,32 +293,32 @@ test "the operator may use capitals in an id but not in an image, and a long lin
 }
 
 test "the operator can see why a machine got its image" {
-  with_server(() => {
+  with_sample_catalog(() => {
     expect operate("WITHDRAWALS") == ["OK"]
     expect operate("MACHINE d") == ["ERROR machine"]
 
-    fail_three_machines()
-    expect send("BOOT d s1 unknown 256") == "NONE s1"
-    expect boot("d", "s2") == "OFFER s2 safe"
-    facts = "failing=3 working=0 machine=a machine=b machine=c"
+    fail_lab("gpu")
+    expect send("BOOT d s1 unknown 255") == "NONE s1"
+    expect send("BOOT d s2 unknown 4096 gpu cpu:x86-64") == "OFFER s2 desktop-11"
+    facts = "failing=3 working=0 machine=a1 machine=a2 machine=a3"
     expect operate("WITHDRAWALS") == [
-      "withdrawal image=new/1 component=cpu:x86-64 {facts} with=gpu",
-      "withdrawal image=new/1 component=gpu {facts} with=cpu:x86-64",
+      "withdrawal image=desktop-12/1 component=cpu:x86-64 {facts} with=gpu",
+      "withdrawal image=desktop-12/1 component=gpu {facts} with=cpu:x86-64",
       "OK",
     ]
     expect operate("MACHINE D") == [
       "hardware memory_mb=4096 component=gpu component=cpu:x86-64",
       "attempt startup=s1 outcome=nothing_fits",
-      "attempt startup=s2 image=safe/1 outcome=pending withdrawn=new/1,gpu",
+      "attempt startup=s2 image=desktop-11/1 outcome=pending withdrawn=desktop-12/1,gpu",
       "OK",
     ]
-    expect operate("MACHINE a")[3]
-      == "attempt startup=s3 image=safe/1 outcome=pending failed_here=new/1"
+    expect operate("MACHINE a1")[3]
+      == "attempt startup=s3 image=desktop-11/1 outcome=pending failed_here=desktop-12/1"
   })
 }
 
 test "the operator can look up a withdrawal's machine by its id as shown, even the longest" {
-  with_server(() => {
+  with_sample_catalog(() => {
     ids = ["a", "b", "c"].map(digit => digit.repeat(64))
     for startup in ["s1", "s2", "s3"] {
       for id in ids { _ = boot(id, startup) }
@@ -261,9 +337,9 @@ test "the operator can list every machine with its latest attempt, in byte order
   with_sample_catalog(() => {
     expect operate("MACHINES") == ["OK"]
 
-    expect image_for("pc9", "s1", "") == "desktop-12"
+    expect image_for("pc9", "s1") == "desktop-12"
     expect send("UP pc9 s1") == "NOTED s1"
-    hang(["pc10"], "")
+    hang(["pc10"])
     expect send("BOOT old s1 unknown 128 cpu:x86-64") == "NONE s1"
     expect operate("MACHINES") == [
       "machine id=old outcome=nothing_fits",
@@ -275,35 +351,16 @@ test "the operator can list every machine with its latest attempt, in byte order
 }
 
 test "a machine that's forgotten starts afresh, and no longer counts against an image" {
-  with_server(() => {
-    fail_three_machines()
-    expect operate("FORGET a\nFORGET a") == ["OK", "ERROR machine"]
-    expect boot("a", "s4") == "OFFER s4 new"
-    expect boot("b", "s4") == "OFFER s4 safe"
-    expect boot("d", "s1") == "OFFER s1 new"
+  with_sample_catalog(() => {
+    fail_lab("gpu")
+    expect operate("FORGET a1\nFORGET a1") == ["OK", "ERROR machine"]
+    expect boot("a1", "s4", "gpu") == "OFFER s4 desktop-12 quiet"
+    expect boot("a2", "s4", "gpu") == "OFFER s4 desktop-11"
+    expect boot("d", "s1", "gpu") == "OFFER s1 desktop-12 quiet"
   })
 }
 
 // ## Steering only similar machines
-
-// Starts a machine that has "cpu:x86-64" and these other components, and returns its image.
-fn image_for(machine: Str, startup: Str, components: Str, memory_mb: Int = 4096) -> Text {
-  reply = send("BOOT {machine} {startup} unknown {memory_mb} cpu:x86-64 {components}")
-  reply.words().get(2) else panic("it's an offer")
-}
-
-fn hang(machines: [Str], components: Str, startups: Size = 3) {
-  for machine in machines {
-    for n in 1..=startups { _ = image_for(machine, "s{n}", components) }
-  }
-}
-
-fn withdrawal_line(component: Str) -> Text {
-  start = "withdrawal image=desktop-12/1 component={component} "
-  operate("WITHDRAWALS").first_where(line => line.starts_with(start)) else panic("it's listed")
-}
-
-fn fail_lab() { hang(["a1", "a2", "a3"], "gpu:bad board:a") }
 
 test "three machines with a bad card only steer those that have all that they share" {
   with_sample_catalog(() => {
@@ -365,8 +422,7 @@ fn delay_first_up(first_hardware: Str) {
   expect image_for("c1", "s2", "gpu:bad") == "desktop-12"
   expect image_for("c1", "s3", "gpu:bad") == "desktop-11"
 
-  power_loss()
-  start([])
+  restart()
   expect send("UP c1 s1") == "NOTED s1"
   expect operate("MACHINE c1")[1] == "attempt startup=s1 image=desktop-12/1 outcome=succeeded"
 }
@@ -432,7 +488,7 @@ test "a revision isn't withdrawn while it's out of use, and its machines can go 
 
 // p fails on revision 1, which is then out of the catalog for this many good startups.
 fn leave_first_revision(startups: Size) {
-  hang(["p"], "", startups: 2)
+  hang(["p"], startups: 2)
   _ = start_well("p", ["s3"])
   catalog = sample_with(retry_after: 1000)
   reload(catalog.with_revision("desktop-12", 2))
@@ -458,46 +514,9 @@ test "a machine whose record has gone is new to that revision" {
 
 // ## Trials
 
-fn sample_with(retry_after: Int?) -> Catalog { Catalog { ..sample(), retry_after } }
-
-// Each of these startups is followed by its UP. Returns their images.
-fn start_well(
-  machine: Str,
-  startups: [Str],
-  components: Str = "",
-  memory_mb: Int = 4096,
-) -> List<Text> {
-  startups.map(startup => {
-    image = image_for(machine, startup, components, memory_mb)
-    expect send("UP {machine} {startup}") == "NOTED {startup}"
-    image
-  })
-}
-
-fn machine_lines(machine: Str, kind: Str) -> List<Text> {
-  operate("MACHINE {machine}").filter(line => line.starts_with("{kind} "))
-}
-
-fn failing_lines(machine: Str) -> List<Text> { machine_lines(machine, "failing") }
-
-fn latest_attempt(machine: Str) -> Text {
-  machine_lines(machine, "attempt").last() else panic("it has started")
-}
-
-fn expect_trial(machine: Str, startup: Str, image: Str, components: Str = "") {
-  expect image_for(machine, startup, components) == image
-  expect latest_attempt(machine)
-    == "attempt startup={startup} image={image}/1 outcome=pending trial=yes"
-}
-
-fn restart() {
-  power_loss()
-  start([])
-}
-
 test "a good startup counts once toward a trial, however often it's repeated" {
   with_catalog(sample_with(retry_after: 2), () => {
-    hang(["p"], "", startups: 2)
+    hang(["p"], startups: 2)
     for _ in 0..3 {
       expect start_well("p", ["s3"]) == ["desktop-11"]
       expect operate("MACHINE p")[4..] == ["failing image=desktop-12/1 failures=2 trial_in=1", "OK"]
@@ -510,7 +529,7 @@ test "a good startup counts once toward a trial, however often it's repeated" {
 
 test "a late success is a good startup, unless it had no image or the components have changed" {
   with_sample_catalog(() => {
-    hang(["p"], "")
+    hang(["p"])
     expect image_for("p", "s4", "gpu:new") == "desktop-11"
     expect send("BOOT p s5 unknown 128 cpu:x86-64 gpu:new") == "NONE s5"
     for startup in ["s3", "s5"] { expect send("UP p {startup}") == "NOTED {startup}" }
@@ -526,7 +545,7 @@ test "a late success is a good startup, unless it had no image or the components
 
 test "good startups are counted without retry_after, and the wait follows the catalog" {
   with_catalog(sample_with(retry_after: none), () => {
-    hang(["p"], "", startups: 2)
+    hang(["p"], startups: 2)
     _ = start_well("p", ["s3", "s4", "s5"])
     expect failing_lines("p") == ["failing image=desktop-12/1 failures=2 trial_in=never"]
 
@@ -542,9 +561,9 @@ test "good startups are counted without retry_after, and the wait follows the ca
 
 test "a machine gets a trial after its wait, and keeps the image if that works" {
   with_catalog(sample_with(retry_after: 2), () => {
-    hang(["p"], "", startups: 2)
+    hang(["p"], startups: 2)
     expect start_well("p", ["s3"]) == ["desktop-11"]
-    expect image_for("p", "s4", "") == "desktop-11"
+    expect image_for("p", "s4") == "desktop-11"
     for _ in 0..2 {
       expect send("BOOT p s5 ok:s4 4096 cpu:x86-64") == "OFFER s5 desktop-12 quiet"
     }
@@ -553,14 +572,14 @@ test "a machine gets a trial after its wait, and keeps the image if that works" 
       == ["machine id=p image=desktop-12/1 outcome=pending trial=yes", "OK"]
     expect send("UP p s5") == "NOTED s5"
     expect failing_lines("p") == []
-    expect image_for("p", "s6", "") == "desktop-12"
+    expect image_for("p", "s6") == "desktop-12"
     expect latest_attempt("p") == "attempt startup=s6 image=desktop-12/1 outcome=pending"
   })
 }
 
 test "each failed trial doubles the wait, up to 16 times, whenever the power fails" {
   with_catalog(sample_with(retry_after: 1), () => {
-    hang(["p"], "", startups: 2)
+    hang(["p"], startups: 2)
     for round, run in [1, 2, 4, 8, 16, 16] {
       for n in 0..run {
         expect start_well("p", ["good-{round}-{n}"]) == ["desktop-11"]
@@ -593,7 +612,7 @@ test "no withdrawal stops a trial, and a steered machine returns once a success 
 
 test "a machine that's failing on two images tries the more wanted first, and never both in a row" {
   with_catalog(sample_with(retry_after: 2), () => {
-    hang(["p"], "", startups: 4)
+    hang(["p"], startups: 4)
     expect start_well("p", ["s5", "s6"]) == ["desktop-lite", "desktop-lite"]
     expect_trial("p", "s7", "desktop-12")
     expect start_well("p", ["s8"]) == ["desktop-lite"]
@@ -602,7 +621,7 @@ test "a machine that's failing on two images tries the more wanted first, and ne
       "failing image=desktop-11/1 failures=2 trial_in=0",
     ]
 
-    expect image_for("p", "s9", "") == "desktop-11"
+    expect image_for("p", "s9") == "desktop-11"
     expect latest_attempt("p").ends_with(" outcome=pending trial=yes failed_here=desktop-12/1")
     expect start_well("p", ["s9", "s10", "s11"]).all(image => image == "desktop-11")
     expect_trial("p", "s12", "desktop-12")
@@ -611,7 +630,7 @@ test "a machine that's failing on two images tries the more wanted first, and ne
 
 test "a trial that goes stale has failed" {
   with_catalog(sample_with(retry_after: 1), () => {
-    hang(["p"], "", startups: 2)
+    hang(["p"], startups: 2)
     _ = start_well("p", ["s3"])
     expect send("BOOT p s4 unknown 4096 cpu:x86-64") == "OFFER s4 desktop-12 quiet"
     expect send("BOOT p s4 unknown 1024 cpu:x86-64") == "STALE s4"
@@ -622,7 +641,7 @@ test "a trial that goes stale has failed" {
 
 test "an older ok comes before the latest silence" {
   with_sample_catalog(() => {
-    hang(["p"], "", startups: 6)
+    hang(["p"], startups: 6)
     expect send("BOOT p s7 ok:s3 4096 cpu:x86-64") == "OFFER s7 desktop-11"
     expect failing_lines("p") == [
       "failing image=desktop-12/1 failures=2 trial_in=4",
@@ -633,19 +652,17 @@ test "an older ok comes before the latest silence" {
 
 test "a success on an image takes its wait back to retry_after" {
   with_catalog(sample_with(retry_after: 1), () => {
-    hang(["p"], "", startups: 2)
+    hang(["p"], startups: 2)
     _ = start_well("p", ["s3"])
     expect_trial("p", "s4", "desktop-12")
     expect start_well("p", ["s5", "s6", "s7"]) == ["desktop-11", "desktop-11", "desktop-12"]
 
-    for startup in ["s8", "s9", "s10"] { _ = image_for("p", startup, "") }
+    for startup in ["s8", "s9", "s10"] { _ = image_for("p", startup) }
     expect failing_lines("p") == ["failing image=desktop-12/1 failures=2 trial_in=1"]
   })
 }
 
 // ## RETRY
-
-fn retried(machines: Int) -> List<Text> { ["retry image=desktop-12/1 machines={machines}", "OK"] }
 
 test "RETRY with a component gives one trial to each machine that failed with it" {
   with_catalog(sample_with(retry_after: none), () => {
@@ -671,7 +688,7 @@ test "RETRY with a component gives one trial to each machine that failed with it
 
 test "an image stays due until the machine has had a good startup and can run it" {
   with_catalog(sample_with(retry_after: none), () => {
-    hang(["p"], "")
+    hang(["p"])
     expect operate("RETRY desktop-12") == retried(1)
     expect start_well("p", ["s4"]) == ["desktop-11"]
     expect start_well("p", ["s5"], memory_mb: 1024) == ["desktop-11"]
@@ -696,11 +713,11 @@ test "RETRY goes by the components of the latest failure, and not by those that 
 
 test "RETRY doesn't reach a machine that fails later, or one that has been forgotten since" {
   with_sample_catalog(() => {
-    hang(["forgotten"], "")
-    hang(["later"], "", startups: 2)
+    hang(["forgotten"])
+    hang(["later"], startups: 2)
     expect operate("RETRY desktop-12\nFORGET forgotten") == retried(1) + ["OK"]
     for id in ["forgotten", "later"] {
-      hang([id], "")
+      hang([id])
       expect failing_lines(id) == ["failing image=desktop-12/1 failures=2 trial_in=5"]
     }
   })
@@ -724,7 +741,7 @@ test "a mistake in a RETRY leaves the connection open, unless it isn't a command
 
 test "a RETRY that can't be saved changes nothing, and isn't logged" {
   with_sample_catalog(() => {
-    hang(["p"], "")
+    hang(["p"])
     since = checkpoint()
     set_disk_fault(:full)
     expect operate("RETRY desktop-12\nWITHDRAWALS") == ["ERROR later", "OK"]
@@ -736,12 +753,6 @@ test "a RETRY that can't be saved changes nothing, and isn't logged" {
 }
 
 // ## Pins
-
-fn pin(image: Text, machines: List<Text>) -> Pin { Pin { image, machines } }
-
-fn sample_pinning(pins: List<Pin>, retry_after: Int? = 5) -> Catalog {
-  Catalog { ..sample(), retry_after, pins }
-}
 
 test "a pinned machine gets its image from its first startup, and after a FORGET" {
   with_catalog(sample_pinning([pin("desktop-11", ["p"])]), () => {
@@ -811,7 +822,7 @@ test "no withdrawal steers a pinned machine, and its successes help to lift them
 
 test "a trial of another image waits until the pin is gone, and good startups count meanwhile" {
   with_catalog(sample_with(retry_after: 1), () => {
-    hang(["p"], "", startups: 2)
+    hang(["p"], startups: 2)
     reload(sample_pinning([pin("desktop-11", ["p"])], retry_after: 1))
     for startup in ["s3", "s4", "s5"] {
       expect start_well("p", [startup]) == ["desktop-11"]
@@ -829,7 +840,7 @@ test "a pin follows its image to a new revision" {
   with_catalog(catalog, () => {
     _ = start_well("p", ["s1"])
     reload(catalog.with_revision("desktop-11", 2))
-    _ = image_for("p", "s2", "")
+    _ = image_for("p", "s2")
     expect operate("MACHINES")
       == ["machine id=p image=desktop-11/2 outcome=pending pinned=yes", "OK"]
   })
@@ -855,7 +866,7 @@ test "a reload with a mistake in its pins leaves the old ones in force" {
     expect since.was_logged("names a machine twice")
 
     reload(sample())
-    expect image_for("p", "last", "") == "desktop-12"
+    expect image_for("p", "last") == "desktop-12"
   })
 }
 
@@ -864,7 +875,7 @@ test "a machine that lacks its pinned image's requirements gets what it would wi
     expect start_well("p", ["s1"], memory_mb: 2047) == ["desktop-11"]
     expect start_well("p", ["s2"], "pci:1039:6351") == ["desktop-11"]
     expect send("BOOT p s3 unknown 128 cpu:x86-64") == "NONE s3"
-    expect image_for("p", "s4", "") == "desktop-12"
+    expect image_for("p", "s4") == "desktop-12"
     expect machine_lines("p", "attempt") == [
       "attempt startup=s1 image=desktop-11/1 outcome=succeeded pin_skipped=desktop-12/1,requirements",
       "attempt startup=s2 image=desktop-11/1 outcome=succeeded pin_skipped=desktop-12/1,requirements",
@@ -876,7 +887,7 @@ test "a machine that lacks its pinned image's requirements gets what it would wi
 
 test "a machine leaves a pinned image that keeps failing, and at the end takes them in turn" {
   with_catalog(sample_pinning([pin("desktop-11", ["p"])]), () => {
-    hang(["p"], "", startups: 9)
+    hang(["p"], startups: 9)
     skipped = "pin_skipped=desktop-11/1,failing"
     expect machine_lines("p", "attempt") == [
       "attempt startup=s1 image=desktop-11/1 outcome=silent pinned=yes",
@@ -892,21 +903,15 @@ test "a machine leaves a pinned image that keeps failing, and at the end takes t
   })
 }
 
-fn expect_pinned_trial(machine: Str, startup: Str, image: Str) {
-  expect image_for(machine, startup, "") == image
-  expect latest_attempt(machine)
-    == "attempt startup={startup} image={image}/1 outcome=pending pinned=yes trial=yes"
-}
-
 test "a machine returns to its pinned image by a trial, even from a more wanted one" {
   with_catalog(sample_pinning([pin("desktop-11", ["p"])], retry_after: 1), () => {
-    hang(["p"], "")
+    hang(["p"])
     expect start_well("p", ["s4"]) == ["desktop-12"]
-    expect_pinned_trial("p", "s5", "desktop-11")
+    expect_trial("p", "s5", "desktop-11", is_pinned: true)
 
     // That trial hangs, which doubles the wait.
     expect start_well("p", ["s6", "s7"]) == ["desktop-12", "desktop-12"]
-    expect_pinned_trial("p", "s8", "desktop-11")
+    expect_trial("p", "s8", "desktop-11", is_pinned: true)
     expect start_well("p", ["s8", "s9"]) == ["desktop-11", "desktop-11"]
     expect latest_attempt("p").ends_with(" outcome=succeeded pinned=yes")
   })
@@ -914,14 +919,14 @@ test "a machine returns to its pinned image by a trial, even from a more wanted 
 
 test "a new pin doesn't excuse earlier failures, but its image's trial comes before another's" {
   with_catalog(sample_with(retry_after: none), () => {
-    hang(["p"], "", startups: 4)
+    hang(["p"], startups: 4)
     reload(sample_pinning([pin("desktop-11", ["p"])], retry_after: none))
     expect start_well("p", ["s5", "s6"]) == ["desktop-lite", "desktop-lite"]
 
     _ = operate("RETRY desktop-12\nRETRY desktop-11")
-    expect_pinned_trial("p", "s7", "desktop-11")
+    expect_trial("p", "s7", "desktop-11", is_pinned: true)
     expect start_well("p", ["s8"]) == ["desktop-lite"]
-    expect image_for("p", "s9", "") == "desktop-12"
+    expect image_for("p", "s9") == "desktop-12"
     expect latest_attempt("p")
       == "attempt startup=s9 image=desktop-12/1 outcome=pending trial=yes pin_skipped=desktop-11/1,failing"
   })
@@ -934,7 +939,7 @@ fn skips_logged(since: scenarios.Checkpoint) -> List<Text> {
 test "a pin that gives way to failures says so once, and that outlasts the pin and a restart" {
   with_catalog(sample_pinning([pin("desktop-11", ["p"])]), () => {
     since = checkpoint()
-    hang(["p"], "", startups: 2)
+    hang(["p"], startups: 2)
     replies = tasks.map_index(3, i => send("BOOT p s3 unknown 4096 cpu:x86-64", socket: "copy-{i}"))
     expect replies.all(reply => reply == "OFFER s3 desktop-12 quiet")
     expect operate("MACHINES")[0]
@@ -969,7 +974,7 @@ test "a pin that gives way to requirements says so, even if nothing fits" {
 
 test "a skipped pin is shown after a trial's mark, and before the other reasons" {
   with_sample_catalog(() => {
-    hang(["p"], "", startups: 4)
+    hang(["p"], startups: 4)
     expect start_well("p", ["s5"]) == ["desktop-lite"]
     reload(sample_pinning([pin("desktop-11", ["p"])]))
     expect start_well("p", ["s6"]) == ["desktop-lite"]
@@ -978,7 +983,7 @@ test "a skipped pin is shown after a trial's mark, and before the other reasons"
         + " failed_here=desktop-12/1 failed_here=desktop-11/1"
 
     expect operate("RETRY desktop-12") == retried(1)
-    expect image_for("p", "s7", "") == "desktop-12"
+    expect image_for("p", "s7") == "desktop-12"
     expect operate("MACHINES")[0]
       == "machine id=p image=desktop-12/1 outcome=pending trial=yes pin_skipped=desktop-11/1,failing"
   })
@@ -998,74 +1003,64 @@ test "a skipped pin isn't logged until its attempt has been saved" {
 }
 
 test "pinned machines that fail at the same time get the image withdrawn from the others" {
-  with_catalog(sample_pinning([pin("desktop-12", ["a", "b", "c"])]), () => {
-    simulate(only: [], () => {
-      for (startup, image) in [
-        ("s1", "desktop-12 quiet"),
-        ("s2", "desktop-12 quiet"),
-        ("s3", "desktop-11"),
-      ] {
-        replies = tasks.map(["a", "b", "c"], machine => boot(machine, startup))
-        expect replies.all(reply => reply == "OFFER {startup} {image}")
-      }
-    })
-
-    expect boot("d", "s1") == "OFFER s1 desktop-11"
+  with_catalog(sample_pinning([pin("desktop-12", ["a1", "a2", "a3"])]), () => {
+    simulate(only: [], () => fail_lab("gpu"))
+    expect boot("d", "s1", "gpu") == "OFFER s1 desktop-11"
   })
 }
 
 // ## Races and failures
 
 test "copies of a request that arrive together are one attempt" {
-  with_server(() => {
+  with_sample_catalog(() => {
     replies = simulate(only: [], () => {
       tasks.map_index(4, i => send("BOOT a s1 unknown 4096 cpu:x86-64", socket: "copy-{i}"))
     })
 
-    expect replies.all(reply => reply == "OFFER s1 new")
-    expect boot("a", "s2") == "OFFER s2 new"
-    expect boot("a", "s3") == "OFFER s3 safe"
+    expect replies.all(reply => reply == "OFFER s1 desktop-12 quiet")
+    expect boot("a", "s2") == "OFFER s2 desktop-12 quiet"
+    expect boot("a", "s3") == "OFFER s3 desktop-11"
   })
 }
 
 test "machines that fail at the same time are all counted" {
-  with_server(() => {
-    simulate(only: [], fail_three_machines)
-    expect boot("d", "s1") == "OFFER s1 safe"
+  with_sample_catalog(() => {
+    simulate(only: [], () => fail_lab("gpu"))
+    expect boot("d", "s1", "gpu") == "OFFER s1 desktop-11"
   })
 }
 
 test "a machine is forgotten either wholly before its request or wholly after it" {
-  with_server(() => {
-    fail_three_machines()
+  with_sample_catalog(() => {
+    fail_lab("gpu")
     delay = each(0ms, 1ms, 200ms)
     (reply, lines) = simulate(only: [], () => {
       tasks.all(
         () => {
           wait(delay)
-          boot("a", "s4")
+          boot("a1", "s4", "gpu")
         },
-        () => operate("FORGET a"),
+        () => operate("FORGET a1"),
       )
     })
 
     expect lines == ["OK"]
-    was_boot_first = operate("MACHINE a") == ["ERROR machine"]
-    expect reply == if was_boot_first { "OFFER s4 safe" } else { "OFFER s4 new" }
-    expect boot("d", "s1") == "OFFER s1 new"
+    was_boot_first = operate("MACHINE a1") == ["ERROR machine"]
+    expect reply == if was_boot_first { "OFFER s4 desktop-11" } else { "OFFER s4 desktop-12 quiet" }
+    expect boot("d", "s1", "gpu") == "OFFER s1 desktop-12 quiet"
   })
 }
 
 test "a RETRY comes either wholly before a machine's failure or wholly after it" {
   with_sample_catalog(() => {
-    hang(["a"], "")
-    hang(["b"], "", startups: 2)
+    hang(["a"])
+    hang(["b"], startups: 2)
     delay = each(0ms, 1ms, 200ms)
     (_, lines) = simulate(only: [], () => {
       tasks.all(
         () => {
           wait(delay)
-          image_for("b", "s3", "")
+          image_for("b", "s3")
         },
         () => operate("RETRY desktop-12"),
       )
@@ -1081,7 +1076,7 @@ test "a RETRY comes either wholly before a machine's failure or wholly after it"
 
 test "whatever fails in the server, a failed trial that's retransmitted doubles the wait once" {
   with_catalog(sample_with(retry_after: 1), () => {
-    hang(["p"], "", startups: 2)
+    hang(["p"], startups: 2)
     _ = start_well("p", ["s3"])
     expect_trial("p", "s4", "desktop-12")
     _ = simulate(() => send("BOOT p s5 failed:s4 4096 cpu:x86-64", socket: "faulty"))
@@ -1100,7 +1095,7 @@ fn is_due_after_restart(machine: Str) -> Bool {
 
 test "whatever fails in the server, a RETRY that was answered is kept" {
   with_sample_catalog(() => {
-    hang(["p"], "")
+    hang(["p"])
     lines = simulate(retry_amid_faults)
     is_due = is_due_after_restart("p")
     if lines == ["OK"] + retried(1) { expect is_due }
@@ -1109,7 +1104,7 @@ test "whatever fails in the server, a RETRY that was answered is kept" {
 
 test "a RETRY whose write fails and is taken back gets ERROR later" {
   with_sample_catalog(() => {
-    hang(["p"], "")
+    hang(["p"])
     lines = simulate(replay: "error(Disk.sync_yielding, 1, failed(other))", retry_amid_faults)
     expect lines == ["OK", "ERROR later"] and not is_due_after_restart("p")
   })
@@ -1117,7 +1112,7 @@ test "a RETRY whose write fails and is taken back gets ERROR later" {
 
 test "a RETRY whose failed write can't be taken back gets ERROR later, and is safe to repeat" {
   with_sample_catalog(() => {
-    hang(["p"], "")
+    hang(["p"])
     lines = simulate(
       replay: "error(Disk.sync_yielding, 1, failed(other)), error(Disk.truncate_and_reopen, 1, failed(other))",
       retry_amid_faults,
@@ -1133,38 +1128,35 @@ test "a RETRY whose failed write can't be taken back gets ERROR later, and is sa
 }
 
 test "attempts, successes and withdrawals survive a power failure" {
-  with_server(() => {
-    expect boot("lucky", "s1") == "OFFER s1 new"
-    fail_three_machines()
+  with_sample_catalog(() => {
+    expect boot("lucky", "s1", "gpu") == "OFFER s1 desktop-12 quiet"
+    fail_lab("gpu")
     expect send("UP lucky s1") == "NOTED s1"
 
-    power_loss()
-    start([])
-    expect boot("a", "s2") == "OFFER s2 new"
-    expect boot("lucky", "s2") == "OFFER s2 new"
-    expect boot("d", "s1") == "OFFER s1 safe"
+    restart()
+    expect boot("a1", "s2", "gpu") == "OFFER s2 desktop-12 quiet"
+    expect boot("lucky", "s2", "gpu") == "OFFER s2 desktop-12 quiet"
+    expect boot("d", "s1", "gpu") == "OFFER s1 desktop-11"
   })
 }
 
 // The network may repeat this request, and each copy is answered. It has a socket of its own, so
 // that a late copy's reply isn't read as the answer to a later request.
-fn boot_amid_faults() -> Text {
-  send("BOOT a s1 unknown 4096 gpu cpu:x86-64", socket: "faulty")
-}
+fn boot_amid_faults() -> Text { send("BOOT a s1 unknown 4096 cpu:x86-64", socket: "faulty") }
 
 fn expect_one_attempt(first_reply: Str) {
-  expect first_reply is "OFFER s1 new" | "LATER s1" | ""
-  expect boot("a", "s1") == "OFFER s1 new"
-  expect boot("a", "s2") == "OFFER s2 new"
-  expect boot("a", "s3") == "OFFER s3 safe"
+  expect first_reply is "OFFER s1 desktop-12 quiet" | "LATER s1" | ""
+  expect boot("a", "s1") == "OFFER s1 desktop-12 quiet"
+  expect boot("a", "s2") == "OFFER s2 desktop-12 quiet"
+  expect boot("a", "s3") == "OFFER s3 desktop-11"
 }
 
 test "whatever fails in the server, a retransmitted startup is exactly one attempt" {
-  with_server(() => expect_one_attempt(simulate(boot_amid_faults)))
+  with_sample_catalog(() => expect_one_attempt(simulate(boot_amid_faults)))
 }
 
 test "that's so when the network repeats a request while the disk fails" {
-  with_server(() => {
+  with_sample_catalog(() => {
     reply = simulate(
       replay: "repeated(datagram, 1), error(Disk.stat_file, 1, failed(other))",
       boot_amid_faults,
@@ -1174,29 +1166,28 @@ test "that's so when the network repeats a request while the disk fails" {
 }
 
 test "whatever fails in the server, an UP that was answered is kept" {
-  with_server(() => {
-    for startup in ["s1", "s2"] { expect boot("a", startup) == "OFFER {startup} new" }
+  with_sample_catalog(() => {
+    for startup in ["s1", "s2"] {
+      expect boot("a", startup) == "OFFER {startup} desktop-12 quiet"
+    }
+
     reply = simulate(() => send("UP a s2", socket: "faulty"))
     expect reply is "NOTED s2" | "LATER s2" | ""
     if reply != "NOTED s2" { expect send("UP a s2") == "NOTED s2" }
 
-    power_loss()
-    start([])
-    expect boot("a", "s3") == "OFFER s3 new"
+    restart()
+    expect boot("a", "s3") == "OFFER s3 desktop-12 quiet"
   })
 }
 
 // This also shows that the check before each save refuses none of these fair changes.
 test "the server agrees with the model, however often its power fails" (seed: Int) {
   set_time_limit(120s)
-  with_server(() => {
+  with_sample_catalog(() => {
     var rng = random.new(seed)
     for (_, step) in histories.history(seed, 120).steps {
       replay(step)
-      if rng.below(30) == 0 {
-        power_loss()
-        start([])
-      }
+      if rng.below(30) == 0 { restart() }
     }
   })
 }
@@ -1220,7 +1211,7 @@ fn replay(step: histories.Step) {
 }
 
 test "a SIGHUP while the server is still opening its data doesn't end it" {
-  with_server(() => {
+  with_sample_catalog(() => {
     send_sigterm()
     set_disk_fault(:slow(1s))
     server = scenarios.start_command("--listen 127.0.0.1:8090 --catalog catalog.json --data data")
@@ -1230,16 +1221,16 @@ test "a SIGHUP while the server is still opening its data doesn't end it" {
 
     set_disk_fault(:ok)
     expect server.wait_for_exit(10s) is none
-    expect boot("a", "s1") == "OFFER s1 new"
+    expect boot("a", "s1") == "OFFER s1 desktop-12 quiet"
   })
 }
 
 test "a machine is told to try later while the disk is full" {
-  with_server(() => {
+  with_sample_catalog(() => {
     set_disk_fault(:full)
     expect boot("a", "s1") == "LATER s1"
     set_disk_fault(:ok)
-    expect boot("a", "s1") == "OFFER s1 new"
+    expect boot("a", "s1") == "OFFER s1 desktop-12 quiet"
   })
 }
 
@@ -1295,18 +1286,18 @@ test "whatever fails in the server, a withdrawal's reach follows the saved failu
 }
 
 test "the operator is told to try later if a FORGET can't be saved" {
-  with_server(() => {
-    fail_three_machines()
+  with_sample_catalog(() => {
+    fail_lab("gpu")
     set_disk_fault(:full)
-    expect operate("FORGET a") == ["ERROR later"]
+    expect operate("FORGET a1") == ["ERROR later"]
     set_disk_fault(:ok)
-    expect boot("d", "s1") == "OFFER s1 safe"
-    expect operate("FORGET a") == ["OK"]
+    expect boot("d", "s1", "gpu") == "OFFER s1 desktop-11"
+    expect operate("FORGET a1") == ["OK"]
   })
 }
 
 test "a shutdown answers a request that's being saved" {
-  with_server(() => {
+  with_sample_catalog(() => {
     set_disk_fault(:slow(1s))
     (reply, _) = tasks.all(
       () => boot("a", "s1"),
@@ -1315,12 +1306,12 @@ test "a shutdown answers a request that's being saved" {
         send_sigterm()
       },
     )
-    expect reply == "OFFER s1 new"
+    expect reply == "OFFER s1 desktop-12 quiet"
   })
 }
 
 test "an idle server shuts down at once" {
-  with_server(() => {
+  with_sample_catalog(() => {
     since = checkpoint()
     send_sigterm()
     expect since.exit_codes() == [0] and checkpoint().at - since.at < 1000
