@@ -31,7 +31,7 @@ fn serve(options: Options, tokens: config.Tokens) {
   )
 }
 
-fn main() {
+pub fn main() {
   _ = Reload.wait(-1)          // This returns at once, and keeps a SIGHUP from ending a slow start.
   system.private_file_modes()  // so that this machine's other users can't read what it saves
   options = cli.read<Options>("whatboot")
