@@ -369,18 +369,26 @@ fn Model.would_withdraw_without(self, pc: Str, release: Release) -> Bool {
   })
 }
 
-// Drops what's known of a machine on every release but these. Only a FORGET keeps none.
-fn Model.drop_results(edit self, pc: Str, kept: [Release]) {
-  tried = Set.of(@known.filter(entry => entry.pc == pc).map(entry => entry.release)).keys()
-  for release in tried.filter(release => not kept.has(release)) {
-    if not kept.is_empty() and @would_withdraw_without(pc, release) {
-      @events.add(:old_success_kept)
-      continue
-    }
+// The releases of which something is known on the machine.
+fn Model.tried(self, pc: Str) -> List<Release> {
+  Set.of(@known.filter(entry => entry.pc == pc).map(entry => entry.release)).keys()
+}
 
-    @known.retain(entry => entry.pc != pc or entry.release != release)
-    @record_reasons(release)
-    if not kept.is_empty() { @events.add(:record_dropped) }
+fn Model.drop_results(edit self, pc: Str, release: Release) {
+  @known.retain(entry => entry.pc != pc or entry.release != release)
+  @record_reasons(release)
+}
+
+// A release is old once the catalog has lacked it at each of the machine's remembered startups.
+fn Model.drop_old_results(edit self, pc: Str) {
+  recent = @remembered(pc).flat_map(at => @startups[at].listed)
+  for release in @tried(pc).filter(release => not recent.has(release)) {
+    if @would_withdraw_without(pc, release) {
+      @events.add(:old_success_kept)
+    } else {
+      @drop_results(pc, release)
+      @events.add(:record_dropped)
+    }
   }
 }
 
@@ -441,7 +449,7 @@ pub fn Model.boot(edit self, pc: Text, id: Text, previous: Report?, parts: Parts
     pin_note: if pinned is none { @pin_note(pc, parts) } else { "" },
   })
 
-  @drop_results(pc, @remembered(pc).flat_map(at => @startups[at].listed))
+  @drop_old_results(pc)
   @offer(id, parts, release)
 }
 
@@ -453,7 +461,7 @@ pub fn Model.up(edit self, pc: Str, id: Str) -> Text {
 pub fn Model.forget(edit self, pc: Str) -> Bool {
   was_known = @startups.any(startup => startup.pc == pc)
   @startups.retain(startup => startup.pc != pc)
-  @drop_results(pc, [])
+  for release in @tried(pc) { @drop_results(pc, release) }
   was_known
 }
 
