@@ -1,16 +1,11 @@
 // However the server started, each request gets its answer or is told to try later, and a new
 // startup gets its offer once there's room.
 import exec
-import io
-import net
-import settings
 import tasks
-import ./client {
-  Shortage, ask, ask_until_saved, can_imitate_full_disk, connect, converse, free_disk,
-  hang_five_times, start_server, stop_server,
-}
+import ./support/catalogs { Catalog, Image, sample }
+import ./support/client { ask, ask_until_saved, connect, converse, hang_five_times }
+import ./support/server { Shortage, can_imitate_full_disk, free_disk, start_server, stop_server }
 
-const sample_catalog: [u8] = embed "../catalog.json"
 const machine_count = 15_000
 
 // The data takes about 40 MB. These go from enough, through too little to add to it, to where a
@@ -18,16 +13,20 @@ const machine_count = 15_000
 const memory_limits = [64, 56, 52, 49]
 
 // With this many long options, any BOOT needs over a megabyte. No machine gets these images.
-fn bulky_catalog() -> Text {
-  option = "x".repeat(7_000)
-  images = List.filled_by(200, n => {
-    ",\{\"name\": \"spare-{n}\", \"min_memory_mb\": 256, \"options\": [\"{option}\"]}"
-  })
+fn bulky_catalog() -> Catalog {
+  var catalog = sample()
+  for n in 0..200 {
+    catalog.images.push(Image {
+      name: "spare-{n}",
+      min_memory_mb: 256,
+      options: ["x".repeat(7_000)],
+    })
+  }
 
-  sample_catalog.utf8_lossy().replace(`["nomodeset"] }`, `["nomodeset"] }` + images.join(""))
+  catalog
 }
 
-fn try_every_request(port: net.Port, admin_port: net.Port, withdrawals: [Text], round: Int) {
+fn try_every_request(withdrawals: [Text], round: Int) {
   parts = List.filled_by(128, n => "odd:{n.zero_pad(60)}").join(" ")
   requests: List<(Text, Text)> = [
     ("BOOT pc{round} new unknown 512", "OFFER new desktop-lite nomodeset"),
@@ -36,11 +35,11 @@ fn try_every_request(port: net.Port, admin_port: net.Port, withdrawals: [Text], 
     ("UP pc999 s5-999", "NOTED s5-999"),
   ]
   for (request, answer) in requests {
-    reply = ask(connect(port), request, copies: 1)
+    reply = ask(connect(), request, copies: 1)
     if reply != answer and not reply.starts_with("LATER ") { panic("{request} got {reply}") }
   }
 
-  replies = converse(admin_port, ["WITHDRAWALS", "MACHINE pc999"])
+  replies = converse(["WITHDRAWALS", "MACHINE pc999"])
   if replies[0] != withdrawals and replies[0].last() != "ERROR later" {
     panic("WITHDRAWALS got {replies[0]}")
   }
@@ -50,41 +49,36 @@ fn try_every_request(port: net.Port, admin_port: net.Port, withdrawals: [Text], 
 
 fn main() {
   if not can_imitate_full_disk() { return }
-  port = settings.port("PORT") else panic("PORT isn't set")
-  admin_port = net.Port.of(port.number() + 1) else panic("there's no next port")
-  io.save("catalog.json", sample_catalog)
 
-  roomy = start_server(port, admin_port)
-  hang_five_times(port, machine_count)
-  withdrawals = copy converse(admin_port, ["WITHDRAWALS"])[0]
+  roomy = start_server(sample())
+  hang_five_times(machine_count)
+  withdrawals = copy converse(["WITHDRAWALS"])[0]
   stop_server(roomy)
 
   var round = 0
-  for catalog in [sample_catalog.utf8_lossy(), bulky_catalog()] {
-    io.save("catalog.json", catalog)
+  for catalog in [sample(), bulky_catalog()] {
     for memory_mb in memory_limits {
       // After a write has failed, the next start on a full disk can't save anything at all.
       for is_disk_full in [false, true, true] {
         round += 1
-        server = start_server(port, admin_port, Shortage { memory_mb, is_disk_full })
-        try_every_request(port, admin_port, withdrawals, round)
+        server = start_server(catalog, Shortage { memory_mb, is_disk_full })
+        try_every_request(withdrawals, round)
         _ = exec.stop(server, :term, 10s)
       }
     }
   }
 
   // It's short of both. The disk is freed, and the operator makes room in memory.
-  io.save("catalog.json", sample_catalog)
-  server = start_server(port, admin_port, Shortage { memory_mb: 50, is_disk_full: true })
+  server = start_server(sample(), Shortage { memory_mb: 50, is_disk_full: true })
   free_disk(server)
   deadline = Clock.monotonic() + 45s
-  while converse(admin_port, ["FORGET pc997"])[0] != ["OK"] {
+  while converse(["FORGET pc997"])[0] != ["OK"] {
     if Clock.monotonic() > deadline { panic("the disk stayed full") }
     _ = tasks.sleep(1s)
   }
 
-  _ = converse(admin_port, List.filled_by(machine_count / 2, n => "FORGET pc{1_000 + n}"))
-  reply = ask_until_saved(port, "BOOT pc998 last unknown 512")
+  _ = converse(List.filled_by(machine_count / 2, n => "FORGET pc{1_000 + n}"))
+  reply = ask_until_saved("BOOT pc998 last unknown 512")
   if reply != "OFFER last desktop-lite nomodeset" { panic("once there was room, it got {reply}") }
   stop_server(server)
 }

@@ -1,31 +1,25 @@
 // Fills the built server with as many machines as it keeps. A new one then has to wait, and the
 // known ones still have to be served.
-import exec
-import io
-import net
-import settings
 import tasks
-import ./client { ask, connect, operate, start_server }
+import ./support/catalogs { new_and_safe }
+import ./support/client { ask, connect, operate }
+import ./support/server { kill_server, start_server, stop_server }
 
 const max_machines = 100_000
 const socket_count = 100
 const last_places = 10
 
-const catalog = `
-  {"images": [{"name": "new", "min_memory_mb": 2048}, {"name": "safe", "min_memory_mb": 512}]}
-  `
-
 // A machine's one component is the same as its nine neighbors'.
 fn request(n: Int, startup: Str) -> Text { "BOOT pc{n} {startup} unknown 4096 gpu:{n / 10}" }
 
-fn expect_reply(port: net.Port, line: Str, expected: Str) {
-  reply = ask(connect(port), line)
+fn expect_reply(line: Str, expected: Str) {
+  reply = ask(connect(), line)
   if reply != expected { panic("{line} got {reply}, and not {expected}") }
 }
 
-fn fill(port: net.Port, count: Int) {
+fn fill(count: Int) {
   _ = tasks.map_index(socket_count, first => {
-    socket = connect(port)
+    socket = connect()
     for n in Int(first)..count by socket_count {
       reply = ask(socket, request(n, "first-{n}"), copies: 1)
       if reply != "OFFER first-{n} new" { panic("pc{n} got {reply}") }
@@ -34,10 +28,10 @@ fn fill(port: net.Port, count: Int) {
 }
 
 // Forty new machines ask at once, and so do forty known ones, whose changes are saved beside them.
-fn race_for_last_places(port: net.Port) {
+fn race_for_last_places() {
   replies = tasks.map_index(80, i => {
     n = if i % 2 == 0 { max_machines + i } else { 1_000 + i }
-    ask(connect(port), request(n, "race"))
+    ask(connect(), request(n, "race"))
   })
 
   offers = replies.count(reply => reply == "OFFER race new")
@@ -52,24 +46,20 @@ fn race_for_last_places(port: net.Port) {
 }
 
 // Three known machines fall back, which steers a fourth, and a fifth reports a success.
-fn serve_known_machines(port: net.Port) {
+fn serve_known_machines() {
   for (startup, image) in [("second", "new"), ("third", "safe")] {
-    for n in 0..3 {
-      expect_reply(port, request(n, startup), "OFFER {startup} {image}")
-    }
+    for n in 0..3 { expect_reply(request(n, startup), "OFFER {startup} {image}") }
   }
 
-  expect_reply(port, request(3, "first-3"), "OFFER first-3 new")
-  expect_reply(port, request(3, "second"), "OFFER second safe")
-  expect_reply(port, "UP pc4 first-4", "NOTED first-4")
+  expect_reply(request(3, "first-3"), "OFFER first-3 new")
+  expect_reply(request(3, "second"), "OFFER second safe")
+  expect_reply("UP pc4 first-4", "NOTED first-4")
 }
 
 // The last machine in the list reports a success while the list is being sent.
-fn list_machines(port: net.Port, admin_port: net.Port) {
-  lines = operate(admin_port, "MACHINES", count => {
-    if count == 1 {
-      expect_reply(port, "UP pc9999 first-9999", "NOTED first-9999")
-    }
+fn list_machines() {
+  lines = operate("MACHINES", count => {
+    if count == 1 { expect_reply("UP pc9999 first-9999", "NOTED first-9999") }
   })
 
   ids = lines.map(line => "{line.words().get(1) else line}")
@@ -84,30 +74,24 @@ fn list_machines(port: net.Port, admin_port: net.Port) {
 }
 
 fn main() {
-  port = settings.port("PORT") else panic("PORT isn't set")
-  admin_port = net.Port.of(port.number() + 1) else panic("there's no next port")
-  io.save("catalog.json", catalog)
+  first_server = start_server(new_and_safe(), has_admin_port: false)
+  fill(max_machines - last_places)
+  race_for_last_places()
+  expect_reply("BOOT extra s1 unknown 4096", "LATER s1")
+  expect_reply("UP extra s1", "UNKNOWN s1")
+  serve_known_machines()
+  kill_server(first_server)
 
-  first_server = start_server(port)
-  fill(port, max_machines - last_places)
-  race_for_last_places(port)
-  expect_reply(port, "BOOT extra s1 unknown 4096", "LATER s1")
-  expect_reply(port, "UP extra s1", "UNKNOWN s1")
-  serve_known_machines(port)
-  _ = exec.stop(first_server, :kill, 10s)
+  second_server = start_server(new_and_safe())
+  expect_reply("BOOT extra s1 unknown 4096", "LATER s1")
+  expect_reply(request(4, "second"), "OFFER second new")
+  expect_reply(request(5, "second"), "OFFER second safe")
 
-  second_server = start_server(port, admin_port)
-  expect_reply(port, "BOOT extra s1 unknown 4096", "LATER s1")
-  expect_reply(port, request(4, "second"), "OFFER second new")
-  expect_reply(port, request(5, "second"), "OFFER second safe")
-
-  list_machines(port, admin_port)
+  list_machines()
 
   // Forgetting one machine makes room for just one.
-  _ = operate(admin_port, "FORGET pc99", _ => {})
-  expect_reply(port, "BOOT extra s1 unknown 4096", "OFFER s1 new")
-  expect_reply(port, request(99, "second"), "LATER second")
-  if exec.stop(second_server, :term, 10s) is not :exited(0) {
-    panic("the server didn't stop cleanly")
-  }
+  _ = operate("FORGET pc99", _ => {})
+  expect_reply("BOOT extra s1 unknown 4096", "OFFER s1 new")
+  expect_reply(request(99, "second"), "LATER second")
+  stop_server(second_server)
 }

@@ -1,11 +1,9 @@
 // Thousands of machines fail with one card, and the rest of the district then starts up. All that
 // tells those apart is the card, so each answer depends on every one of the failing machines.
-import exec
-import io
-import net
-import settings
 import tasks
-import ./client { ask, connect, start_server }
+import ./support/catalogs { new_and_safe }
+import ./support/client { ask, connect }
+import ./support/server { kill_server, start_server, stop_server }
 
 const group_size = 5_000
 const socket_count = 50
@@ -13,15 +11,11 @@ const socket_count = 50
 // A group takes seconds, but would take many minutes if each request read all the failing records.
 const time_limit = 60s
 
-const catalog = `
-  {"images": [{"name": "new", "min_memory_mb": 2048}, {"name": "safe", "min_memory_mb": 512}]}
-  `
-
-fn start_group(port: net.Port, group: Str, card: Str, day: Str, image: Str) {
+fn start_group(group: Str, card: Str, day: Str, image: Str) {
   shared_parts = List.filled_by(28, slot => "pci:{slot}").join(" ")
   deadline = Clock.monotonic() + time_limit
   _ = tasks.map_index(socket_count, first => {
-    socket = connect(port)
+    socket = connect()
     for n in Int(first)..group_size by socket_count {
       id = "{group}{n}"
       request = "BOOT {id} {day}-{n} unknown 4096 serial:{id} {shared_parts} {card}"
@@ -33,24 +27,19 @@ fn start_group(port: net.Port, group: Str, card: Str, day: Str, image: Str) {
 }
 
 fn main() {
-  port = settings.port("PORT") else panic("PORT isn't set")
-  io.save("catalog.json", catalog)
-
-  first_server = start_server(port)
+  first_server = start_server(new_and_safe(), has_admin_port: false)
   for (day, image) in [("monday", "new"), ("tuesday", "new"), ("wednesday", "safe")] {
-    start_group(port, "failing", "gpu:bad", day, image)
+    start_group("failing", "gpu:bad", day, image)
   }
 
-  start_group(port, "healthy", "gpu:good", "thursday", "new")
-  _ = exec.stop(first_server, :kill, 10s)
+  start_group("healthy", "gpu:good", "thursday", "new")
+  kill_server(first_server)
 
   // A second kind fails, and so what the two kinds share is blamed.
-  second_server = start_server(port)
-  start_group(port, "similar", "gpu:bad", "friday", "safe")
-  start_group(port, "healthy", "gpu:good", "friday", "new")
-  start_group(port, "healthy", "gpu:good", "saturday", "safe")
-  start_group(port, "other", "gpu:other", "saturday", "safe")
-  if exec.stop(second_server, :term, 10s) is not :exited(0) {
-    panic("the server didn't stop cleanly")
-  }
+  second_server = start_server(new_and_safe(), has_admin_port: false)
+  start_group("similar", "gpu:bad", "friday", "safe")
+  start_group("healthy", "gpu:good", "friday", "new")
+  start_group("healthy", "gpu:good", "saturday", "safe")
+  start_group("other", "gpu:other", "saturday", "safe")
+  stop_server(second_server)
 }

@@ -4,7 +4,7 @@ import server/scenarios {
   close, connect_to, power_loss, reload_config, start, udp_connect_to, write_bytes,
 }
 import /src/main
-import /test/catalogs { Catalog, Pin, sample }
+import /test/support/catalogs { Catalog, Pin, sample }
 
 with scenarios
 

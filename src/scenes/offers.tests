@@ -1,6 +1,6 @@
 // What a machine is offered, and how the catalog decides that.
 import server/scenarios { checkpoint, reload_config, wait }
-import /test/catalogs { Catalog, Workaround, sample }
+import /test/support/catalogs { Catalog, Workaround, sample }
 import ./helpers { boot, pin, reload, sample_pinning, send, with_catalog, with_sample_catalog }
 
 with scenarios

@@ -1,7 +1,7 @@
 // When a machine gets its pinned image, and what is shown when it doesn't.
 import tasks
 import server/scenarios { checkpoint, set_disk_fault }
-import /test/catalogs { Pin, sample }
+import /test/support/catalogs { Pin, sample }
 import ./helpers {
   boot, expect_trial, fail_lab, failing_lines, hang, image_for, latest_attempt, machine_lines,
   operate, pin, reload, restart, retried, sample_pinning, sample_with, send, start_well,

@@ -1,6 +1,6 @@
 // Which machines a withdrawal steers, and how long its evidence lasts.
 import server/scenarios
-import /test/catalogs { sample }
+import /test/support/catalogs { sample }
 import ./helpers {
   fail_lab, failing_lines, hang, image_for, operate, reload, restart, retried, sample_with, send,
   start_well, with_catalog, with_sample_catalog, withdrawal_line,

@@ -24,7 +24,7 @@ pub data Catalog {
 
 pub Catalog is Json
 
-const sample_file: [u8] = embed "../catalog.json"
+const sample_file: [u8] = embed "../../catalog.json"
 
 // The images are desktop-12, desktop-11 and desktop-lite, and `retry_after` is 5.
 pub fn sample() -> Catalog { json.decode_strict<Catalog>(sample_file) }
