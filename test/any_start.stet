@@ -3,7 +3,7 @@
 import exec
 import tasks
 import ./support/catalogs { Catalog, Image, sample }
-import ./support/client { ask, ask_until_saved, connect, converse, hang_five_times }
+import ./support/client { ask, ask_until_saved, connect, hang_five_times, sign_in }
 import ./support/server { Shortage, can_imitate_full_disk, free_disk, start_server, stop_server }
 
 const machine_count = 15_000
@@ -39,12 +39,10 @@ fn try_every_request(withdrawals: [Text], round: Int) {
     if reply != answer and not reply.starts_with("LATER ") { panic("{request} got {reply}") }
   }
 
-  replies = converse(["WITHDRAWALS", "MACHINE pc999"])
-  if replies[0] != withdrawals and replies[0].last() != "ERROR later" {
-    panic("WITHDRAWALS got {replies[0]}")
-  }
-
-  if replies[1].last() != "OK" { panic("MACHINE got {replies[1]}") }
+  var operator = sign_in()
+  lines = operator.send("WITHDRAWALS")
+  if lines != withdrawals and lines.last() != "ERROR later" { panic("WITHDRAWALS got {lines}") }
+  _ = operator.expect_ok("MACHINE pc999")
 }
 
 fn main() {
@@ -52,7 +50,7 @@ fn main() {
 
   roomy = start_server(sample())
   hang_five_times(machine_count)
-  withdrawals = copy converse(["WITHDRAWALS"])[0]
+  withdrawals = sign_in().send("WITHDRAWALS")
   stop_server(roomy)
 
   var round = 0
@@ -72,12 +70,14 @@ fn main() {
   server = start_server(sample(), Shortage { memory_mb: 50, is_disk_full: true })
   free_disk(server)
   deadline = Clock.monotonic() + 45s
-  while converse(["FORGET pc997"])[0] != ["OK"] {
+  while sign_in().send("FORGET pc997") != ["OK"] {
     if Clock.monotonic() > deadline { panic("the disk stayed full") }
     _ = tasks.sleep(1s)
   }
 
-  _ = converse(List.filled_by(machine_count / 2, n => "FORGET pc{1_000 + n}"))
+  var operator = sign_in()
+  for n in 0..machine_count / 2 { _ = operator.send("FORGET pc{1_000 + n}") }
+
   reply = ask_until_saved("BOOT pc998 last unknown 512")
   if reply != "OFFER last desktop-lite nomodeset" { panic("once there was room, it got {reply}") }
   stop_server(server)

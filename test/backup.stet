@@ -1,7 +1,7 @@
 // Copies the data and restores it to a new folder, with the commands in README.md.
 import exec
 import ./support/catalogs { sample }
-import ./support/client { ask, connect, operate }
+import ./support/client { ask, connect, expect_reply, sign_in }
 import ./support/server { start_server, stop_server }
 
 const machine_count = 200
@@ -26,16 +26,16 @@ fn main() {
   original = start_server(sample())
   for n in 0..machine_count {
     _ = ask(connect(), "BOOT pc{n} s1 unknown 4096 cpu:x86-64")
-    if ask(connect(), "UP pc{n} s1") != "NOTED s1" { panic("pc{n}'s UP wasn't noted") }
+    expect_reply(connect(), "UP pc{n} s1", "NOTED s1")
   }
 
-  machines = operate("MACHINES", _ => {})
+  machines = sign_in().expect_ok("MACHINES")
   stop_server(original)
   if not passes(copy_data) or not passes(restore_data) { panic("a whole copy failed its check") }
 
   if not passes("mv data original && mv restored data") { panic("the folders weren't moved") }
   restored = start_server(sample())
-  if machines.size != machine_count or operate("MACHINES", _ => {}) != machines {
+  if machines.size != machine_count or sign_in().expect_ok("MACHINES") != machines {
     panic("the restored server doesn't list the same {machine_count} machines")
   }
 

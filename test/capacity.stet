@@ -2,28 +2,18 @@
 // known ones still have to be served.
 import tasks
 import ./support/catalogs { new_and_safe }
-import ./support/client { ask, connect, operate }
+import ./support/client { ask, connect, expect_reply, for_each_machine, sign_in }
 import ./support/server { kill_server, start_server, stop_server }
 
 const max_machines = 100_000
-const socket_count = 100
 const last_places = 10
 
 // A machine's one component is the same as its nine neighbors'.
 fn request(n: Int, startup: Str) -> Text { "BOOT pc{n} {startup} unknown 4096 gpu:{n / 10}" }
 
-fn expect_reply(line: Str, expected: Str) {
-  reply = ask(connect(), line)
-  if reply != expected { panic("{line} got {reply}, and not {expected}") }
-}
-
 fn fill(count: Int) {
-  _ = tasks.map_index(socket_count, first => {
-    socket = connect()
-    for n in Int(first)..count by socket_count {
-      reply = ask(socket, request(n, "first-{n}"), copies: 1)
-      if reply != "OFFER first-{n} new" { panic("pc{n} got {reply}") }
-    }
+  for_each_machine(count, (socket, n) => {
+    expect_reply(socket, request(n, "first-{n}"), "OFFER first-{n} new", copies: 1)
   })
 }
 
@@ -48,18 +38,22 @@ fn race_for_last_places() {
 // Three known machines fall back, which steers a fourth, and a fifth reports a success.
 fn serve_known_machines() {
   for (startup, image) in [("second", "new"), ("third", "safe")] {
-    for n in 0..3 { expect_reply(request(n, startup), "OFFER {startup} {image}") }
+    for n in 0..3 {
+      expect_reply(connect(), request(n, startup), "OFFER {startup} {image}")
+    }
   }
 
-  expect_reply(request(3, "first-3"), "OFFER first-3 new")
-  expect_reply(request(3, "second"), "OFFER second safe")
-  expect_reply("UP pc4 first-4", "NOTED first-4")
+  expect_reply(connect(), request(3, "first-3"), "OFFER first-3 new")
+  expect_reply(connect(), request(3, "second"), "OFFER second safe")
+  expect_reply(connect(), "UP pc4 first-4", "NOTED first-4")
 }
 
 // The last machine in the list reports a success while the list is being sent.
 fn list_machines() {
-  lines = operate("MACHINES", count => {
-    if count == 1 { expect_reply("UP pc9999 first-9999", "NOTED first-9999") }
+  lines = sign_in().expect_ok("MACHINES", count => {
+    if count == 1 {
+      expect_reply(connect(), "UP pc9999 first-9999", "NOTED first-9999")
+    }
   })
 
   ids = lines.map(line => "{line.words().get(1) else line}")
@@ -77,21 +71,21 @@ fn main() {
   first_server = start_server(new_and_safe(), has_admin_port: false)
   fill(max_machines - last_places)
   race_for_last_places()
-  expect_reply("BOOT extra s1 unknown 4096", "LATER s1")
-  expect_reply("UP extra s1", "UNKNOWN s1")
+  expect_reply(connect(), "BOOT extra s1 unknown 4096", "LATER s1")
+  expect_reply(connect(), "UP extra s1", "UNKNOWN s1")
   serve_known_machines()
   kill_server(first_server)
 
   second_server = start_server(new_and_safe())
-  expect_reply("BOOT extra s1 unknown 4096", "LATER s1")
-  expect_reply(request(4, "second"), "OFFER second new")
-  expect_reply(request(5, "second"), "OFFER second safe")
+  expect_reply(connect(), "BOOT extra s1 unknown 4096", "LATER s1")
+  expect_reply(connect(), request(4, "second"), "OFFER second new")
+  expect_reply(connect(), request(5, "second"), "OFFER second safe")
 
   list_machines()
 
   // Forgetting one machine makes room for just one.
-  _ = operate("FORGET pc99", _ => {})
-  expect_reply("BOOT extra s1 unknown 4096", "OFFER s1 new")
-  expect_reply(request(99, "second"), "LATER second")
+  _ = sign_in().expect_ok("FORGET pc99")
+  expect_reply(connect(), "BOOT extra s1 unknown 4096", "OFFER s1 new")
+  expect_reply(connect(), request(99, "second"), "LATER second")
   stop_server(second_server)
 }

@@ -1,29 +1,24 @@
 // An outage leaves as many machines failing as the server keeps, and the operator sends RETRY.
-import tasks
 import ./support/catalogs { new_and_safe }
-import ./support/client { ask, connect, operate }
+import ./support/client { expect_reply, for_each_machine, sign_in }
 import ./support/server { kill_server, start_server, stop_server }
 
 const machine_count = 100_000
 const district_size = 5_000
-const socket_count = 100
 
 // Starts the first `count` machines. With `is_back`, each says that its previous startup worked.
 fn start_all(count: Int, day: Int, is_back: Bool, image_for: fn(Int) -> Text) {
-  _ = tasks.map_index(socket_count, first => {
-    socket = connect()
-    for n in Int(first)..count by socket_count {
-      previous = if is_back { "ok:{day - 1}-{n}" } else { "unknown" }
-      reply = ask(socket, "BOOT pc{n} {day}-{n} {previous} 4096 {card(n)}", copies: 1)
-      if reply != "OFFER {day}-{n} {image_for(n)}" { panic("pc{n} got {reply}") }
-    }
+  for_each_machine(count, (socket, n) => {
+    previous = if is_back { "ok:{day - 1}-{n}" } else { "unknown" }
+    request = "BOOT pc{n} {day}-{n} {previous} 4096 {card(n)}"
+    expect_reply(socket, request, "OFFER {day}-{n} {image_for(n)}", copies: 1)
   })
 }
 
 fn card(n: Int) -> Text { "gpu:{n % 2}" }
 
 fn expect_retry(command: Str, machines: Int) {
-  lines = operate(command, _ => {})
+  lines = sign_in().expect_ok(command)
   if lines != ["retry image=new/1 machines={machines}"] { panic("{command} got {lines}") }
 }
 

@@ -1,8 +1,7 @@
 // Thousands of machines fail with one card, and the rest of the district then starts up. All that
 // tells those apart is the card, so each answer depends on every one of the failing machines.
-import tasks
 import ./support/catalogs { new_and_safe }
-import ./support/client { ask, connect }
+import ./support/client { expect_reply, for_each_machine }
 import ./support/server { kill_server, start_server, stop_server }
 
 const group_size = 5_000
@@ -14,15 +13,10 @@ const time_limit = 60s
 fn start_group(group: Str, card: Str, day: Str, image: Str) {
   shared_parts = List.filled_by(28, slot => "pci:{slot}").join(" ")
   deadline = Clock.monotonic() + time_limit
-  _ = tasks.map_index(socket_count, first => {
-    socket = connect()
-    for n in Int(first)..group_size by socket_count {
-      id = "{group}{n}"
-      request = "BOOT {id} {day}-{n} unknown 4096 serial:{id} {shared_parts} {card}"
-      reply = ask(socket, request, copies: 1)
-      if reply != "OFFER {day}-{n} {image}" { panic("{id} got {reply}") }
-      if Clock.monotonic() > deadline { panic("{id} had to wait for over {time_limit}") }
-    }
+  for_each_machine(group_size, socket_count, deadline, (socket, n) => {
+    id = "{group}{n}"
+    request = "BOOT {id} {day}-{n} unknown 4096 serial:{id} {shared_parts} {card}"
+    expect_reply(socket, request, "OFFER {day}-{n} {image}", copies: 1)
   })
 }
 

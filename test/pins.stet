@@ -1,13 +1,11 @@
 // Times a district's startup while all of its 5,000 machines are pinned, and then again with a pin
 // of its own for each machine that the server could keep.
-import tasks
 import ./support/catalogs { Catalog, Pin, new_and_safe }
-import ./support/client { ask, connect, operate }
+import ./support/client { expect_reply, for_each_machine, sign_in }
 import ./support/server { kill_server, start_server }
 
 const district_size = 5_000
 const max_machines = 100_000
-const socket_count = 100
 
 // Reading the catalog and answering the district take a second or so.
 const time_limit = 30s
@@ -18,16 +16,12 @@ fn id(n: Int) -> Text { n.zero_pad(64) }
 fn start_district(pins: List<Pin>, day: Int, image: Str) {
   deadline = Clock.monotonic() + time_limit
   server = start_server(Catalog { ..new_and_safe(), pins })
-  _ = tasks.map_index(socket_count, first => {
-    socket = connect()
-    for n in Int(first)..district_size by socket_count {
-      reply = ask(socket, "BOOT {id(n)} {day}-{n} ok:{day - 1}-{n} 4096 gpu", copies: 1)
-      if reply != "OFFER {day}-{n} {image}" { panic("machine {n} got {reply}") }
-      if Clock.monotonic() > deadline { panic("machine {n} had to wait for over {time_limit}") }
-    }
+  for_each_machine(district_size, deadline: deadline, (socket, n) => {
+    request = "BOOT {id(n)} {day}-{n} ok:{day - 1}-{n} 4096 gpu"
+    expect_reply(socket, request, "OFFER {day}-{n} {image}", copies: 1)
   })
 
-  marked = operate("MACHINES", _ => {}).count(line => line.ends_with(" pinned=yes"))
+  marked = sign_in().expect_ok("MACHINES").count(line => line.ends_with(" pinned=yes"))
   if marked != (if pins.is_empty() { 0 } else { district_size }) {
     panic("{marked} machines are shown as pinned on day {day}")
   }

@@ -1,20 +1,21 @@
 // Restarts a server that has 30,000 failing machines on a full disk, and a little short of memory.
 import exec
 import ./support/catalogs { sample }
-import ./support/client { ask, ask_until_saved, connect, converse, hang_five_times }
+import ./support/client { ask_until_saved, connect, expect_reply, hang_five_times, sign_in }
 import ./support/server { Shortage, can_imitate_full_disk, free_disk, start_server, stop_server }
 
 const request = "BOOT pc1 t0 unknown 512"
 
 fn expect_later(withdrawals: [Text]) {
-  reply = ask(connect(), request)
-  if reply != "LATER t0" { panic("the BOOT got {reply}") }
+  expect_reply(connect(), request, "LATER t0")
   expect_list(withdrawals)
 }
 
 // The second shows that the connection takes another command.
 fn expect_list(withdrawals: [Text]) {
-  for lines in converse(["WITHDRAWALS", "WITHDRAWALS"]) {
+  var operator = sign_in()
+  for _ in 0..2 {
+    lines = operator.send("WITHDRAWALS")
     if lines != withdrawals { panic("WITHDRAWALS got {lines}") }
   }
 }
@@ -24,7 +25,7 @@ fn main() {
 
   roomy = start_server(sample())
   hang_five_times(30_000)
-  withdrawals = copy converse(["WITHDRAWALS"])[0]
+  withdrawals = sign_in().send("WITHDRAWALS")
   if withdrawals.size != 43 or withdrawals.last() != "OK" { panic("WITHDRAWALS got {withdrawals}") }
   stop_server(roomy)
 
