@@ -9,7 +9,8 @@ import ./support/server { Shortage, can_imitate_full_disk, free_disk, start_serv
 const machine_count = 15_000
 
 // The data takes about 40 MB. These go from enough, through too little to add to it, to where a
-// request can have hardly any.
+// request can have hardly any. Run this with --thorough. A development build takes about 4 MB more,
+// so the last limit is then one that README.md calls too small to answer.
 const memory_limits = [64, 56, 52, 49]
 
 // With this many long options, any BOOT needs over a megabyte. No machine gets these images.

@@ -1,4 +1,5 @@
 // Restarts a server that has 30,000 failing machines on a full disk, and a little short of memory.
+// A new startup has to get LATER, and then its offer once the disk is freed, with no restart.
 import exec
 import ./support/catalogs { sample }
 import ./support/client { ask_until_saved, connect, expect_reply, hang_five_times, sign_in }

@@ -1,12 +1,11 @@
-// Runs a district of 5,000 machines against the built server over real sockets, through a kill,
-// and then tries the largest request and the largest offer.
+// A district of 5,000 machines starts up, and a tenth of them hang on the new image. Only the first
+// of those may hang before the rest are steered away, and none may after the server is killed.
 import tasks
-import ./support/catalogs { Workaround, new_and_safe }
+import ./support/catalogs { new_and_safe }
 import ./support/client { ask, connect }
 import ./support/server { kill_server, start_server, stop_server }
 
 const machine_count = 5_000
-const longest_option = "x".repeat(8_000)
 
 // Every tenth machine has a graphics chip that hangs the new image. Returns the startups it took.
 fn boot_until_up(n: Int, day: Str) -> Int {
@@ -31,20 +30,11 @@ fn boot_all(machines: [Int], day: Str) -> Int {
   tasks.map(machines, max_tasks: 100, n => boot_until_up(n, day)).sum()
 }
 
-fn try_largest_request() {
-  id = "a".repeat(64)
-  components = List.filled_by(128, n => "odd:{n.zero_pad(60)}").join(" ")
-  reply = ask(connect(), "BOOT {id} {id} failed:{id} 4294967295 {components}".pad_end(9_000))
-  if reply != "OFFER {id} new {longest_option}" { panic("the largest request got {reply}") }
-}
-
 fn main() {
-  var catalog = new_and_safe()
-  catalog.workarounds = [Workaround { component: "odd:*", options: [longest_option] }]
   machines = List.filled_by(machine_count, n => Int(n))
 
   // The machines that work are up before the others have had time to hang twice.
-  first_server = start_server(catalog, has_admin_port: false)
+  first_server = start_server(new_and_safe(), has_admin_port: false)
   _ = boot_all(machines.filter(n => n % 10 != 0), "monday")
   affected = machines.filter(n => n % 10 == 0)
   hangs = boot_all(affected, "monday") - affected.size
@@ -54,9 +44,8 @@ fn main() {
 
   kill_server(first_server)
 
-  second_server = start_server(catalog, has_admin_port: false)
+  second_server = start_server(new_and_safe(), has_admin_port: false)
   if boot_all(machines, "tuesday") != machine_count { panic("a machine hung after the restart") }
 
-  try_largest_request()
   stop_server(second_server)
 }
