@@ -143,7 +143,11 @@ pub spec fn Evidence.has_true_roster(self) -> Bool {
   }
 }
 
-pub spec fn Evidence.is_ready(self) -> Bool { @has_true_roster() and @roster.is_filled() }
+// The roster then has exactly the records' failures. Code can test that it's filled, but only a
+// proof can show that it's true.
+pub spec fn Evidence.has_true_filled_roster(self) -> Bool {
+  @has_true_roster() and @has_filled_roster()
+}
 
 // Whatever data is loaded, it comes with an empty roster.
 pub proof fn empty_roster_is_true(loaded: Evidence) {
@@ -187,7 +191,7 @@ fn Evidence.shortlist(self, pairing: Pairing) -> List<Component> {
 }
 
 fn Evidence.typifies(self, pairing: Pairing, component: Component) -> Bool {
-  require @roster.is_filled()
+  require @has_filled_roster()
   claim if @has_true_roster() { result == @is_typical(pairing, component) }
 
   lacking = @roster.count_lacking(pairing.0, pairing.1, component)
@@ -208,7 +212,7 @@ pub fn Evidence.other_typical_components(self, pairing: Pairing) -> List<Compone
   }
 
   candidates = others.filter(component => component != pairing.1)
-  if not @roster.is_filled() { return @typical_by_records(pairing, candidates) }
+  if not @has_filled_roster() { return @typical_by_records(pairing, candidates) }
   candidates.filter(component => @typifies(pairing, component))
 }
 
@@ -273,7 +277,7 @@ pub spec fn Evidence.has_all_typical(self, pairing: Pairing, components: [Compon
 }
 
 fn Evidence.resembles_failing(self, pairing: Pairing, components: [Component]) -> Bool {
-  claim if @is_ready() { result == @has_all_typical(pairing, components) }
+  claim if @has_true_filled_roster() { result == @has_all_typical(pairing, components) }
 
   @shortlist(pairing).all(other => components.has(other) or not @typifies(pairing, other))
 }
@@ -328,7 +332,7 @@ pub fn Evidence.suspect(
   build: Build,
   components: [Component],
 ) -> Component? {
-  claim if @is_ready() {
+  claim if @has_true_filled_roster() {
     match result {
       some(component) =>
         components.has(component) and @steers(machine, components, (build, component))
@@ -630,14 +634,14 @@ fn Evidence.set_record(edit self, key: RecordKey, record: TrackRecord?, now: Mom
   }
 }
 
-pub fn Evidence.is_warm(self) -> Bool { @roster.is_filled() }
+pub fn Evidence.has_filled_roster(self) -> Bool { @roster.is_filled() }
 
 // Reads up to `limit` more records into the roster, which is empty after each start.
 pub fn Evidence.fill_roster(edit self, limit: Size) {
   require limit > 0
   claim identical(self, Evidence { ..old self, roster: @roster })
   claim if (old self).has_true_roster() { @has_true_roster() }
-  claim if (old self).is_warm() { @is_warm() }
+  claim if (old self).has_filled_roster() { @has_filled_roster() }
 
   last_read: RecordKey? = match @roster.progress() {
     :empty => none

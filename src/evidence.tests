@@ -101,5 +101,5 @@ test "the same components are typical however far the roster has been filled" (s
   }
 
   restarted.fill_roster(17)
-  expect restarted.is_warm() and restarted.all_typical() == evidence.all_typical()
+  expect restarted.has_filled_roster() and restarted.all_typical() == evidence.all_typical()
 }

@@ -7,7 +7,7 @@ pub type Event =
   | request(Catalog, Request, Moment)
   | forget(MachineId, Moment)
   | retry(Build, Component?)
-  | warm_up
+  | fill_roster
 
 // Whether the machine has the same attempts, apart from the oldest `dropped` and the latest
 // `added`.
@@ -22,7 +22,7 @@ fn State.apply(edit self, event: Event) {
   claim every id: MachineId {
     if event is :request(_, :boot(boot), _)
         and boot.machine == id
-        and (old @evidence).is_warm()
+        and (old @evidence).has_filled_roster()
         and not (old self).remembers(id, boot.startup) {
       @continues(old self, id, if (old self).attempts_of(id).size >= 16 { 1 } else { 0 }, 1)
         and @attempts_of(id).last()?.startup == boot.startup
@@ -32,13 +32,13 @@ fn State.apply(edit self, event: Event) {
   }
 
   claim if event is :request(_, :up(id, startup), _) { @awaits_no_report(id, startup) }
-  claim if (old @evidence).is_warm() { @evidence.is_warm() }
+  claim if (old @evidence).has_filled_roster() { @evidence.has_filled_roster() }
 
   match event {
     :request(catalog, request, now) => _ = @handle(catalog, request, now)
     :forget(id, now) => _ = @forget(id, now)
     :retry(build, component) => _ = @retry(build, component)
-    :warm_up => @warm_up(1)
+    :fill_roster => @fill_roster(1)
   }
 }
 
@@ -50,7 +50,7 @@ spec fn Event.stays_within(self, boot: Boot, later_startups: [StartupId]) -> Boo
     :request(_, :boot(other), _) => other.machine != boot.machine
       or other.startup == boot.startup
       or later_startups.has(other.startup)
-    :request(_, :up(_, _), _) | :retry(_, _) | :warm_up => true
+    :request(_, :up(_, _), _) | :retry(_, _) | :fill_roster => true
     :forget(id, _) => id != boot.machine
   }
 }
@@ -73,7 +73,8 @@ pub fn repeat_startup(
   later_startups: [StartupId],
   repeat: Repeat,
 ) -> ProofOnly<Bool> {
-  proved require state.evidence.is_warm() and not state.remembers(boot.machine, boot.startup)
+  proved require state.evidence.has_filled_roster()
+    and not state.remembers(boot.machine, boot.startup)
   proved require later_startups.size <= 15
   proved require every event in events { event.stays_within(boot, later_startups) }
   claim result
@@ -95,7 +96,7 @@ pub fn repeat_startup(
   for done, event in events {
     spec attempts = state.attempts_of(boot.machine)
 
-    invariant state.evidence.is_warm()
+    invariant state.evidence.has_filled_roster()
     invariant 0 <= position < attempts.size and attempts[position].continues(attempt)
     invariant every i in position + 1..attempts.size { later_startups.has(attempts[i].startup) }
     invariant if any i in 0..done { events[i].confirms(boot) } { attempts[position].is_reported() }
@@ -186,7 +187,8 @@ pub fn report_late(
   events: [Event],
   report: Event,
 ) -> ProofOnly<Bool> {
-  proved require state.evidence.is_warm() and not state.remembers(boot.machine, boot.startup)
+  proved require state.evidence.has_filled_roster()
+    and not state.remembers(boot.machine, boot.startup)
   proved require every event in events { not event.reuses(boot) }
   proved require report is :request(_, request, _) and reports_success_of(request, boot)
   claim result
@@ -232,7 +234,7 @@ spec fn Event.brings_success(self, state: State, id: MachineId) -> Bool {
       boot.machine == id and is_new_success(boot.previous, state.attempts_of(id))
     :request(_, :up(machine, startup), _) =>
       machine == id and is_new_success(Report { startup, is_success: true }, state.attempts_of(id))
-    :forget(_, _) | :retry(_, _) | :warm_up => false
+    :forget(_, _) | :retry(_, _) | :fill_roster => false
   }
 }
 
@@ -249,7 +251,7 @@ pub fn wait_after_failed_trial(
   next_catalog: Catalog,
   next: Boot,
 ) -> ProofOnly<Bool> {
-  proved require state.evidence.is_warm()
+  proved require state.evidence.has_filled_roster()
   proved require not state.remembers(boot.machine, boot.startup) and next.machine == boot.machine
   proved require state.attempts_of(boot.machine).last() is some(trial)
     and trial.is_trial
@@ -265,7 +267,7 @@ pub fn wait_after_failed_trial(
   spec var successes = 0
   spec var is_still_failing = state.evidence.failures(id, build) >= 2
   for event in events {
-    invariant successes >= 0 and state.evidence.is_warm()
+    invariant successes >= 0 and state.evidence.has_filled_roster()
     invariant if is_still_failing { state.is_waiting(id, build, failed_trials, successes) }
 
     spec before = state
@@ -354,7 +356,7 @@ spec fn Event.involves_only(self, machine: MachineId) -> Bool {
   match self {
     :request(_, :boot(boot), _) => boot.machine == machine
     :request(_, :up(id, _), _) | :forget(id, _) => id == machine
-    :retry(_, _) | :warm_up => true
+    :retry(_, _) | :fill_roster => true
   }
 }
 
@@ -372,7 +374,7 @@ pub fn boot_after_faulty_machine(
   wanted: Size,
 ) -> Reply {
   spec images = catalog.runnable(boot.hardware)
-  proved require state.evidence.is_fair() and state.evidence.is_ready()
+  proved require state.evidence.is_fair() and state.evidence.has_true_filled_roster()
   proved require every event in events { event.involves_only(faulty) }
   proved require boot.machine != faulty and not state.remembers(boot.machine, boot.startup)
   proved require wanted < images.size
@@ -384,7 +386,7 @@ pub fn boot_after_faulty_machine(
   claim offers_at_least(result, images, wanted) or offers_pinned(result, catalog, boot.machine)
 
   for event in events {
-    invariant state.evidence.is_fair() and state.evidence.is_ready()
+    invariant state.evidence.is_fair() and state.evidence.has_true_filled_roster()
     invariant state.evidence.differs_only_for(old state.evidence, faulty)
     invariant not state.remembers(boot.machine, boot.startup)
 
@@ -413,9 +415,10 @@ pub fn state_after(events: [Event]) -> State {
   state
 }
 
-// The harms that a new startup is spared, in any warm state that `state_after` could return.
+// The harms that a new startup is spared, in any state that `state_after` could return with its
+// roster filled.
 pub fn start_up(take state: State, catalog: Catalog, boot: Boot, now: Moment) -> (State, Reply) {
-  proved require state.evidence.is_up_to_date() and state.evidence.is_ready()
+  proved require state.evidence.is_up_to_date() and state.evidence.has_true_filled_roster()
   proved require not state.remembers(boot.machine, boot.startup)
   spec images = catalog.runnable(boot.hardware)
   spec evidence = result.0.evidence

@@ -247,7 +247,7 @@ fn machine_id(pc: Str) -> names.MachineId { names.machine_id(pc) else panic("it'
 
 fn compare(steps: [(Moment, Step)]) {
   var server = State.new(), catalog: Catalog? = none
-  server.warm_up(1)
+  server.fill_roster(1)
   for (now, step) in steps {
     match step {
       :catalog(text) => catalog = json.decode_strict<Catalog>(text)

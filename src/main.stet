@@ -9,8 +9,8 @@ import server/saved_state
 import ./admin
 import ./boot_server
 import ./live_catalog { LiveCatalog }
+import ./roster_filler
 import ./state { database }
-import ./warm_up
 
 // Tells each school computer which image to boot, and with which options.
 data Options is cli.Cli {
@@ -44,12 +44,12 @@ pub fn main() {
   catalog_file = options.catalog.path()
   with LiveCatalog = live_catalog.load(catalog_file),
       saved_state.Store = database.open_in(options.data.path()) {
-    warm_up.try_now()
+    roster_filler.try_now()
     database.upkeep().run(() => {
       tasks.cancel_when(
         () => serve(options, tokens),
         () => {
-          _ = tasks.all(() => live_catalog.follow(catalog_file), warm_up.keep_trying)
+          _ = tasks.all(() => live_catalog.follow(catalog_file), roster_filler.keep_trying)
         },
       )
     })

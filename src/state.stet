@@ -60,8 +60,8 @@ pub State is saved_state.Stored {
   }
 }
 
-// After each start, new startups have to wait until enough calls of this have made it warm.
-pub fn State.warm_up(edit self, records: Size) { @evidence.fill_roster(records) }
+// After each start, new startups have to wait until enough calls of this have filled the roster.
+pub fn State.fill_roster(edit self, records: Size) { @evidence.fill_roster(records) }
 
 pub fn State.handle(edit self, catalog: Catalog, request: Request, now: Moment) -> Reply {
   // **Workarounds.** An offer has the options that the machine's hardware needs, and no others.
@@ -76,11 +76,11 @@ pub fn State.handle(edit self, catalog: Catalog, request: Request, now: Moment) 
   claim if (old @evidence).is_up_to_date() { @evidence.is_up_to_date() }
   claim if (old @evidence).is_fair() { @evidence.is_fair() }
   claim if (old @evidence).has_true_roster() { @evidence.has_true_roster() }
-  claim @evidence.is_warm() == (old @evidence).is_warm()
+  claim @evidence.has_filled_roster() == (old @evidence).has_filled_roster()
 
-  // Only a new startup has to wait for the server to warm up, and it then changes nothing.
+  // Only a new startup has to wait for the roster to be filled, and it then changes nothing.
   claim (result is :try_later)
-    == (not (old @evidence).is_warm()
+    == (not (old @evidence).has_filled_roster()
       and request is :boot(boot)
       and not (old self).remembers(boot.machine, boot.startup))
   claim if result is :try_later { identical(self, old self) }
@@ -97,7 +97,7 @@ pub fn State.attempt_for(self, boot: Boot) -> Attempt? {
 
 // Without the roster, a choice could take seconds. A repeat needs no choice.
 fn State.can_answer(self, boot: Boot) -> Bool {
-  @evidence.is_warm() or @attempt_for(boot) is not none
+  @evidence.has_filled_roster() or @attempt_for(boot) is not none
 }
 
 // The oldest comes first.
@@ -286,9 +286,10 @@ spec fn vouches_for(report: Report?, attempts: [Attempt], build: Build) -> Bool 
 }
 
 fn State.boot(edit self, catalog: Catalog, boot: Boot, now: Moment) -> Reply {
-  proved require @evidence.is_warm() or @remembers(boot.machine, boot.startup)
+  proved require @evidence.has_filled_roster() or @remembers(boot.machine, boot.startup)
   spec is_new = not (old self).remembers(boot.machine, boot.startup)
-  claim result is not :try_later and @evidence.is_warm() == (old @evidence).is_warm()
+  claim result is not :try_later
+    and @evidence.has_filled_roster() == (old @evidence).has_filled_roster()
 
   // **Requirements.** A machine is never offered an image whose stated requirements it lacks.
   claim if result is :offer(name, _) {
@@ -550,7 +551,7 @@ fn State.drop_old_records(
 
   claim if (old @evidence).is_fair() { @evidence.is_fair() }
   claim if (old @evidence).has_true_roster() { @evidence.has_true_roster() }
-  claim @evidence.is_warm() == (old @evidence).is_warm()
+  claim @evidence.has_filled_roster() == (old @evidence).has_filled_roster()
 
   unlisted = @evidence.builds_of(id).filter(build => not catalog.has(build))
   machine.count_absences(unlisted)
@@ -613,7 +614,7 @@ fn State.settle(edit self, id: MachineId, edit machine: Machine, previous: Repor
   claim if (old @evidence).is_up_to_date() { @evidence.is_up_to_date() }
   claim if (old @evidence).is_fair() { @evidence.is_fair() }
   claim if (old @evidence).has_true_roster() { @evidence.has_true_roster() }
-  claim @evidence.is_warm() == (old @evidence).is_warm()
+  claim @evidence.has_filled_roster() == (old @evidence).has_filled_roster()
 
   if previous is some(report) {
     reported = machine.report(report)
@@ -670,7 +671,7 @@ fn State.confirm(edit self, id: MachineId, startup: StartupId, now: Moment) -> R
   claim if (old @evidence).is_up_to_date() { @evidence.is_up_to_date() }
   claim if (old @evidence).is_fair() { @evidence.is_fair() }
   claim if (old @evidence).has_true_roster() { @evidence.has_true_roster() }
-  claim @evidence.is_warm() == (old @evidence).is_warm()
+  claim @evidence.has_filled_roster() == (old @evidence).has_filled_roster()
 
   var machine = @machines.get(id) else return :unknown_startup
   attempt = machine.attempt(startup) else return :unknown_startup
@@ -694,7 +695,7 @@ pub fn State.forget(edit self, id: MachineId, now: Moment) -> Bool {
   claim if (old @evidence).is_up_to_date() { @evidence.is_up_to_date() }
   claim if (old @evidence).is_fair() { @evidence.is_fair() }
   claim if (old @evidence).has_true_roster() { @evidence.has_true_roster() }
-  claim @evidence.is_warm() == (old @evidence).is_warm()
+  claim @evidence.has_filled_roster() == (old @evidence).has_filled_roster()
 
   if not @machines.has(id) { return false }
   @machines.remove(id)
@@ -751,7 +752,7 @@ fn State.next_attempt(
   spec previous = machine.attempts.last()?.build
   claim match result.build {
     some(build) => (any image in images { image.build() == build })
-      and if @evidence.is_ready()
+      and if @evidence.has_true_filled_roster()
           and not result.is_trial
           and not @is_held_by_pin(catalog, boot.machine, build) {
             is_right_choice(@evidence, images, boot, previous, build)
@@ -769,7 +770,7 @@ fn State.next_attempt(
   claim @follows_pin_rules(catalog, boot, machine.good_startups, follows_success, result)
   claim @accounts_for_pin(catalog, boot, result)
   claim if follows_success
-      and @evidence.is_ready()
+      and @evidence.has_true_filled_roster()
       and not result.is_pinned
       and result.build is some(build) {
     @follows_trial_rules(catalog, boot, machine.good_startups, build, result.is_trial)
@@ -801,7 +802,7 @@ fn State.next_attempt(
   trial = if may_have_trial { choice.trial(candidates, usual) } else { none }
   is_trial = trial is not none
   chosen = trial else usual
-  prove if follows_success and @evidence.is_ready() and chosen is some(it) {
+  prove if follows_success and @evidence.has_true_filled_roster() and chosen is some(it) {
     @follows_trial_rules(catalog, boot, machine.good_startups, it.build, is_trial)
   }
 
@@ -831,7 +832,7 @@ fn State.candidates(self, catalog: Catalog, boot: Boot, machine: Machine) -> Lis
       and candidate.failures == @evidence.failures(boot.machine, candidate.build)
       and candidate.is_due == @is_due(catalog, boot.machine, machine.good_startups, candidate.build)
       and candidate.is_pinned == (candidate.build.image == catalog.pins.image_of(boot.machine))
-      and if @evidence.is_ready() {
+      and if @evidence.has_true_filled_roster() {
         (candidate.failures < 2 and candidate.suspect is none)
           == @evidence.trusts(boot.machine, candidate.build, boot.hardware.components)
       }

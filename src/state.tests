@@ -5,15 +5,15 @@ const new = Image { name: "new", min_memory_mb: 2048 }
 const stable = Image { name: "stable", min_memory_mb: 1024 }
 const safe = Image { name: "safe", min_memory_mb: 512 }
 
-fn warm_state() -> State {
+fn state_with_filled_roster() -> State {
   var state = State {}
-  state.warm_up(1)
+  state.fill_roster(1)
   state
 }
 
 // A server with no network and no disk.
 type School {
-  state: State = warm_state(),
+  state: State = state_with_filled_roster(),
   catalog: Catalog = Catalog { images: [new, stable, safe] },
   now: Moment = Moment.epoch(),
   startups: Int = 0,

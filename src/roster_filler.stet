@@ -1,4 +1,4 @@
-// Rebuilds what the server only keeps in memory. Until that's done, a new startup gets LATER.
+// Fills the roster after a start, in small changes. Until that's done, a new startup gets LATER.
 import tasks
 import server/rules
 import ./state { database }
@@ -10,9 +10,9 @@ const retry_interval = 1s
 // Gives up if a change is refused or stopped, as when the disk is full or memory is short. What has
 // been done by then is kept.
 pub fn try_now() {
-  while not database.state().evidence.is_warm() and tasks.yield_now() {
+  while not database.state().evidence.has_filled_roster() and tasks.yield_now() {
     tasks.isolated(() => {
-      database.change(rules.no_caller(), (state, _) => state.warm_up(records_per_change))
+      database.change(rules.no_caller(), (state, _) => state.fill_roster(records_per_change))
     }) catch _ {
       return
     }
