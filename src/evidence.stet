@@ -1,4 +1,6 @@
 // What the server has learned about each build, and the withdrawals that follow from it.
+part evidence/filling, evidence/typical
+
 import server/store
 import ./catalog { Build }
 import ./names { Component, MachineId }
@@ -65,6 +67,8 @@ pub Evidence is store.Tables
 
 pub fn Evidence.new() -> Evidence { Evidence {} }
 
+// ## Reading the records
+
 pub fn Evidence.record(self, machine: MachineId, build: Build) -> TrackRecord {
   @records.get((machine, build)) else TrackRecord()
 }
@@ -121,37 +125,8 @@ pub spec fn Evidence.differs_only_for(self, earlier: Evidence, machine: MachineI
   }
 }
 
-fn Evidence.is_withdrawn(self, pairing: Pairing) -> Bool {
-  @withdrawals.get(pairing) is some(withdrawal) and withdrawal.lifted is none
-}
-
 pub spec fn Evidence.fails_with(self, machine: MachineId, pairing: Pairing) -> Bool {
   @records.row((machine, pairing.0)) is some(record) and record.fails_with(pairing.1)
-}
-
-// The roster has no failure that the records lack, and all of those in the records that it has
-// read.
-pub spec fn Evidence.has_true_roster(self) -> Bool {
-  @roster.is_consistent() and every machine: MachineId {
-    every pairing: Pairing {
-      if @roster.has(machine, pairing.0, pairing.1) {
-        @fails_with(machine, pairing)
-      } else {
-        not @roster.has_read((machine, pairing.0)) or not @fails_with(machine, pairing)
-      }
-    }
-  }
-}
-
-// The roster then has exactly the records' failures. Code can test that it's filled, but only a
-// proof can show that it's true.
-pub spec fn Evidence.has_true_filled_roster(self) -> Bool {
-  @has_true_roster() and @has_filled_roster()
-}
-
-// Whatever data is loaded, it comes with an empty roster.
-pub proof fn empty_roster_is_true(loaded: Evidence) {
-  claim Evidence { ..loaded, roster: Roster() }.has_true_roster()
 }
 
 spec fn Evidence.failing_count(self, pairing: Pairing) -> Int {
@@ -162,189 +137,66 @@ spec fn Evidence.working_count(self, pairing: Pairing) -> Int {
   @records.rows_with(it => it.working, pairing).size()
 }
 
-// Whether the machine is failing with the pairing's component, but without this other one.
-spec fn Evidence.lacks(self, machine: MachineId, pairing: Pairing, other: Component) -> Bool {
-  @fails_with(machine, pairing) and not @fails_with(machine, (pairing.0, other))
+// ## When a build is withdrawn
+
+fn Evidence.is_withdrawn(self, pairing: Pairing) -> Bool {
+  @withdrawals.get(pairing) is some(withdrawal) and withdrawal.lifted is none
 }
 
-// Of the machines failing with the pairing's component, at least three have this one, and at most
-// one lacks it.
-pub spec fn Evidence.is_typical(self, pairing: Pairing, component: Component) -> Bool {
-  failing = @failing_count(pairing)
-  if every machine: MachineId { not @lacks(machine, pairing, component) } { return failing >= 3 }
+// The failing machines have to outnumber the working ones, or a part that nearly every machine has
+// would be blamed for any three failures.
+fn is_blamed(failing: Int, working: Int) -> Bool { failing >= min_witnesses and failing > working }
 
-  failing >= 4 and every one: MachineId {
-    every other: MachineId {
-      if @lacks(one, pairing, component) and @lacks(other, pairing, component) { one == other }
-    }
-  }
-}
-
-// Any typical component is among those of any two of the failing machines.
-fn Evidence.shortlist(self, pairing: Pairing) -> List<Component> {
-  claim every component: Component {
-    if @is_typical(pairing, component) { result.has(component) }
-  }
-
-  two = @records.all_with_key(it => it.failing, pairing).limit(2).keys()
-  two.flat_map(((machine, build)) => @record(machine, build).components)
-}
-
-fn Evidence.typifies(self, pairing: Pairing, component: Component) -> Bool {
-  require @has_filled_roster()
-  claim if @has_true_roster() { result == @is_typical(pairing, component) }
-
-  lacking = @roster.count_lacking(pairing.0, pairing.1, component)
-  lacking <= 1 and @records.count_by(it => it.failing, pairing) - lacking >= min_witnesses
-}
-
-// The pairing's own component is left out. They're in byte order.
-pub fn Evidence.other_typical_components(self, pairing: Pairing) -> List<Component> {
-  claim every component: Component {
-    if @has_true_roster() {
-      result.has(component) == (component != pairing.1 and @is_typical(pairing, component))
-    }
-  }
-
-  others = Set.of(@shortlist(pairing)).keys().sorted()
-  prove every component: Component {
-    if @is_typical(pairing, component) { others.has(component) }
-  }
-
-  candidates = others.filter(component => component != pairing.1)
-  if not @has_filled_roster() { return @typical_by_records(pairing, candidates) }
-  candidates.filter(component => @typifies(pairing, component))
-}
-
-// Keeps the candidates that are typical. This is slow, but needs no roster and little memory.
-fn Evidence.typical_by_records(
-  self,
-  pairing: Pairing,
-  take candidates: List<Component>,
-) -> List<Component> {
-  claim every component: Component {
-    result.has(component) == ((old candidates).has(component) and @is_typical(pairing, component))
-  }
-
-  var lacked = Set<Component>()  // by one of the failing machines so far
-  for row in @records.all_with_key(it => it.failing, pairing) {
-    spec left = _rest.rows_left()
-
-    invariant every component: Component {
-      candidates.has(component)
-        == ((old candidates).has(component) and every one: MachineId {
-          every other: MachineId {
-            if @lacks(one, pairing, component)
-                and left.get((one, pairing.0)) is none
-                and @lacks(other, pairing, component)
-                and left.get((other, pairing.0)) is none {
-              one == other
-            }
-          }
-        })
-    }
-
-    invariant every component in candidates {
-      lacked.has(component) == any one: MachineId {
-        @lacks(one, pairing, component) and left.get((one, pairing.0)) is none
-      }
-    }
-
-    if candidates.is_empty() { break }
-    components = row.value().components
-    prove @records.rows_with(it => it.failing, pairing).get(row.key()) == row.value()
-    prove @records.row(row.key()) == row.value()
-    prove row.key().1 == pairing.0 and @fails_with(row.key().0, pairing)
-    prove every component: Component {
-      @lacks(row.key().0, pairing, component) == not components.has(component)
-    }
-
-    missing = candidates.filter(candidate => not components.has(candidate))
-    candidates.retain(candidate => not (missing.has(candidate) and lacked.has(candidate)))
-    lacked.extend(missing)
-  }
+// Withdraws or restores a build for one component.
+fn Evidence.review(edit self, pairing: Pairing, now: Moment) {
+  claim @is_withdrawn(pairing) == @justifies_withdrawal(pairing)
+  claim @withdrawals.differs_only_at(old @withdrawals, pairing)
 
   failing = @records.count_by(it => it.failing, pairing)
-  candidates.filter(candidate => {
-    failing - (if lacked.has(candidate) { 1 } else { 0 }) >= min_witnesses
+  working = @records.count_by(it => it.working, pairing)
+  is_suspect = is_blamed(failing, working)
+  if is_suspect == @is_withdrawn(pairing) { return }
+
+  if is_suspect {
+    keys = @records.all_with_key(it => it.failing, pairing).limit(max_named_witnesses).keys()
+    witnesses = Set.of(keys.map(((machine, _)) => machine))
+    @withdrawals.put(pairing, Withdrawal { since: now, witnesses, failing, working })
+  } else {
+    _ = @withdrawals.update(pairing, withdrawal => { withdrawal.lifted = now })
+  }
+}
+
+// Whether the build would be withdrawn for a further component, but for this machine's success.
+pub fn Evidence.holds_off_withdrawal(self, machine: MachineId, build: Build) -> Bool {
+  claim result == @rests_on_success(machine, build)
+
+  record = @record(machine, build)
+  record.verdict is :working and record.components.any(component => {
+    failing = @records.count_by(it => it.failing, (build, component))
+    working = @records.count_by(it => it.working, (build, component))
+    is_blamed(failing, working - 1) and not @is_withdrawn((build, component))
   })
 }
 
-pub spec fn Evidence.has_all_typical(self, pairing: Pairing, components: [Component]) -> Bool {
-  every other: Component {
-    if @is_typical(pairing, other) { components.has(other) }
+// What `holds_off_withdrawal` means, written separately for the claims.
+pub spec fn Evidence.rests_on_success(self, machine: MachineId, build: Build) -> Bool {
+  any component: Component {
+    pairing: Pairing = (build, component)
+    failing = min(@failing_count(pairing), 1 << 50)
+    @works_with(machine, pairing)
+      and not @is_withdrawn(pairing)
+      and failing >= 3
+      and failing >= min(@working_count(pairing), 1 << 50)
   }
 }
 
-fn Evidence.resembles_failing(self, pairing: Pairing, components: [Component]) -> Bool {
-  claim if @has_true_filled_roster() { result == @has_all_typical(pairing, components) }
-
-  @shortlist(pairing).all(other => components.has(other) or not @typifies(pairing, other))
-}
-
-// Whether the withdrawal is in force, the machine has all of its typical components, and the
-// machine hasn't shown that the build works with the one that it's for.
-pub spec fn Evidence.steers(
-  self,
-  machine: MachineId,
-  components: [Component],
-  pairing: Pairing,
-) -> Bool {
-  @withdrawals.row(pairing) is some(withdrawal)
-    and withdrawal.lifted is none
-    and @has_all_typical(pairing, components)
-    and not @works_with(machine, pairing)
-}
-
-// Whether the build hasn't failed twice in a row on the machine, and isn't withdrawn from it.
-pub spec fn Evidence.trusts(
-  self,
-  machine: MachineId,
-  build: Build,
-  components: [Component],
-) -> Bool {
-  @failures(machine, build) < 2
-    and every component in components { not @steers(machine, components, (build, component)) }
-}
-
-pub proof fn trust_only_depends_on_build(
-  one: Evidence,
-  other: Evidence,
-  machine: MachineId,
-  build: Build,
-  components: [Component],
-) {
-  require one.agrees_on(other, build)
-  claim one.trusts(machine, build, components) == other.trusts(machine, build, components)
-
-  prove every component: Component {
-    every another: Component {
-      one.is_typical((build, component), another) == other.is_typical((build, component), another)
-    }
-  }
-}
-
-// Returns the component for which this machine should avoid the build, if there is one. A machine's
-// own success with a component outweighs other machines' failures.
-pub fn Evidence.suspect(
-  self,
-  machine: MachineId,
-  build: Build,
-  components: [Component],
-) -> Component? {
-  claim if @has_true_filled_roster() {
-    match result {
-      some(component) =>
-        components.has(component) and @steers(machine, components, (build, component))
-      none => every component in components { not @steers(machine, components, (build, component)) }
-    }
-  }
-
-  record = @record(machine, build)
-  components.first_where(component => {
-    @is_withdrawn((build, component))
-      and not record.works_with(component)
-      and @resembles_failing((build, component), components)
+// Checks each new withdrawal against its machines' own records, without relying on the indexes.
+pub fn Evidence.are_withdrawals_witnessed(self, before: Evidence) -> Bool {
+  @withdrawals.all_changes(before.withdrawals, ((build, component), _, row) => {
+    withdrawal = row else return false  // The reason is never erased.
+    if withdrawal.lifted is not none { return true }
+    withdrawal.witnesses.size >= min_witnesses
+      and withdrawal.witnesses.all(machine => @record(machine, build).fails_with(component))
   })
 }
 
@@ -378,28 +230,6 @@ pub spec fn Evidence.fails_only_on(
   }
 }
 
-// Whether every machine that's failing on the build has the component.
-pub spec fn Evidence.fails_only_with(self, build: Build, component: Component) -> Bool {
-  every machine: MachineId {
-    if @records.row((machine, build)) is some(record) and record.verdict is :failing {
-      record.components.has(component)
-    }
-  }
-}
-
-// What all of a build's failing machines have is typical of each of its withdrawals.
-pub proof fn unlike_machine_is_not_steered(
-  evidence: Evidence,
-  machine: MachineId,
-  build: Build,
-  components: [Component],
-  lacked: Component,
-) {
-  require evidence.is_up_to_date() and evidence.fails_only_with(build, lacked)
-  require not components.has(lacked) and evidence.failures(machine, build) < 2
-  claim evidence.trusts(machine, build, components)
-}
-
 // No withdrawal that's in force rests on just one or two machines. This reads the records
 // themselves, and not their indexes.
 pub spec fn Evidence.is_fair(self) -> Bool {
@@ -428,6 +258,8 @@ pub proof fn two_machines_are_too_few(
   prove every key in keys { key == (one, pairing.0) or key == (other, pairing.0) }
   pigeonhole_in_range(keys, key => if key.0 == one { 0 } else { 1 }, 0, 2)
 }
+
+// ## Changing the records
 
 pub fn Evidence.learn(edit self, machine: MachineId, finding: Finding, tally: Tally, now: Moment) {
   // A machine only changes its own record, and only a justified withdrawal can follow.
@@ -466,30 +298,6 @@ pub fn Evidence.learn(edit self, machine: MachineId, finding: Finding, tally: Ta
   before = @record(machine, finding.build)
   after = before.after(finding.is_success, finding.is_trial, finding.components, tally)
   if after != before { @set_record((machine, finding.build), after, now) }
-}
-
-// Whether the build would be withdrawn for a further component, but for this machine's success.
-pub fn Evidence.holds_off_withdrawal(self, machine: MachineId, build: Build) -> Bool {
-  claim result == @rests_on_success(machine, build)
-
-  record = @record(machine, build)
-  record.verdict is :working and record.components.any(component => {
-    failing = @records.count_by(it => it.failing, (build, component))
-    working = @records.count_by(it => it.working, (build, component))
-    is_blamed(failing, working - 1) and not @is_withdrawn((build, component))
-  })
-}
-
-// What `holds_off_withdrawal` means, written separately for the claims.
-pub spec fn Evidence.rests_on_success(self, machine: MachineId, build: Build) -> Bool {
-  any component: Component {
-    pairing: Pairing = (build, component)
-    failing = min(@failing_count(pairing), 1 << 50)
-    @works_with(machine, pairing)
-      and not @is_withdrawn(pairing)
-      and failing >= 3
-      and failing >= min(@working_count(pairing), 1 << 50)
-  }
 }
 
 // Removes a machine's records for the builds that `is_wanted` rejects.
@@ -632,75 +440,4 @@ fn Evidence.set_record(edit self, key: RecordKey, record: TrackRecord?, now: Mom
       }
     }
   }
-}
-
-pub fn Evidence.has_filled_roster(self) -> Bool { @roster.is_filled() }
-
-// Reads up to `limit` more records into the roster, which is empty after each start.
-pub fn Evidence.fill_roster(edit self, limit: Size) {
-  require limit > 0
-  claim identical(self, Evidence { ..old self, roster: @roster })
-  claim if (old self).has_true_roster() { @has_true_roster() }
-  claim if (old self).has_filled_roster() { @has_filled_roster() }
-
-  last_read: RecordKey? = match @roster.progress() {
-    :empty => none
-    :through(key) => key
-    :filled => return
-  }
-
-  // There's no end if fewer than `limit` are left.
-  end = @records.all().after(last_read).limit(limit).keys().get(limit - 1)
-  unread = @records.all().after(last_read)
-  keys = if end is some(key) { unread.through(key).keys() } else { unread.keys() }
-  for done, key in keys {
-    invariant @roster.progress() == (old @roster).progress()
-    invariant if (old self).has_true_roster() { @has_true_roster() }
-    invariant every machine: MachineId {
-      every pairing: Pairing {
-        if (old self).has_true_roster()
-            and keys[..done].has((machine, pairing.0))
-            and @fails_with(machine, pairing) {
-          @roster.has(machine, pairing.0, pairing.1)
-        }
-      }
-    }
-
-    @roster.replace(key.0, key.1, [], @record(key.0, key.1).failing_components())
-  }
-
-  @roster.set_progress(if end is some(key) { :through(key) } else { :filled })
-}
-
-// The failing machines have to outnumber the working ones, or a part that nearly every machine has
-// would be blamed for any three failures.
-fn is_blamed(failing: Int, working: Int) -> Bool { failing >= min_witnesses and failing > working }
-
-// Withdraws or restores a build for one component.
-fn Evidence.review(edit self, pairing: Pairing, now: Moment) {
-  claim @is_withdrawn(pairing) == @justifies_withdrawal(pairing)
-  claim @withdrawals.differs_only_at(old @withdrawals, pairing)
-
-  failing = @records.count_by(it => it.failing, pairing)
-  working = @records.count_by(it => it.working, pairing)
-  is_suspect = is_blamed(failing, working)
-  if is_suspect == @is_withdrawn(pairing) { return }
-
-  if is_suspect {
-    keys = @records.all_with_key(it => it.failing, pairing).limit(max_named_witnesses).keys()
-    witnesses = Set.of(keys.map(((machine, _)) => machine))
-    @withdrawals.put(pairing, Withdrawal { since: now, witnesses, failing, working })
-  } else {
-    _ = @withdrawals.update(pairing, withdrawal => { withdrawal.lifted = now })
-  }
-}
-
-// Checks each new withdrawal against its machines' own records, without relying on the indexes.
-pub fn Evidence.are_withdrawals_witnessed(self, before: Evidence) -> Bool {
-  @withdrawals.all_changes(before.withdrawals, ((build, component), _, row) => {
-    withdrawal = row else return false  // The reason is never erased.
-    if withdrawal.lifted is not none { return true }
-    withdrawal.witnesses.size >= min_witnesses
-      and withdrawal.witnesses.all(machine => @record(machine, build).fails_with(component))
-  })
 }
