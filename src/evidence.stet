@@ -182,11 +182,11 @@ pub fn Evidence.holds_off_withdrawal(self, machine: MachineId, build: Build) -> 
 pub spec fn Evidence.rests_on_success(self, machine: MachineId, build: Build) -> Bool {
   any component: Component {
     pairing: Pairing = (build, component)
-    failing = min(@failing_count(pairing), 1 << 50)
+    failing = as_counted(@failing_count(pairing))
     @works_with(machine, pairing)
       and not @is_withdrawn(pairing)
       and failing >= 3
-      and failing >= min(@working_count(pairing), 1 << 50)
+      and failing >= as_counted(@working_count(pairing))
   }
 }
 
@@ -200,9 +200,14 @@ pub fn Evidence.are_withdrawals_witnessed(self, before: Evidence) -> Bool {
   })
 }
 
+// The store only promises that `count_by` is exact up to this many rows, and a proof can't tell
+// that there are far fewer. So a claim has to cap a count in the same way to speak of what the code
+// sees.
+spec fn as_counted(rows: Int) -> Int { min(rows, 1 << 50) }
+
 pub spec fn Evidence.justifies_withdrawal(self, pairing: Pairing) -> Bool {
-  failing = min(@records.rows_with(it => it.failing, pairing).size(), 1 << 50)
-  failing >= 3 and failing > @records.rows_with(it => it.working, pairing).size()
+  failing = as_counted(@failing_count(pairing))
+  failing >= 3 and failing > @working_count(pairing)
 }
 
 // A build is withdrawn for a component exactly while the records justify that.
@@ -404,8 +409,8 @@ fn Evidence.set_record(edit self, key: RecordKey, record: TrackRecord?, now: Mom
         and not (old self).justifies_withdrawal(pairing) {
       pairing.0 == build
         and (old self).works_with(machine, pairing)
-        and min((old self).failing_count(pairing), 1 << 50)
-          >= max(min((old self).working_count(pairing), 1 << 50), 3)
+        and as_counted((old self).failing_count(pairing))
+          >= max(as_counted((old self).working_count(pairing)), 3)
     }
   }
 

@@ -9,7 +9,8 @@ import ./names { StartupId }
 // A datagram would have to be delayed through this many startups to be mistaken for a new one.
 const remembered_attempts = 16
 
-// A record outlasts its build by this many startups, in case that's put back in the catalog.
+// A record outlasts its build by this many startups, in case that's put back in the catalog. A
+// success stays longer, for as long as dropping it would bring a withdrawal into force.
 const max_absence = 16
 
 pub type Outcome =

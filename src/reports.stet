@@ -35,9 +35,12 @@ fn attempt_facts(attempt: Attempt) -> Text {
   "began={attempt.began} image={build} outcome={attempt.outcome.name}{pinned}{trial}{skipped}"
 }
 
-// The log quotes a name of 64 characters.
+// The log quotes any value of over 63 bytes, and a name may have 64. Giving it the name and the
+// revision as two values keeps a shorter name from being quoted because of its revision.
+fn image_log_field(build: Build) -> LogLine { "image={build.image}/{build.revision}" }
+
 pub fn skipped_pin_log_line(id: MachineId, pin: SkippedPin) -> LogLine {
-  "pin_skipped machine={id} image={pin.build.image}/{pin.build.revision} reason={pin.reason.name}"
+  "pin_skipped machine={id} {image_log_field(pin.build)} reason={pin.reason.name}"
 }
 
 fn describe_countdown(countdown: Countdown) -> Text {
@@ -56,9 +59,8 @@ pub fn describe_retry(build: Build, machines: Int) -> Text {
   "retry image={build} machines={machines}"
 }
 
-// The log quotes a name of 64 characters.
 pub fn retry_log_line(build: Build, machines: Int) -> LogLine {
-  "retry image={build.image}/{build.revision} machines={machines}"
+  "retry {image_log_field(build)} machines={machines}"
 }
 
 pub fn describe_withdrawal(evidence: Evidence, pairing: Pairing, withdrawal: Withdrawal) -> Text {
