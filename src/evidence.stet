@@ -264,6 +264,24 @@ pub proof fn two_machines_are_too_few(
   pigeonhole_in_range(keys, key => if key.0 == one { 0 } else { 1 }, 0, 2)
 }
 
+// ## What always holds
+
+// The withdrawals and the roster are both worked out from the records, and the choice of an image
+// relies on them. Together these say that neither has drifted from the records, and so that no
+// withdrawal rests on one or two faulty machines.
+pub spec fn Evidence.is_sound(self) -> Bool {
+  @is_up_to_date() and @is_fair() and @has_true_roster()
+}
+
+// What each change to the records has to leave true. It keeps each part of `is_sound` by itself,
+// since only the roster's is known of loaded data. It leaves the roster filled as far as it was.
+pub spec fn Evidence.stays_sound(self, earlier: Evidence) -> Bool {
+  (if earlier.is_up_to_date() { @is_up_to_date() })
+    and (if earlier.is_fair() { @is_fair() })
+    and (if earlier.has_true_roster() { @has_true_roster() })
+    and @roster.progress() == earlier.roster.progress()
+}
+
 // ## Changing the records
 
 pub fn Evidence.learn(edit self, machine: MachineId, finding: Finding, tally: Tally, now: Moment) {
@@ -275,10 +293,7 @@ pub fn Evidence.learn(edit self, machine: MachineId, finding: Finding, tally: Ta
     }
   }
 
-  claim if (old self).is_up_to_date() { @is_up_to_date() }
-  claim if (old self).is_fair() { @is_fair() }
-  claim if (old self).has_true_roster() { @has_true_roster() }
-  claim @roster.progress() == (old @roster).progress()
+  claim @stays_sound(old self)
   claim @failures(machine, finding.build)
     == if finding.is_success { 0 } else { (old self).failures(machine, finding.build) + 1 }
   claim every pairing: Pairing {
@@ -307,10 +322,7 @@ pub fn Evidence.learn(edit self, machine: MachineId, finding: Finding, tally: Ta
 
 // Removes a machine's records for the builds that `is_wanted` rejects.
 pub fn Evidence.retain(edit self, machine: MachineId, now: Moment, is_wanted: fn(Build) -> Bool) {
-  claim if (old self).is_up_to_date() { @is_up_to_date() }
-  claim if (old self).is_fair() { @is_fair() }
-  claim if (old self).has_true_roster() { @has_true_roster() }
-  claim @roster.progress() == (old @roster).progress()
+  claim @stays_sound(old self)
   claim every key: RecordKey {
     @records.row(key)
       == if key.0 == machine and not is_wanted(key.1) { none } else { (old @records).row(key) }
@@ -363,10 +375,7 @@ fn Evidence.set_record(edit self, key: RecordKey, record: TrackRecord?, now: Mom
         and @justifies_withdrawal(pairing) == (old self).justifies_withdrawal(pairing))
   }
 
-  claim if (old self).is_up_to_date() { @is_up_to_date() }
-  claim if (old self).is_fair() { @is_fair() }
-  claim if (old self).has_true_roster() { @has_true_roster() }
-  claim @roster.progress() == (old @roster).progress()
+  claim @stays_sound(old self)
 
   claim if record is none
       and (old self).is_up_to_date()

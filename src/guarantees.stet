@@ -406,8 +406,7 @@ pub fn boot_after_faulty_machine(
 
 // After any history at all, a build is withdrawn for a component exactly if the records justify it.
 pub fn state_after(events: [Event]) -> State {
-  claim result.evidence.is_fair() and result.evidence.is_up_to_date()
-  claim result.evidence.has_true_roster()
+  claim result.evidence.is_sound()
 
   var state = State()
   for event in events { state.apply(event) }

@@ -29,8 +29,7 @@ pub State is store.Tables
 pub const database = saved_state.Database<State>.new()
 
 pub fn State.new() -> State {
-  claim result.evidence.is_up_to_date() and result.evidence.is_fair()
-  claim result.evidence.has_true_roster()
+  claim result.evidence.is_sound()
 
   State {}
 }
@@ -73,10 +72,7 @@ pub fn State.handle(edit self, catalog: Catalog, request: Request, now: Moment) 
     }
   }
 
-  claim if (old @evidence).is_up_to_date() { @evidence.is_up_to_date() }
-  claim if (old @evidence).is_fair() { @evidence.is_fair() }
-  claim if (old @evidence).has_true_roster() { @evidence.has_true_roster() }
-  claim @evidence.has_filled_roster() == (old @evidence).has_filled_roster()
+  claim @evidence.stays_sound(old @evidence)
 
   // Only a new startup has to wait for the roster to be filled, and it then changes nothing.
   claim (result is :try_later)
@@ -289,7 +285,6 @@ fn State.boot(edit self, catalog: Catalog, boot: Boot, now: Moment) -> Reply {
   proved require @evidence.has_filled_roster() or @remembers(boot.machine, boot.startup)
   spec is_new = not (old self).remembers(boot.machine, boot.startup)
   claim result is not :try_later
-    and @evidence.has_filled_roster() == (old @evidence).has_filled_roster()
 
   // **Requirements.** A machine is never offered an image whose stated requirements it lacks.
   claim if result is :offer(name, _) {
@@ -467,9 +462,7 @@ fn State.boot(edit self, catalog: Catalog, boot: Boot, now: Moment) -> Reply {
 
   claim @machines.differs_only_at(old @machines, boot.machine)
   claim @evidence.differs_only_for(old @evidence, boot.machine)
-  claim if (old @evidence).is_up_to_date() { @evidence.is_up_to_date() }
-  claim if (old @evidence).is_fair() { @evidence.is_fair() }
-  claim if (old @evidence).has_true_roster() { @evidence.has_true_roster() }
+  claim @evidence.stays_sound(old @evidence)
 
   var machine = @machines.get(boot.machine) else Machine(boot.hardware)
   if machine.attempt(boot.startup) is some(earlier) {
@@ -545,13 +538,8 @@ fn State.drop_old_records(
     @evidence.row(id, build) is none or @evidence.row(id, build) == (old @evidence).row(id, build)
   }
 
-  claim if (old @evidence).is_up_to_date() {
-    @evidence.is_up_to_date() and @evidence.adds_no_withdrawal_to(old @evidence)
-  }
-
-  claim if (old @evidence).is_fair() { @evidence.is_fair() }
-  claim if (old @evidence).has_true_roster() { @evidence.has_true_roster() }
-  claim @evidence.has_filled_roster() == (old @evidence).has_filled_roster()
+  claim if (old @evidence).is_up_to_date() { @evidence.adds_no_withdrawal_to(old @evidence) }
+  claim @evidence.stays_sound(old @evidence)
 
   unlisted = @evidence.builds_of(id).filter(build => not catalog.has(build))
   machine.count_absences(unlisted)
@@ -611,10 +599,7 @@ fn State.settle(edit self, id: MachineId, edit machine: Machine, previous: Repor
 
   claim identical(self, State { ..old self, evidence: @evidence })
   claim @evidence.differs_only_for(old @evidence, id)
-  claim if (old @evidence).is_up_to_date() { @evidence.is_up_to_date() }
-  claim if (old @evidence).is_fair() { @evidence.is_fair() }
-  claim if (old @evidence).has_true_roster() { @evidence.has_true_roster() }
-  claim @evidence.has_filled_roster() == (old @evidence).has_filled_roster()
+  claim @evidence.stays_sound(old @evidence)
 
   if previous is some(report) {
     reported = machine.report(report)
@@ -668,10 +653,7 @@ fn State.confirm(edit self, id: MachineId, startup: StartupId, now: Moment) -> R
 
   claim @machines.differs_only_at(old @machines, id)
   claim @evidence.differs_only_for(old @evidence, id)
-  claim if (old @evidence).is_up_to_date() { @evidence.is_up_to_date() }
-  claim if (old @evidence).is_fair() { @evidence.is_fair() }
-  claim if (old @evidence).has_true_roster() { @evidence.has_true_roster() }
-  claim @evidence.has_filled_roster() == (old @evidence).has_filled_roster()
+  claim @evidence.stays_sound(old @evidence)
 
   var machine = @machines.get(id) else return :unknown_startup
   attempt = machine.attempt(startup) else return :unknown_startup
@@ -692,10 +674,7 @@ pub fn State.forget(edit self, id: MachineId, now: Moment) -> Bool {
 
   claim @machines.differs_only_at(old @machines, id)
   claim @evidence.differs_only_for(old @evidence, id)
-  claim if (old @evidence).is_up_to_date() { @evidence.is_up_to_date() }
-  claim if (old @evidence).is_fair() { @evidence.is_fair() }
-  claim if (old @evidence).has_true_roster() { @evidence.has_true_roster() }
-  claim @evidence.has_filled_roster() == (old @evidence).has_filled_roster()
+  claim @evidence.stays_sound(old @evidence)
 
   if not @machines.has(id) { return false }
   @machines.remove(id)
