@@ -121,7 +121,7 @@ For example:
     printf 'AUTH %s\nMACHINE lab1-07\n' "$TOKEN" >&4; head -n 7 <&4
 
 ## What's proved
-These are about the code that decides, from a parsed request to its reply and the data that it saves. They leave out a request that can't be saved or is stopped, and a new startup that comes before the server has read through its records after a start. Those get `LATER`. It's proved that only a new startup has to wait for that reading, and that it then changes nothing. src/guarantees.stet has the claims about whole histories.
+These are about the code that decides, from a parsed request to its reply and the data that it saves. They leave out a request that can't be saved or is stopped, and a new startup that comes before the server has read through its records after a start. Those get `LATER`. It's proved that only a new startup has to wait for that reading, and that it then changes nothing. src/state/guarantees.stet has the claims about whole histories.
 
 The rules on falling back, steering, trials and pins go by each computer's saved failures. It's only tested that those are kept, and that a success on one image doesn't clear the failures on another.
 

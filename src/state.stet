@@ -1,5 +1,6 @@
-// The saved data, and what each request does to it. Nothing here waits.
-part guarantees
+// The saved data, and the rules that the store checks at each change. What changes it is in the
+// parts, and nothing there waits.
+part state/requests, state/next_attempt, state/commands, state/terms, state/guarantees
 
 import server/saved_state
 import server/store
@@ -61,791 +62,3 @@ pub State is saved_state.Stored {
 
 // After each start, new startups have to wait until enough calls of this have filled the roster.
 pub fn State.fill_roster(edit self, records: Size) { @evidence.fill_roster(records) }
-
-pub fn State.handle(edit self, catalog: Catalog, request: Request, now: Moment) -> Reply {
-  // **Workarounds.** An offer has the options that the machine's hardware needs, and no others.
-  claim if result is :offer(name, options) {
-    request is :boot(boot) and any image in catalog.images {
-      image.name == name
-        and meets_requirements(boot.hardware, image)
-        and catalog.prescribes(options, image, boot.hardware)
-    }
-  }
-
-  claim @evidence.stays_sound(old @evidence)
-
-  // Only a new startup has to wait for the roster to be filled, and it then changes nothing.
-  claim (result is :try_later)
-    == (not (old @evidence).has_filled_roster()
-      and request is :boot(boot)
-      and not (old self).remembers(boot.machine, boot.startup))
-  claim if result is :try_later { identical(self, old self) }
-
-  match request {
-    :boot(boot) => if @can_answer(boot) { @boot(catalog, boot, now) } else { :try_later }
-    :up(id, startup) => @confirm(id, startup, now)
-  }
-}
-
-pub fn State.attempt_for(self, boot: Boot) -> Attempt? {
-  @machines.get(boot.machine)?.attempt(boot.startup)
-}
-
-// Without the roster, a choice could take seconds. A repeat needs no choice.
-fn State.can_answer(self, boot: Boot) -> Bool {
-  @evidence.has_filled_roster() or @attempt_for(boot) is not none
-}
-
-// The oldest comes first.
-spec fn State.attempts_of(self, id: MachineId) -> [Attempt] {
-  if @machines.row(id) is some(machine) { machine.attempts } else { [] }
-}
-
-spec fn State.remembers(self, id: MachineId, startup: StartupId) -> Bool {
-  any attempt in @attempts_of(id) { attempt.startup == startup }
-}
-
-spec fn State.has_component(self, id: MachineId, component: Component) -> Bool {
-  @machines.row(id) is some(machine) and machine.hardware.components.has(component)
-}
-
-// Whether the startup is remembered, and the machine's components haven't changed since.
-spec fn State.is_current(self, id: MachineId, startup: StartupId) -> Bool {
-  any attempt in @attempts_of(id) { attempt.startup == startup and not attempt.is_outdated }
-}
-
-spec fn State.awaits_no_report(self, id: MachineId, startup: StartupId) -> Bool {
-  every attempt in @attempts_of(id) {
-    if attempt.startup == startup { attempt.outcome is :succeeded | :failed }
-  }
-}
-
-// Of the images that the machine can run, this is the first that the evidence trusts. If it trusts
-// none, this is one that has failed least. But if all have failed twice and the previous one three
-// times, this is another, if there is one.
-spec fn is_right_choice(
-  evidence: Evidence,
-  images: [Image],
-  boot: Boot,
-  previous: Build?,
-  build: Build,
-) -> Bool {
-  best = images.find_where(
-    image => evidence.trusts(boot.machine, image.build(), boot.hardware.components)
-  )
-  if best is some(at) { return build == images[at].build() }
-
-  must_move_on = (every image in images { evidence.failures(boot.machine, image.build()) >= 2 })
-    and any image in images {
-      image.build() == previous and evidence.failures(boot.machine, image.build()) >= 3
-    }
-
-  every image in images {
-    if must_move_on {
-      build != previous or image.build() == previous
-    } else {
-      evidence.failures(boot.machine, build) <= evidence.failures(boot.machine, image.build())
-    }
-  }
-}
-
-spec fn State.good_startups(self, id: MachineId) -> Int { @machines.row(id)?.good_startups else 0 }
-
-spec fn State.is_due(
-  self,
-  catalog: Catalog,
-  id: MachineId,
-  good_startups: Int,
-  build: Build,
-) -> Bool {
-  @evidence.row(id, build) is some(record)
-    and trials.has_waited(
-      record,
-      good_startups,
-      @retries.total(build, record.components),
-      catalog.retry_after,
-    )
-}
-
-// After a good startup, no image is due that the machine can run and that's wanted more than the
-// one it gets. A trial is of one that's due, and never passes over one that's trusted.
-spec fn State.follows_trial_rules(
-  self,
-  catalog: Catalog,
-  boot: Boot,
-  good_startups: Int,
-  build: Build,
-  is_trial: Bool,
-) -> Bool {
-  images = catalog.runnable(boot.hardware)
-  any i, image in images {
-    image.build() == build
-      and (if is_trial { @is_due(catalog, boot.machine, good_startups, build) })
-      and every j in 0..i {
-        not @is_due(catalog, boot.machine, good_startups, images[j].build())
-          and if is_trial {
-            not @evidence.trusts(boot.machine, images[j].build(), boot.hardware.components)
-          }
-      }
-  }
-}
-
-// Whether the attempt before the latest one was offered an image, and succeeded.
-spec fn State.follows_success(self, id: MachineId) -> Bool {
-  attempts = @attempts_of(id)
-  attempts.size >= 2 and attempts[attempts.size - 2].came_up()
-}
-
-spec fn State.is_on_trial(self, id: MachineId) -> Bool {
-  @attempts_of(id).last() is some(latest) and latest.is_trial
-}
-
-spec fn State.is_on_pin(self, id: MachineId) -> Bool {
-  @attempts_of(id).last() is some(latest) and latest.is_pinned
-}
-
-// Whether the machine is pinned to the build's image, and isn't failing on the build.
-spec fn State.is_held_by_pin(self, catalog: Catalog, id: MachineId, build: Build) -> Bool {
-  catalog.pins.image_of(id) == build.image and @evidence.failures(id, build) < 2
-}
-
-// The machine gets a pinned image that it can run, unless it's failing there. Even then it does if
-// that's due, after a good startup. Just the attempts on that image are marked, and have no
-// reasons.
-spec fn State.follows_pin_rules(
-  self,
-  catalog: Catalog,
-  boot: Boot,
-  good_startups: Int,
-  follows_success: Bool,
-  attempt: Attempt,
-) -> Bool {
-  pin = catalog.pins.image_of(boot.machine)
-  attempt.is_pinned == (attempt.build is some(build) and build.image == pin)
-    and (if attempt.is_pinned { attempt.passed_over.is_empty() })
-    and every image in catalog.runnable(boot.hardware) {
-      if image.name == pin
-          and (@evidence.failures(boot.machine, image.build()) < 2
-            or (follows_success and @is_due(catalog, boot.machine, good_startups, image.build()))) {
-        attempt.build == image.build()
-      }
-    }
-}
-
-// A pinned machine's attempt is either marked as pinned or says why not, and never both. The reason
-// is true, and is the requirements if it lacks them. No other machine's attempt has either.
-spec fn State.accounts_for_pin(self, catalog: Catalog, boot: Boot, attempt: Attempt) -> Bool {
-  pin = catalog.pins.image_of(boot.machine)
-  skipped = attempt.skipped_pin else return attempt.is_pinned == (pin is not none)
-  not attempt.is_pinned and any image in catalog.images {
-    image.name == pin and image.build() == skipped.build and match skipped.reason {
-      :requirements => not meets_requirements(boot.hardware, image)
-      :failing => meets_requirements(boot.hardware, image)
-        and @evidence.failures(boot.machine, image.build()) >= 2
-    }
-  }
-}
-
-// Whether there has been no good startup and no RETRY since the machine's latest failure there.
-spec fn State.has_just_failed(self, id: MachineId, good_startups: Int, build: Build) -> Bool {
-  @evidence.row(id, build) is some(record)
-    and record.failed_at.good_startups == good_startups
-    and record.failed_at.retries == @retries.total(build, record.components)
-}
-
-// On each build that the machine is failing on, it has the same record or has begun a new wait.
-spec fn State.keeps_waits(self, earlier: State, id: MachineId, good_startups: Int) -> Bool {
-  every build: Build {
-    if @evidence.failures(id, build) >= 2 {
-      @evidence.row(id, build) == earlier.evidence.row(id, build)
-        or (@has_just_failed(id, good_startups, build)
-          and @evidence.failed_trials(id, build) >= earlier.evidence.failed_trials(id, build))
-    }
-  }
-}
-
-// Whether this makes one of these attempts a good startup, which only its first report can.
-spec fn is_new_success(report: Report?, attempts: [Attempt]) -> Bool {
-  report is some(said) and said.is_success and any attempt in attempts {
-    attempt.startup == said.startup
-      and attempt.build is not none
-      and attempt.outcome is :pending | :silent
-      and not attempt.is_outdated
-  }
-}
-
-// Whether this is an `ok` for one of these attempts that was on the build.
-spec fn vouches_for(report: Report?, attempts: [Attempt], build: Build) -> Bool {
-  report is some(said)
-    and said.is_success
-    and any attempt in attempts { attempt.startup == said.startup and attempt.build == build }
-}
-
-fn State.boot(edit self, catalog: Catalog, boot: Boot, now: Moment) -> Reply {
-  proved require @evidence.has_filled_roster() or @remembers(boot.machine, boot.startup)
-  spec is_new = not (old self).remembers(boot.machine, boot.startup)
-  claim result is not :try_later
-
-  // **Requirements.** A machine is never offered an image whose stated requirements it lacks.
-  claim if result is :offer(name, _) {
-    any image in catalog.images {
-      image.name == name and meets_requirements(boot.hardware, image)
-    }
-  }
-
-  claim if result is :offer(name, options) {
-    any image in catalog.runnable(boot.hardware) {
-      image.name == name and catalog.prescribes(options, image, boot.hardware)
-    }
-  }
-
-  // **No machine is stranded,** whatever has failed or been withdrawn.
-  spec can_boot = any image in catalog.images { meets_requirements(boot.hardware, image) }
-  claim if can_boot and is_new { result is :offer(_, _) }
-
-  // **Falling back and steering** go by the failures and withdrawals that this request saves.
-  spec previous = (old self).attempts_of(boot.machine).last()?.build
-  claim if result is :offer(name, _) and is_new {
-    @attempts_of(boot.machine).last()?.build is some(build)
-      and build.image == name
-      and catalog.has(build)
-      and if (old @evidence).has_true_roster()
-          and not @is_on_trial(boot.machine)
-          and not @is_held_by_pin(catalog, boot.machine, build) {
-            is_right_choice(@evidence, catalog.runnable(boot.hardware), boot, previous, build)
-          }
-  }
-
-  // **Pins** are one exception.
-  claim if is_new {
-    @attempts_of(boot.machine).last() is some(latest)
-      and @follows_pin_rules(
-        catalog,
-        boot,
-        @good_startups(boot.machine),
-        @follows_success(boot.machine),
-        latest,
-      )
-  }
-
-  // **A pin never gives way without a word.**
-  claim if is_new {
-    @attempts_of(boot.machine).last() is some(latest) and @accounts_for_pin(catalog, boot, latest)
-  }
-
-  // Whichever image it gets, the same is then known of each listed build.
-  claim if is_new {
-    every image in catalog.images {
-      @evidence.agrees_on((old self).settled(boot, now), image.build())
-    }
-  }
-
-  // **Trials** are the other. They only follow a success, and are of a build that's due.
-  claim if is_new and @is_on_trial(boot.machine) {
-    @follows_success(boot.machine)
-      and @attempts_of(boot.machine).last()?.build is some(build)
-      and @is_due(catalog, boot.machine, @good_startups(boot.machine), build)
-  }
-
-  claim if is_new
-      and (old @evidence).has_true_roster()
-      and @follows_success(boot.machine)
-      and not @is_on_pin(boot.machine)
-      and @attempts_of(boot.machine).last()?.build is some(build) {
-    @follows_trial_rules(
-      catalog,
-      boot,
-      @good_startups(boot.machine),
-      build,
-      @is_on_trial(boot.machine),
-    )
-  }
-
-  // Offering one changes nothing that's known of a listed build. Only the request's own `ok` may.
-  claim if is_new and @is_on_trial(boot.machine) {
-    every build: Build {
-      if catalog.has(build) {
-        @evidence.agrees_on(old @evidence, build)
-          or vouches_for(boot.previous, (old self).attempts_of(boot.machine), build)
-      }
-    }
-  }
-
-  // **Only the results of attempts bring a withdrawal into force,** and never dropping old records.
-  claim if is_new and (old @evidence).is_up_to_date() {
-    @evidence.adds_no_withdrawal_to((old self).settled(boot, now))
-  }
-
-  // **Retransmissions.** A startup is remembered, and one that's remembered changes nothing.
-  claim @remembers(boot.machine, boot.startup)
-  claim if not is_new { identical(self, old self) }
-
-  // An offer is of the image in that startup's attempt, so a repeat never gets a different one.
-  claim if result is :offer(name, _) {
-    every attempt in @attempts_of(boot.machine) {
-      if attempt.startup == boot.startup { attempt.build?.image == name }
-    }
-  }
-
-  // A repeat is offered that image again, for as long as it's listed and the machine can run it.
-  claim every attempt in @attempts_of(boot.machine) {
-    if attempt.startup == boot.startup {
-      (result is :offer(_, _))
-        == any image in catalog.runnable(boot.hardware) { image.build() == attempt.build }
-    }
-  }
-
-  // A new startup is one more attempt, which only pushes out the oldest of 16.
-  spec earlier = (old self).attempts_of(boot.machine)
-  spec dropped = if earlier.size >= 16 { 1 } else { 0 }
-  claim if is_new {
-    @attempts_of(boot.machine).size == earlier.size - dropped + 1
-      and every i in dropped..earlier.size {
-        @attempts_of(boot.machine)[i - dropped].continues(earlier[i])
-      }
-  }
-
-  // **Counting failures.** A startup adds at most one, for the attempt that was waiting for its
-  // result. That one is always added, unless the request reports a success.
-  spec waiting = earlier.last_where(attempt => attempt.outcome is :pending)
-  claim every build: Build {
-    @evidence.failures(boot.machine, build)
-      <= (old @evidence).failures(boot.machine, build) + if waiting?.build == build { 1 } else { 0 }
-  }
-
-  claim if is_new and waiting is some(attempt) and attempt.build is some(build) {
-    if boot.previous is some(report) and report.is_success {
-      if report.startup == attempt.startup { @evidence.failures(boot.machine, build) == 0 }
-    } else {
-      @evidence.failures(boot.machine, build) == (old @evidence).failures(boot.machine, build) + 1
-    }
-  }
-
-  // **Waits.** That failure begins one, which is longer after a trial.
-  claim if is_new
-      and waiting is some(attempt)
-      and attempt.build is some(build)
-      and @evidence.failures(boot.machine, build) >= 2 {
-    @has_just_failed(boot.machine, @good_startups(boot.machine), build)
-      and if attempt.is_trial {
-        @evidence.failed_trials(boot.machine, build)
-          > (old @evidence).failed_trials(boot.machine, build)
-      }
-  }
-
-  // Nothing shortens one but an `ok` that's its startup's first report.
-  claim @keeps_waits(old self, boot.machine, @good_startups(boot.machine))
-  claim identical(@retries, old @retries)
-  claim @good_startups(boot.machine)
-    <= (old self).good_startups(boot.machine)
-      + if is_new_success(boot.previous, earlier) { 1 } else { 0 }
-
-  // **Changed hardware.** An earlier startup only stays current while the components stay the same.
-  claim if is_new { @machines.row(boot.machine)?.hardware == boot.hardware }
-  claim every startup: StartupId {
-    if startup != boot.startup and @is_current(boot.machine, startup) {
-      (old self).is_current(boot.machine, startup) and every component: Component {
-        @has_component(boot.machine, component) == (old self).has_component(boot.machine, component)
-      }
-    }
-  }
-
-  // An `ok` only counts for a current startup, and for the components from before this request.
-  claim every pairing: Pairing {
-    if @evidence.works_with(boot.machine, pairing)
-        and not (old @evidence).works_with(boot.machine, pairing) {
-      boot.previous is some(report)
-        and (old self).is_current(boot.machine, report.startup)
-        and (old self).has_component(boot.machine, pairing.1)
-    }
-  }
-
-  claim @machines.differs_only_at(old @machines, boot.machine)
-  claim @evidence.differs_only_for(old @evidence, boot.machine)
-  claim @evidence.stays_sound(old @evidence)
-
-  var machine = @machines.get(boot.machine) else Machine(boot.hardware)
-  if machine.attempt(boot.startup) is some(earlier) {
-    return reply_for(earlier, catalog, boot.hardware)
-  }
-
-  @settle(boot.machine, edit machine, boot.previous, now)
-
-  spec is_after_success = machine.attempts.last() is some(latest) and latest.came_up()
-  attempt = @next_attempt(catalog, boot, machine, now)
-  machine.begin(attempt, boot.hardware)
-  spec consulted = @evidence
-
-  @drop_old_records(catalog, boot.machine, edit machine, now)
-
-  // The records that were dropped are of unlisted builds, so the choice still follows from the
-  // rest.
-  prove every image in catalog.runnable(boot.hardware) {
-    @evidence.failures(boot.machine, image.build())
-        == consulted.failures(boot.machine, image.build())
-      and @evidence.trusts(boot.machine, image.build(), boot.hardware.components)
-        == consulted.trusts(boot.machine, image.build(), boot.hardware.components)
-  } by {
-    evidence.trust_only_depends_on_build(
-      @evidence,
-      consulted,
-      boot.machine,
-      image.build(),
-      boot.hardware.components,
-    )
-  }
-
-  prove if (old @evidence).has_true_roster()
-      and not attempt.is_trial
-      and attempt.build is some(build)
-      and not @is_held_by_pin(catalog, boot.machine, build) {
-    is_right_choice(@evidence, catalog.runnable(boot.hardware), boot, previous, build)
-  }
-
-  // This step makes the proof of the trials' claim quicker and steadier.
-  prove if (old @evidence).has_true_roster()
-      and is_after_success
-      and not attempt.is_pinned
-      and attempt.build is some(build) {
-    @follows_trial_rules(catalog, boot, machine.good_startups, build, attempt.is_trial)
-  }
-
-  @machines.put(boot.machine, machine)
-  reply_for(attempt, catalog, boot.hardware)
-}
-
-// Counts a startup against the machine's records of unlisted builds, and drops those that are old.
-// A success has to stay while it's needed to weigh against the failures of machines that are off.
-fn State.drop_old_records(
-  edit self,
-  catalog: Catalog,
-  id: MachineId,
-  edit machine: Machine,
-  now: Moment,
-) {
-  claim machine.attempts == (old machine).attempts
-    and machine.hardware == (old machine).hardware
-    and machine.good_startups == (old machine).good_startups
-  claim identical(self, State { ..old self, evidence: @evidence })
-  claim @evidence.differs_only_for(old @evidence, id)
-  claim every build: Build {
-    if catalog.has(build) or any attempt in machine.attempts { attempt.build == build } {
-      @evidence.agrees_on(old @evidence, build)
-    }
-  }
-
-  claim every build: Build {
-    @evidence.row(id, build) is none or @evidence.row(id, build) == (old @evidence).row(id, build)
-  }
-
-  claim if (old @evidence).is_up_to_date() { @evidence.adds_no_withdrawal_to(old @evidence) }
-  claim @evidence.stays_sound(old @evidence)
-
-  unlisted = @evidence.builds_of(id).filter(build => not catalog.has(build))
-  machine.count_absences(unlisted)
-  expired = unlisted.filter(build => {
-    not machine.still_needs(build) and not @evidence.holds_off_withdrawal(id, build)
-  })
-
-  @evidence.retain(id, now, build => not expired.has(build))
-}
-
-// Ends the machine's earlier attempts: one by its report, and then any that's waiting by its
-// silence.
-fn State.settle(edit self, id: MachineId, edit machine: Machine, previous: Report?, now: Moment) {
-  spec earlier = (old machine).attempts
-  claim machine.has_same_offers(old machine) and machine.hardware == (old machine).hardware
-  claim every attempt in machine.attempts { attempt.outcome is not :pending }
-  claim machine.good_startups
-    <= (old machine).good_startups + if is_new_success(previous, earlier) { 1 } else { 0 }
-
-  spec waiting = earlier.last_where(attempt => attempt.outcome is :pending)
-  claim every build: Build {
-    @evidence.failures(id, build)
-      <= (old @evidence).failures(id, build) + if waiting?.build == build { 1 } else { 0 }
-  }
-
-  claim if waiting is some(attempt) and attempt.build is some(build) {
-    if previous is some(report) and report.is_success {
-      if report.startup == attempt.startup { @evidence.failures(id, build) == 0 }
-    } else {
-      @evidence.failures(id, build) == (old @evidence).failures(id, build) + 1
-    }
-  }
-
-  claim if waiting is some(attempt)
-      and attempt.build is some(build)
-      and @evidence.failures(id, build) >= 2 {
-    @has_just_failed(id, machine.good_startups, build)
-      and if attempt.is_trial {
-        @evidence.failed_trials(id, build) > (old @evidence).failed_trials(id, build)
-      }
-  }
-
-  claim @keeps_waits(old self, id, machine.good_startups)
-  claim if machine.attempts.last() is some(latest) and latest.came_up() {
-    every build: Build {
-      @evidence.agrees_on(old @evidence, build) or vouches_for(previous, earlier, build)
-    }
-  }
-
-  claim every pairing: Pairing {
-    if @evidence.works_with(id, pairing) and not (old @evidence).works_with(id, pairing) {
-      machine.hardware.components.has(pairing.1) and any attempt in earlier {
-        attempt.startup == previous?.startup and not attempt.is_outdated
-      }
-    }
-  }
-
-  claim identical(self, State { ..old self, evidence: @evidence })
-  claim @evidence.differs_only_for(old @evidence, id)
-  claim @evidence.stays_sound(old @evidence)
-
-  if previous is some(report) {
-    reported = machine.report(report)
-    @learn(id, machine, reported, now)
-  }
-
-  silence = machine.stop_waiting()
-  @learn(id, machine, silence, now)
-}
-
-fn State.confirm(edit self, id: MachineId, startup: StartupId, now: Moment) -> Reply {
-  claim result == if (old self).remembers(id, startup) { :noted } else { :unknown_startup }
-
-  // **A repeated UP** changes nothing, since the first one leaves its attempt reported.
-  claim @awaits_no_report(id, startup)
-  claim if (old self).awaits_no_report(id, startup) { identical(self, old self) }
-
-  spec earlier = (old self).attempts_of(id)
-  claim @attempts_of(id).size == earlier.size
-  claim every i, attempt in @attempts_of(id) {
-    attempt.continues(earlier[i]) and attempt.is_outdated == earlier[i].is_outdated
-  }
-
-  claim @machines.row(id)?.hardware == (old @machines).row(id)?.hardware
-
-  // An UP that's the first report of its attempt clears that build's failures, unless the machine's
-  // components have changed since. It never adds any.
-  claim every attempt in earlier {
-    if attempt.startup == startup and not attempt.is_reported() and attempt.build is some(build) {
-      attempt.is_outdated or @evidence.failures(id, build) == 0
-    }
-  }
-
-  // It only counts for a current startup, and for the machine's own components.
-  claim if not (old self).is_current(id, startup) { identical(@evidence, old @evidence) }
-  claim every pairing: Pairing {
-    if @evidence.works_with(id, pairing) {
-      (old @evidence).works_with(id, pairing) or @has_component(id, pairing.1)
-    }
-  }
-
-  claim every build: Build {
-    @evidence.failures(id, build) <= (old @evidence).failures(id, build)
-  }
-
-  // Only a startup's first report shortens a wait.
-  claim @keeps_waits(old self, id, @good_startups(id)) and identical(@retries, old @retries)
-  claim @good_startups(id)
-    <= (old self).good_startups(id)
-      + if is_new_success(Report { startup, is_success: true }, earlier) { 1 } else { 0 }
-
-  claim @machines.differs_only_at(old @machines, id)
-  claim @evidence.differs_only_for(old @evidence, id)
-  claim @evidence.stays_sound(old @evidence)
-
-  var machine = @machines.get(id) else return :unknown_startup
-  attempt = machine.attempt(startup) else return :unknown_startup
-  if attempt.is_reported() { return :noted }
-
-  success = machine.report(Report { startup, is_success: true })
-  @learn(id, machine, success, now)
-  @machines.put(id, machine)
-  :noted
-}
-
-// For a machine that has been repaired or retired. Returns false if there's no such machine.
-pub fn State.forget(edit self, id: MachineId, now: Moment) -> Bool {
-  claim result == ((old @machines).row(id) is not none) and @machines.row(id) is none
-  claim if result {
-    every build: Build { @evidence.failures(id, build) == 0 }
-  }
-
-  claim @machines.differs_only_at(old @machines, id)
-  claim @evidence.differs_only_for(old @evidence, id)
-  claim @evidence.stays_sound(old @evidence)
-
-  if not @machines.has(id) { return false }
-  @machines.remove(id)
-  @evidence.retain(id, now, _ => false)
-  true
-}
-
-// Makes the build due on the machines that are failing on it, or on just those whose latest failure
-// there was with the component. Returns how many there are.
-pub fn State.retry(edit self, build: Build, component: Component?) -> Int {
-  // **RETRY** changes no attempt, failure, standing or withdrawal.
-  claim identical(self, State { ..old self, retries: @retries })
-
-  machines = @evidence.count_failing(build, component)
-  if machines > 0 { @retries.add(build, component) }
-  machines
-}
-
-fn State.learn(edit self, id: MachineId, machine: Machine, finding: Finding?, now: Moment) {
-  news = finding else return
-  @evidence.learn(id, news, @tally(machine, news.build, news.components), now)
-}
-
-fn State.tally(self, machine: Machine, build: Build, components: [Component]) -> Tally {
-  Tally { good_startups: machine.good_startups, retries: @retries.covering(build, components) }
-}
-
-// There's one for each listed build that the machine is failing on, in the catalog's order.
-pub fn State.countdowns(
-  self,
-  catalog: Catalog,
-  id: MachineId,
-  machine: Machine,
-) -> List<Countdown> {
-  catalog.images.filter_map(image => {
-    build = image.build()
-    record = @evidence.record(id, build)
-    if record.verdict is not :failing { return none }
-    tally = @tally(machine, build, record.components)
-    trial_in = trials.trial_in(record, tally, catalog.retry_after)
-    Countdown { build, failures: record.failures, trial_in }
-  })
-}
-
-fn State.next_attempt(
-  self,
-  catalog: Catalog,
-  boot: Boot,
-  machine: Machine,
-  now: Moment,
-) -> Attempt {
-  claim result.startup == boot.startup and result.outcome is :pending and not result.is_outdated
-  spec images = catalog.runnable(boot.hardware)
-  spec previous = machine.attempts.last()?.build
-  claim match result.build {
-    some(build) => (any image in images { image.build() == build })
-      and if @evidence.has_true_filled_roster()
-          and not result.is_trial
-          and not @is_held_by_pin(catalog, boot.machine, build) {
-            is_right_choice(@evidence, images, boot, previous, build)
-          }
-    none => images.is_empty()
-  }
-
-  spec follows_success = machine.attempts.last() is some(latest) and latest.came_up()
-  claim if result.is_trial {
-    follows_success
-      and result.build is some(build)
-      and @is_due(catalog, boot.machine, machine.good_startups, build)
-  }
-
-  claim @follows_pin_rules(catalog, boot, machine.good_startups, follows_success, result)
-  claim @accounts_for_pin(catalog, boot, result)
-  claim if follows_success
-      and @evidence.has_true_filled_roster()
-      and not result.is_pinned
-      and result.build is some(build) {
-    @follows_trial_rules(catalog, boot, machine.good_startups, build, result.is_trial)
-  }
-
-  // A pin names an image, so it means just one of the candidates.
-  proof runnable_names_differ(catalog, boot.hardware)
-  candidates = @candidates(catalog, boot, machine)
-  usual = choice.choose(candidates, machine.attempts.last()?.build)
-  may_have_trial = machine.has_just_started_well()
-  if choice.pinned(candidates, usual, may_have_trial) is some(pinned) {
-    return Attempt {
-      startup: boot.startup,
-      began: now,
-      build: pinned.build,
-      passed_over: [],
-      is_trial: pinned.is_trial,
-      is_pinned: true,
-    }
-  }
-
-  // So if it can run its pinned image, it's failing there, and isn't getting that another way.
-  prove every candidate in candidates {
-    if candidate.is_pinned {
-      candidate.failures >= 2 and candidate != usual and not (may_have_trial and candidate.is_due)
-    }
-  }
-
-  trial = if may_have_trial { choice.trial(candidates, usual) } else { none }
-  is_trial = trial is not none
-  chosen = trial else usual
-  prove if follows_success and @evidence.has_true_filled_roster() and chosen is some(it) {
-    @follows_trial_rules(catalog, boot, machine.good_startups, it.build, is_trial)
-  }
-
-  Attempt {
-    startup: boot.startup,
-    began: now,
-    build: chosen?.build,
-    passed_over: choice.explain(candidates, chosen),
-    is_trial,
-    skipped_pin: skipped_pin(catalog, boot),
-  }
-}
-
-// For a machine that isn't getting a pinned image. One that it can run only gives way by failing.
-fn skipped_pin(catalog: Catalog, boot: Boot) -> SkippedPin? {
-  name = try catalog.pins.image_for(boot.machine)
-  image = catalog.images.first_where(image => image.name == name) else panic("it's listed")
-  reason: SkipReason = if image.runs_on(boot.hardware) { :failing } else { :requirements }
-  SkippedPin { build: image.build(), reason }
-}
-
-fn State.candidates(self, catalog: Catalog, boot: Boot, machine: Machine) -> List<Candidate> {
-  spec images = catalog.runnable(boot.hardware)
-  claim result.size == images.size
-  claim every i, candidate in result {
-    candidate.build == images[i].build()
-      and candidate.failures == @evidence.failures(boot.machine, candidate.build)
-      and candidate.is_due == @is_due(catalog, boot.machine, machine.good_startups, candidate.build)
-      and candidate.is_pinned == (candidate.build.image == catalog.pins.image_of(boot.machine))
-      and if @evidence.has_true_filled_roster() {
-        (candidate.failures < 2 and candidate.suspect is none)
-          == @evidence.trusts(boot.machine, candidate.build, boot.hardware.components)
-      }
-  }
-
-  pin = catalog.pins.image_for(boot.machine)
-  catalog.images_for(boot.hardware).map(image => {
-    build = image.build()
-    record = @evidence.record(boot.machine, build)
-    tally = @tally(machine, build, record.failing_components())
-    Candidate {
-      build,
-      failures: record.failures,
-      suspect: @evidence.suspect(boot.machine, build, boot.hardware.components),
-      is_due: trials.is_due(record, tally, catalog.retry_after),
-      is_pinned: image.name == pin,
-    }
-  })
-}
-
-// One startup is never offered two images, or its result could be put down to the wrong one. The
-// requirements are checked again, since the catalog or the request may differ in a retransmission.
-fn reply_for(attempt: Attempt, catalog: Catalog, hardware: Hardware) -> Reply {
-  spec images = catalog.runnable(hardware)
-  claim (result is :offer(_, _)) == any image in images { image.build() == attempt.build }
-  claim if result is :offer(name, _) { attempt.build?.image == name }
-  claim if result is :offer(name, options) {
-    any image in images {
-      image.name == name and catalog.prescribes(options, image, hardware)
-    }
-  }
-
-  runnable = catalog.images_for(hardware)
-  if runnable.is_empty() { return :nothing_fits }
-  offered = runnable.first_where(image => image.build() == attempt.build) else return :stale
-  :offer(offered.name, catalog.options_for(offered, hardware))
-}

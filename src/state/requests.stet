@@ -1,0 +1,447 @@
+// What a machine's BOOT and UP do to the saved data, and how they're answered.
+part of state
+
+pub fn State.handle(edit self, catalog: Catalog, request: Request, now: Moment) -> Reply {
+  // **Workarounds.** An offer has the options that the machine's hardware needs, and no others.
+  claim if result is :offer(name, options) {
+    request is :boot(boot) and any image in catalog.images {
+      image.name == name
+        and meets_requirements(boot.hardware, image)
+        and catalog.prescribes(options, image, boot.hardware)
+    }
+  }
+
+  claim @evidence.stays_sound(old @evidence)
+
+  // Only a new startup has to wait for the roster to be filled, and it then changes nothing.
+  claim (result is :try_later)
+    == (not (old @evidence).has_filled_roster()
+      and request is :boot(boot)
+      and not (old self).remembers(boot.machine, boot.startup))
+  claim if result is :try_later { identical(self, old self) }
+
+  match request {
+    :boot(boot) => if @can_answer(boot) { @boot(catalog, boot, now) } else { :try_later }
+    :up(id, startup) => @confirm(id, startup, now)
+  }
+}
+
+pub fn State.attempt_for(self, boot: Boot) -> Attempt? {
+  @machines.get(boot.machine)?.attempt(boot.startup)
+}
+
+// Without the roster, a choice could take seconds. A repeat needs no choice.
+fn State.can_answer(self, boot: Boot) -> Bool {
+  @evidence.has_filled_roster() or @attempt_for(boot) is not none
+}
+
+fn State.boot(edit self, catalog: Catalog, boot: Boot, now: Moment) -> Reply {
+  proved require @evidence.has_filled_roster() or @remembers(boot.machine, boot.startup)
+  spec is_new = not (old self).remembers(boot.machine, boot.startup)
+  claim result is not :try_later
+
+  // **Requirements.** A machine is never offered an image whose stated requirements it lacks.
+  claim if result is :offer(name, _) {
+    any image in catalog.images {
+      image.name == name and meets_requirements(boot.hardware, image)
+    }
+  }
+
+  claim if result is :offer(name, options) {
+    any image in catalog.runnable(boot.hardware) {
+      image.name == name and catalog.prescribes(options, image, boot.hardware)
+    }
+  }
+
+  // **No machine is stranded,** whatever has failed or been withdrawn.
+  spec can_boot = any image in catalog.images { meets_requirements(boot.hardware, image) }
+  claim if can_boot and is_new { result is :offer(_, _) }
+
+  // **Falling back and steering** go by the failures and withdrawals that this request saves.
+  spec previous = (old self).attempts_of(boot.machine).last()?.build
+  claim if result is :offer(name, _) and is_new {
+    @attempts_of(boot.machine).last()?.build is some(build)
+      and build.image == name
+      and catalog.has(build)
+      and if (old @evidence).has_true_roster()
+          and not @is_on_trial(boot.machine)
+          and not @is_held_by_pin(catalog, boot.machine, build) {
+            is_right_choice(@evidence, catalog.runnable(boot.hardware), boot, previous, build)
+          }
+  }
+
+  // **Pins** are one exception.
+  claim if is_new {
+    @attempts_of(boot.machine).last() is some(latest)
+      and @follows_pin_rules(
+        catalog,
+        boot,
+        @good_startups(boot.machine),
+        @follows_success(boot.machine),
+        latest,
+      )
+  }
+
+  // **A pin never gives way without a word.**
+  claim if is_new {
+    @attempts_of(boot.machine).last() is some(latest) and @accounts_for_pin(catalog, boot, latest)
+  }
+
+  // Whichever image it gets, the same is then known of each listed build.
+  claim if is_new {
+    every image in catalog.images {
+      @evidence.agrees_on((old self).settled(boot, now), image.build())
+    }
+  }
+
+  // **Trials** are the other. They only follow a success, and are of a build that's due.
+  claim if is_new and @is_on_trial(boot.machine) {
+    @follows_success(boot.machine)
+      and @attempts_of(boot.machine).last()?.build is some(build)
+      and @is_due(catalog, boot.machine, @good_startups(boot.machine), build)
+  }
+
+  claim if is_new
+      and (old @evidence).has_true_roster()
+      and @follows_success(boot.machine)
+      and not @is_on_pin(boot.machine)
+      and @attempts_of(boot.machine).last()?.build is some(build) {
+    @follows_trial_rules(
+      catalog,
+      boot,
+      @good_startups(boot.machine),
+      build,
+      @is_on_trial(boot.machine),
+    )
+  }
+
+  // Offering one changes nothing that's known of a listed build. Only the request's own `ok` may.
+  claim if is_new and @is_on_trial(boot.machine) {
+    every build: Build {
+      if catalog.has(build) {
+        @evidence.agrees_on(old @evidence, build)
+          or vouches_for(boot.previous, (old self).attempts_of(boot.machine), build)
+      }
+    }
+  }
+
+  // **Only the results of attempts bring a withdrawal into force,** and never dropping old records.
+  claim if is_new and (old @evidence).is_up_to_date() {
+    @evidence.adds_no_withdrawal_to((old self).settled(boot, now))
+  }
+
+  // **Retransmissions.** A startup is remembered, and one that's remembered changes nothing.
+  claim @remembers(boot.machine, boot.startup)
+  claim if not is_new { identical(self, old self) }
+
+  // An offer is of the image in that startup's attempt, so a repeat never gets a different one.
+  claim if result is :offer(name, _) {
+    every attempt in @attempts_of(boot.machine) {
+      if attempt.startup == boot.startup { attempt.build?.image == name }
+    }
+  }
+
+  // A repeat is offered that image again, for as long as it's listed and the machine can run it.
+  claim every attempt in @attempts_of(boot.machine) {
+    if attempt.startup == boot.startup {
+      (result is :offer(_, _))
+        == any image in catalog.runnable(boot.hardware) { image.build() == attempt.build }
+    }
+  }
+
+  // A new startup is one more attempt, which only pushes out the oldest of 16.
+  spec earlier = (old self).attempts_of(boot.machine)
+  spec dropped = if earlier.size >= 16 { 1 } else { 0 }
+  claim if is_new {
+    @attempts_of(boot.machine).size == earlier.size - dropped + 1
+      and every i in dropped..earlier.size {
+        @attempts_of(boot.machine)[i - dropped].continues(earlier[i])
+      }
+  }
+
+  // **Counting failures.** A startup adds at most one, for the attempt that was waiting for its
+  // result. That one is always added, unless the request reports a success.
+  spec waiting = earlier.last_where(attempt => attempt.outcome is :pending)
+  claim every build: Build {
+    @evidence.failures(boot.machine, build)
+      <= (old @evidence).failures(boot.machine, build) + if waiting?.build == build { 1 } else { 0 }
+  }
+
+  claim if is_new and waiting is some(attempt) and attempt.build is some(build) {
+    if boot.previous is some(report) and report.is_success {
+      if report.startup == attempt.startup { @evidence.failures(boot.machine, build) == 0 }
+    } else {
+      @evidence.failures(boot.machine, build) == (old @evidence).failures(boot.machine, build) + 1
+    }
+  }
+
+  // **Waits.** That failure begins one, which is longer after a trial.
+  claim if is_new
+      and waiting is some(attempt)
+      and attempt.build is some(build)
+      and @evidence.failures(boot.machine, build) >= 2 {
+    @has_just_failed(boot.machine, @good_startups(boot.machine), build)
+      and if attempt.is_trial {
+        @evidence.failed_trials(boot.machine, build)
+          > (old @evidence).failed_trials(boot.machine, build)
+      }
+  }
+
+  // Nothing shortens one but an `ok` that's its startup's first report.
+  claim @keeps_waits(old self, boot.machine, @good_startups(boot.machine))
+  claim identical(@retries, old @retries)
+  claim @good_startups(boot.machine)
+    <= (old self).good_startups(boot.machine)
+      + if is_new_success(boot.previous, earlier) { 1 } else { 0 }
+
+  // **Changed hardware.** An earlier startup only stays current while the components stay the same.
+  claim if is_new { @machines.row(boot.machine)?.hardware == boot.hardware }
+  claim every startup: StartupId {
+    if startup != boot.startup and @is_current(boot.machine, startup) {
+      (old self).is_current(boot.machine, startup) and every component: Component {
+        @has_component(boot.machine, component) == (old self).has_component(boot.machine, component)
+      }
+    }
+  }
+
+  // An `ok` only counts for a current startup, and for the components from before this request.
+  claim every pairing: Pairing {
+    if @evidence.works_with(boot.machine, pairing)
+        and not (old @evidence).works_with(boot.machine, pairing) {
+      boot.previous is some(report)
+        and (old self).is_current(boot.machine, report.startup)
+        and (old self).has_component(boot.machine, pairing.1)
+    }
+  }
+
+  claim @machines.differs_only_at(old @machines, boot.machine)
+  claim @evidence.differs_only_for(old @evidence, boot.machine)
+  claim @evidence.stays_sound(old @evidence)
+
+  var machine = @machines.get(boot.machine) else Machine(boot.hardware)
+  if machine.attempt(boot.startup) is some(earlier) {
+    return reply_for(earlier, catalog, boot.hardware)
+  }
+
+  @settle(boot.machine, edit machine, boot.previous, now)
+
+  spec is_after_success = machine.attempts.last() is some(latest) and latest.came_up()
+  attempt = @next_attempt(catalog, boot, machine, now)
+  machine.begin(attempt, boot.hardware)
+  spec consulted = @evidence
+
+  @drop_old_records(catalog, boot.machine, edit machine, now)
+
+  // The records that were dropped are of unlisted builds, so the choice still follows from the
+  // rest.
+  prove every image in catalog.runnable(boot.hardware) {
+    @evidence.failures(boot.machine, image.build())
+        == consulted.failures(boot.machine, image.build())
+      and @evidence.trusts(boot.machine, image.build(), boot.hardware.components)
+        == consulted.trusts(boot.machine, image.build(), boot.hardware.components)
+  } by {
+    evidence.trust_only_depends_on_build(
+      @evidence,
+      consulted,
+      boot.machine,
+      image.build(),
+      boot.hardware.components,
+    )
+  }
+
+  prove if (old @evidence).has_true_roster()
+      and not attempt.is_trial
+      and attempt.build is some(build)
+      and not @is_held_by_pin(catalog, boot.machine, build) {
+    is_right_choice(@evidence, catalog.runnable(boot.hardware), boot, previous, build)
+  }
+
+  // This step makes the proof of the trials' claim quicker and steadier.
+  prove if (old @evidence).has_true_roster()
+      and is_after_success
+      and not attempt.is_pinned
+      and attempt.build is some(build) {
+    @follows_trial_rules(catalog, boot, machine.good_startups, build, attempt.is_trial)
+  }
+
+  @machines.put(boot.machine, machine)
+  reply_for(attempt, catalog, boot.hardware)
+}
+
+// Ends the machine's earlier attempts: one by its report, and then any that's waiting by its
+// silence.
+fn State.settle(edit self, id: MachineId, edit machine: Machine, previous: Report?, now: Moment) {
+  spec earlier = (old machine).attempts
+  claim machine.has_same_offers(old machine) and machine.hardware == (old machine).hardware
+  claim every attempt in machine.attempts { attempt.outcome is not :pending }
+  claim machine.good_startups
+    <= (old machine).good_startups + if is_new_success(previous, earlier) { 1 } else { 0 }
+
+  spec waiting = earlier.last_where(attempt => attempt.outcome is :pending)
+  claim every build: Build {
+    @evidence.failures(id, build)
+      <= (old @evidence).failures(id, build) + if waiting?.build == build { 1 } else { 0 }
+  }
+
+  claim if waiting is some(attempt) and attempt.build is some(build) {
+    if previous is some(report) and report.is_success {
+      if report.startup == attempt.startup { @evidence.failures(id, build) == 0 }
+    } else {
+      @evidence.failures(id, build) == (old @evidence).failures(id, build) + 1
+    }
+  }
+
+  claim if waiting is some(attempt)
+      and attempt.build is some(build)
+      and @evidence.failures(id, build) >= 2 {
+    @has_just_failed(id, machine.good_startups, build)
+      and if attempt.is_trial {
+        @evidence.failed_trials(id, build) > (old @evidence).failed_trials(id, build)
+      }
+  }
+
+  claim @keeps_waits(old self, id, machine.good_startups)
+  claim if machine.attempts.last() is some(latest) and latest.came_up() {
+    every build: Build {
+      @evidence.agrees_on(old @evidence, build) or vouches_for(previous, earlier, build)
+    }
+  }
+
+  claim every pairing: Pairing {
+    if @evidence.works_with(id, pairing) and not (old @evidence).works_with(id, pairing) {
+      machine.hardware.components.has(pairing.1) and any attempt in earlier {
+        attempt.startup == previous?.startup and not attempt.is_outdated
+      }
+    }
+  }
+
+  claim identical(self, State { ..old self, evidence: @evidence })
+  claim @evidence.differs_only_for(old @evidence, id)
+  claim @evidence.stays_sound(old @evidence)
+
+  if previous is some(report) {
+    reported = machine.report(report)
+    @learn(id, machine, reported, now)
+  }
+
+  silence = machine.stop_waiting()
+  @learn(id, machine, silence, now)
+}
+
+// Counts a startup against the machine's records of unlisted builds, and drops those that are old.
+// A success has to stay while it's needed to weigh against the failures of machines that are off.
+fn State.drop_old_records(
+  edit self,
+  catalog: Catalog,
+  id: MachineId,
+  edit machine: Machine,
+  now: Moment,
+) {
+  claim machine.attempts == (old machine).attempts
+    and machine.hardware == (old machine).hardware
+    and machine.good_startups == (old machine).good_startups
+  claim identical(self, State { ..old self, evidence: @evidence })
+  claim @evidence.differs_only_for(old @evidence, id)
+  claim every build: Build {
+    if catalog.has(build) or any attempt in machine.attempts { attempt.build == build } {
+      @evidence.agrees_on(old @evidence, build)
+    }
+  }
+
+  claim every build: Build {
+    @evidence.row(id, build) is none or @evidence.row(id, build) == (old @evidence).row(id, build)
+  }
+
+  claim if (old @evidence).is_up_to_date() { @evidence.adds_no_withdrawal_to(old @evidence) }
+  claim @evidence.stays_sound(old @evidence)
+
+  unlisted = @evidence.builds_of(id).filter(build => not catalog.has(build))
+  machine.count_absences(unlisted)
+  expired = unlisted.filter(build => {
+    not machine.still_needs(build) and not @evidence.holds_off_withdrawal(id, build)
+  })
+
+  @evidence.retain(id, now, build => not expired.has(build))
+}
+
+// One startup is never offered two images, or its result could be put down to the wrong one. The
+// requirements are checked again, since the catalog or the request may differ in a retransmission.
+fn reply_for(attempt: Attempt, catalog: Catalog, hardware: Hardware) -> Reply {
+  spec images = catalog.runnable(hardware)
+  claim (result is :offer(_, _)) == any image in images { image.build() == attempt.build }
+  claim if result is :offer(name, _) { attempt.build?.image == name }
+  claim if result is :offer(name, options) {
+    any image in images {
+      image.name == name and catalog.prescribes(options, image, hardware)
+    }
+  }
+
+  runnable = catalog.images_for(hardware)
+  if runnable.is_empty() { return :nothing_fits }
+  offered = runnable.first_where(image => image.build() == attempt.build) else return :stale
+  :offer(offered.name, catalog.options_for(offered, hardware))
+}
+
+fn State.confirm(edit self, id: MachineId, startup: StartupId, now: Moment) -> Reply {
+  claim result == if (old self).remembers(id, startup) { :noted } else { :unknown_startup }
+
+  // **A repeated UP** changes nothing, since the first one leaves its attempt reported.
+  claim @awaits_no_report(id, startup)
+  claim if (old self).awaits_no_report(id, startup) { identical(self, old self) }
+
+  spec earlier = (old self).attempts_of(id)
+  claim @attempts_of(id).size == earlier.size
+  claim every i, attempt in @attempts_of(id) {
+    attempt.continues(earlier[i]) and attempt.is_outdated == earlier[i].is_outdated
+  }
+
+  claim @machines.row(id)?.hardware == (old @machines).row(id)?.hardware
+
+  // An UP that's the first report of its attempt clears that build's failures, unless the machine's
+  // components have changed since. It never adds any.
+  claim every attempt in earlier {
+    if attempt.startup == startup and not attempt.is_reported() and attempt.build is some(build) {
+      attempt.is_outdated or @evidence.failures(id, build) == 0
+    }
+  }
+
+  // It only counts for a current startup, and for the machine's own components.
+  claim if not (old self).is_current(id, startup) { identical(@evidence, old @evidence) }
+  claim every pairing: Pairing {
+    if @evidence.works_with(id, pairing) {
+      (old @evidence).works_with(id, pairing) or @has_component(id, pairing.1)
+    }
+  }
+
+  claim every build: Build {
+    @evidence.failures(id, build) <= (old @evidence).failures(id, build)
+  }
+
+  // Only a startup's first report shortens a wait.
+  claim @keeps_waits(old self, id, @good_startups(id)) and identical(@retries, old @retries)
+  claim @good_startups(id)
+    <= (old self).good_startups(id)
+      + if is_new_success(Report { startup, is_success: true }, earlier) { 1 } else { 0 }
+
+  claim @machines.differs_only_at(old @machines, id)
+  claim @evidence.differs_only_for(old @evidence, id)
+  claim @evidence.stays_sound(old @evidence)
+
+  var machine = @machines.get(id) else return :unknown_startup
+  attempt = machine.attempt(startup) else return :unknown_startup
+  if attempt.is_reported() { return :noted }
+
+  success = machine.report(Report { startup, is_success: true })
+  @learn(id, machine, success, now)
+  @machines.put(id, machine)
+  :noted
+}
+
+fn State.learn(edit self, id: MachineId, machine: Machine, finding: Finding?, now: Moment) {
+  news = finding else return
+  @evidence.learn(id, news, @tally(machine, news.build, news.components), now)
+}
+
+fn State.tally(self, machine: Machine, build: Build, components: [Component]) -> Tally {
+  Tally { good_startups: machine.good_startups, retries: @retries.covering(build, components) }
+}
