@@ -2,7 +2,7 @@
 import bytes { Bytes }
 import json { Json }
 import ./hardware { Hardware, Pattern }
-import ./names { BootOption, ImageName }
+import ./names { BootOption, ImageName, MachineId }
 import ./pins { Pins }
 
 // An offer has to fit in one datagram, even for a machine that needs every workaround.
@@ -107,6 +107,17 @@ pub fn Catalog.images_for(self, hardware: Hardware) -> List<Image> {
   claim result == @runnable(hardware)
 
   @images.filter(image => image.runs_on(hardware))
+}
+
+// The current revision of the image that the machine is pinned to, if any.
+pub fn Catalog.pinned_build(self, id: MachineId) -> Build? {
+  claim result?.image == @pins.image_of(id)
+  claim if result is some(build) { @has(build) }
+  claim every image in @images { (image.build() == result) == (image.name == @pins.image_of(id)) }
+
+  name = try @pins.image_for(id)
+  image = @images.first_where(image => image.name == name) else panic("it's listed")
+  image.build()
 }
 
 spec fn Workaround.adds(self, option: BootOption, image: ImageName) -> Bool {

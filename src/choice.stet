@@ -8,7 +8,6 @@ pub data Candidate {
   failures: Size,       // how many times in a row it has failed on this machine
   suspect: Component?,  // a component of this machine for which it has been withdrawn
   is_due: Bool,         // for a trial on this machine
-  is_pinned: Bool,      // whether the catalog pins this machine to it
 }
 
 // Why a machine didn't get a build that it could run, and that's wanted more than the one it got.
@@ -18,9 +17,88 @@ fn Candidate.doubt(self) -> Doubt? {
   if @failures >= max_failures { :failed_here(@build) } else { :withdrawn(@build, try @suspect) }
 }
 
-// The candidates go from the most wanted to the safest, and `previous` is what the machine was last
-// offered. If all are in doubt it still gets one, since a doubtful image is better than none.
-pub fn choose(candidates: [Candidate], previous: Build?) -> Candidate? {
+pub type SkipReason = requirements | failing
+
+// The build that a machine was pinned to at a startup, and why it didn't get that.
+pub data SkippedPin { build: Build, reason: SkipReason }
+
+pub data Choice {
+  build: Build?,  // This is none if there are no candidates.
+  passed_over: List<Doubt>,
+  is_trial: Bool,
+  is_pinned: Bool,
+  skipped_pin: SkippedPin?,
+}
+
+// **A pin comes first, then a trial, and then the usual choice.** The candidates go from the most
+// wanted to the safest, and `previous` is what the machine was last offered.
+pub fn choose(
+  candidates: [Candidate],
+  pin: Build?,
+  previous: Build?,
+  may_have_trial: Bool,
+) -> Choice {
+  usual = usual_choice(candidates, previous)
+  var pinned: Candidate? = none, skipped_pin: SkippedPin? = none
+  if pin is some(build) {
+    pinned = some(pinned_choice(candidates, build, usual, may_have_trial)) catch reason {
+      skipped_pin = SkippedPin { build, reason }
+      none
+    }
+  }
+
+  trial = if pinned is none and may_have_trial { trial_choice(candidates, usual) } else { none }
+  chosen = pinned else trial else usual
+  Choice {
+    build: chosen?.build,
+    passed_over: if pinned is none { explain(candidates, chosen) } else { [] },
+    is_trial: chosen is some(candidate) and candidate.needs_trial(usual),
+    is_pinned: pinned is not none,
+    skipped_pin,
+  }
+}
+
+// A machine only gets a build that it's failing on by a trial, unless that's the usual choice.
+fn Candidate.needs_trial(self, usual: Candidate?) -> Bool {
+  @failures >= max_failures and self != usual
+}
+
+// A pinned build that keeps failing has to give way until its trial, or the pin would leave the
+// machine hanging for ever.
+fn pinned_choice(
+  candidates: [Candidate],
+  pin: Build,
+  usual: Candidate?,
+  may_have_trial: Bool,
+) -> Candidate fails SkipReason {
+  wanted = candidates.first_where(candidate => candidate.build == pin) else fail :requirements
+  if wanted.needs_trial(usual) and not (may_have_trial and wanted.is_due) { fail :failing }
+  wanted
+}
+
+// Returns the most wanted candidate that's due, if that's wanted more than the usual choice.
+fn trial_choice(candidates: [Candidate], usual: Candidate?) -> Candidate? {
+  claim if result is some(chosen) {
+    any i, candidate in candidates {
+      candidate == chosen
+        and candidate.is_due
+        and candidate != usual
+        and every j in 0..i { not candidates[j].is_due and candidates[j] != usual }
+    }
+  }
+
+  claim if result is none and usual is some(kept) and candidates.has(kept) {
+    any i, candidate in candidates {
+      candidate == kept and every j in 0..i { not candidates[j].is_due }
+    }
+  }
+
+  position = try candidates.find_where(candidate => candidate == usual)
+  candidates[..position].first_where(candidate => candidate.is_due)
+}
+
+// If all are in doubt the machine still gets one, since a doubtful image is better than none.
+fn usual_choice(candidates: [Candidate], previous: Build?) -> Candidate? {
   claim if result is some(chosen) { candidates.has(chosen) } else { candidates.is_empty() }
 
   // **Falling back and steering.** The machine gets the first build that hasn't failed on it twice
@@ -60,39 +138,7 @@ fn next_in_turn(candidates: [Candidate], previous: Build?) -> Candidate? {
   (candidates[at..] + candidates[..at]).last_where(candidate => candidate.build != previous)
 }
 
-// Returns the most wanted candidate that's due, if that's wanted more than the usual choice.
-pub fn trial(candidates: [Candidate], usual: Candidate?) -> Candidate? {
-  claim if result is some(chosen) {
-    any i, candidate in candidates {
-      candidate == chosen
-        and candidate.is_due
-        and candidate != usual
-        and every j in 0..i { not candidates[j].is_due and candidates[j] != usual }
-    }
-  }
-
-  claim if result is none and usual is some(kept) and candidates.has(kept) {
-    any i, candidate in candidates {
-      candidate == kept and every j in 0..i { not candidates[j].is_due }
-    }
-  }
-
-  position = try candidates.find_where(candidate => candidate == usual)
-  candidates[..position].first_where(candidate => candidate.is_due)
-}
-
-pub data PinnedOffer { build: Build, is_trial: Bool }
-
-// Returns none unless the machine is to get its pinned build. One that keeps failing has to give
-// way to the usual choice until its trial, or the pin would leave the machine hanging for ever.
-pub fn pinned(candidates: [Candidate], usual: Candidate?, may_have_trial: Bool) -> PinnedOffer? {
-  wanted = try candidates.first_where(candidate => candidate.is_pinned)
-  is_trial = wanted.failures >= max_failures and wanted != usual
-  if is_trial and not (may_have_trial and wanted.is_due) { return none }
-  PinnedOffer { build: wanted.build, is_trial }
-}
-
-pub fn explain(candidates: [Candidate], chosen: Candidate?) -> List<Doubt> {
+fn explain(candidates: [Candidate], chosen: Candidate?) -> List<Doubt> {
   position = candidates.find_where(candidate => candidate == chosen) else return []
   candidates[..position].filter_map(candidate => candidate.doubt())
 }

@@ -1,7 +1,7 @@
 // One machine's recent startups.
 import server/store
 import ./catalog { Build }
-import ./choice { Doubt }
+import ./choice { Doubt, SkippedPin }
 import ./evidence { Finding }
 import ./hardware { Hardware }
 import ./names { StartupId }
@@ -21,11 +21,6 @@ pub type Outcome =
 
 // What a machine says about one of its startups.
 pub data Report { startup: StartupId, is_success: Bool }
-
-pub type SkipReason = requirements | failing
-
-// The build that a machine was pinned to at a startup, and why it didn't get that.
-pub data SkippedPin { build: Build, reason: SkipReason }
 
 pub data Attempt {
   startup: StartupId,

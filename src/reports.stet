@@ -1,8 +1,8 @@
 // What the operator is told about machines and withdrawals.
 import ./catalog { Build }
-import ./choice { Doubt }
+import ./choice { Doubt, SkippedPin }
 import ./evidence { Evidence, Pairing, Withdrawal }
-import ./machines { Attempt, Machine, SkippedPin }
+import ./machines { Attempt, Machine }
 import ./names { MachineId }
 import ./trials { Countdown }
 

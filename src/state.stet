@@ -8,7 +8,7 @@ import ./catalog { Build, Catalog, Image, meets_requirements, runnable_names_dif
 import ./choice { Candidate }
 import ./evidence { Evidence, Finding, Pairing, unlike_machine_is_not_steered }
 import ./hardware { Hardware }
-import ./machines { Attempt, Machine, Report, SkipReason, SkippedPin }
+import ./machines { Attempt, Machine, Report }
 import ./names { Component, MachineId, StartupId }
 import ./pins { Pins }
 import ./protocol { Boot, Reply, Request }

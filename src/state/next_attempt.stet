@@ -39,50 +39,22 @@ fn State.next_attempt(
 
   // A pin names an image, so it means just one of the candidates.
   proof runnable_names_differ(catalog, boot.hardware)
-  candidates = @candidates(catalog, boot, machine)
-  usual = choice.choose(candidates, machine.attempts.last()?.build)
-  may_have_trial = machine.has_just_started_well()
-  if choice.pinned(candidates, usual, may_have_trial) is some(pinned) {
-    return Attempt {
-      startup: boot.startup,
-      began: now,
-      build: pinned.build,
-      passed_over: [],
-      is_trial: pinned.is_trial,
-      is_pinned: true,
-    }
-  }
-
-  // So if it can run its pinned image, it's failing there, and isn't getting that another way.
-  prove every candidate in candidates {
-    if candidate.is_pinned {
-      candidate.failures >= 2 and candidate != usual and not (may_have_trial and candidate.is_due)
-    }
-  }
-
-  trial = if may_have_trial { choice.trial(candidates, usual) } else { none }
-  is_trial = trial is not none
-  chosen = trial else usual
-  prove if follows_success and @evidence.has_true_filled_roster() and chosen is some(it) {
-    @follows_trial_rules(catalog, boot, machine.good_startups, it.build, is_trial)
-  }
+  chosen = choice.choose(
+    @candidates(catalog, boot, machine),
+    pin: catalog.pinned_build(boot.machine),
+    previous: machine.attempts.last()?.build,
+    may_have_trial: machine.has_just_started_well(),
+  )
 
   Attempt {
     startup: boot.startup,
     began: now,
-    build: chosen?.build,
-    passed_over: choice.explain(candidates, chosen),
-    is_trial,
-    skipped_pin: skipped_pin(catalog, boot),
+    build: chosen.build,
+    passed_over: chosen.passed_over,
+    is_trial: chosen.is_trial,
+    is_pinned: chosen.is_pinned,
+    skipped_pin: chosen.skipped_pin,
   }
-}
-
-// For a machine that isn't getting a pinned image. One that it can run only gives way by failing.
-fn skipped_pin(catalog: Catalog, boot: Boot) -> SkippedPin? {
-  name = try catalog.pins.image_for(boot.machine)
-  image = catalog.images.first_where(image => image.name == name) else panic("it's listed")
-  reason: SkipReason = if image.runs_on(boot.hardware) { :failing } else { :requirements }
-  SkippedPin { build: image.build(), reason }
 }
 
 fn State.candidates(self, catalog: Catalog, boot: Boot, machine: Machine) -> List<Candidate> {
@@ -92,14 +64,12 @@ fn State.candidates(self, catalog: Catalog, boot: Boot, machine: Machine) -> Lis
     candidate.build == images[i].build()
       and candidate.failures == @evidence.failures(boot.machine, candidate.build)
       and candidate.is_due == @is_due(catalog, boot.machine, machine.good_startups, candidate.build)
-      and candidate.is_pinned == (candidate.build.image == catalog.pins.image_of(boot.machine))
       and if @evidence.has_true_filled_roster() {
         (candidate.failures < 2 and candidate.suspect is none)
           == @evidence.trusts(boot.machine, candidate.build, boot.hardware.components)
       }
   }
 
-  pin = catalog.pins.image_for(boot.machine)
   catalog.images_for(boot.hardware).map(image => {
     build = image.build()
     record = @evidence.record(boot.machine, build)
@@ -109,7 +79,6 @@ fn State.candidates(self, catalog: Catalog, boot: Boot, machine: Machine) -> Lis
       failures: record.failures,
       suspect: @evidence.suspect(boot.machine, build, boot.hardware.components),
       is_due: trials.is_due(record, tally, catalog.retry_after),
-      is_pinned: image.name == pin,
     }
   })
 }
