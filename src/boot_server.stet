@@ -51,17 +51,11 @@ fn respond(datagram: [u8]) -> Text? {
   reply.line(request.startup())
 }
 
-// Logs a pin that gives way. Only a pinned machine's attempts are read for that.
 fn handle(edit state: State, edit tx: saved_state.Tx, catalog: Catalog, request: Request) -> Reply {
-  may_skip_pin = request is :boot(boot)
-    and catalog.pins.image_for(boot.machine) is not none
-    and state.attempt_for(boot) is none
-  reply = state.handle(catalog, request, tx.now)
-  if may_skip_pin
-      and request is :boot(boot)
-      and state.attempt_for(boot)?.skipped_pin is some(skipped) {
-    tx.log_after_commit(reports.skipped_pin_log_line(boot.machine, skipped))
+  answer = state.handle(catalog, request, tx.now)
+  if answer.skipped_pin is some(pin) {
+    tx.log_after_commit(reports.skipped_pin_log_line(request.machine(), pin))
   }
 
-  reply
+  answer.reply
 }

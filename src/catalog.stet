@@ -113,7 +113,9 @@ pub fn Catalog.images_for(self, hardware: Hardware) -> List<Image> {
 pub fn Catalog.pinned_build(self, id: MachineId) -> Build? {
   claim result?.image == @pins.image_of(id)
   claim if result is some(build) { @has(build) }
-  claim every image in @images { (image.build() == result) == (image.name == @pins.image_of(id)) }
+  claim every image in @images {
+    (image.build() == result) == (image.name == @pins.image_of(id))
+  }
 
   name = try @pins.image_for(id)
   image = @images.first_where(image => image.name == name) else panic("it's listed")

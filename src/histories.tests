@@ -253,7 +253,7 @@ fn compare(steps: [(Moment, Step)]) {
       :catalog(text) => catalog = json.decode_strict<Catalog>(text)
       :datagram(line, expected) => {
         request = protocol.parse(line) else panic("it's a request")
-        reply = server.handle(catalog else panic("it comes first"), request, now)
+        reply = server.handle(catalog else panic("it comes first"), request, now).reply
         expect reply.line(request.startup()) == "{expected}\n"
       }
       :forget(pc, was_known) => expect server.forget(machine_id(pc), now) == was_known

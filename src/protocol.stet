@@ -65,6 +65,13 @@ fn parse_hardware(memory: Str, words: [Str]) -> Hardware fails Field {
   Hardware { memory_mb, components }
 }
 
+pub fn Request.machine(self) -> MachineId {
+  match self {
+    :boot(boot) => boot.machine
+    :up(machine, _) => machine
+  }
+}
+
 pub fn Request.startup(self) -> StartupId {
   match self {
     :boot(boot) => boot.startup

@@ -5,7 +5,7 @@ part state/requests, state/next_attempt, state/commands, state/terms, state/guar
 import server/saved_state
 import server/store
 import ./catalog { Build, Catalog, Image, meets_requirements, runnable_names_differ }
-import ./choice { Candidate }
+import ./choice { Candidate, SkippedPin }
 import ./evidence { Evidence, Finding, Pairing, unlike_machine_is_not_steered }
 import ./hardware { Hardware }
 import ./machines { Attempt, Machine, Report }

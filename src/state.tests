@@ -21,7 +21,7 @@ type School {
 
 fn School.send(edit self, line: Str) -> Text {
   request = protocol.parse(line) else panic("it's a request")
-  @state.handle(@catalog, request, @now).line(request.startup()).trim_end()
+  @state.handle(@catalog, request, @now).reply.line(request.startup()).trim_end()
 }
 
 // Starts a machine that never reports back, and returns the image that it was offered.

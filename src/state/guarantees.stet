@@ -79,7 +79,7 @@ pub fn repeat_startup(
   proved require every event in events { event.stays_within(boot, later_startups) }
   claim result
 
-  first_reply = state.handle(catalog, :boot(boot), now)
+  first_reply = state.handle(catalog, :boot(boot), now).reply
 
   spec var position = state.attempts_of(boot.machine).size - 1
   spec attempt = state.attempts_of(boot.machine)[position]
@@ -129,7 +129,7 @@ pub fn repeat_startup(
   prove state.remembers(boot.machine, boot.startup)
 
   again = Boot { ..boot, hardware: repeat.hardware, previous: repeat.previous }
-  reply = state.handle(repeat.catalog, :boot(again), repeat.now)
+  reply = state.handle(repeat.catalog, :boot(again), repeat.now).reply
   spec changed_nothing = identical(state, before)
   prove changed_nothing
 
@@ -149,7 +149,7 @@ pub fn repeat_startup(
     == any image in repeat.catalog.runnable(repeat.hardware) { image.build() == attempt.build }
   prove is_answered
 
-  up_reply = state.handle(repeat.catalog, :up(boot.machine, boot.startup), repeat.now)
+  up_reply = state.handle(repeat.catalog, :up(boot.machine, boot.startup), repeat.now).reply
   spec was_confirmed = any event in events { event.confirms(boot) }
   proof_only(
     changed_nothing
@@ -393,7 +393,7 @@ pub fn boot_after_faulty_machine(
     state.apply(event)
   }
 
-  reply = state.handle(catalog, :boot(boot), now)
+  reply = state.handle(catalog, :boot(boot), now).reply
   spec build = images[wanted].build()
   prove state.evidence.failures(boot.machine, build) < 2
   prove every component in boot.hardware.components {
@@ -490,7 +490,7 @@ pub fn start_up(take state: State, catalog: Catalog, boot: Boot, now: Moment) ->
     }
   }
 
-  reply = state.handle(catalog, :boot(boot), now)
+  reply = state.handle(catalog, :boot(boot), now).reply
   prove every image in images {
     every component: Component {
       if state.evidence.fails_only_with(image.build(), component)

@@ -1,9 +1,14 @@
 // What a machine's BOOT and UP do to the saved data, and how they're answered.
 part of state
 
-pub fn State.handle(edit self, catalog: Catalog, request: Request, now: Moment) -> Reply {
+pub data Answer {
+  reply: Reply,
+  skipped_pin: SkippedPin? = none,  // for the log, if the request began an attempt that has one
+}
+
+pub fn State.handle(edit self, catalog: Catalog, request: Request, now: Moment) -> Answer {
   // **Workarounds.** An offer has the options that the machine's hardware needs, and no others.
-  claim if result is :offer(name, options) {
+  claim if result.reply is :offer(name, options) {
     request is :boot(boot) and any image in catalog.images {
       image.name == name
         and meets_requirements(boot.hardware, image)
@@ -14,40 +19,37 @@ pub fn State.handle(edit self, catalog: Catalog, request: Request, now: Moment) 
   claim @evidence.stays_sound(old @evidence)
 
   // Only a new startup has to wait for the roster to be filled, and it then changes nothing.
-  claim (result is :try_later)
+  claim (result.reply is :try_later)
     == (not (old @evidence).has_filled_roster()
       and request is :boot(boot)
       and not (old self).remembers(boot.machine, boot.startup))
-  claim if result is :try_later { identical(self, old self) }
+  claim if result.reply is :try_later { identical(self, old self) }
 
   match request {
-    :boot(boot) => if @can_answer(boot) { @boot(catalog, boot, now) } else { :try_later }
-    :up(id, startup) => @confirm(id, startup, now)
+    :boot(boot) if @can_answer(boot) => @boot(catalog, boot, now)
+    :boot(_) => Answer { reply: :try_later }
+    :up(id, startup) => Answer { reply: @confirm(id, startup, now) }
   }
-}
-
-pub fn State.attempt_for(self, boot: Boot) -> Attempt? {
-  @machines.get(boot.machine)?.attempt(boot.startup)
 }
 
 // Without the roster, a choice could take seconds. A repeat needs no choice.
 fn State.can_answer(self, boot: Boot) -> Bool {
-  @evidence.has_filled_roster() or @attempt_for(boot) is not none
+  @evidence.has_filled_roster() or @machines.get(boot.machine)?.attempt(boot.startup) is not none
 }
 
-fn State.boot(edit self, catalog: Catalog, boot: Boot, now: Moment) -> Reply {
+fn State.boot(edit self, catalog: Catalog, boot: Boot, now: Moment) -> Answer {
   proved require @evidence.has_filled_roster() or @remembers(boot.machine, boot.startup)
   spec is_new = not (old self).remembers(boot.machine, boot.startup)
-  claim result is not :try_later
+  claim result.reply is not :try_later
 
   // **Requirements.** A machine is never offered an image whose stated requirements it lacks.
-  claim if result is :offer(name, _) {
+  claim if result.reply is :offer(name, _) {
     any image in catalog.images {
       image.name == name and meets_requirements(boot.hardware, image)
     }
   }
 
-  claim if result is :offer(name, options) {
+  claim if result.reply is :offer(name, options) {
     any image in catalog.runnable(boot.hardware) {
       image.name == name and catalog.prescribes(options, image, boot.hardware)
     }
@@ -55,11 +57,11 @@ fn State.boot(edit self, catalog: Catalog, boot: Boot, now: Moment) -> Reply {
 
   // **No machine is stranded,** whatever has failed or been withdrawn.
   spec can_boot = any image in catalog.images { meets_requirements(boot.hardware, image) }
-  claim if can_boot and is_new { result is :offer(_, _) }
+  claim if can_boot and is_new { result.reply is :offer(_, _) }
 
   // **Falling back and steering** go by the failures and withdrawals that this request saves.
   spec previous = (old self).attempts_of(boot.machine).last()?.build
-  claim if result is :offer(name, _) and is_new {
+  claim if result.reply is :offer(name, _) and is_new {
     @attempts_of(boot.machine).last()?.build is some(build)
       and build.image == name
       and catalog.has(build)
@@ -86,6 +88,9 @@ fn State.boot(edit self, catalog: Catalog, boot: Boot, now: Moment) -> Reply {
   claim if is_new {
     @attempts_of(boot.machine).last() is some(latest) and @accounts_for_pin(catalog, boot, latest)
   }
+
+  claim result.skipped_pin
+    == if is_new { @attempts_of(boot.machine).last()?.skipped_pin } else { none }
 
   // Whichever image it gets, the same is then known of each listed build.
   claim if is_new {
@@ -135,7 +140,7 @@ fn State.boot(edit self, catalog: Catalog, boot: Boot, now: Moment) -> Reply {
   claim if not is_new { identical(self, old self) }
 
   // An offer is of the image in that startup's attempt, so a repeat never gets a different one.
-  claim if result is :offer(name, _) {
+  claim if result.reply is :offer(name, _) {
     every attempt in @attempts_of(boot.machine) {
       if attempt.startup == boot.startup { attempt.build?.image == name }
     }
@@ -144,7 +149,7 @@ fn State.boot(edit self, catalog: Catalog, boot: Boot, now: Moment) -> Reply {
   // A repeat is offered that image again, for as long as it's listed and the machine can run it.
   claim every attempt in @attempts_of(boot.machine) {
     if attempt.startup == boot.startup {
-      (result is :offer(_, _))
+      (result.reply is :offer(_, _))
         == any image in catalog.runnable(boot.hardware) { image.build() == attempt.build }
     }
   }
@@ -220,7 +225,7 @@ fn State.boot(edit self, catalog: Catalog, boot: Boot, now: Moment) -> Reply {
 
   var machine = @machines.get(boot.machine) else Machine(boot.hardware)
   if machine.attempt(boot.startup) is some(earlier) {
-    return reply_for(earlier, catalog, boot.hardware)
+    return Answer { reply: reply_for(earlier, catalog, boot.hardware) }
   }
 
   @settle(boot.machine, edit machine, boot.previous, now)
@@ -265,7 +270,7 @@ fn State.boot(edit self, catalog: Catalog, boot: Boot, now: Moment) -> Reply {
   }
 
   @machines.put(boot.machine, machine)
-  reply_for(attempt, catalog, boot.hardware)
+  Answer { reply: reply_for(attempt, catalog, boot.hardware), skipped_pin: attempt.skipped_pin }
 }
 
 // Ends the machine's earlier attempts: one by its report, and then any that's waiting by its
