@@ -1,6 +1,11 @@
 // The saved data, and the rules that the store checks at each change. What changes it is in the
 // parts, and nothing there waits.
-part state/requests, state/next_attempt, state/commands, state/terms, state/guarantees
+part state/requests
+part state/next_attempt
+part state/commands
+part state/terms
+part state/promises
+part state/guarantees
 
 import server/saved_state
 import server/store

@@ -8,9 +8,7 @@ pub fn State.forget(edit self, id: MachineId, now: Moment) -> Bool {
     every build: Build { @evidence.failures(id, build) == 0 }
   }
 
-  claim @machines.differs_only_at(old @machines, id)
-  claim @evidence.differs_only_for(old @evidence, id)
-  claim @evidence.stays_sound(old @evidence)
+  claim @changes_only(old self, id) and @evidence.stays_sound(old @evidence)
 
   if not @machines.has(id) { return false }
   @machines.remove(id)

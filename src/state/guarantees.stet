@@ -9,14 +9,6 @@ pub type Event =
   | retry(Build, Component?)
   | fill_roster
 
-// Whether the machine has the same attempts, apart from the oldest `dropped` and the latest
-// `added`.
-spec fn State.continues(self, earlier: State, id: MachineId, dropped: Int, added: Int) -> Bool {
-  before = earlier.attempts_of(id)
-  @attempts_of(id).size == before.size - dropped + added
-    and every i in dropped..before.size { @attempts_of(id)[i - dropped].continues(before[i]) }
-}
-
 fn State.apply(edit self, event: Event) {
   // Only a new startup or a FORGET changes which attempts a machine has.
   claim every id: MachineId {
@@ -316,13 +308,6 @@ spec fn State.is_waiting(
 }
 
 // ## Pins
-
-// What's known once a new startup has ended the earlier attempts. No catalog has any part in it.
-fn State.settled(take self, boot: Boot, now: Moment) -> Evidence {
-  var machine = @machines.get(boot.machine) else Machine(boot.hardware)
-  @settle(boot.machine, edit machine, boot.previous, now)
-  @evidence
-}
 
 // **Adding or removing a pin changes no failure, standing or withdrawal.** A reload doesn't touch
 // the saved data, and what a BOOT then saves about a listed build is the same whatever the pins.

@@ -37,191 +37,31 @@ fn State.can_answer(self, boot: Boot) -> Bool {
   @evidence.has_filled_roster() or @machines.get(boot.machine)?.attempt(boot.startup) is not none
 }
 
+// promises.stet spells out the claims that are named here.
 fn State.boot(edit self, catalog: Catalog, boot: Boot, now: Moment) -> Answer {
   proved require @evidence.has_filled_roster() or @remembers(boot.machine, boot.startup)
+  claim offers_only_what_fits(result.reply, catalog, boot.hardware)
+  claim @replies_as_recorded(result.reply, catalog, boot)
+  claim @fails_only_waiting_attempt(old self, boot.machine, (old self).attempts_of(boot.machine))
+  claim @credits_only_same_components(old self, boot)
+  claim @shortens_waits_only_by(old self, boot.machine, boot.previous)
+  claim @changes_only(old self, boot.machine) and @evidence.stays_sound(old @evidence)
+
+  // **Retransmissions.** A startup that's remembered changes nothing.
   spec is_new = not (old self).remembers(boot.machine, boot.startup)
-  claim result.reply is not :try_later
+  claim if not is_new { identical(self, old self) and result.skipped_pin is none }
 
-  // **Requirements.** A machine is never offered an image whose stated requirements it lacks.
-  claim if result.reply is :offer(name, _) {
-    any image in catalog.images {
-      image.name == name and meets_requirements(boot.hardware, image)
-    }
-  }
-
-  claim if result.reply is :offer(name, options) {
-    any image in catalog.runnable(boot.hardware) {
-      image.name == name and catalog.prescribes(options, image, boot.hardware)
-    }
-  }
-
-  // **No machine is stranded,** whatever has failed or been withdrawn.
-  spec can_boot = any image in catalog.images { meets_requirements(boot.hardware, image) }
-  claim if can_boot and is_new { result.reply is :offer(_, _) }
-
-  // **Falling back and steering** go by the failures and withdrawals that this request saves.
-  spec previous = (old self).attempts_of(boot.machine).last()?.build
-  claim if result.reply is :offer(name, _) and is_new {
-    @attempts_of(boot.machine).last()?.build is some(build)
-      and build.image == name
-      and catalog.has(build)
-      and if (old @evidence).has_true_roster()
-          and not @is_on_trial(boot.machine)
-          and not @is_held_by_pin(catalog, boot.machine, build) {
-            is_right_choice(@evidence, catalog.runnable(boot.hardware), boot, previous, build)
-          }
-  }
-
-  // **Pins** are one exception.
+  claim if is_new { @adds_one_attempt(old self, boot) }
+  claim if is_new { @ends_waiting_attempt(old self, boot) }
   claim if is_new {
-    @attempts_of(boot.machine).last() is some(latest)
-      and @follows_pin_rules(
-        catalog,
-        boot,
-        @good_startups(boot.machine),
-        @follows_success(boot.machine),
-        latest,
-      )
+    @falls_back_and_steers(old self, result.reply, catalog, boot)
   }
 
-  // **A pin never gives way without a word.**
+  claim if is_new { @honors_pin(result.skipped_pin, catalog, boot) }
+  claim if is_new { @offers_trials_when_due(old self, catalog, boot) }
   claim if is_new {
-    @attempts_of(boot.machine).last() is some(latest) and @accounts_for_pin(catalog, boot, latest)
+    @learns_only_from_results(old self, (old self).settled(boot, now), catalog)
   }
-
-  claim result.skipped_pin
-    == if is_new { @attempts_of(boot.machine).last()?.skipped_pin } else { none }
-
-  // Whichever image it gets, the same is then known of each listed build.
-  claim if is_new {
-    every image in catalog.images {
-      @evidence.agrees_on((old self).settled(boot, now), image.build())
-    }
-  }
-
-  // **Trials** are the other. They only follow a success, and are of a build that's due.
-  claim if is_new and @is_on_trial(boot.machine) {
-    @follows_success(boot.machine)
-      and @attempts_of(boot.machine).last()?.build is some(build)
-      and @is_due(catalog, boot.machine, @good_startups(boot.machine), build)
-  }
-
-  claim if is_new
-      and (old @evidence).has_true_roster()
-      and @follows_success(boot.machine)
-      and not @is_on_pin(boot.machine)
-      and @attempts_of(boot.machine).last()?.build is some(build) {
-    @follows_trial_rules(
-      catalog,
-      boot,
-      @good_startups(boot.machine),
-      build,
-      @is_on_trial(boot.machine),
-    )
-  }
-
-  // Offering one changes nothing that's known of a listed build. Only the request's own `ok` may.
-  claim if is_new and @is_on_trial(boot.machine) {
-    every build: Build {
-      if catalog.has(build) {
-        @evidence.agrees_on(old @evidence, build)
-          or vouches_for(boot.previous, (old self).attempts_of(boot.machine), build)
-      }
-    }
-  }
-
-  // **Only the results of attempts bring a withdrawal into force,** and never dropping old records.
-  claim if is_new and (old @evidence).is_up_to_date() {
-    @evidence.adds_no_withdrawal_to((old self).settled(boot, now))
-  }
-
-  // **Retransmissions.** A startup is remembered, and one that's remembered changes nothing.
-  claim @remembers(boot.machine, boot.startup)
-  claim if not is_new { identical(self, old self) }
-
-  // An offer is of the image in that startup's attempt, so a repeat never gets a different one.
-  claim if result.reply is :offer(name, _) {
-    every attempt in @attempts_of(boot.machine) {
-      if attempt.startup == boot.startup { attempt.build?.image == name }
-    }
-  }
-
-  // A repeat is offered that image again, for as long as it's listed and the machine can run it.
-  claim every attempt in @attempts_of(boot.machine) {
-    if attempt.startup == boot.startup {
-      (result.reply is :offer(_, _))
-        == any image in catalog.runnable(boot.hardware) { image.build() == attempt.build }
-    }
-  }
-
-  // A new startup is one more attempt, which only pushes out the oldest of 16.
-  spec earlier = (old self).attempts_of(boot.machine)
-  spec dropped = if earlier.size >= 16 { 1 } else { 0 }
-  claim if is_new {
-    @attempts_of(boot.machine).size == earlier.size - dropped + 1
-      and every i in dropped..earlier.size {
-        @attempts_of(boot.machine)[i - dropped].continues(earlier[i])
-      }
-  }
-
-  // **Counting failures.** A startup adds at most one, for the attempt that was waiting for its
-  // result. That one is always added, unless the request reports a success.
-  spec waiting = earlier.last_where(attempt => attempt.outcome is :pending)
-  claim every build: Build {
-    @evidence.failures(boot.machine, build)
-      <= (old @evidence).failures(boot.machine, build) + if waiting?.build == build { 1 } else { 0 }
-  }
-
-  claim if is_new and waiting is some(attempt) and attempt.build is some(build) {
-    if boot.previous is some(report) and report.is_success {
-      if report.startup == attempt.startup { @evidence.failures(boot.machine, build) == 0 }
-    } else {
-      @evidence.failures(boot.machine, build) == (old @evidence).failures(boot.machine, build) + 1
-    }
-  }
-
-  // **Waits.** That failure begins one, which is longer after a trial.
-  claim if is_new
-      and waiting is some(attempt)
-      and attempt.build is some(build)
-      and @evidence.failures(boot.machine, build) >= 2 {
-    @has_just_failed(boot.machine, @good_startups(boot.machine), build)
-      and if attempt.is_trial {
-        @evidence.failed_trials(boot.machine, build)
-          > (old @evidence).failed_trials(boot.machine, build)
-      }
-  }
-
-  // Nothing shortens one but an `ok` that's its startup's first report.
-  claim @keeps_waits(old self, boot.machine, @good_startups(boot.machine))
-  claim identical(@retries, old @retries)
-  claim @good_startups(boot.machine)
-    <= (old self).good_startups(boot.machine)
-      + if is_new_success(boot.previous, earlier) { 1 } else { 0 }
-
-  // **Changed hardware.** An earlier startup only stays current while the components stay the same.
-  claim if is_new { @machines.row(boot.machine)?.hardware == boot.hardware }
-  claim every startup: StartupId {
-    if startup != boot.startup and @is_current(boot.machine, startup) {
-      (old self).is_current(boot.machine, startup) and every component: Component {
-        @has_component(boot.machine, component) == (old self).has_component(boot.machine, component)
-      }
-    }
-  }
-
-  // An `ok` only counts for a current startup, and for the components from before this request.
-  claim every pairing: Pairing {
-    if @evidence.works_with(boot.machine, pairing)
-        and not (old @evidence).works_with(boot.machine, pairing) {
-      boot.previous is some(report)
-        and (old self).is_current(boot.machine, report.startup)
-        and (old self).has_component(boot.machine, pairing.1)
-    }
-  }
-
-  claim @machines.differs_only_at(old @machines, boot.machine)
-  claim @evidence.differs_only_for(old @evidence, boot.machine)
-  claim @evidence.stays_sound(old @evidence)
 
   var machine = @machines.get(boot.machine) else Machine(boot.hardware)
   if machine.attempt(boot.startup) is some(earlier) {
@@ -234,30 +74,16 @@ fn State.boot(edit self, catalog: Catalog, boot: Boot, now: Moment) -> Answer {
   attempt = @next_attempt(catalog, boot, machine, now)
   machine.begin(attempt, boot.hardware)
   spec consulted = @evidence
-
   @drop_old_records(catalog, boot.machine, edit machine, now)
 
   // The records that were dropped are of unlisted builds, so the choice still follows from the
   // rest.
-  prove every image in catalog.runnable(boot.hardware) {
-    @evidence.failures(boot.machine, image.build())
-        == consulted.failures(boot.machine, image.build())
-      and @evidence.trusts(boot.machine, image.build(), boot.hardware.components)
-        == consulted.trusts(boot.machine, image.build(), boot.hardware.components)
-  } by {
-    evidence.trust_only_depends_on_build(
-      @evidence,
-      consulted,
-      boot.machine,
-      image.build(),
-      boot.hardware.components,
-    )
-  }
-
+  proof choice_only_depends_on_listed_builds(@evidence, consulted, catalog, boot)
   prove if (old @evidence).has_true_roster()
       and not attempt.is_trial
       and attempt.build is some(build)
       and not @is_held_by_pin(catalog, boot.machine, build) {
+    previous = (old self).attempts_of(boot.machine).last()?.build
     is_right_choice(@evidence, catalog.runnable(boot.hardware), boot, previous, build)
   }
 
@@ -282,29 +108,8 @@ fn State.settle(edit self, id: MachineId, edit machine: Machine, previous: Repor
   claim machine.good_startups
     <= (old machine).good_startups + if is_new_success(previous, earlier) { 1 } else { 0 }
 
-  spec waiting = earlier.last_where(attempt => attempt.outcome is :pending)
-  claim every build: Build {
-    @evidence.failures(id, build)
-      <= (old @evidence).failures(id, build) + if waiting?.build == build { 1 } else { 0 }
-  }
-
-  claim if waiting is some(attempt) and attempt.build is some(build) {
-    if previous is some(report) and report.is_success {
-      if report.startup == attempt.startup { @evidence.failures(id, build) == 0 }
-    } else {
-      @evidence.failures(id, build) == (old @evidence).failures(id, build) + 1
-    }
-  }
-
-  claim if waiting is some(attempt)
-      and attempt.build is some(build)
-      and @evidence.failures(id, build) >= 2 {
-    @has_just_failed(id, machine.good_startups, build)
-      and if attempt.is_trial {
-        @evidence.failed_trials(id, build) > (old @evidence).failed_trials(id, build)
-      }
-  }
-
+  claim @fails_only_waiting_attempt(old self, id, earlier)
+  claim @counts_waiting_attempt(old self, id, earlier, previous, machine.good_startups)
   claim @keeps_waits(old self, id, machine.good_startups)
   claim if machine.attempts.last() is some(latest) and latest.came_up() {
     every build: Build {
@@ -422,15 +227,8 @@ fn State.confirm(edit self, id: MachineId, startup: StartupId, now: Moment) -> R
     @evidence.failures(id, build) <= (old @evidence).failures(id, build)
   }
 
-  // Only a startup's first report shortens a wait.
-  claim @keeps_waits(old self, id, @good_startups(id)) and identical(@retries, old @retries)
-  claim @good_startups(id)
-    <= (old self).good_startups(id)
-      + if is_new_success(Report { startup, is_success: true }, earlier) { 1 } else { 0 }
-
-  claim @machines.differs_only_at(old @machines, id)
-  claim @evidence.differs_only_for(old @evidence, id)
-  claim @evidence.stays_sound(old @evidence)
+  claim @shortens_waits_only_by(old self, id, Report { startup, is_success: true })
+  claim @changes_only(old self, id) and @evidence.stays_sound(old @evidence)
 
   var machine = @machines.get(id) else return :unknown_startup
   attempt = machine.attempt(startup) else return :unknown_startup

@@ -13,6 +13,14 @@ spec fn State.remembers(self, id: MachineId, startup: StartupId) -> Bool {
   any attempt in @attempts_of(id) { attempt.startup == startup }
 }
 
+// Whether the machine has the same attempts, apart from the oldest `dropped` and the latest
+// `added`.
+spec fn State.continues(self, earlier: State, id: MachineId, dropped: Int, added: Int) -> Bool {
+  before = earlier.attempts_of(id)
+  @attempts_of(id).size == before.size - dropped + added
+    and every i in dropped..before.size { @attempts_of(id)[i - dropped].continues(before[i]) }
+}
+
 spec fn State.has_component(self, id: MachineId, component: Component) -> Bool {
   @machines.row(id) is some(machine) and machine.hardware.components.has(component)
 }
