@@ -30,7 +30,7 @@ pub data Choice {
   skipped_pin: SkippedPin?,
 }
 
-// **A pin comes first, then a trial, and then the usual choice.** The candidates go from the most
+// A pin comes first, then a trial, and then the usual choice. The candidates go from the most
 // wanted to the safest, and `previous` is what the machine was last offered.
 pub fn choose(
   candidates: [Candidate],

@@ -127,9 +127,8 @@ fn State.settled(take self, boot: Boot, now: Moment) -> Evidence {
   @evidence
 }
 
-// Whichever image the machine gets, the same is known of each listed build as when it was
-// settled. **Only the results of attempts bring a withdrawal
-// into force,** and never dropping old records.
+// Whichever image the machine gets, the same is known of each listed build as when it was settled.
+// **Only the results of attempts bring a withdrawal into force,** and never dropping old records.
 spec fn State.learns_only_from_results(
   self,
   before: State,
@@ -142,8 +141,8 @@ spec fn State.learns_only_from_results(
 
 // ## The image that a new startup gets
 
-// **No machine is stranded,** whatever has failed or been withdrawn. Trials and pins
-// aside, **falling back and steering** go by the failures and withdrawals that this request saves.
+// **No machine is stranded,** whatever has failed or been withdrawn. Trials and pins aside,
+// **falling back and steering** go by the failures and withdrawals that this request saves.
 spec fn State.falls_back_and_steers(
   self,
   before: State,
@@ -201,6 +200,8 @@ spec fn State.offers_trials_when_due(self, before: State, catalog: Catalog, boot
     }
   }
 }
+
+// ## A lemma for State.boot
 
 proof fn choice_only_depends_on_listed_builds(
   one: Evidence,

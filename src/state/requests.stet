@@ -70,7 +70,6 @@ fn State.boot(edit self, catalog: Catalog, boot: Boot, now: Moment) -> Answer {
 
   @settle(boot.machine, edit machine, boot.previous, now)
 
-  spec is_after_success = machine.attempts.last() is some(latest) and latest.came_up()
   attempt = @next_attempt(catalog, boot, machine, now)
   machine.begin(attempt, boot.hardware)
   spec consulted = @evidence
@@ -79,21 +78,6 @@ fn State.boot(edit self, catalog: Catalog, boot: Boot, now: Moment) -> Answer {
   // The records that were dropped are of unlisted builds, so the choice still follows from the
   // rest.
   proof choice_only_depends_on_listed_builds(@evidence, consulted, catalog, boot)
-  prove if (old @evidence).has_true_roster()
-      and not attempt.is_trial
-      and attempt.build is some(build)
-      and not @is_held_by_pin(catalog, boot.machine, build) {
-    previous = (old self).attempts_of(boot.machine).last()?.build
-    is_right_choice(@evidence, catalog.runnable(boot.hardware), boot, previous, build)
-  }
-
-  // This step makes the proof of the trials' claim quicker and steadier.
-  prove if (old @evidence).has_true_roster()
-      and is_after_success
-      and not attempt.is_pinned
-      and attempt.build is some(build) {
-    @follows_trial_rules(catalog, boot, machine.good_startups, build, attempt.is_trial)
-  }
 
   @machines.put(boot.machine, machine)
   Answer { reply: reply_for(attempt, catalog, boot.hardware), skipped_pin: attempt.skipped_pin }
