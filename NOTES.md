@@ -20,8 +20,6 @@ None.
 These are the ones that neither SPEC.md nor README.md gives.
 
 ### Attempts and reports
-- A computer is *working* on an image from a success until it has failed twice in a row, and *failing* from then until its next success.
-- Once every image has failed twice, one that fails a third time or more gives way to the next more wanted, and the most wanted to the safest.
 - The first report of an attempt stands. An attempt that was counted as a failure for its silence can still be reported as a success, which clears that image's failures on the computer.
 - An `ok` for an older startup comes before the silence of the latest one, so it doesn't count toward the wait that this silence starts.
 - An offer that goes `STALE` counts as a silent attempt, even if the computer never booted it. If it was a trial, that has failed.
